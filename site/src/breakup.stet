@@ -1,0 +1,69 @@
+// When a drop breaks in the air, and into what.
+import ./dice { Dice }
+import ./drops { Drop, Volume, limit_speed, total }
+
+// The air tears at a drop in proportion to its width times the square of its speed, which is known
+// as the Weber number. A drop 20 mm wide reaches this limit at 15 meters a second.
+pub const limit = 20 * 15_000 * 15_000
+
+const most_splinters = 11
+
+pub fn strain(drop: Drop) -> Int {
+  drop.width() * (drop.speed_x * drop.speed_x + drop.speed_y * drop.speed_y)
+}
+
+// The rule as the claims have it. It's kept apart from `strain` so that one slip can't change both.
+pub spec fn is_past_limit(drop: Drop) -> Bool {
+  speed_squared = drop.speed_x * drop.speed_x + drop.speed_y * drop.speed_y
+  drop.width() * speed_squared > 4_500_000_000
+}
+
+// Shatters each drop that has passed the limit. One fragment takes its place in the list, and the
+// others go at the end.
+pub fn shatter_strained(edit falling: List<Drop>, edit dice: Dice) {
+  claim total(falling) == total(old falling)
+  claim falling.size >= (old falling).size
+  claim every i in 0..(old falling).size {
+    if is_past_limit((old falling)[i]) {
+      falling[i].volume < (old falling)[i].volume
+    } else {
+      falling[i] == (old falling)[i]
+    }
+  }
+
+  var splinters = List<Drop>()
+  for i in 0..falling.size {
+    invariant total(falling) + total(splinters) == total(old falling)
+
+    if strain(falling[i]) > limit { splinters.append(shatter(edit falling[i], edit dice)) }
+  }
+
+  falling.append(splinters)
+}
+
+// Tears splinters from a drop, and leaves it as the last fragment.
+fn shatter(edit drop: Drop, edit dice: Dice) -> List<Drop> {
+  proved require is_past_limit(drop)
+  claim drop.volume + total(result) == old drop.volume
+  claim drop.volume < old drop.volume
+
+  var splinters = List<Drop>()
+  while splinters.size < most_splinters and drop.volume > 1 {
+    volume = 1 + dice.below(1 + (drop.volume - 2) / 3)
+    splinters.push(splinter_of(drop, volume, edit dice))
+    drop.volume -= volume
+  }
+
+  splinters
+}
+
+// A splinter is flung to one side, and the blow takes a third of its speed.
+fn splinter_of(drop: Drop, volume: Volume, edit dice: Dice) -> Drop {
+  Drop {
+    ..drop,
+    speed_x: limit_speed(drop.speed_x + dice.within(2200)),
+    speed_y: limit_speed(drop.speed_y * 2 / 3 + dice.within(2200)),
+    volume,
+    look: u8(dice.below(256)),
+  }
+}
