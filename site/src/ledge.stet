@@ -1,0 +1,78 @@
+// A ledge catches spray, runs it along as a film, and pours it off as large, slow drops.
+import ./air { Air, cell_at }
+import ./dice { Dice }
+import ./drops { Coordinate, Drop, Percent, total }
+import ./span { Point, Span }
+import ./spout { Spout }
+
+pub const part_count = 12
+
+// The water on each part of a ledge, from left to right.
+pub type Film = List<Size> where it.size == part_count
+
+// A ledge that's nearly level pours from both ends, so it keeps a film running each way.
+pub data Ledge {
+  span: Span,
+  leftward: Film = List.filled(part_count, 0),
+  rightward: Film = List.filled(part_count, 0),
+}
+
+pub spec fn Ledge.total(self) -> Int { @leftward.sum() + @rightward.sum() }
+
+// How much of what a ledge catches runs to its right end.
+pub fn rightward_share(span: Span) -> Percent { (50 + span.slope() * 5).clamp(0, 100) }
+
+pub fn Ledge.gather(edit self, x: Coordinate, volume: Size) {
+  claim @total() == old @total() + volume
+
+  part = ((x - @span.left.x) * part_count / @span.width()).clamp(0, part_count - 1)
+  going_right = volume * rightward_share(@span) / 100
+  @rightward[part] += going_right
+  @leftward[part] += volume - going_right
+}
+
+// Runs the water on for one tick, and pours what has reached an end.
+pub fn Ledge.run(edit self, edit falling: List<Drop>, edit dice: Dice) {
+  claim @total() + total(falling) == old @total() + total(old falling)
+
+  ticks_to_cross = 1 + @span.width() / 2000
+  for part in 1..part_count {
+    invariant @leftward.sum() + @rightward.sum() == old @total()
+
+    seep(edit @leftward, part, part - 1, ticks_to_cross)
+    seep(edit @rightward, part_count - 1 - part, part_count - part, ticks_to_cross)
+  }
+
+  spout_beyond(@span.left, -1).drip(edit @leftward[0], edit falling, edit dice)
+  spout_beyond(@span.right, 1).drip(edit @rightward[part_count - 1], edit falling, edit dice)
+}
+
+fn seep(edit film: Film, from: Int, to: Int, ticks_to_cross: Int) {
+  claim film.sum() == (old film).sum()
+
+  moved = film[from].ceil_div(ticks_to_cross)
+  film[from] -= moved
+  film[to] += moved
+}
+
+// Drops start clear of the end, so that they don't land on the ledge that they've just left.
+fn spout_beyond(end: Point, side: Int) -> Spout {
+  Spout { x: end.x + side * 250, y: end.y, spread: 200, speed_x: side * 1200, usual_volume: 6000 }
+}
+
+// The rock is hot, so a long ledge isn't a free way to carry water.
+pub fn Ledge.dry(edit self, edit air: Air) {
+  claim @total() + air.total() == old @total() + (old air).total()
+
+  for part in 0..part_count {
+    invariant @total() + air.total() == old @total() + (old air).total()
+
+    x = @span.left.x + @span.width() * (2 * part + 1) / (2 * part_count)
+    cell = cell_at(x, @span.y_at(x))
+    thirst = @span.width() * (100 - air.humidity(cell)) / 200_000
+    (from_left, from_right) = (min(thirst, @leftward[part]), min(thirst, @rightward[part]))
+    @leftward[part] -= from_left
+    @rightward[part] -= from_right
+    air.dampen(cell, from_left + from_right)
+  }
+}

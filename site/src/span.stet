@@ -1,0 +1,64 @@
+// Where a ledge lies on the cliff. All of these sizes are in millimeters.
+import ./drops { Coordinate }
+
+// The part of the cliff that can bear a ledge.
+pub const half_width = 48_000
+pub const top = 22_000
+pub const bottom = 72_000
+
+pub const min_width = 3000
+pub const max_width = 16_000
+
+pub data Point { x: Coordinate, y: Coordinate }
+
+// A ledge is never steeper than 45 degrees.
+pub type Span { pub readonly left: Point, pub readonly right: Point }
+  claim min_width <= @right.x - @left.x <= max_width
+  claim (@right.y - @left.y).abs() <= @right.x - @left.x
+  claim is_on_cliff(@left) and is_on_cliff(@right)
+
+pub fn is_on_cliff(point: Point) -> Bool {
+  -half_width <= point.x <= half_width and top <= point.y <= bottom
+}
+
+fn nearest_on_cliff(point: Point) -> Point {
+  Point { x: point.x.clamp(-half_width, half_width), y: point.y.clamp(top, bottom) }
+}
+
+// The span that starts at `from`, and reaches as nearly to `toward` as a ledge can.
+pub fn Span.new(from: Point, toward: Point) -> Span {
+  (start, goal) = (nearest_on_cliff(from), nearest_on_cliff(toward))
+  reach = (goal.x - start.x).abs()
+  width = reach.clamp(min_width, max_width)
+  descent = ((goal.y - start.y) * width / max(reach, width)).clamp(-width, width)
+  y = (start.y + descent).clamp(top, bottom)
+  if start.x - width < -half_width or (goal.x >= start.x and start.x + width <= half_width) {
+    Span { left: start, right: Point { x: start.x + width, y } }
+  } else {
+    Span { left: Point { x: start.x - width, y }, right: start }
+  }
+}
+
+// The same span moved by this much, or as far as the cliff allows.
+pub fn Span.shifted(self, across: Int, down: Int) -> Span {
+  x = across.clamp(-half_width - @left.x, half_width - @right.x)
+  y = down.clamp(top - min(@left.y, @right.y), bottom - max(@left.y, @right.y))
+  Span {
+    left: Point { x: @left.x + x, y: @left.y + y },
+    right: Point { x: @right.x + x, y: @right.y + y },
+  }
+}
+
+pub fn Span.width(self) -> Int { @right.x - @left.x }
+
+// In percent. It's positive if the right end is the lower one.
+pub fn Span.slope(self) -> Int { (@right.y - @left.y) * 100 / @width() }
+
+pub fn Span.y_at(self, x: Coordinate) -> Int {
+  @left.y + (@right.y - @left.y) * (x - @left.x) / @width()
+}
+
+// Whether a short move from one point to another lands on the span from above.
+pub fn Span.stops(self, from: Point, to: Point) -> Bool {
+  @left.x <= to.x <= @right.x and to.y >= @y_at(to.x) and from.y < @y_at(from.x)
+}
