@@ -1,6 +1,6 @@
 fn puff_after(steps: Int, wind: Wind) -> Air {
   var air = Air()
-  air.dampen(cell_at(1000, 41_000), 30_000)
+  air.dampen(cell_at(1000, 41_000), 100_000)
   for _ in 0..steps { air.drift(wind) }
   air
 }
@@ -20,11 +20,11 @@ test "vapor leans with the wind" {
   expect humidity_at(leftward, -1000, 41_000) > 2 * humidity_at(leftward, 3000, 41_000)
 }
 
-test "in the end it all blows away" { expect puff_after(300, 1000).blown_away == 30_000 }
+test "in the end it all blows away" { expect puff_after(600, 1000).blown_away == 100_000 }
 
 test "vapor doesn't wrap around from one edge to the other" {
   var air = Air()
-  air.dampen(cell_at(200_000, 41_000), 30_000)
+  air.dampen(cell_at(200_000, 41_000), 100_000)
   air.drift(4000)
   expect humidity_at(air, -63_000, 43_000) == 0
 }

@@ -3,10 +3,10 @@ import ./dice { Dice }
 import ./drops { Drop, Volume, limit_speed, total }
 
 // The air tears at a drop in proportion to its width times the square of its speed, which is known
-// as the Weber number. A drop 20 mm wide reaches this limit at 15 meters a second.
-pub const limit = 20 * 15_000 * 15_000
+// as the Weber number. A drop 20 mm wide reaches this limit at 16 meters a second.
+pub const limit = 20 * 16_000 * 16_000
 
-const most_splinters = 11
+const most_splinters = 19
 
 pub fn strain(drop: Drop) -> Int {
   drop.width() * (drop.speed_x * drop.speed_x + drop.speed_y * drop.speed_y)
@@ -15,7 +15,7 @@ pub fn strain(drop: Drop) -> Int {
 // The rule as the claims have it. It's kept apart from `strain` so that one slip can't change both.
 pub spec fn is_past_limit(drop: Drop) -> Bool {
   speed_squared = drop.speed_x * drop.speed_x + drop.speed_y * drop.speed_y
-  drop.width() * speed_squared > 4_500_000_000
+  drop.width() * speed_squared > 5_120_000_000
 }
 
 // Shatters each drop that has passed the limit. One fragment takes its place in the list, and the
@@ -49,7 +49,7 @@ fn shatter(edit drop: Drop, edit dice: Dice) -> List<Drop> {
 
   var splinters = List<Drop>()
   while splinters.size < most_splinters and drop.volume > 1 {
-    volume = 1 + dice.below(1 + (drop.volume - 2) / 3)
+    volume = 1 + dice.below(1 + (drop.volume - 2) / 7)
     splinters.push(splinter_of(drop, volume, edit dice))
     drop.volume -= volume
   }
@@ -61,7 +61,7 @@ fn shatter(edit drop: Drop, edit dice: Dice) -> List<Drop> {
 fn splinter_of(drop: Drop, volume: Volume, edit dice: Dice) -> Drop {
   Drop {
     ..drop,
-    speed_x: limit_speed(drop.speed_x + dice.within(2200)),
+    speed_x: limit_speed(drop.speed_x + dice.within(2600) + dice.within(2600)),
     speed_y: limit_speed(drop.speed_y * 2 / 3 + dice.within(2200)),
     volume,
     look: u8(dice.below(256)),

@@ -5,9 +5,9 @@ fn pieces_of(drop: Drop, seed: u32 = 1) -> List<Drop> {
 }
 
 test "a drop holds together at the limit, and breaks just past it" {
-  expect pieces_of(Drop { volume: 8000, speed_y: 15_000 }).size == 1
-  expect pieces_of(Drop { volume: 8000, speed_y: 15_001 }).size == 12
-  expect pieces_of(Drop { volume: 8000, speed_x: -9000, speed_y: 12_001 }).size == 12
+  expect pieces_of(Drop { volume: 8000, speed_y: 16_000 }).size == 1
+  expect pieces_of(Drop { volume: 8000, speed_y: 16_001 }).size == 20
+  expect pieces_of(Drop { volume: 8000, speed_x: -9600, speed_y: 12_801 }).size == 20
 }
 
 test "neither size nor speed alone breaks a drop" {

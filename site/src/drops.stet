@@ -60,7 +60,7 @@ pub fn Drop.evaporation(self, humidity: Percent, luck: u8) -> Int {
   claim 0 <= result <= @volume
   claim if humidity == 100 { result == 0 }
 
-  min(@volume, ((@width() + 6) * (100 - humidity) + luck) / 256)
+  min(@volume, ((@width() + 16) * (100 - humidity) + luck) / 256)
 }
 
 pub proof fn damp_air_protects(drop: Drop, drier: Percent, damper: Percent, luck: u8) {

@@ -57,7 +57,7 @@ fn seep(edit film: Film, from: Int, to: Int, ticks_to_cross: Int) {
 
 // Drops start clear of the end, so that they don't land on the ledge that they've just left.
 fn spout_beyond(end: Point, side: Int) -> Spout {
-  Spout { x: end.x + side * 250, y: end.y, spread: 200, speed_x: side * 1200, usual_volume: 6000 }
+  Spout { x: end.x + side * 250, y: end.y, spread: 200, speed_x: side * 1200, usual_volume: 11_000 }
 }
 
 // The rock is hot, so a long ledge isn't a free way to carry water.
@@ -67,12 +67,38 @@ pub fn Ledge.dry(edit self, edit air: Air) {
   for part in 0..part_count {
     invariant @total() + air.total() == old @total() + (old air).total()
 
-    x = @span.left.x + @span.width() * (2 * part + 1) / (2 * part_count)
-    cell = cell_at(x, @span.y_at(x))
+    at = middle_of(@span, part)
+    cell = cell_at(at.x, at.y)
     thirst = @span.width() * (100 - air.humidity(cell)) / 200_000
     (from_left, from_right) = (min(thirst, @leftward[part]), min(thirst, @rightward[part]))
     @leftward[part] -= from_left
     @rightward[part] -= from_right
     air.dampen(cell, from_left + from_right)
   }
+}
+
+// Lets all of its water fall.
+pub fn Ledge.spill(self, edit falling: List<Drop>, edit dice: Dice) {
+  claim total(falling) == total(old falling) + @total()
+
+  for part in 0..part_count {
+    invariant total(falling)
+      == total(old falling) + @leftward[..part].sum() + @rightward[..part].sum()
+
+    at = middle_of(@span, part)
+    var water = @leftward[part] + @rightward[part]
+    spec goal = total(falling) + water
+    while water > 0 {
+      invariant water >= 0 and total(falling) + water == goal
+
+      volume = min(water, 1000 + dice.below(4000))
+      falling.push(Drop { x: at.x + dice.within(600), y: at.y, volume, look: u8(dice.below(256)) })
+      water -= volume
+    }
+  }
+}
+
+fn middle_of(span: Span, part: Int) -> Point {
+  x = span.left.x + span.width() * (2 * part + 1) / (2 * part_count)
+  Point { x, y: span.y_at(x) }
 }

@@ -5,7 +5,7 @@ import ./drops { Drop, total }
 import ./spout { Spout }
 
 // The microliters that the river brings at each tick.
-pub const river_flow = 12_000
+pub const river_flow = 20_000
 
 // The lip is a row of slots. These sizes are in millimeters.
 pub const slot_count = 29
@@ -83,6 +83,6 @@ fn spout_at(slot: SlotIndex, depth: Depth) -> Spout {
     x: middle_of(slot),
     y: level + depth * chip_depth,
     spread: slot_width / 2,
-    usual_volume: 650 + depth * 550,
+    usual_volume: 1600 + depth * 700,
   }
 }

@@ -21,7 +21,7 @@ fn percent_near(falling: [Drop], x: Int) -> Int {
 
 test "a smooth lip sheds small drops along its whole width" {
   falling = ten_seconds_of(Lip())
-  expect falling.all(drop => drop.volume < 1000 and drop.x.abs() <= half_width)
+  expect falling.all(drop => drop.volume <= 2400 and drop.x.abs() <= half_width)
   expect percent_near(falling, each(-19_500, 0, 19_500)) == 10
 }
 

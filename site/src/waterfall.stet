@@ -1,0 +1,150 @@
+// All of the water, from the lip to the ground. Other modules can change a Waterfall only through
+// these methods, so its balance holds whatever they do.
+import ./air { Air, Wind, cell_at }
+import ./breakup
+import ./dice { Dice }
+import ./drops { Drop, total }
+import ./ground { Deliveries }
+import ./ledge { Ledge }
+import ./lip { Lip, SlotIndex, river_flow }
+import ./span { Point, Span }
+
+pub const max_ledges = 14
+
+// The air moves slowly, so it's only moved at every fourth tick.
+const ticks_per_drift = 4
+
+pub data Splash { at: Point, volume: Int }
+
+// `splashes` says where drops landed in the latest tick, and is only for drawing.
+pub type Waterfall {
+  pub readonly lip: Lip = Lip(),
+  pub readonly ledges: List<Ledge> = [],
+  pub readonly drops: List<Drop> = [],
+  pub readonly air: Air = Air(),
+  pub readonly deliveries: Deliveries = Deliveries(),
+  pub readonly supplied: Size = 0,
+  pub readonly splashes: List<Splash> = [],
+  dice: Dice,
+}
+  // Falling water, vapor and delivered water always add up to what the river supplied.
+  claim falling_water(@lip, @ledges, @drops) + @air.total() + @deliveries.total() == @supplied
+  claim @ledges.size <= max_ledges
+
+// Water counts as falling all the way down, even while it clings to the lip or runs along a ledge.
+pub spec fn falling_water(lip: Lip, ledges: [Ledge], drops: [Drop]) -> Int {
+  lip.total() + on_ledges(ledges) + total(drops)
+}
+
+spec fn on_ledges(ledges: [Ledge]) -> Int { ledges.sum(ledge => ledge.total()) }
+
+pub fn Waterfall.new(seed: u32) -> Waterfall {
+  claim result.supplied == 0
+
+  Waterfall { dice: Dice(seed) }
+}
+
+// ## One tick
+
+pub fn Waterfall.step(edit self, wind: Wind) {
+  claim @supplied == old @supplied + river_flow
+
+  @pour()
+  @fly(wind)
+  breakup.shatter_strained(edit @drops, edit @dice)
+  if @supplied % (ticks_per_drift * river_flow) == 0 { @air.drift(wind) }
+}
+
+fn Waterfall.pour(edit self) {
+  claim @supplied == old @supplied + river_flow
+
+  @lip.pour(edit @drops, edit @dice)
+  @supplied += river_flow
+  for edit ledge in @ledges {
+    invariant falling_water(@lip, @ledges, @drops) + @air.total() + @deliveries.total() == @supplied
+
+    ledge.dry(edit @air)
+    ledge.run(edit @drops, edit @dice)
+  }
+}
+
+// Each drop moves, and then either lands or loses some of itself to the air.
+fn Waterfall.fly(edit self, wind: Wind) {
+  // No drop divides here, and none is left under the ground.
+  claim @drops.size <= (old @drops).size
+  claim every drop in @drops { drop.y < ground.level_at(drop.x) }
+  claim @supplied == old @supplied
+
+  @splashes.clear()
+  var aloft = List<Drop>()
+  for i, before in @drops {
+    invariant falling_water(@lip, @ledges, aloft)
+        + total(@drops[i..])
+        + @air.total()
+        + @deliveries.total()
+      == @supplied
+
+    var drop = copy before
+    drop.fall(wind, edit @dice)
+    if land(before, drop, edit @ledges, edit @deliveries) {
+      @splashes.push(Splash { at: Point { x: drop.x, y: drop.y }, volume: drop.volume })
+    } else if dried(drop, edit @air, edit @dice) is some(rest) {
+      aloft.push(rest)
+    }
+  }
+
+  @drops = aloft
+}
+
+// Gives the drop to the ledge or the ground that it has just reached, and says whether there was
+// one.
+fn land(before: Drop, drop: Drop, edit ledges: List<Ledge>, edit deliveries: Deliveries) -> Bool {
+  spec landed = if result { drop.volume } else { 0 }
+  claim on_ledges(ledges) + deliveries.total()
+    == on_ledges(old ledges) + (old deliveries).total() + landed
+  claim ledges.size == (old ledges).size
+  claim result or drop.y < ground.level_at(drop.x)
+
+  (from, to) = (Point { x: before.x, y: before.y }, Point { x: drop.x, y: drop.y })
+  if ledges.find_where(ledge => ledge.span.stops(from, to)) is some(hit) {
+    ledges[hit].gather(drop.x, drop.volume)
+    return true
+  }
+
+  if drop.y < ground.level_at(drop.x) { return false }
+  deliveries.receive(drop.x, drop.volume)
+  true
+}
+
+// What's left of the drop after the air has taken its share.
+fn dried(drop: Drop, edit air: Air, edit dice: Dice) -> Drop? {
+  claim air.total() + (result?.volume else 0) == (old air).total() + drop.volume
+
+  cell = cell_at(drop.x, drop.y)
+  vapor = drop.evaporation(air.humidity(cell), u8(dice.below(256)))
+  air.dampen(cell, vapor)
+  if vapor == drop.volume { return none }
+  Drop { ..drop, volume: drop.volume - vapor }
+}
+
+// ## Shaping the cliff
+
+pub fn Waterfall.chip_lip(edit self, slot: SlotIndex) { @lip.chip(slot) }
+
+pub fn Waterfall.mend_lip(edit self, slot: SlotIndex) { @lip.mend(slot) }
+
+// Returns the new ledge's place in the list, or none if they've all been used.
+pub fn Waterfall.add_ledge(edit self, span: Span) -> Size? {
+  claim (result is none) == ((old @ledges).size == max_ledges)
+
+  if @ledges.size == max_ledges { return none }
+  @ledges.push(Ledge { span })
+  @ledges.size - 1
+}
+
+pub fn Waterfall.move_ledge(edit self, index: Size, span: Span) { @ledges[index].span = span }
+
+// The water that was on the ledge falls from where it was.
+pub fn Waterfall.remove_ledge(edit self, index: Size) {
+  @ledges.remove(index).spill(edit @drops, edit @dice)
+}
