@@ -1,0 +1,44 @@
+import test_tabs { BrowserTab, TestColor, css, open_blank_tab, open_tab, wait }
+
+with test_tabs
+
+// In this window a meter is five pixels.
+fn open_world() -> BrowserTab {
+  tab = open_blank_tab()
+  tab.add_gpu()
+  tab.resize(960, 525)
+  tab.set_frame_rate(10)
+  tab.visit("/")
+  watch(tab, 0s)
+  tab
+}
+
+// Drawing is slow in a test, so only the last frames are drawn.
+fn watch(tab: BrowserTab, time: Duration) {
+  tab.set_gpu_drawing(false)
+  wait(time)
+  tab.set_gpu_drawing(true)
+  wait(200ms)
+}
+
+// x and y are in the world's meters.
+fn color_at(tab: BrowserTab, x: F64, y: F64) -> TestColor {
+  tab.color_at(css("canvas"), 480.0 + x * 5.0, (y + 2.0) * 5.0)
+}
+
+fn is_blue(color: TestColor) -> Bool { color.b > color.r + 30 }
+
+fn is_orange(color: TestColor) -> Bool { color.r > color.g + 20 and color.g > color.b + 10 }
+
+test "the first screen shows a cliff in the desert" {
+  set_time_limit(2m)
+  tab = open_world()
+  expect is_blue(color_at(tab, -70.0, 5.0))
+  expect is_orange(color_at(tab, 45.0, 30.0))
+  expect color_at(tab, 0.0, 60.0).r < 110
+  expect is_orange(color_at(tab, -70.0, 95.0))
+}
+
+test "a browser without WebGPU is told so" {
+  expect open_tab("/").is_visible("This page needs WebGPU.")
+}
