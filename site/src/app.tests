@@ -26,6 +26,16 @@ fn color_at(tab: BrowserTab, x: F64, y: F64) -> TestColor {
   tab.color_at(css("canvas"), 480.0 + x * 5.0, (y + 2.0) * 5.0)
 }
 
+// The mean color of a patch four meters wide, for things that are made of specks.
+fn color_around(tab: BrowserTab, x: F64, y: F64) -> TestColor {
+  colors = List.filled_by(16, k => color_at(tab, x + F64(k) / 4.0 - 2.0, y + F64(k % 3 - 1)))
+  TestColor {
+    r: colors.sum(c => c.r) / 16,
+    g: colors.sum(c => c.g) / 16,
+    b: colors.sum(c => c.b) / 16,
+  }
+}
+
 fn is_blue(color: TestColor) -> Bool { color.b > color.r + 30 }
 
 fn is_orange(color: TestColor) -> Bool { color.r > color.g + 20 and color.g > color.b + 10 }
@@ -37,6 +47,16 @@ test "the first screen shows a cliff in the desert" {
   expect is_orange(color_at(tab, 45.0, 30.0))
   expect color_at(tab, 0.0, 60.0).r < 110
   expect is_orange(color_at(tab, -70.0, 95.0))
+}
+
+test "the river falls as a veil, which vanishes before the ground" {
+  set_time_limit(2m)
+  tab = open_world()
+  (high, low) = (color_around(tab, 5.0, 27.0), color_around(tab, 5.0, 70.0))
+  watch(tab, 6s)
+  expect is_blue(color_at(tab, 0.0, 15.6))
+  expect color_around(tab, 5.0, 27.0).b > high.b + 30
+  expect color_around(tab, 5.0, 70.0).b < low.b + 8
 }
 
 test "a browser without WebGPU is told so" {

@@ -1,4 +1,5 @@
 // The whole world as plain values. The files in scene/ draw it.
+import ./air { Wind }
 import ./daylight { Light }
 import ./drops { ticks_a_second }
 import ./waterfall { Waterfall }
@@ -11,7 +12,15 @@ fn World.seconds(self) -> F64 { F64(@ticks) / F64(ticks_a_second) }
 
 pub fn World.light(self) -> Light { Light.at(@seconds()) }
 
+// A light breeze that comes and goes, from either side.
+fn World.wind(self) -> Wind {
+  ((@seconds() * 0.21).sin() * 1300.0 + (@seconds() * 0.67).sin() * 700.0).to_int_clamped(
+    -2000,
+    2000,
+  )
+}
+
 pub fn World.step(edit self) {
   @ticks += 1
-  @waterfall.step(0)
+  @waterfall.step(@wind())
 }

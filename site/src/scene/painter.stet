@@ -1,13 +1,15 @@
 // Draws the world from far to near. A Painter holds all that's kept on the GPU and nothing else, so
 // if the GPU is lost, a new one carries on with the same world.
 import browser
-import graphics { Extent, Frame, RenderPass }
-import shading { Camera2d, Rgb, Vec2, black, exp, transparent, vec2 }
+import gpu
+import graphics { Blend, Extent, Frame, RenderPass }
+import shading { Camera2d, Quad, Rgb, Rgba, Vec2, black, exp, transparent, vec2 }
 import ../camera
 import ../world { World }
 import ./cliff { Cliff }
 import ./desert
-import ./shapes { area }
+import ./river { Brink }
+import ./spray { Streak }
 
 pub type Painter { cliff: Cliff }
 
@@ -15,13 +17,15 @@ pub fn Painter.new() -> Painter { Painter { cliff: Cliff(1) } }
 
 pub fn Painter.draw(edit self, canvas: HTMLCanvasElement, world: World) {
   framed = camera.framing(F32(canvas.width) / F32(canvas.height))
-  detail = cliff_detail(F32(canvas.width) / framed.size.x)
+  pixel_size = framed.size.x / F32(canvas.width)
+  detail = cliff_detail(pixel_size)
   if detail > @cliff.width() { @cliff = Cliff(detail) }
 
   var frame = Frame(canvas)
   scene = frame.render_to_texture(frame.width, frame.height, transparent, (edit pass) => {
     pass.camera = framed
     @draw_land(edit pass, world)
+    draw_water(edit pass, world, pixel_size)
   })
 
   frame.render_to_screen(
@@ -31,27 +35,45 @@ pub fn Painter.draw(edit self, canvas: HTMLCanvasElement, world: World) {
 }
 
 // This goes up in large steps, so that the cliff isn't drawn again at each frame of a resize.
-fn cliff_detail(pixels_per_meter: F32) -> Extent {
-  (cliff.bounds.size.x * pixels_per_meter / 512).ceil().to_int_clamped(1, 6) * 512
+fn cliff_detail(pixel_size: F32) -> Extent {
+  (cliff.bounds.size.x / pixel_size / 512).ceil().to_int_clamped(1, 6) * 512
 }
 
 fn Painter.draw_land(self, edit pass: RenderPass, world: World) {
   (light, framed) = (world.light(), pass.camera)
   pass.fill(pixel => desert.backdrop(pixel.position_2d(), light))
-  pass.draw_quads(
-    area(cliff.bounds),
-    :alpha,
-    quad => quad,
-    (pixel, _) => @cliff.color_at(pixel.position_2d(), light),
-  )
+  paint(edit pass, river.bounds, :alpha, at => river.plateau(at, light))
+  paint(edit pass, cliff.bounds, :alpha, at => @cliff.color_at(at, light))
 
   sand = Camera2d { top_left: vec2(framed.top_left.x, desert.sand_level - 1), size: framed.size }
-  pass.draw_quads(
-    area(sand),
-    :alpha,
-    quad => quad,
-    (pixel, _) => desert.dunes(pixel.position_2d(), light),
-  )
+  paint(edit pass, sand, :alpha, at => desert.dunes(at, light))
+}
+
+fn draw_water(edit pass: RenderPass, world: World, pixel_size: F32) {
+  (light, brink) = (world.light(), Brink(world.waterfall.lip))
+  paint(edit pass, river.bounds, :alpha, at => brink.color_at(at, light))
+
+  streaks = gpu.Buffer.of(world.waterfall.drops.map(Streak.new))
+  for k in 0..spray.beads_per_drop {
+    number = F32(k)
+    pass.draw_quads(
+      streaks,
+      :alpha,
+      streak => streak.bead(number).quad(pixel_size),
+      (pixel, streak) => streak.bead(number).color_at(pixel, pixel_size, light),
+    )
+  }
+}
+
+// Colors one rectangle of the world.
+inline fn paint(
+  edit pass: RenderPass,
+  bounds: Camera2d,
+  blend: Blend,
+  color: pure fn(Vec2) -> Rgba?,
+) {
+  area = gpu.Buffer.of([Quad.rectangle(bounds.top_left + bounds.size / 2, bounds.size, 0)])
+  pass.draw_quads(area, blend, quad => quad, (pixel, _) => color(pixel.position_2d()))
 }
 
 // Darkens the corners, and lets bright colors fade gently to white.

@@ -1,6 +1,5 @@
 // Patterns and outlines that the shaders share.
-import gpu
-import shading { Camera2d, Quad, Vec2, fract, noise, saturate, vec2, vec3 }
+import shading { Vec2, fract, noise, saturate, vec2, vec3 }
 
 // A number from 0.0 to 1.0 that looks random. It takes floats, since Ints are slow on a GPU.
 pub fn hash(a: F32, b: F32) -> F32 {
@@ -17,7 +16,7 @@ pub fn billows(at: Vec2) -> F32 {
 // How much of a pixel a shape covers, if the pixel is `inside` meters within its outline.
 pub fn coverage(inside: F32) -> F32 { saturate(inside / 0.14 + 0.5) }
 
-// One quad, for a shader that only has to color this part of the world.
-pub fn area(bounds: Camera2d) -> gpu.Buffer<Quad> {
-  gpu.Buffer.of([Quad.rectangle(bounds.top_left + bounds.size / 2, bounds.size, 0)])
+pub fn distance_to_line(at: Vec2, from: Vec2, to: Vec2) -> F32 {
+  along = saturate((at - from).dot(to - from) / max((to - from).length_squared(), 1e-6))
+  (at - from.mix(to, along)).length()
 }

@@ -1,0 +1,61 @@
+// The falling drops, each of which is drawn as the streak that it would leave in a photograph.
+import graphics { Fragment }
+import shading { Quad, Rgb, Rgba, Vec2, direction, rgb, saturate, sin, smoothstep, vec2 }
+import ../camera { meters }
+import ../daylight { Light }
+import ../drops { Drop }
+import ./shapes { distance_to_line, hash }
+
+// Each drop is drawn this many times, as itself and as fainter beads around it, so that a few
+// thousand drops look like a waterfall.
+pub const beads_per_drop = 4
+
+// `size` is 1.0 for the largest drops that a ledge pours, and `look` is random.
+pub data Streak { at: Vec2, velocity: Vec2, size: F32, look: F32 }
+
+pub fn Streak.new(drop: Drop) -> Streak {
+  Streak {
+    at: vec2(meters(drop.x), meters(drop.y)),
+    velocity: vec2(meters(drop.speed_x), meters(drop.speed_y)),
+    size: F32(drop.width()) / 25,
+    look: F32(drop.look),
+  }
+}
+
+pub fn white_water(light: Light) -> Rgb {
+  light.on(rgb(0.8, 0.95, 1.05), 0.6) + rgb(0.12, 0.2, 0.25)
+}
+
+pub fn Streak.bead(self, number: F32) -> Streak {
+  luck = hash(@look, number)
+  scatter = direction(luck * 90) * (min(number, 1) * @velocity.length() * (1.25 - @size) * 0.09)
+  Streak {
+    ..self,
+    at: @at + scatter - @velocity * (number * luck * 0.025),
+    size: @size / (1 + number * 0.35),
+    look: luck,
+  }
+}
+
+// A slow drop has only just begun to fall, so its tail is kept from reaching above where it
+// started.
+fn Streak.tail(self) -> Vec2 {
+  seconds = min(@size * 0.42, @velocity.y.abs() * 0.04)
+  @at - @velocity * seconds - vec2(0, 0.05)
+}
+
+fn Streak.radius(self) -> F32 { 0.04 + @size * 0.1 + @size.powi(3) * 0.26 }
+
+pub fn Streak.quad(self, pixel_size: F32) -> Quad {
+  Quad.stroke(@tail(), @at, max(@radius(), pixel_size))
+}
+
+pub fn Streak.color_at(self, pixel: Fragment, pixel_size: F32, light: Light) -> Rgba {
+  // A streak that's thinner than a pixel is drawn fainter instead, so that it doesn't flicker.
+  radius = max(@radius(), pixel_size)
+  core = smoothstep(radius, 0, distance_to_line(pixel.position_2d(), @tail(), @at))
+  glint = saturate(sin(light.time * 7 + @look * 200)).powi(24)
+  tint = rgb(1, 1, 1).mix(rgb(0.12, 0.5, 0.75), saturate(@look * (0.6 + @size)))
+  opacity = core * pixel.uv.x * (0.2 + @size * 0.6) * @radius() / radius
+  (white_water(light) * (tint + glint * 1.5)).with_alpha(saturate(opacity))
+}
