@@ -1,0 +1,110 @@
+// What pressing, dragging and letting go do to the cliff. Sizes are in millimeters.
+import ./lip { SlotIndex }
+import ./span { Point, Span, is_on_cliff }
+import ./waterfall { Waterfall }
+
+// How near the pointer has to be to take hold of something.
+const reach = 2000
+
+const chips_per_blow = 4
+const ticks_per_chip = 5
+
+pub type Tool = shape | mend
+
+// What's under the pointer.
+pub type Target =
+  | nothing
+  | bare_rock
+  | lip_slot(SlotIndex)
+  | ledge(Size)
+  | ledge_end(Size, other_end: Point)
+
+type Grip =
+  | empty
+  | on_lip(Tool, ticks: Size)
+  | placing(Size, pressed_at: Point)
+  | stretching(Size, anchor: Point)
+  | carrying(Size, from: Span, pressed_at: Point)
+
+pub type Hand { pub readonly at: Point? = none, grip: Grip = :empty }
+
+pub fn Hand.new() -> Hand { Hand {} }
+
+pub fn Hand.is_pressed(self) -> Bool { @grip is not :empty }
+
+pub fn Hand.target(self, waterfall: Waterfall) -> Target {
+  match @grip {
+    :placing(index, _) | :stretching(index, _) | :carrying(index, _, _) => :ledge(index)
+    else => @at.map(at => target_at(at, waterfall)) else :nothing
+  }
+}
+
+fn target_at(at: Point, waterfall: Waterfall) -> Target {
+  for index, ledge in reverse waterfall.ledges {
+    (left, right) = (ledge.span.left, ledge.span.right)
+    x = at.x.clamp(left.x, right.x)
+    if not is_near(at, Point { x, y: ledge.span.y_at(x) }) { continue }
+    handle = min(reach, ledge.span.width() / 4)
+    if x < left.x + handle { return :ledge_end(index, right) }
+    if x > right.x - handle { return :ledge_end(index, left) }
+    return :ledge(index)
+  }
+
+  if is_on_cliff(at) { return :bare_rock }
+  if (at.y - lip.level).abs() <= 6000 and lip.slot_at(at.x) is some(slot) { return :lip_slot(slot) }
+  :nothing
+}
+
+fn is_near(a: Point, b: Point) -> Bool { (a.x - b.x).abs() <= reach and (a.y - b.y).abs() <= reach }
+
+pub fn Hand.press(edit self, at: Point, tool: Tool, edit waterfall: Waterfall) {
+  (@at, @grip) = (at, :empty)
+  match target_at(at, waterfall) {
+    :lip_slot(slot) => {
+      for _ in 0..chips_per_blow { work_lip(slot, tool, edit waterfall) }
+      @grip = :on_lip(tool, 0)
+    }
+    :ledge(index) | :ledge_end(index, _) if tool == :mend => waterfall.remove_ledge(index)
+    :ledge(index) => @grip = :carrying(index, waterfall.ledges[index].span, at)
+    :ledge_end(index, other_end) => @grip = :stretching(index, other_end)
+    :bare_rock if tool == :shape => {
+      if waterfall.add_ledge(span_around(at)) is some(index) { @grip = :placing(index, at) }
+    }
+    else => {}
+  }
+}
+
+// A tap leaves a ledge that leans away from the middle of the cliff, where the far gardens are.
+fn span_around(at: Point) -> Span {
+  tilt = if at.x < 0 { -700 } else { 700 }
+  Span(Point { x: at.x - 4500, y: at.y - tilt }, Point { x: at.x + 4500, y: at.y + tilt })
+}
+
+fn work_lip(slot: SlotIndex, tool: Tool, edit waterfall: Waterfall) {
+  if tool == :shape { waterfall.chip_lip(slot) } else { waterfall.mend_lip(slot) }
+}
+
+pub fn Hand.move_to(edit self, at: Point, edit waterfall: Waterfall) {
+  @at = at
+  if @grip is :placing(index, pressed_at) and not is_near(at, pressed_at) {
+    @grip = :stretching(index, pressed_at)
+  }
+
+  match @grip {
+    :stretching(index, anchor) => waterfall.move_ledge(index, Span(anchor, at))
+    :carrying(index, from, pressed_at) =>
+      waterfall.move_ledge(index, from.shifted(at.x - pressed_at.x, at.y - pressed_at.y))
+    else => {}
+  }
+}
+
+pub fn Hand.release(edit self) { @grip = :empty }
+
+// Call this at each tick, so that a hand that's held on the lip goes on working.
+pub fn Hand.step(edit self, edit waterfall: Waterfall) {
+  :on_lip(tool, ticks) = @grip else return
+  @grip = :on_lip(tool, ticks + 1)
+  if (ticks + 1) % ticks_per_chip == 0 and @target(waterfall) is :lip_slot(slot) {
+    work_lip(slot, tool, edit waterfall)
+  }
+}
