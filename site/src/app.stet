@@ -1,59 +1,52 @@
-// The page: it steps the world 60 times a second, and draws it on each frame.
+// The page: a canvas that fills the window, with the controls laid over it.
 import browser
-import gpu
-import graphics
-import ./drops { ticks_a_second }
-import ./scene/painter { Painter }
-import ./world { World }
-
-const tick_ms = 1000.0 / F64(ticks_a_second)
-
-var screen: HTMLCanvasElement? = none
-var has_gpu: Bool? = none
-
-// A browser may take its GPU away, as after a long sleep, and then have none for a while.
-task find_gpu {
-  loop {
-    @has_gpu = await gpu.start()
-    if @has_gpu == true {
-      await gpu.lost()
-      @has_gpu = none
-    }
-
-    await sleep(2s)
-  }
-}
-
-var world = World(1)
-
-task play {
-  run while @has_gpu == true and @screen is some(canvas)
-
-  var painter = Painter()
-  var last_frame = await Window.next_frame(), unspent = tick_ms / 4.0
-  loop {
-    now = await Window.next_frame()
-
-    // Ticks are all the same length. A hidden tab gets no frames, so the gap is limited.
-    unspent = min(unspent + now - last_frame, 6.25 * tick_ms)
-    last_frame = now
-    while unspent >= tick_ms {
-      @world.step()
-      unspent -= tick_ms
-    }
-
-    graphics.resize_to_display(canvas)
-    painter.draw(canvas, @world)
-  }
-}
+import shading { vec2 }
+import ./camera
+import ./hand { Tool }
+import ./play
+import ./span { Point }
 
 view Page() {
   <main>
-    <canvas
-      role="img"
-      aria-label="A thin river falls from a desert cliff."
-      on.mount={@screen = element}
-    ></canvas>
-    if @has_gpu == false { <p>"This page needs WebGPU."</p> }
+    <Scene tool={:shape}/>
+    if play.has_gpu == false { <p>"This page needs WebGPU."</p> }
   </main>
+}
+
+fn point_of(event: PointerEvent) -> Point {
+  size = vec2(F32(max(event.width, 1.0)), F32(max(event.height, 1.0)))
+  camera.point_under(vec2(F32(event.x), F32(event.y)) / size, size.x / size.y)
+}
+
+view Scene(tool: Tool) {
+  // There's one hand, so while a finger is down the others are ignored.
+  var held_by: Int? = none
+
+  fn press(event: PointerEvent) {
+    if @held_by is some(id) and id != event.id { return }
+    @held_by = event.id
+    play.send(:press(point_of(event), if event.button == 2 { :mend } else { tool }))
+  }
+
+  fn follow(event: PointerEvent) {
+    if (@held_by else event.id) == event.id { play.send(:point(point_of(event))) }
+  }
+
+  fn lift(event: PointerEvent) {
+    if @held_by != event.id { return }
+    @held_by = none
+    play.send(if event.touch { :leave } else { :release })
+  }
+
+  <canvas
+    role="img"
+    aria-label="A thin river falls from a desert cliff. Press the lip to chip a notch, and drag on the cliff to lay a ledge."
+    on.mount={await play.run(element)}
+    on.pointerdown={press(event)}
+    on.pointermove={follow(event)}
+    on.pointerup={lift(event)}
+    on.pointercancel={lift(event)}
+    on.pointerleave={if @held_by is none { play.send(:leave) }}
+    on.contextmenu={event.prevent_default()}
+  ></canvas>
 }

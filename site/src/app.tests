@@ -36,6 +36,22 @@ fn color_around(tab: BrowserTab, x: F64, y: F64) -> TestColor {
   }
 }
 
+fn point_at(tab: BrowserTab, x: F64, y: F64) {
+  tab.point_at(css("canvas"), 480.0 + x * 5.0, (y + 2.0) * 5.0)
+}
+
+// Holds the pointer down for a second, and then drags it.
+fn drag(tab: BrowserTab, from: (F64, F64), to: (F64, F64)) {
+  tab.set_gpu_drawing(false)
+  point_at(tab, from.0, from.1)
+  tab.pointer_down()
+  wait(1s)
+  point_at(tab, to.0, to.1)
+  tab.pointer_up()
+}
+
+fn hold(tab: BrowserTab, x: F64, y: F64) { drag(tab, (x, y), (x, y)) }
+
 fn is_blue(color: TestColor) -> Bool { color.b > color.r + 30 }
 
 fn is_orange(color: TestColor) -> Bool { color.r > color.g + 20 and color.g > color.b + 10 }
@@ -57,6 +73,22 @@ test "the river falls as a veil, which vanishes before the ground" {
   expect is_blue(color_at(tab, 0.0, 15.6))
   expect color_around(tab, 5.0, 27.0).b > high.b + 30
   expect color_around(tab, 5.0, 70.0).b < low.b + 8
+}
+
+test "a notch makes a stream, which a ledge carries aside" {
+  set_time_limit(3m)
+  tab = open_world()
+  hold(tab, 6.0, 17.0)
+  drag(tab, (2.0, 30.0), (18.0, 34.0))
+  watch(tab, 6s)
+  expect color_at(tab, 6.0, 19.0).b > 170 and color_at(tab, -6.0, 19.0).b < 130
+  expect color_at(tab, 6.0, 25.0).b > 170 and color_at(tab, 6.0, 40.0).b < 130
+  expect is_orange(color_at(tab, 12.0, 32.8)) and color_at(tab, 12.0, 32.2).b > 170
+
+  // The ledge outlasts the GPU.
+  tab.lose_gpu(missing_for: 1s)
+  wait(2500ms)
+  expect is_orange(color_at(tab, 12.0, 32.8)) and is_orange(color_at(tab, 45.0, 30.0))
 }
 
 test "a browser without WebGPU is told so" {

@@ -12,3 +12,10 @@ pub fn framing(aspect: F32) -> Camera2d {
   size = vec2(aspect, 1) * max(105, 108 / aspect)
   Camera2d { top_left: vec2(size.x / -2, -2 - (size.y - 105) * 0.6), size }
 }
+
+// `uv` runs from (0, 0) to (1, 1) across the window.
+pub fn point_under(uv: Vec2, aspect: F32) -> Point {
+  framed = framing(aspect)
+  at = (framed.top_left + uv * framed.size) * 1000
+  Point { x: at.x.to_int_clamped(-100_000, 100_000), y: at.y.to_int_clamped(0, 100_000) }
+}

@@ -19,6 +19,10 @@ pub type Target =
   | ledge(Size)
   | ledge_end(Size, other_end: Point)
 
+pub fn Target.ledge_index(self) -> Size? {
+  if self is :ledge(index) | :ledge_end(index, _) { index } else { none }
+}
+
 type Grip =
   | empty
   | on_lip(Tool, ticks: Size)

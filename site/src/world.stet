@@ -2,9 +2,18 @@
 import ./air { Wind }
 import ./daylight { Light }
 import ./drops { ticks_a_second }
+import ./hand { Hand, Tool }
+import ./span { Point }
 import ./waterfall { Waterfall }
 
-pub type World { pub waterfall: Waterfall, ticks: Size = 0 }
+// Something that the player does.
+pub type Move = point(Point) | press(Point, Tool) | release | leave
+
+pub type World {
+  pub readonly waterfall: Waterfall,
+  pub readonly hand: Hand = Hand(),
+  ticks: Size = 0,
+}
 
 pub fn World.new(seed: u32) -> World { World { waterfall: Waterfall(seed) } }
 
@@ -20,7 +29,17 @@ fn World.wind(self) -> Wind {
   )
 }
 
+pub fn World.apply(edit self, move: Move) {
+  match move {
+    :point(at) => @hand.move_to(at, edit @waterfall)
+    :press(at, tool) => @hand.press(at, tool, edit @waterfall)
+    :release => @hand.release()
+    :leave => @hand = Hand()
+  }
+}
+
 pub fn World.step(edit self) {
   @ticks += 1
+  @hand.step(edit @waterfall)
   @waterfall.step(@wind())
 }

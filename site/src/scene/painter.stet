@@ -5,10 +5,12 @@ import gpu
 import graphics { Blend, Extent, Frame, RenderPass }
 import shading { Camera2d, Quad, Rgb, Rgba, Vec2, black, exp, transparent, vec2 }
 import ../camera
+import ../lip
 import ../world { World }
 import ./cliff { Cliff }
 import ./desert
 import ./river { Brink }
+import ./slabs { Slab }
 import ./spray { Streak }
 
 pub type Painter { cliff: Cliff }
@@ -25,6 +27,7 @@ pub fn Painter.draw(edit self, canvas: HTMLCanvasElement, world: World) {
   scene = frame.render_to_texture(frame.width, frame.height, transparent, (edit pass) => {
     pass.camera = framed
     @draw_land(edit pass, world)
+    draw_ledges(edit pass, world)
     draw_water(edit pass, world, pixel_size)
   })
 
@@ -49,9 +52,25 @@ fn Painter.draw_land(self, edit pass: RenderPass, world: World) {
   paint(edit pass, sand, :alpha, at => desert.dunes(at, light))
 }
 
+fn draw_ledges(edit pass: RenderPass, world: World) {
+  (light, ledges) = (world.light(), world.waterfall.ledges)
+  pointed_at = world.hand.target(world.waterfall).ledge_index()
+  slabs = gpu.Buffer.of(List.filled_by(ledges.size, k => Slab(ledges[k], pointed_at == k)))
+  pass.draw_quads(
+    slabs,
+    :premultiplied,
+    slab => slab.quad(),
+    (pixel, slab) => slab.color_at(pixel.position_2d(), light),
+  )
+}
+
 fn draw_water(edit pass: RenderPass, world: World, pixel_size: F32) {
   (light, brink) = (world.light(), Brink(world.waterfall.lip))
   paint(edit pass, river.bounds, :alpha, at => brink.color_at(at, light))
+  if world.hand.target(world.waterfall) is :lip_slot(slot) {
+    x = camera.meters(lip.middle_of(slot))
+    paint(edit pass, river.bounds, :alpha, at => river.chisel_mark(at, x))
+  }
 
   streaks = gpu.Buffer.of(world.waterfall.drops.map(Streak.new))
   for k in 0..spray.beads_per_drop {

@@ -76,3 +76,9 @@ pub fn Brink.color_at(self, at: Vec2, light: Light) -> Rgba {
   within_banks = smoothstep(1, 0.75 + nearness(at) * 0.24, abs(across)) * coverage(at.y - horizon)
   calm.mix(spray.white_water(light), foam).with_alpha(fringe * within_banks)
 }
+
+// A wedge that hovers over the slot that a press would chip.
+pub fn chisel_mark(at: Vec2, x: F32) -> Rgba {
+  inside = min(at.y - lip_level + 3, (lip_level - 0.4 - at.y) * 0.45 - abs(at.x - x))
+  rgb(0.1, 0.04, 0.02).mix(rgb(2.5, 1.7, 0.6), coverage(inside - 0.18)).with_alpha(coverage(inside))
+}

@@ -1,5 +1,5 @@
 // Patterns and outlines that the shaders share.
-import shading { Vec2, fract, noise, saturate, vec2, vec3 }
+import shading { Rgba, Vec2, fract, noise, saturate, vec2, vec3 }
 
 // A number from 0.0 to 1.0 that looks random. It takes floats, since Ints are slow on a GPU.
 pub fn hash(a: F32, b: F32) -> F32 {
@@ -20,3 +20,6 @@ pub fn distance_to_line(at: Vec2, from: Vec2, to: Vec2) -> F32 {
   along = saturate((at - from).dot(to - from) / max((to - from).length_squared(), 1e-6))
   (at - from.mix(to, along)).length()
 }
+
+// Lays one premultiplied color on another.
+pub fn over(top: Rgba, bottom: Rgba) -> Rgba { top + bottom * (1 - top.a) }

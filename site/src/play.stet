@@ -1,0 +1,61 @@
+// The running game. It passes the player's moves to the world, steps it 60 times a second, and
+// draws it on each frame.
+import browser
+import gpu
+import graphics
+import ./drops { ticks_a_second }
+import ./scene/painter { Painter }
+import ./world { Move, World }
+
+const tick_ms = 1000.0 / F64(ticks_a_second)
+
+pub var has_gpu: Bool? = none
+var moves: List<Move> = []
+
+pub fn send(move: Move) {
+  if @has_gpu == true { @moves.push(move) }
+}
+
+// A browser may take its GPU away, as after a long sleep, and then have none for a while.
+task find_gpu {
+  loop {
+    @has_gpu = await gpu.start()
+    if @has_gpu == true {
+      await gpu.lost()
+      @has_gpu = none
+    }
+
+    await sleep(2s)
+  }
+}
+
+// The world isn't in a var, since the page would then search all of its drops for changes.
+pub fn run(canvas: HTMLCanvasElement) {
+  var world = World(1)
+  loop {
+    _ = await Window.next_frame()
+    if @has_gpu == true { await run_on_gpu(edit world, canvas) }
+  }
+}
+
+// Returns if the GPU is lost.
+fn run_on_gpu(edit world: World, canvas: HTMLCanvasElement) {
+  var painter = Painter()
+  var last_frame = await Window.next_frame(), unspent = tick_ms / 4.0
+  loop {
+    now = await Window.next_frame()
+    if @has_gpu != true { return }
+
+    // Ticks are all the same length. A hidden tab gets no frames, so the gap is limited.
+    unspent = min(unspent + now - last_frame, 6.25 * tick_ms)
+    last_frame = now
+    for move in replace(edit @moves, []) { world.apply(move) }
+    while unspent >= tick_ms {
+      world.step()
+      unspent -= tick_ms
+    }
+
+    graphics.resize_to_display(canvas)
+    painter.draw(canvas, world)
+  }
+}
