@@ -65,14 +65,20 @@ test "the first screen shows a cliff in the desert" {
   expect is_orange(color_at(tab, -70.0, 95.0))
 }
 
-test "the river falls as a veil, which vanishes before the ground" {
-  set_time_limit(2m)
+test "the river falls as a veil, which vanishes into a rainbow" {
+  set_time_limit(4m)
   tab = open_world()
   (high, low) = (color_around(tab, 5.0, 27.0), color_around(tab, 5.0, 70.0))
   watch(tab, 6s)
   expect is_blue(color_at(tab, 0.0, 15.6))
   expect color_around(tab, 5.0, 27.0).b > high.b + 30
   expect color_around(tab, 5.0, 70.0).b < low.b + 8
+
+  // A rainbow hangs in the mist with red on the outside, and stops where the mist does.
+  (outer, middle, inner) =
+    (color_around(tab, 6.0, 40.0), color_around(tab, 6.0, 42.0), color_around(tab, 6.0, 44.0))
+  expect outer.r > outer.b + 20 and middle.g > middle.r + 20 and inner.b > inner.g + 20
+  for k in 0..9 { expect color_at(tab, -24.0 - F64(k), 70.0).g < 90 }
 }
 
 test "a notch makes a stream, which a ledge carries aside" {

@@ -4,7 +4,12 @@ import ./daylight { Light }
 import ./drops { ticks_a_second }
 import ./hand { Hand, Tool }
 import ./span { Point }
+import ./traces { Traces }
 import ./waterfall { Waterfall }
+
+// Things that change slowly aren't worked out at every tick.
+const ticks_per_slow_step = 3
+const slow_step_seconds = F32(ticks_per_slow_step) / F32(ticks_a_second)
 
 // Something that the player does.
 pub type Move = point(Point) | press(Point, Tool) | release | leave
@@ -12,6 +17,7 @@ pub type Move = point(Point) | press(Point, Tool) | release | leave
 pub type World {
   pub readonly waterfall: Waterfall,
   pub readonly hand: Hand = Hand(),
+  pub readonly traces: Traces = Traces(),
   ticks: Size = 0,
 }
 
@@ -42,4 +48,5 @@ pub fn World.step(edit self) {
   @ticks += 1
   @hand.step(edit @waterfall)
   @waterfall.step(@wind())
+  if @ticks % ticks_per_slow_step == 0 { @traces.follow(@waterfall, slow_step_seconds) }
 }

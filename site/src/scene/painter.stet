@@ -2,20 +2,26 @@
 // if the GPU is lost, a new one carries on with the same world.
 import browser
 import gpu
-import graphics { Blend, Extent, Frame, RenderPass }
+import graphics { Blend, Extent, Frame, Grid, RenderPass }
 import shading { Camera2d, Quad, Rgb, Rgba, Vec2, black, exp, transparent, vec2 }
+import ../air
 import ../camera
 import ../lip
+import ../traces { Trace }
 import ../world { World }
 import ./cliff { Cliff }
 import ./desert
+import ./mist { Haze }
 import ./river { Brink }
+import ./shapes { over }
 import ./slabs { Slab }
 import ./spray { Streak }
 
-pub type Painter { cliff: Cliff }
+pub type Painter { cliff: Cliff, traces: Grid<Trace> }
 
-pub fn Painter.new() -> Painter { Painter { cliff: Cliff(1) } }
+pub fn Painter.new() -> Painter {
+  Painter { cliff: Cliff(1), traces: Grid.filled(air.columns, air.rows, Trace {}) }
+}
 
 pub fn Painter.draw(edit self, canvas: HTMLCanvasElement, world: World) {
   framed = camera.framing(F32(canvas.width) / F32(canvas.height))
@@ -23,12 +29,14 @@ pub fn Painter.draw(edit self, canvas: HTMLCanvasElement, world: World) {
   detail = cliff_detail(pixel_size)
   if detail > @cliff.width() { @cliff = Cliff(detail) }
 
+  @traces.cells = gpu.Buffer.of(world.traces.cells)
   var frame = Frame(canvas)
+  haze = Haze(edit frame, @traces)
   scene = frame.render_to_texture(frame.width, frame.height, transparent, (edit pass) => {
     pass.camera = framed
-    @draw_land(edit pass, world)
+    @draw_land(edit pass, world, haze)
     draw_ledges(edit pass, world)
-    draw_water(edit pass, world, pixel_size)
+    draw_water(edit pass, world, haze, pixel_size)
   })
 
   frame.render_to_screen(
@@ -42,11 +50,14 @@ fn cliff_detail(pixel_size: F32) -> Extent {
   (cliff.bounds.size.x / pixel_size / 512).ceil().to_int_clamped(1, 6) * 512
 }
 
-fn Painter.draw_land(self, edit pass: RenderPass, world: World) {
+fn Painter.draw_land(self, edit pass: RenderPass, world: World, haze: Haze) {
   (light, framed) = (world.light(), pass.camera)
   pass.fill(pixel => desert.backdrop(pixel.position_2d(), light))
   paint(edit pass, river.bounds, :alpha, at => river.plateau(at, light))
-  paint(edit pass, cliff.bounds, :alpha, at => @cliff.color_at(at, light))
+  paint(edit pass, cliff.bounds, :alpha, at => {
+    dry = try @cliff.color_at(at, light)
+    over(haze.wet_rock(at, light), dry).rgb().with_alpha(dry.a)
+  })
 
   sand = Camera2d { top_left: vec2(framed.top_left.x, desert.sand_level - 1), size: framed.size }
   paint(edit pass, sand, :alpha, at => desert.dunes(at, light))
@@ -64,7 +75,7 @@ fn draw_ledges(edit pass: RenderPass, world: World) {
   )
 }
 
-fn draw_water(edit pass: RenderPass, world: World, pixel_size: F32) {
+fn draw_water(edit pass: RenderPass, world: World, haze: Haze, pixel_size: F32) {
   (light, brink) = (world.light(), Brink(world.waterfall.lip))
   paint(edit pass, river.bounds, :alpha, at => brink.color_at(at, light))
   if world.hand.target(world.waterfall) is :lip_slot(slot) {
@@ -72,6 +83,7 @@ fn draw_water(edit pass: RenderPass, world: World, pixel_size: F32) {
     paint(edit pass, river.bounds, :alpha, at => river.chisel_mark(at, x))
   }
 
+  paint(edit pass, mist.bounds, :premultiplied, at => haze.clouds(at, light))
   streaks = gpu.Buffer.of(world.waterfall.drops.map(Streak.new))
   for k in 0..spray.beads_per_drop {
     number = F32(k)
@@ -82,6 +94,8 @@ fn draw_water(edit pass: RenderPass, world: World, pixel_size: F32) {
       (pixel, streak) => streak.bead(number).color_at(pixel, pixel_size, light),
     )
   }
+
+  paint(edit pass, mist.bounds, :premultiplied, at => haze.rainbow(at, light))
 }
 
 // Colors one rectangle of the world.

@@ -28,7 +28,8 @@ pub fn white_water(light: Light) -> Rgb {
 
 pub fn Streak.bead(self, number: F32) -> Streak {
   luck = hash(@look, number)
-  scatter = direction(luck * 90) * (min(number, 1) * @velocity.length() * (1.25 - @size) * 0.09)
+  scatter = direction(luck * 90)
+    * (min(number, 1) * @velocity.length() * (0.035 + (1 - @size).powi(2) * 0.3))
   Streak {
     ..self,
     at: @at + scatter - @velocity * (number * luck * 0.025),
@@ -40,7 +41,7 @@ pub fn Streak.bead(self, number: F32) -> Streak {
 // A slow drop has only just begun to fall, so its tail is kept from reaching above where it
 // started.
 fn Streak.tail(self) -> Vec2 {
-  seconds = min(@size * 0.42, @velocity.y.abs() * 0.04)
+  seconds = min(@size * (0.15 + @size * 0.3), @velocity.y.abs() * 0.04)
   @at - @velocity * seconds - vec2(0, 0.05)
 }
 
@@ -56,6 +57,6 @@ pub fn Streak.color_at(self, pixel: Fragment, pixel_size: F32, light: Light) -> 
   core = smoothstep(radius, 0, distance_to_line(pixel.position_2d(), @tail(), @at))
   glint = saturate(sin(light.time * 7 + @look * 200)).powi(24)
   tint = rgb(1, 1, 1).mix(rgb(0.12, 0.5, 0.75), saturate(@look * (0.6 + @size)))
-  opacity = core * pixel.uv.x * (0.2 + @size * 0.6) * @radius() / radius
+  opacity = core * pixel.uv.x * (0.1 + @size * 0.7) * @radius() / radius
   (white_water(light) * (tint + glint * 1.5)).with_alpha(saturate(opacity))
 }
