@@ -2,7 +2,9 @@
 import ./air { Wind }
 import ./daylight { Light }
 import ./drops { ticks_a_second }
+import ./gardens { Gardens }
 import ./hand { Hand, Tool }
+import ./layouts
 import ./span { Point }
 import ./traces { Traces }
 import ./waterfall { Waterfall }
@@ -12,12 +14,13 @@ const ticks_per_slow_step = 3
 const slow_step_seconds = F32(ticks_per_slow_step) / F32(ticks_a_second)
 
 // Something that the player does.
-pub type Move = point(Point) | press(Point, Tool) | release | leave
+pub type Move = point(Point) | press(Point, Tool) | release | leave | clear | build_cascade
 
 pub type World {
   pub readonly waterfall: Waterfall,
   pub readonly hand: Hand = Hand(),
   pub readonly traces: Traces = Traces(),
+  pub readonly gardens: Gardens = Gardens(),
   ticks: Size = 0,
 }
 
@@ -41,12 +44,20 @@ pub fn World.apply(edit self, move: Move) {
     :press(at, tool) => @hand.press(at, tool, edit @waterfall)
     :release => @hand.release()
     :leave => @hand = Hand()
+    :clear => layouts.clear(edit @waterfall)
+    :build_cascade => layouts.build_cascade(edit @waterfall)
   }
+
+  // Any ledge that the hand was holding has gone.
+  if move is :clear | :build_cascade { @hand.release() }
 }
 
 pub fn World.step(edit self) {
   @ticks += 1
   @hand.step(edit @waterfall)
   @waterfall.step(@wind())
-  if @ticks % ticks_per_slow_step == 0 { @traces.follow(@waterfall, slow_step_seconds) }
+  if @ticks % ticks_per_slow_step == 0 {
+    @traces.follow(@waterfall, slow_step_seconds)
+    @gardens.grow(@waterfall.deliveries, slow_step_seconds)
+  }
 }

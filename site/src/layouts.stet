@@ -1,0 +1,41 @@
+// Whole designs for the cliff.
+import ./lip { SlotIndex, max_depth, slot_count }
+import ./span { Point, Span }
+import ./waterfall { Waterfall }
+
+// Mends the lip and removes every ledge.
+pub fn clear(edit waterfall: Waterfall) {
+  for index in reverse 0..waterfall.ledges.size { waterfall.remove_ledge(index) }
+  for slot in 0..slot_count {
+    for _ in 0..max_depth { waterfall.mend_lip(slot) }
+  }
+}
+
+const cascade_notches: List<SlotIndex> = [4, 25]
+
+// The x and y of each ledge's two ends, in tenths of a meter.
+const cascade_ledges: List<(Int, Int, Int, Int)> = [
+  (-230, 322, -100, 320),
+  (-340, 450, -210, 430),
+  (-420, 581, -310, 580),
+  (-130, 500, -50, 500),
+  (-190, 670, -130, 682),
+  (-70, 660, -10, 672),
+  (125, 300, 220, 315),
+  (180, 440, 330, 446),
+  (300, 590, 420, 590),
+  (120, 645, 200, 630),
+]
+
+// One way to bring all of the gardens into bloom.
+pub fn build_cascade(edit waterfall: Waterfall) {
+  clear(edit waterfall)
+  for slot in cascade_notches {
+    for _ in 0..max_depth { waterfall.chip_lip(slot) }
+  }
+
+  for (left_x, left_y, right_x, right_y) in cascade_ledges {
+    left = Point { x: left_x * 100, y: left_y * 100 }
+    _ = waterfall.add_ledge(Span(left, Point { x: right_x * 100, y: right_y * 100 }))
+  }
+}
