@@ -10,7 +10,7 @@ pub const cell_size = 2000
 pub const left_edge = -64_000
 
 // A cell with this many microliters of vapor takes no more from a drop.
-const saturation = 42_000
+const saturation = 39_000
 
 pub type Cell = Int where 0 <= it < cell_count
 

@@ -57,7 +57,7 @@ fn seep(edit film: Film, from: Int, to: Int, ticks_to_cross: Int) {
 
 // Drops start clear of the end, so that they don't land on the ledge that they've just left.
 fn spout_beyond(end: Point, side: Int) -> Spout {
-  Spout { x: end.x + side * 250, y: end.y, spread: 200, speed_x: side * 1200, usual_volume: 11_000 }
+  Spout { x: end.x + side * 250, y: end.y, spread: 200, speed_x: side * 1200, usual_volume: 14_000 }
 }
 
 // The rock is hot, so a long ledge isn't a free way to carry water.

@@ -14,9 +14,9 @@ pub const max_ledges = 14
 // The air moves slowly, so it's only moved at every fourth tick.
 const ticks_per_drift = 4
 
-pub data Splash { at: Point, volume: Int }
+// A drop with fewer microliters than this lands without a splash.
+const least_to_splash = 1500
 
-// `splashes` says where drops landed in the latest tick, and is only for drawing.
 pub type Waterfall {
   pub readonly lip: Lip = Lip(),
   pub readonly ledges: List<Ledge> = [],
@@ -24,7 +24,6 @@ pub type Waterfall {
   pub readonly air: Air = Air(),
   pub readonly deliveries: Deliveries = Deliveries(),
   pub readonly supplied: Size = 0,
-  pub readonly splashes: List<Splash> = [],
   dice: Dice,
 }
   // Falling water, vapor and delivered water always add up to what the river supplied.
@@ -68,14 +67,13 @@ fn Waterfall.pour(edit self) {
   }
 }
 
-// Each drop moves, and then either lands or loses some of itself to the air.
+// Each drop moves, and whatever doesn't land loses some of itself to the air.
 fn Waterfall.fly(edit self, wind: Wind) {
-  // No drop divides here, and none is left under the ground.
+  // The drops get no more numerous here, and none is left under the ground.
   claim @drops.size <= (old @drops).size
   claim every drop in @drops { drop.y < ground.level_at(drop.x) }
   claim @supplied == old @supplied
 
-  @splashes.clear()
   var aloft = List<Drop>()
   for i, before in @drops {
     invariant falling_water(@lip, @ledges, aloft)
@@ -86,34 +84,50 @@ fn Waterfall.fly(edit self, wind: Wind) {
 
     var drop = copy before
     drop.fall(wind, edit @dice)
-    if land(before, drop, edit @ledges, edit @deliveries) {
-      @splashes.push(Splash { at: Point { x: drop.x, y: drop.y }, volume: drop.volume })
-    } else if dried(drop, edit @air, edit @dice) is some(rest) {
-      aloft.push(rest)
-    }
+    airborne = landed(before, drop, edit @ledges, edit @deliveries, edit @dice) else continue
+    if dried(airborne, edit @air, edit @dice) is some(rest) { aloft.push(rest) }
   }
 
   @drops = aloft
 }
 
-// Gives the drop to the ledge or the ground that it has just reached, and says whether there was
-// one.
-fn land(before: Drop, drop: Drop, edit ledges: List<Ledge>, edit deliveries: Deliveries) -> Bool {
-  spec landed = if result { drop.volume } else { 0 }
-  claim on_ledges(ledges) + deliveries.total()
-    == on_ledges(old ledges) + (old deliveries).total() + landed
+// Gives a drop that has just moved to any ledge or ground that it has reached, and returns the part
+// that's still in the air.
+fn landed(
+  before: Drop,
+  drop: Drop,
+  edit ledges: List<Ledge>,
+  edit deliveries: Deliveries,
+  edit dice: Dice,
+) -> Drop? {
+  claim on_ledges(ledges) + deliveries.total() + (result?.volume else 0)
+    == on_ledges(old ledges) + (old deliveries).total() + drop.volume
   claim ledges.size == (old ledges).size
-  claim result or drop.y < ground.level_at(drop.x)
+  claim if result is some(rest) { rest.y < ground.level_at(rest.x) }
 
   (from, to) = (Point { x: before.x, y: before.y }, Point { x: drop.x, y: drop.y })
-  if ledges.find_where(ledge => ledge.span.stops(from, to)) is some(hit) {
-    ledges[hit].gather(drop.x, drop.volume)
-    return true
+  splashed = if drop.volume < least_to_splash { 0 } else { drop.volume / 50 }
+  ground_level = ground.level_at(drop.x)
+  if drop.y >= ground_level {
+    deliveries.receive(drop.x, drop.volume - splashed)
+    return splash(drop, splashed, ground_level, edit dice)
   }
 
-  if drop.y < ground.level_at(drop.x) { return false }
-  deliveries.receive(drop.x, drop.volume)
-  true
+  hit = ledges.find_where(ledge => ledge.span.stops(from, to)) else return drop
+  ledges[hit].gather(drop.x, drop.volume - splashed)
+  splash(drop, splashed, ledges[hit].span.y_at(drop.x), edit dice)
+}
+
+// The droplet that leaps up from where a drop struck a surface.
+fn splash(drop: Drop, volume: Int, surface_y: Int, edit dice: Dice) -> Drop? {
+  if volume == 0 { return none }
+  Drop {
+    ..drop,
+    y: surface_y - 1,
+    speed_x: dice.within(7000),
+    speed_y: -2000 - dice.below(6000),
+    volume,
+  }
 }
 
 // What's left of the drop after the air has taken its share.

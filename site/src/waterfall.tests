@@ -77,3 +77,11 @@ test "no drop slips through a ledge, however it's tilted" {
   run_for(edit waterfall, 3)
   expect not waterfall.drops.any(drop => drop.x.abs() < 6000 and drop.y > span.y_at(drop.x))
 }
+
+test "a stream throws up fine droplets where it strikes a ledge" {
+  var waterfall = terraced()
+  run_for(edit waterfall, 2)
+  rising = waterfall.drops.filter(drop => drop.speed_y < 0)
+  expect rising.size > 10
+  expect rising.all(drop => drop.volume < 600 and 28_000 < drop.y < 32_000)
+}
