@@ -83,7 +83,12 @@ fn draw_water(edit pass: RenderPass, world: World, haze: Haze, pixel_size: F32) 
     paint(edit pass, river.bounds, :alpha, at => river.chisel_mark(at, x))
   }
 
-  paint(edit pass, mist.bounds, :premultiplied, at => haze.clouds(at, light))
+  paint(
+    edit pass,
+    mist.bounds,
+    :premultiplied,
+    at => over(haze.threads(at, light), haze.clouds(at, light)),
+  )
   streaks = gpu.Buffer.of(world.waterfall.drops.map(Streak.new))
   for k in 0..spray.beads_per_drop {
     number = F32(k)
