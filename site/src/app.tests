@@ -36,6 +36,15 @@ fn color_around(tab: BrowserTab, x: F64, y: F64) -> TestColor {
   }
 }
 
+// Whether any pixel in a row that's ten meters wide has such a color.
+fn row_has(tab: BrowserTab, x: F64, y: F64, is_wanted: fn(TestColor) -> Bool) -> Bool {
+  for k in -25..25 {
+    if is_wanted(color_at(tab, x + F64(k) / 5.0, y)) { return true }
+  }
+
+  false
+}
+
 fn point_at(tab: BrowserTab, x: F64, y: F64) {
   tab.point_at(css("canvas"), 480.0 + x * 5.0, (y + 2.0) * 5.0)
 }
@@ -51,6 +60,10 @@ fn drag(tab: BrowserTab, from: (F64, F64), to: (F64, F64)) {
 }
 
 fn hold(tab: BrowserTab, x: F64, y: F64) { drag(tab, (x, y), (x, y)) }
+
+fn is_green(color: TestColor) -> Bool { color.g > color.r + 10 and color.g > color.b + 10 }
+
+fn is_yellow(color: TestColor) -> Bool { color.g > 190 and color.r > color.b + 110 }
 
 fn is_blue(color: TestColor) -> Bool { color.b > color.r + 30 }
 
@@ -95,6 +108,18 @@ test "a notch makes a stream, which a ledge carries aside" {
   tab.lose_gpu(missing_for: 1s)
   wait(2500ms)
   expect is_orange(color_at(tab, 12.0, 32.8)) and is_orange(color_at(tab, 45.0, 30.0))
+}
+
+test "the garden under a stream turns green, and the others stay dry" {
+  set_time_limit(5m)
+  tab = open_world()
+  expect not row_has(tab, 15.0, 79.5, is_yellow)
+  hold(tab, 15.0, 17.0)
+  watch(tab, 25s)
+  expect row_has(tab, 15.0, 79.5, is_yellow)
+  expect row_has(tab, 15.0, 82.4, is_green) and is_green(color_around(tab, 15.0, 90.0))
+  expect not row_has(tab, -15.0, 82.4, is_green) and is_orange(color_around(tab, -15.0, 90.0))
+  expect is_orange(color_at(tab, -30.0, 82.3)) and color_at(tab, -30.0, 87.5).r < 60
 }
 
 test "a browser without WebGPU is told so" {

@@ -4,11 +4,12 @@ import shading { mix, saturate, smoothstep }
 import ./air { cell_at, cell_count }
 import ./waterfall { Waterfall }
 
-// A drop with fewer microliters than this counts as mist.
+// A drop with fewer microliters than these counts as mist, or else as spray.
 const mist_volume = 500
+const spray_volume = 2400
 
 // `damp` and `moss` run from 0.0 to 1.0. `mist` is how many fine drops the cell usually has, and
-// `spray` is the milliliters in its other drops.
+// `spray` is the milliliters of spray in it.
 pub data Trace { damp: F32 = 0, mist: F32 = 0, spray: F32 = 0, moss: F32 = 0 }
 pub Trace is vector
 
@@ -29,7 +30,7 @@ pub fn Traces.follow(edit self, waterfall: Waterfall, seconds: F32) {
     edit trace = @cells[cell_at(drop.x, drop.y)]
     if drop.volume < mist_volume {
       trace.mist += seconds
-    } else {
+    } else if drop.volume < spray_volume {
       trace.spray += F32(drop.volume) / 1000 * seconds * 3
     }
   }

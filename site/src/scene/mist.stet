@@ -49,6 +49,8 @@ fn blurred(traces: Grid<Trace>, uv: Vec2, radius: F32) -> Trace {
 
 fn Haze.at(self, at: Vec2) -> Rgba { @texture.sample((at - bounds.top_left) / bounds.size) }
 
+pub fn Haze.moss(self, at: Vec2) -> F32 { @at(at).b }
+
 // This and the colors below are premultiplied.
 pub fn Haze.wet_rock(self, at: Vec2, light: Light) -> Rgba {
   here = @at(at)
@@ -59,7 +61,7 @@ pub fn Haze.wet_rock(self, at: Vec2, light: Light) -> Rgba {
 
   // Moss takes hold along the cracks first, and hangs down from them.
   foothold = billows(at * vec2(0.22, 0.42)) + noise(at * vec2(2.6, 0.5)) * 0.14
-  cover = smoothstep(0, 0.07, foothold - 1 + here.b * 0.47) * saturate(here.b * 5)
+  cover = smoothstep(0, 0.07, foothold - 1 + here.b.sqrt() * 0.47) * saturate(here.b * 5)
   top_side = saturate(0.4 + (foothold - billows((at - vec2(0, 0.7)) * vec2(0.22, 0.42)) - 0.07) * 4)
   moss =
     rgb(0.008, 0.04, 0.025).mix(rgb(0.08, 0.2, 0.025), top_side * (0.3 + noise(at * 3.3) * 0.9))
@@ -82,7 +84,7 @@ pub fn Haze.threads(self, at: Vec2, light: Light) -> Rgba {
 
   along = fallen.sqrt() * 0.45 - light.time
   silk = noise(vec2(at.x * 0.8, along * 0.7)) * 0.5 + noise(vec2(at.x * 3.1, along * 1.5)) * 0.5
-  thickness = smoothstep(0, 9, crowding) * saturate(fallen) * (0.03 + silk.powi(3) * 0.7)
+  thickness = smoothstep(0.3, 8, crowding) * saturate(fallen) * (0.03 + silk.powi(3) * 0.7)
   (spray.white_water(light) * rgb(0.65, 0.85, 1)).opaque() * thickness
 }
 

@@ -12,15 +12,22 @@ import ../world { World }
 import ./cliff { Cliff }
 import ./desert
 import ./mist { Haze }
+import ./plants
 import ./river { Brink }
 import ./shapes { over }
 import ./slabs { Slab }
 import ./spray { Streak }
+import ./sprig { Sprig, growth_of }
+import ./terraces
 
-pub type Painter { cliff: Cliff, traces: Grid<Trace> }
+pub type Painter { cliff: Cliff, traces: Grid<Trace>, sprigs: gpu.Buffer<Sprig> }
 
 pub fn Painter.new() -> Painter {
-  Painter { cliff: Cliff(1), traces: Grid.filled(air.columns, air.rows, Trace {}) }
+  Painter {
+    cliff: Cliff(1),
+    traces: Grid.filled(air.columns, air.rows, Trace {}),
+    sprigs: gpu.Buffer.of(plants.all_sprigs()),
+  }
 }
 
 pub fn Painter.draw(edit self, canvas: HTMLCanvasElement, world: World) {
@@ -35,7 +42,8 @@ pub fn Painter.draw(edit self, canvas: HTMLCanvasElement, world: World) {
   scene = frame.render_to_texture(frame.width, frame.height, transparent, (edit pass) => {
     pass.camera = framed
     @draw_land(edit pass, world, haze)
-    draw_ledges(edit pass, world)
+    @draw_gardens(edit pass, world)
+    draw_ledges(edit pass, world, haze)
     draw_water(edit pass, world, haze, pixel_size)
   })
 
@@ -63,7 +71,30 @@ fn Painter.draw_land(self, edit pass: RenderPass, world: World, haze: Haze) {
   paint(edit pass, sand, :alpha, at => desert.dunes(at, light))
 }
 
-fn draw_ledges(edit pass: RenderPass, world: World) {
+fn Painter.draw_gardens(self, edit pass: RenderPass, world: World) {
+  (light, growth) = (world.light(), growth_of(world.gardens))
+  walls = gpu.Buffer.of(terraces.all(world.gardens))
+  pass.draw_quads(
+    walls,
+    :premultiplied,
+    terrace => terrace.quad(),
+    (pixel, terrace) => terrace.meadow(pixel.position_2d(), light),
+  )
+  pass.draw_quads(
+    walls,
+    :premultiplied,
+    terrace => terrace.quad(),
+    (pixel, terrace) => terrace.color_at(pixel.position_2d(), light),
+  )
+  pass.draw_quads(
+    @sprigs,
+    :alpha,
+    sprig => sprig.quad(growth[sprig.garden], light.time),
+    (pixel, sprig) => sprig.color_at(pixel, growth[sprig.garden], light),
+  )
+}
+
+fn draw_ledges(edit pass: RenderPass, world: World, haze: Haze) {
   (light, ledges) = (world.light(), world.waterfall.ledges)
   pointed_at = world.hand.target(world.waterfall).ledge_index()
   slabs = gpu.Buffer.of(List.filled_by(ledges.size, k => Slab(ledges[k], pointed_at == k)))
@@ -71,7 +102,11 @@ fn draw_ledges(edit pass: RenderPass, world: World) {
     slabs,
     :premultiplied,
     slab => slab.quad(),
-    (pixel, slab) => slab.color_at(pixel.position_2d(), light),
+    (pixel, slab) => slab.color_at(
+      pixel.position_2d(),
+      haze.moss(pixel.position_2d()).sqrt(),
+      light,
+    ),
   )
 }
 

@@ -1,11 +1,11 @@
 // The ledges, as slabs of pale stone with water running along their tops.
 import shading {
-  Quad, Rgba, Vec2, abs, floor, fract, noise, rgb, saturate, smoothstep, vec2, white,
+  Quad, Rgba, Vec2, abs, floor, fract, noise, rgb, saturate, sin, smoothstep, vec2, white,
 }
 import ../camera { place_of }
 import ../daylight { Light }
 import ../ledge { Ledge, part_count }
-import ./shapes { coverage, over }
+import ./shapes { coverage, hash, over }
 import ./spray
 
 // `film` has the liters on each part that are running left (x) and right (y).
@@ -38,14 +38,27 @@ fn Slab.local(self, at: Vec2) -> Vec2 {
 }
 
 // The result is premultiplied.
-pub fn Slab.color_at(self, at: Vec2, light: Light) -> Rgba {
-  over(@handles(at), over(@water(at, light), over(@stone(at, light), @shadow(at, light))))
+pub fn Slab.color_at(self, at: Vec2, moss: F32, light: Light) -> Rgba {
+  beneath = over(@ferns(at, moss, light), @shadow(at, light))
+  over(@handles(at), over(@water(at, light), over(@stone(at, light), beneath)))
 }
 
 fn Slab.shadow(self, at: Vec2, light: Light) -> Rgba {
   on = @local(at + vec2(light.toward_sun.x * @local(at).y * 0.4, 0))
   length = 5 * saturate(on.x * (1 - on.x) * 4).sqrt()
   rgb(0, 0, 0).with_alpha(smoothstep(length, length * 0.3 - 0.3, on.y) * coverage(on.y) * 0.6)
+}
+
+// Ferns trail from a ledge where the rock has long been damp.
+fn Slab.ferns(self, at: Vec2, moss: F32, light: Light) -> Rgba {
+  on = @local(at)
+  across = (at.x - @left.x + sin(light.time * 1.3 + at.x * 0.5) * on.y * 0.05) * 1.9
+  luck = hash(floor(across), 11)
+  length = moss * (2.5 + luck * luck * 3.4) * smoothstep(0, 0.12, on.x * (1 - on.x))
+  leaflets = 0.3 + sin(on.y * 13 + luck * 50) * 0.17
+  inside = leaflets * saturate((length - on.y) * 0.8) - abs(fract(across) - 0.5)
+  color = rgb(0.015, 0.09, 0.03).mix(rgb(0.13, 0.33, 0.04), saturate(on.y * 0.2) * fract(luck * 9))
+  light.on(color, 0.35).opaque() * (saturate(inside * 7) * coverage(on.y - 0.3))
 }
 
 fn Slab.stone(self, at: Vec2, light: Light) -> Rgba {
@@ -57,7 +70,7 @@ fn Slab.stone(self, at: Vec2, light: Light) -> Rgba {
   // The top course juts out into the sun, over a rough bracket.
   top_course = coverage(0.55 + noise(vec2(x, 7)) * 0.2 - on.y)
   facets = smoothstep(0.4, 0.6, noise(vec2(x * 1.1 + (on.x - 0.5) * on.y * 2, on.y * 0.7)))
-  color = rgb(0.4, 0.15, 0.07).mix(rgb(0.66, 0.36, 0.17), top_course)
+  color = rgb(0.34, 0.115, 0.05).mix(rgb(0.62, 0.28, 0.11), top_course)
     * (0.85 + noise(vec2(x, on.y * 6)) * 0.25)
   lit = light.on(color, top_course * 0.35 + facets * 0.22)
   lit.opaque() * coverage(min(min(on.y, thickness - on.y), from_end))
