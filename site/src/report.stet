@@ -1,0 +1,73 @@
+// The figures and the advice that the page shows.
+import ./ground { Garden }
+import ./waterfall { Waterfall, max_ledges }
+import ./world { World }
+
+const microliters_per_deciliter = 100_000
+
+// In deciliters. The parts are rounded so that the figures on the page add up too.
+pub data Balance { falling: Int, vapor: Int, delivered: Int, supplied: Int }
+
+pub fn Balance.new(water: Waterfall) -> Balance {
+  claim result.falling + result.vapor + result.delivered == result.supplied
+  claim result.supplied == water.supplied / 100_000
+  claim result.delivered == water.deliveries.total() / 100_000
+  claim 0 <= result.vapor - water.air.total() / 100_000 <= 1
+
+  delivered = water.deliveries.to_gardens.sum() + water.deliveries.to_sand
+  vapor = water.air.cells.sum() + water.air.blown_away
+  falling = water.lip.hanging.sum()
+    + water.lip.brimming
+    + water.ledges.sum(ledge => ledge.leftward.sum() + ledge.rightward.sum())
+    + water.drops.sum(drop => drop.volume)
+
+  Balance {
+    falling: deciliters(delivered + vapor + falling) - deciliters(delivered + vapor),
+    vapor: deciliters(delivered + vapor) - deciliters(delivered),
+    delivered: deciliters(delivered),
+    supplied: deciliters(water.supplied),
+  }
+}
+
+fn deciliters(microliters: Int) -> Int { microliters / microliters_per_deciliter }
+
+// `watered` is the percentage of its thirst that the garden is getting, up to 100.
+pub data Plot { key garden: Garden, watered: Int, is_in_bloom: Bool }
+
+pub data Report { balance: Balance, plots: List<Plot>, ledges_left: Int, has_notch: Bool }
+
+pub fn Report.new(world: World) -> Report {
+  plots = Garden.all.map(garden => {
+    bed = world.gardens.bed(garden)
+    Plot {
+      garden,
+      watered: (bed.inflow * 100).to_int_clamped(0, 100),
+      is_in_bloom: bed.is_in_bloom(),
+    }
+  })
+
+  Report {
+    balance: Balance(world.waterfall),
+    plots,
+    ledges_left: max_ledges - world.waterfall.ledges.size,
+    has_notch: world.waterfall.lip.depths.any(depth => depth > 0),
+  }
+}
+
+pub fn Report.blooming(self) -> Int { @plots.count(plot => plot.is_in_bloom) }
+
+pub fn Report.is_untouched(self) -> Bool { not @has_notch and @ledges_left == max_ledges }
+
+pub fn Report.advice(self) -> Str {
+  advice_for(@has_notch, max_ledges - @ledges_left, @blooming())
+}
+
+table advice_for(has_notch: Bool, ledges: Int, blooming: Int) -> Str {
+  false | 0                    | _ => "The river turns to vapor before it lands. Press and hold on the lip to chip a notch."
+  _     | _                    | 7 => "The whole oasis is in bloom. Stay for the fireflies, or try it with fewer ledges."
+  _     | 0                    | _ => "Large drops fall fast, and shatter. Drag across the cliff to lay a ledge that gathers the spray."
+  _     | waterfall.max_ledges | _ => "That's the last ledge. Move one by its middle, or take it back with Mend."
+  _     | 1..=2                | _ => "A ledge pours from its low end. Drag its ends to aim it, and catch the stream again before it breaks."
+  _     | 3..=5                | _ => "A level ledge pours from both ends, and a slight tilt shares the water unevenly."
+  _     | _                    | _ => "Thin streams dry fastest. Keep the water together in its own damp air, and split it low."
+}
