@@ -1,15 +1,36 @@
 // The page: a canvas that fills the window, with the controls laid over it.
 import browser
 import shading { vec2 }
+import widgets/dialog
+import widgets/toasts
+import widgets/tooltips
 import ./camera
+import ./controls { Toolbar }
+import ./ground { garden_count }
 import ./hand { Tool }
+import ./panels { Journal, Signposts }
 import ./play
 import ./span { Point }
 
+task celebrate {
+  run while play.report.blooming() == garden_count
+
+  toasts.show("All seven gardens are in bloom.", kind: :success)
+}
+
 view Page() {
-  <main>
-    <Scene tool={:shape}/>
-    if play.has_gpu == false { <p>"This page needs WebGPU."</p> }
+  <main class="dark" on.keydown={controls.press_key(event)}>
+    <Scene tool={controls.tool}/>
+    if play.has_gpu == false {
+      <p class="notice glass">"This page needs WebGPU."</p>
+    } else {
+      <Journal report={play.report}/>
+      <Signposts report={play.report}/>
+      <Toolbar/>
+    }
+    <dialog.ConfirmDialog/>
+    <toasts.ToastList/>
+    <tooltips.Tooltips/>
   </main>
 }
 

@@ -120,6 +120,42 @@ test "the garden under a stream turns green, and the others stay dry" {
   expect row_has(tab, 15.0, 82.4, is_green) and is_green(color_around(tab, 15.0, 90.0))
   expect not row_has(tab, -15.0, 82.4, is_green) and is_orange(color_around(tab, -15.0, 90.0))
   expect is_orange(color_at(tab, -30.0, 82.3)) and color_at(tab, -30.0, 87.5).r < 60
+
+  expect tab.is_visible("1 of 7 in bloom") and tab.texts(css(".blooming")) == ["Sunflowers"]
+  expect tab.attribute(css(".blooming [role=meter]"), "aria-valuenow") == "100"
+  signpost = tab.bounding_box(css(".blooming"))
+  expect (signpost.x + signpost.width / 2.0 - 555.0).abs() < 1.0 and 452.0 < signpost.y < 462.0
+
+  // About 26 seconds have passed, at 1.2 liters a second.
+  expect tab.texts(css("dt")) == ["Falling", "Vapor", "Delivered", "River"]
+  figures =
+    tab.texts(css("dd")).filter_map(text => text.replace(".", "").replace(" L", "").to_int())
+  [falling, vapor, delivered, river] = figures else panic("a figure is missing")
+  expect falling + vapor + delivered == river and 305 < river < 320
+  expect 0 < falling < delivered < vapor
+}
+
+test "the toolbar builds the example, takes back a ledge and clears the cliff" {
+  set_time_limit(4m)
+  tab = open_world()
+  tab.set_gpu_drawing(false)
+  tab.click("Example")
+  wait(400ms)
+  expect tab.is_visible("4 ledges left")
+
+  tab.press("m")
+  expect tab.attribute("Mend", "aria-pressed") == "true"
+  hold(tab, -16.0, 32.0)
+  expect tab.is_visible("5 ledges left")
+
+  tab.click("Clear")
+  tab.click("Cancel")
+  wait(400ms)
+  expect tab.is_visible("5 ledges left")
+  tab.click("Clear")
+  tab.click("Give them up")
+  wait(400ms)
+  expect tab.is_visible("14 ledges left") and tab.has_text(css(".advice"), "chip a notch")
 }
 
 test "a browser without WebGPU is told so" {

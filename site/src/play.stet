@@ -4,12 +4,15 @@ import browser
 import gpu
 import graphics
 import ./drops { ticks_a_second }
+import ./report { Report }
 import ./scene/painter { Painter }
 import ./world { Move, World }
 
 const tick_ms = 1000.0 / F64(ticks_a_second)
+const report_interval_ms = 200.0
 
 pub var has_gpu: Bool? = none
+pub var report = Report(World(1))
 var moves: List<Move> = []
 
 pub fn send(move: Move) {
@@ -41,7 +44,7 @@ pub fn run(canvas: HTMLCanvasElement) {
 // Returns if the GPU is lost.
 fn run_on_gpu(edit world: World, canvas: HTMLCanvasElement) {
   var painter = Painter()
-  var last_frame = await Window.next_frame(), unspent = tick_ms / 4.0
+  var last_frame = await Window.next_frame(), last_report = 0.0, unspent = tick_ms / 4.0
   loop {
     now = await Window.next_frame()
     if @has_gpu != true { return }
@@ -55,6 +58,7 @@ fn run_on_gpu(edit world: World, canvas: HTMLCanvasElement) {
       unspent -= tick_ms
     }
 
+    if now - last_report >= report_interval_ms { (@report, last_report) = (Report(world), now) }
     graphics.resize_to_display(canvas)
     painter.draw(canvas, world)
   }

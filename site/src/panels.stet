@@ -1,0 +1,44 @@
+// The words and figures that are laid over the picture.
+import ./ground { garden_count }
+import ./report { Report }
+
+pub view Journal(report: Report) {
+  balance = report.balance
+
+  <aside class="journal glass">
+    <h1>"The Waterfall That Vanishes"</h1>
+    <p class="advice" role="status">{report.advice()}</p>
+    <dl class="balance">
+      <Amount label="Falling" deciliters={balance.falling}/>
+      <Amount label="Vapor" deciliters={balance.vapor}/>
+      <Amount label="Delivered" deciliters={balance.delivered}/>
+      <Amount label="River" deciliters={balance.supplied}/>
+    </dl>
+    <p class="score">
+      <span>"{report.blooming()} of {garden_count} in bloom"</span>
+      <span>"{report.ledges_left.with_noun("ledge", "ledges")} left"</span>
+    </p>
+  </aside>
+}
+
+view Amount(label: Str, deciliters: Int) {
+  <div><dt>{label}</dt><dd>"{(deciliters / 10).with_commas()}.{deciliters % 10} L"</dd></div>
+}
+
+// Each garden's name, over a gauge of how much of its thirst is being met.
+pub view Signposts(report: Report) {
+  <ul class="signposts">
+    for plot in report.plots {
+      <li class.blooming={plot.is_in_bloom}>
+        {plot.garden.title}
+        <div
+          role="meter"
+          aria-label="Water for the {plot.garden.name}"
+          aria-valuenow={plot.watered}
+        >
+          <div style.width="{plot.watered}%"></div>
+        </div>
+      </li>
+    }
+  </ul>
+}
