@@ -24,7 +24,7 @@ view Page() {
     if play.has_gpu == false {
       <p class="notice glass">"This page needs WebGPU."</p>
     } else {
-      <Journal report={play.report}/>
+      <Journal report={play.report} shows_air={play.shows_air}/>
       <Signposts report={play.report}/>
       <Toolbar/>
     }

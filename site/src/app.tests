@@ -158,6 +158,19 @@ test "the toolbar builds the example, takes back a ledge and clears the cliff" {
   expect tab.is_visible("14 ledges left") and tab.has_text(css(".advice"), "chip a notch")
 }
 
+test "Air charts the damp corridor, and reddens the drops that are about to break" {
+  set_time_limit(5m)
+  tab = open_world()
+  hold(tab, 0.0, 17.0)
+  tab.click("Air")
+  watch(tab, 7s)
+  expect tab.has_text(css(".advice"), "Blue air is damp")
+  expect row_has(tab, 2.0, 56.0, color => color.b > 110 and color.r < 70)
+  expect color_at(tab, -25.0, 56.0).b < 50
+  expect row_has(tab, 0.0, 35.0, color => color.r > color.b + 100)
+  expect not row_has(tab, 0.0, 21.0, color => color.r > color.b + 100)
+}
+
 test "a browser without WebGPU is told so" {
   expect open_tab("/").is_visible("This page needs WebGPU.")
 }

@@ -2,12 +2,17 @@
 import ./ground { garden_count }
 import ./report { Report }
 
-pub view Journal(report: Report) {
+const air_legend =
+  "Blue air is damp, and slows the drying. Drops turn red as they near the limit and shatter."
+
+pub view Journal(report: Report, shows_air: Bool) {
   balance = report.balance
 
   <aside class="journal glass">
     <h1>"The Waterfall That Vanishes"</h1>
-    <p class="advice" role="status">{report.advice()}</p>
+    <p class="advice" role="status">
+      {if shows_air { air_legend } else { report.advice() }}
+    </p>
     <dl class="balance">
       <Amount label="Falling" deciliters={balance.falling}/>
       <Amount label="Vapor" deciliters={balance.vapor}/>

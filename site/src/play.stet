@@ -13,7 +13,10 @@ const report_interval_ms = 200.0
 
 pub var has_gpu: Bool? = none
 pub var report = Report(World(1))
+pub var shows_air = false
 var moves: List<Move> = []
+
+pub fn toggle_air() { @shows_air = not @shows_air }
 
 pub fn send(move: Move) {
   if @has_gpu == true { @moves.push(move) }
@@ -60,6 +63,6 @@ fn run_on_gpu(edit world: World, canvas: HTMLCanvasElement) {
 
     if now - last_report >= report_interval_ms { (@report, last_report) = (Report(world), now) }
     graphics.resize_to_display(canvas)
-    painter.draw(canvas, world)
+    painter.draw(canvas, world, @shows_air)
   }
 }

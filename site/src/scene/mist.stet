@@ -1,15 +1,15 @@
 // The mist and its rainbow, and the wet, mossy rock behind them.
 import graphics { Frame, Grid, Texture }
 import shading {
-  Camera2d, Rgb, Rgba, Vec2, abs, direction, exp, noise, rgb, rgba, saturate, smoothstep,
-  transparent, vec2,
+  Camera2d, Rgb, Rgba, Vec2, abs, direction, exp, fract, noise, rgb, rgba, round, saturate,
+  smoothstep, transparent, vec2,
 }
 import ../air
 import ../camera { meters }
 import ../daylight { Light }
 import ../lip
 import ../traces { Trace }
-import ./shapes { billows, over }
+import ./shapes { billows, coverage, over }
 import ./spray
 
 pub const bounds = Camera2d {
@@ -68,7 +68,11 @@ pub fn Haze.wet_rock(self, at: Vec2, light: Light) -> Rgba {
   over(light.on(moss, 0.22).opaque() * cover, wet)
 }
 
-pub fn Haze.clouds(self, at: Vec2, light: Light) -> Rgba {
+pub fn Haze.mist(self, at: Vec2, light: Light) -> Rgba {
+  over(@rainbow(at, light), over(@threads(at, light), @clouds(at, light)))
+}
+
+fn Haze.clouds(self, at: Vec2, light: Light) -> Rgba {
   if @at(at).a + @at(at).g < 0.004 { return transparent }
 
   swirl = billows(vec2(at.x * 0.2 + noise(at * 0.1) * 1.5, at.y * 0.11 - light.time * 0.35))
@@ -78,7 +82,7 @@ pub fn Haze.clouds(self, at: Vec2, light: Light) -> Rgba {
 }
 
 // Where drops crowd together they blur into silky threads, which speed up as they fall.
-pub fn Haze.threads(self, at: Vec2, light: Light) -> Rgba {
+fn Haze.threads(self, at: Vec2, light: Light) -> Rgba {
   (crowding, fallen) = (@at(at).g, at.y - meters(lip.level))
   if crowding < 0.01 or fallen < 0 { return transparent }
 
@@ -88,9 +92,18 @@ pub fn Haze.threads(self, at: Vec2, light: Light) -> Rgba {
   (spray.white_water(light) * rgb(0.65, 0.85, 1)).opaque() * thickness
 }
 
+// A chart of the humidity, with a contour at every tenth, over a dimmed scene.
+pub fn Haze.chart(self, at: Vec2) -> Rgba {
+  damp = @at(at).r
+  slope = vec2(@at(at + vec2(0.5, 0)).r - damp, @at(at + vec2(0, 0.5)).r - damp).length() * 2
+  to_contour = abs(fract(damp * 10) - 0.5) / 10 / (slope + 0.0001)
+  shade = rgb(0, 0.1, 0.5).mix(rgb(0.02, 0.6, 0.5), damp) * (round(damp * 10) / 10).sqrt()
+  (shade + rgb(0.1, 0.45, 0.6) * coverage(0.07 - to_contour)).with_alpha(0.75)
+}
+
 // The bow is centered opposite the sun, so it sinks as the sun climbs. A fainter one with its
 // colors reversed lies outside it.
-pub fn Haze.rainbow(self, at: Vec2, light: Light) -> Rgba {
+fn Haze.rainbow(self, at: Vec2, light: Light) -> Rgba {
   center = vec2(light.toward_sun.x * -12, 64 + light.toward_sun.y.powi(2) * 32)
   radius = (at - center).length()
   colors = spectrum((radius - 36) / 3.6) + spectrum((48 - radius) / 4) * 0.09
@@ -100,7 +113,7 @@ pub fn Haze.rainbow(self, at: Vec2, light: Light) -> Rgba {
 
   // It also hides some of the white spray behind it, or its colors would wash out.
   brightness = saturate(colors.r + colors.g + colors.b)
-  (colors * 0.42 + brightness * 0.035).with_alpha(brightness * 0.35) * strength
+  (colors * 0.36 + brightness * 0.04).with_alpha(brightness * 0.35) * strength
 }
 
 // From violet at -1.0 to red at 1.0.

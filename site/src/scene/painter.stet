@@ -19,6 +19,7 @@ import ./slabs { Slab }
 import ./spray { Streak }
 import ./sprig { Sprig, growth_of }
 import ./terraces
+import ./wildlife
 
 pub type Painter { cliff: Cliff, traces: Grid<Trace>, sprigs: gpu.Buffer<Sprig> }
 
@@ -30,7 +31,9 @@ pub fn Painter.new() -> Painter {
   }
 }
 
-pub fn Painter.draw(edit self, canvas: HTMLCanvasElement, world: World) {
+// `shows_air` charts the humidity in place of the mist, and reddens the drops that are about to
+// break.
+pub fn Painter.draw(edit self, canvas: HTMLCanvasElement, world: World, shows_air: Bool) {
   framed = camera.framing(F32(canvas.width) / F32(canvas.height))
   pixel_size = framed.size.x / F32(canvas.width)
   detail = cliff_detail(pixel_size)
@@ -38,13 +41,23 @@ pub fn Painter.draw(edit self, canvas: HTMLCanvasElement, world: World) {
 
   @traces.cells = gpu.Buffer.of(world.traces.cells)
   var frame = Frame(canvas)
-  haze = Haze(edit frame, @traces)
+  (haze, light) = (Haze(edit frame, @traces), world.light())
   scene = frame.render_to_texture(frame.width, frame.height, transparent, (edit pass) => {
     pass.camera = framed
     @draw_land(edit pass, world, haze)
     @draw_gardens(edit pass, world)
+    if shows_air {
+      paint(edit pass, framed, :premultiplied, at => haze.chart(at))
+    }
+
     draw_ledges(edit pass, world, haze)
-    draw_water(edit pass, world, haze, pixel_size)
+    draw_river(edit pass, world)
+    draw_drops(edit pass, world, pixel_size, shows_air)
+    if not shows_air {
+      paint(edit pass, mist.bounds, :premultiplied, at => haze.mist(at, light))
+    }
+
+    draw_wildlife(edit pass, world)
   })
 
   frame.render_to_screen(
@@ -110,21 +123,18 @@ fn draw_ledges(edit pass: RenderPass, world: World, haze: Haze) {
   )
 }
 
-fn draw_water(edit pass: RenderPass, world: World, haze: Haze, pixel_size: F32) {
+fn draw_river(edit pass: RenderPass, world: World) {
   (light, brink) = (world.light(), Brink(world.waterfall.lip))
   paint(edit pass, river.bounds, :alpha, at => brink.color_at(at, light))
   if world.hand.target(world.waterfall) is :lip_slot(slot) {
     x = camera.meters(lip.middle_of(slot))
     paint(edit pass, river.bounds, :alpha, at => river.chisel_mark(at, x))
   }
+}
 
-  paint(
-    edit pass,
-    mist.bounds,
-    :premultiplied,
-    at => over(haze.threads(at, light), haze.clouds(at, light)),
-  )
-  streaks = gpu.Buffer.of(world.waterfall.drops.map(Streak.new))
+fn draw_drops(edit pass: RenderPass, world: World, pixel_size: F32, shows_strain: Bool) {
+  light = world.light()
+  streaks = gpu.Buffer.of(world.waterfall.drops.map(drop => Streak(drop, shows_strain)))
   for k in 0..spray.beads_per_drop {
     number = F32(k)
     pass.draw_quads(
@@ -134,8 +144,16 @@ fn draw_water(edit pass: RenderPass, world: World, haze: Haze, pixel_size: F32) 
       (pixel, streak) => streak.bead(number).color_at(pixel, pixel_size, light),
     )
   }
+}
 
-  paint(edit pass, mist.bounds, :premultiplied, at => haze.rainbow(at, light))
+fn draw_wildlife(edit pass: RenderPass, world: World) {
+  light = world.light()
+  pass.draw_quads(
+    gpu.Buffer.of(wildlife.creatures(world.gardens, light)),
+    :premultiplied,
+    creature => creature.quad(light.time),
+    (pixel, creature) => creature.color_at(pixel, light),
+  )
 }
 
 // Colors one rectangle of the world.

@@ -1,6 +1,7 @@
 // The falling drops, each of which is drawn as the streak that it would leave in a photograph.
 import graphics { Fragment }
 import shading { Quad, Rgb, Rgba, Vec2, direction, rgb, saturate, sin, smoothstep, vec2 }
+import ../breakup { limit, strain }
 import ../camera { meters }
 import ../daylight { Light }
 import ../drops { Drop }
@@ -10,15 +11,17 @@ import ./shapes { distance_to_line, hash }
 // thousand drops look like a waterfall.
 pub const beads_per_drop = 4
 
-// `size` is 1.0 for the largest drops that a ledge pours, and `look` is random.
-pub data Streak { at: Vec2, velocity: Vec2, size: F32, look: F32 }
+// `size` is 1.0 for the largest drops that a ledge pours, and `look` is random. `warning` rises to
+// 1.0 as the drop nears its breaking point, if that's being shown.
+pub data Streak { at: Vec2, velocity: Vec2, size: F32, look: F32, warning: F32 }
 
-pub fn Streak.new(drop: Drop) -> Streak {
+pub fn Streak.new(drop: Drop, shows_strain: Bool) -> Streak {
   Streak {
     at: vec2(meters(drop.x), meters(drop.y)),
     velocity: vec2(meters(drop.speed_x), meters(drop.speed_y)),
     size: F32(drop.width()) / 25,
     look: F32(drop.look),
+    warning: if shows_strain { smoothstep(0.4, 0.9, F32(strain(drop)) / F32(limit)) } else { 0 },
   }
 }
 
@@ -58,5 +61,6 @@ pub fn Streak.color_at(self, pixel: Fragment, pixel_size: F32, light: Light) -> 
   glint = saturate(sin(light.time * 7 + @look * 200)).powi(24)
   tint = rgb(1, 1, 1).mix(rgb(0.12, 0.5, 0.75), saturate(@look * (0.6 + @size)))
   opacity = core * pixel.uv.x * (0.1 + @size * 0.7) * @radius() / radius
-  (white_water(light) * (tint + glint * 1.5)).with_alpha(saturate(opacity))
+  (white_water(light) * (tint + glint * 1.5)).mix(rgb(1.8, 0.12, 0.01), @warning)
+    .with_alpha(saturate(opacity))
 }
