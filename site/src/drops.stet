@@ -36,7 +36,9 @@ pub fn limit_speed(speed: Int) -> Speed { speed.clamp(-max_speed, max_speed) }
 pub fn Drop.width(self) -> Width {
   claim result * result * result <= @volume < (result + 1) * (result + 1) * (result + 1)
 
+  // This is called for every drop at every tick, so it takes long strides first.
   var width: Width = 1
+  while (width + 4) * (width + 4) * (width + 4) <= @volume { width += 4 }
   while (width + 1) * (width + 1) * (width + 1) <= @volume { width += 1 }
   width
 }

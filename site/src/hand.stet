@@ -34,8 +34,6 @@ pub type Hand { pub readonly at: Point? = none, grip: Grip = :empty }
 
 pub fn Hand.new() -> Hand { Hand {} }
 
-pub fn Hand.is_pressed(self) -> Bool { @grip is not :empty }
-
 pub fn Hand.target(self, waterfall: Waterfall) -> Target {
   match @grip {
     :placing(index, _) | :stretching(index, _) | :carrying(index, _, _) => :ledge(index)

@@ -48,6 +48,9 @@ pub fn Waterfall.new(seed: u32) -> Waterfall {
 pub fn Waterfall.step(edit self, wind: Wind) {
   claim @supplied == old @supplied + river_flow
 
+  // Water that has been delivered is never taken back.
+  claim @deliveries.total() >= (old @deliveries).total()
+
   @pour()
   @fly(wind)
   breakup.shatter_strained(edit @drops, edit @dice)
@@ -73,6 +76,7 @@ fn Waterfall.fly(edit self, wind: Wind) {
   claim @drops.size <= (old @drops).size
   claim every drop in @drops { drop.y < ground.level_at(drop.x) }
   claim @supplied == old @supplied
+  claim @deliveries.total() >= (old @deliveries).total()
 
   var aloft = List<Drop>()
   for i, before in @drops {
@@ -104,8 +108,15 @@ fn landed(
     == on_ledges(old ledges) + (old deliveries).total() + drop.volume
   claim ledges.size == (old ledges).size
   claim if result is some(rest) { rest.y < ground.level_at(rest.x) }
+  claim deliveries.total() >= (old deliveries).total()
 
-  (from, to) = (Point { x: before.x, y: before.y }, Point { x: drop.x, y: drop.y })
+  // A drop that has touched nothing stays whole, and waters no garden.
+  spec is_above_ground = drop.y < ground.level_at(drop.x)
+  spec is_clear = every ledge in old ledges { not ledge.span.stops(place(before), place(drop)) }
+  claim if is_above_ground and is_clear { result == drop }
+  claim if is_above_ground { identical(deliveries, old deliveries) }
+
+  (from, to) = (place(before), place(drop))
   splashed = if drop.volume < least_to_splash { 0 } else { drop.volume / 50 }
   ground_level = ground.level_at(drop.x)
   if drop.y >= ground_level {
@@ -117,6 +128,8 @@ fn landed(
   ledges[hit].gather(drop.x, drop.volume - splashed)
   splash(drop, splashed, ledges[hit].span.y_at(drop.x), edit dice)
 }
+
+fn place(drop: Drop) -> Point { Point { x: drop.x, y: drop.y } }
 
 // The droplet that leaps up from where a drop struck a surface.
 fn splash(drop: Drop, volume: Int, surface_y: Int, edit dice: Dice) -> Drop? {
