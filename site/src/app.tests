@@ -75,7 +75,8 @@ test "the first screen shows a cliff in the desert" {
   expect is_blue(color_at(tab, -70.0, 5.0))
   expect is_orange(color_at(tab, 45.0, 30.0))
   expect color_at(tab, 0.0, 60.0).r < 110
-  expect is_orange(color_at(tab, -70.0, 95.0))
+  expect is_orange(color_at(tab, -70.0, 95.0)) and is_green(color_at(tab, -76.0, 95.0))
+  expect tab.has_text(css(".advice"), "chip a notch") and tab.is_visible("0 of 7 in bloom")
 }
 
 test "the river falls as a veil, which vanishes into a rainbow" {

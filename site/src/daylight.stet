@@ -1,7 +1,7 @@
 // The light at one moment of the day. The sun and the moon pass behind the viewer, from left to
 // right, which is where they have to be for a rainbow to show.
 import math { pi }
-import shading { Rgb, Vec3, cos, fract, rgb, sin, smoothstep, vec3 }
+import shading { Rgb, Vec3, cos, fract, gray, rgb, sin, smoothstep, vec3 }
 
 pub const day_seconds = 200.0
 const daytime_share: F32 = 0.74
@@ -55,7 +55,14 @@ pub fn Light.at(seconds: F64) -> Light {
 }
 
 // How a surface of this color looks when `exposure` of the sunlight reaches it.
-pub fn Light.on(self, color: Rgb, exposure: F32) -> Rgb { color * (@ambient + @sun * exposure) }
+pub fn Light.on(self, color: Rgb, exposure: F32) -> Rgb {
+  @as_seen(color) * (@ambient + @sun * exposure)
+}
+
+// The eye loses most of its sense of color at night. Without this, moonlit red rock looks like mud.
+pub fn Light.as_seen(self, color: Rgb) -> Rgb {
+  color.mix(gray(color.r * 0.2 + color.g * 0.4 + color.b * 0.3), @night * 0.65)
+}
 
 test "the light never jumps, even when the moon takes over from the sun" {
   for tenth in 0..4000 {

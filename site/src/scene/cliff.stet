@@ -131,7 +131,7 @@ pub fn Cliff.color_at(self, at: Vec2, light: Light) -> Rgba? {
   skylight =
     light.ambient * (0.85 - normal.y * 0.4 + normal.x * light.toward_sun.x * light.sun.g * 0.5)
   sandlight = light.sun * rgb(0.2, 0.1, 0.04) * (smoothstep(30, 95, at.y) + normal.y * 0.3)
-  (stone.rgb() * (light.sun * exposure + skylight + sandlight)).with_alpha(stone.a)
+  (light.as_seen(stone.rgb()) * (light.sun * exposure + skylight + sandlight)).with_alpha(stone.a)
 }
 
 // Walks toward the sun, looking for rock that stands in the way. The back of the hollow never sees

@@ -14,6 +14,7 @@ import ./desert
 import ./mist { Haze }
 import ./plants
 import ./river { Brink }
+import ./scrub
 import ./shapes { over }
 import ./slabs { Slab }
 import ./spray { Streak }
@@ -27,7 +28,7 @@ pub fn Painter.new() -> Painter {
   Painter {
     cliff: Cliff(1),
     traces: Grid.filled(air.columns, air.rows, Trace {}),
-    sprigs: gpu.Buffer.of(plants.all_sprigs()),
+    sprigs: gpu.Buffer.of(plants.all_sprigs() + scrub.all_sprigs()),
   }
 }
 
@@ -115,11 +116,7 @@ fn draw_ledges(edit pass: RenderPass, world: World, haze: Haze) {
     slabs,
     :premultiplied,
     slab => slab.quad(),
-    (pixel, slab) => slab.color_at(
-      pixel.position_2d(),
-      haze.moss(pixel.position_2d()).sqrt(),
-      light,
-    ),
+    (pixel, slab) => slab.color_at(pixel.position_2d(), haze, light),
   )
 }
 

@@ -5,6 +5,7 @@ import shading {
 import ../camera { place_of }
 import ../daylight { Light }
 import ../ledge { Ledge, part_count }
+import ./mist { Haze }
 import ./shapes { coverage, hash, over }
 import ./spray
 
@@ -38,8 +39,8 @@ fn Slab.local(self, at: Vec2) -> Vec2 {
 }
 
 // The result is premultiplied.
-pub fn Slab.color_at(self, at: Vec2, moss: F32, light: Light) -> Rgba {
-  beneath = over(@ferns(at, moss, light), @shadow(at, light))
+pub fn Slab.color_at(self, at: Vec2, haze: Haze, light: Light) -> Rgba {
+  beneath = over(@ferns(at, haze.moss(at), light), @shadow(at, light))
   over(@handles(at), over(@water(at, light), over(@stone(at, light), beneath)))
 }
 
@@ -54,7 +55,8 @@ fn Slab.ferns(self, at: Vec2, moss: F32, light: Light) -> Rgba {
   on = @local(at)
   across = (at.x - @left.x + sin(light.time * 1.3 + at.x * 0.5) * on.y * 0.05) * 1.9
   luck = hash(floor(across), 11)
-  length = moss * (2.5 + luck * luck * 3.4) * smoothstep(0, 0.12, on.x * (1 - on.x))
+  length =
+    saturate(moss * 1.6).sqrt() * (2.5 + luck * luck * 3.4) * smoothstep(0, 0.12, on.x * (1 - on.x))
   leaflets = 0.3 + sin(on.y * 13 + luck * 50) * 0.17
   inside = leaflets * saturate((length - on.y) * 0.8) - abs(fract(across) - 0.5)
   color = rgb(0.015, 0.09, 0.03).mix(rgb(0.13, 0.33, 0.04), saturate(on.y * 0.2) * fract(luck * 9))

@@ -32,7 +32,7 @@ pub fn white_water(light: Light) -> Rgb {
 pub fn Streak.bead(self, number: F32) -> Streak {
   luck = hash(@look, number)
   scatter = direction(luck * 90)
-    * (min(number, 1) * @velocity.length() * (0.035 + (1 - @size).powi(2) * 0.3))
+    * (min(number, 1) * @velocity.length() * (0.035 + saturate(1 - @size).powi(2) * 0.3))
   Streak {
     ..self,
     at: @at + scatter - @velocity * (number * luck * 0.025),
@@ -60,7 +60,10 @@ pub fn Streak.color_at(self, pixel: Fragment, pixel_size: F32, light: Light) -> 
   core = smoothstep(radius, 0, distance_to_line(pixel.position_2d(), @tail(), @at))
   glint = saturate(sin(light.time * 7 + @look * 200)).powi(24)
   tint = rgb(1, 1, 1).mix(rgb(0.12, 0.5, 0.75), saturate(@look * (0.6 + @size)))
-  opacity = core * pixel.uv.x * (0.1 + @size * 0.7) * @radius() / radius
+
+  // A rising droplet is a fresh splash, and is whiter than its size would make it.
+  froth = smoothstep(1, -2, @velocity.y) * 0.8
+  opacity = core * pixel.uv.x * (0.1 + @size * 0.7 + froth) * @radius() / radius
   (white_water(light) * (tint + glint * 1.5)).mix(rgb(1.8, 0.12, 0.01), @warning)
     .with_alpha(saturate(opacity))
 }
