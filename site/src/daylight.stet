@@ -61,7 +61,7 @@ pub fn Light.on(self, color: Rgb, exposure: F32) -> Rgb {
 
 // The eye loses most of its sense of color at night. Without this, moonlit red rock looks like mud.
 pub fn Light.as_seen(self, color: Rgb) -> Rgb {
-  color.mix(gray(color.r * 0.2 + color.g * 0.4 + color.b * 0.3), @night * 0.65)
+  color.mix(gray(color.r * 0.2 + color.g * 0.4 + color.b * 0.3), @night * 0.55)
 }
 
 test "the light never jumps, even when the moon takes over from the sun" {

@@ -1,8 +1,8 @@
-// The sandstone cliff. Its color and relief are drawn once, and are lit afresh in each frame.
-import graphics { Extent, Sampler, Texture }
+// The sandstone cliff. Its color and relief are worked out once, and are lit afresh in each frame.
+import graphics { Extent, Texture }
 import shading {
-  Camera2d, Rgb, Rgba, Vec2, abs, floor, fract, noise, rgb, rgba, saturate, smoothstep, transparent,
-  vec2, vec3,
+  Camera2d, Rgb, Rgba, Vec2, abs, floor, fract, noise, rgb, rgba, round, saturate, smoothstep, vec2,
+  vec3,
 }
 import ../camera { meters }
 import ../daylight { Light }
@@ -17,33 +17,19 @@ const lip_half_width = meters(lip.half_width)
 pub type Cliff { color: Texture, relief: Texture }
 
 pub fn Cliff.new(width: Extent) -> Cliff {
-  (height, sampler) = (1 + width * 42 / 100, Sampler { repeats: false, mipmaps: false })
-  color = graphics.create_texture_by_drawing(
-    width,
-    height,
-    transparent,
-    sampler: sampler,
-    (edit pass) => {
-      pass.camera = bounds
-      pass.fill_with_alpha(:replace, pixel => {
-        at = pixel.position_2d()
-        sandstone(at).with_alpha(coverage(inside_outline(at)))
-      })
-    },
-  )
+  Cliff {
+    color: bake(width, at => sandstone(at).with_alpha(coverage(inside_outline(at)))),
+    relief: bake(width, at => relief_at(at)),
+  }
+}
 
-  relief = graphics.create_texture_by_drawing(
-    width,
-    height,
-    transparent,
-    sampler: sampler,
-    (edit pass) => {
-      pass.camera = bounds
-      pass.fill_with_alpha(:replace, pixel => relief_at(pixel.position_2d()))
-    },
+inline fn bake(width: Extent, value_at: pure fn(Vec2) -> Rgba) -> Texture {
+  size = (bounds.size * (F32(width) / bounds.size.x)).map(round)
+  texture = graphics.create_writable_texture(width, size.y.to_int_clamped(1, width))
+  texture.fill(
+    (x, y) => value_at(bounds.top_left + (vec2(F32(x), F32(y)) + 0.5) / size * bounds.size)
   )
-
-  Cliff { color, relief }
+  texture
 }
 
 pub fn Cliff.width(self) -> Extent { @color.width }

@@ -26,7 +26,7 @@ pub type Painter { cliff: Cliff, traces: Grid<Trace>, sprigs: gpu.Buffer<Sprig> 
 
 pub fn Painter.new() -> Painter {
   Painter {
-    cliff: Cliff(1),
+    cliff: Cliff(16),  // The first frame replaces this, once the window's size is known.
     traces: Grid.filled(air.columns, air.rows, Trace {}),
     sprigs: gpu.Buffer.of(plants.all_sprigs() + scrub.all_sprigs()),
   }
