@@ -81,3 +81,9 @@ canvas { position: fixed; inset: 0; width: 100%; height: 100%; touch-action: non
   .toolbar button { flex-direction: column; gap: 2px; height: auto; padding: 6px 10px; }
   .toasts { --toasts-inset: auto 1rem 5rem auto; }
 }
+
+/* A phone on its side has no room below the signposts. */
+@media (max-height: 500px) and (min-aspect-ratio: 7/5) {
+  .toolbar { inset: auto 8px 8px auto; translate: none; flex-direction: column; }
+  .toolbar button { justify-content: start; }
+}

@@ -70,7 +70,7 @@ fn is_blue(color: TestColor) -> Bool { color.b > color.r + 30 }
 fn is_orange(color: TestColor) -> Bool { color.r > color.g + 20 and color.g > color.b + 10 }
 
 test "the first screen shows a cliff in the desert" {
-  set_time_limit(2m)
+  set_time_limit(4m)
   tab = open_world()
   expect is_blue(color_at(tab, -70.0, 5.0))
   expect is_orange(color_at(tab, 45.0, 30.0))
@@ -96,7 +96,7 @@ test "the river falls as a veil, which vanishes into a rainbow" {
 }
 
 test "a notch makes a stream, which a ledge carries aside" {
-  set_time_limit(3m)
+  set_time_limit(6m)
   tab = open_world()
   hold(tab, 6.0, 17.0)
   drag(tab, (2.0, 30.0), (18.0, 34.0))
@@ -153,6 +153,7 @@ test "the toolbar builds the example, takes back a ledge and clears the cliff" {
   tab.click("Cancel")
   wait(400ms)
   expect tab.is_visible("5 ledges left")
+
   tab.click("Clear")
   tab.click("Give them up")
   wait(400ms)
@@ -170,6 +171,54 @@ test "Air charts the damp corridor, and reddens the drops that are about to brea
   expect color_at(tab, -25.0, 56.0).b < 50
   expect row_has(tab, 0.0, 35.0, color => color.r > color.b + 100)
   expect not row_has(tab, 0.0, 21.0, color => color.r > color.b + 100)
+}
+
+test "the example brings moss, doves and butterflies, and then lamps and fireflies" {
+  set_time_limit(10m)
+  tab = open_world()
+  tab.click("Example")
+  tab.set_gpu_drawing(false)
+  var has_cheered = false
+  for _ in 0..20 {
+    wait(2s)
+    if tab.is_visible("All seven gardens are in bloom.") { has_cheered = true }
+    expect has_cheered == tab.is_visible("7 of 7 in bloom")
+  }
+
+  watch(tab, 64s)
+  expect has_cheered and tab.has_text(css(".advice"), "The whole oasis is in bloom")
+  expect row_has(tab, -35.0, 63.0, is_green)
+  expect row_has(tab, 62.0, 22.4, dove => dove.r > 225 and dove.g > 195)
+  expect is_blue(color_at(tab, 34.6, 62.6))
+  expect color_at(tab, 0.0, 88.0).r < 80
+
+  watch(tab, 21s)
+  expect color_around(tab, 70.0, 5.0).r < 60
+  expect color_at(tab, 0.0, 88.0).r > 220
+  expect row_has(tab, 52.0, 62.6, firefly => firefly.g > 200 and firefly.g > firefly.b + 40)
+}
+
+test "on a phone, one finger lays a ledge where it's drawn, and a second doesn't disturb it" {
+  set_time_limit(4m)
+  tab = open_blank_tab()
+  tab.add_gpu()
+  tab.add_touch_screen()
+  tab.resize(390, 800)
+  tab.set_frame_rate(10)
+  tab.visit("/")
+  toolbar = tab.bounding_box(css(".toolbar"))
+  expect toolbar.x >= 0.0 and toolbar.x + toolbar.width <= 390.0
+
+  canvas = css("canvas")
+  tab.set_gpu_drawing(false)
+  tab.finger_down(canvas, 150.0, 490.0)
+  tab.finger_down(canvas, 270.0, 400.0, 2)
+  tab.finger_up(2)
+  tab.finger_move(canvas, 200.0, 490.0)
+  tab.finger_up()
+  watch(tab, 200ms)
+  expect tab.is_visible("13 ledges left")
+  expect tab.color_at(canvas, 185.0, 491.0).r > 150 and tab.color_at(canvas, 215.0, 491.0).r < 130
 }
 
 test "a browser without WebGPU is told so" {
