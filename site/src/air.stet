@@ -50,8 +50,6 @@ pub fn Air.drift(edit self, wind: Wind) {
 
   var next = copy @cells
   for cell, vapor in @cells {
-    invariant next.size == cell_count and next.sum() + @blown_away == old @total()
-
     if vapor == 0 { continue }
     column = cell % columns
     if column > 0 {

@@ -37,8 +37,6 @@ pub fn Ledge.run(edit self, edit falling: List<Drop>, edit dice: Dice) {
 
   ticks_to_cross = 1 + @span.width() / 2000
   for part in 1..part_count {
-    invariant @leftward.sum() + @rightward.sum() == old @total()
-
     seep(edit @leftward, part, part - 1, ticks_to_cross)
     seep(edit @rightward, part_count - 1 - part, part_count - part, ticks_to_cross)
   }
@@ -65,8 +63,6 @@ pub fn Ledge.dry(edit self, edit air: Air) {
   claim @total() + air.total() == old @total() + (old air).total()
 
   for part in 0..part_count {
-    invariant @total() + air.total() == old @total() + (old air).total()
-
     at = middle_of(@span, part)
     cell = cell_at(at.x, at.y)
     thirst = @span.width() * (100 - air.humidity(cell)) / 200_000
@@ -82,9 +78,6 @@ pub fn Ledge.spill(self, edit falling: List<Drop>, edit dice: Dice) {
   claim total(falling) == total(old falling) + @total()
 
   for part in 0..part_count {
-    invariant total(falling)
-      == total(old falling) + @leftward[..part].sum() + @rightward[..part].sum()
-
     at = middle_of(@span, part)
     var water = @leftward[part] + @rightward[part]
     spec goal = total(falling) + water

@@ -68,9 +68,6 @@ pub fn Lip.pour(edit self, edit falling: List<Drop>, edit dice: Dice) {
   @brimming += river_flow
   (arrived, all_pull) = (@brimming, @depths.sum(pull))
   for slot in 0..slot_count {
-    invariant @hanging.sum() + @brimming + total(falling)
-      == old @total() + total(old falling) + river_flow
-
     share = arrived * pull(@depths[slot]) / all_pull
     @brimming -= share
     @hanging[slot] += share

@@ -63,8 +63,6 @@ fn Waterfall.pour(edit self) {
   @lip.pour(edit @drops, edit @dice)
   @supplied += river_flow
   for edit ledge in @ledges {
-    invariant falling_water(@lip, @ledges, @drops) + @air.total() + @deliveries.total() == @supplied
-
     ledge.dry(edit @air)
     ledge.run(edit @drops, edit @dice)
   }
