@@ -88,6 +88,9 @@ test "the river falls as a veil, which vanishes into a rainbow" {
   expect color_around(tab, 5.0, 27.0).b > high.b + 30
   expect color_around(tab, 5.0, 70.0).b < low.b + 8
 
+  // The breeze carries mist past the veil's right edge.
+  expect color_at(tab, 25.0, 30.0).b > 100
+
   // A rainbow hangs in the mist with red on the outside, and stops where the mist does.
   (outer, middle, inner) =
     (color_around(tab, 6.0, 40.0), color_around(tab, 6.0, 42.0), color_around(tab, 6.0, 44.0))
