@@ -74,3 +74,107 @@ test "clearing the cliff takes a wet ledge out of the hand that's dragging it" {
   world.apply(:point(Point { x: 9000, y: 30_000 }))
   expect world.waterfall.ledges.is_empty()
 }
+
+// ## Ledges that meet
+
+// In meters.
+type Place = (F64, F64)
+type Stroke = (Place, Place)
+
+const first_ledge: Stroke = ((-4.0, 30.0), (8.0, 33.0))
+const second_ledge: Stroke = ((22.0, 36.4), (8.0, 32.9))
+
+fn point_of(place: Place) -> Point { Point { x: millimeters(place.0), y: millimeters(place.1) } }
+
+fn millimeters(meters: F64) -> Int {
+  (meters * 1000.0).round().to_int() else panic("not a number")
+}
+
+fn drag(edit world: World, stroke: Stroke) {
+  world.apply(:press(point_of(stroke.0), :shape))
+  world.apply(:point(point_of(stroke.1)))
+  world.apply(:release)
+}
+
+// These ledges under a full notch, after that many seconds.
+fn played(strokes: [Stroke], seconds: Int) -> World {
+  var world = World(1)
+  for stroke in strokes { drag(edit world, stroke) }
+  world.apply(:press(Point { x: 0, y: 17_000 }, :shape))
+  run_for(edit world, seconds)
+  world
+}
+
+// In how many of the next hundred ticks a large, slow drop is setting out from this place.
+fn ticks_pouring(take world: World, place: Place) -> Int {
+  at = point_of(place)
+  var count = 0
+  for _ in 0..100 {
+    world.step()
+    fresh = world.waterfall.drops.filter(drop => drop.volume > 5000 and drop.speed_y < 4000)
+    if fresh.any(drop => (drop.x - at.x).abs() < 1000 and (drop.y - at.y).abs() < 1000) {
+      count += 1
+    }
+  }
+
+  count
+}
+
+test "two ledges that meet make a chute, whichever is laid first" {
+  set_time_limit(2m)
+  second = (second_ledge.0, each((8.0, 32.9), (8.0, 33.0), (8.3, 32.7)))
+  world = played(each([first_ledge, second], [second, first_ledge]), 40)
+  expect ticks_pouring(world, (8.0, 33.0)) == 0
+  expect ticks_pouring(world, (22.0, 36.4)) == 100
+  expect in_bloom(world).has(:roses)
+}
+
+test "a chute runs to the left too, and over a step of half a meter" {
+  set_time_limit(1m)
+  world = played([((4.0, 30.0), (-8.0, 33.0)), ((-22.0, 36.0), (-8.0, 32.5))], 40)
+  expect ticks_pouring(world, (-8.0, 33.0)) == 0
+  expect ticks_pouring(world, (-22.0, 36.0)) == 100
+  expect in_bloom(world).has(:lavender)
+}
+
+test "a steep ledge pours onto the gentle one that its foot rests on" {
+  set_time_limit(1m)
+  world = played([((-4.0, 30.0), (6.0, 40.0)), ((18.0, 41.5), (2.0, 39.5))], 10)
+  expect ticks_pouring(world, (6.0, 40.0)) == 0 and ticks_pouring(world, (2.0, 39.5)) == 0
+  expect ticks_pouring(world, (18.0, 41.5)) == 100
+}
+
+test "a V pours from its point" {
+  set_time_limit(1m)
+  world = played([first_ledge, ((20.0, 30.0), (8.0, 33.0))], 40)
+  expect ticks_pouring(world, (8.0, 33.0)) == 100
+  expect in_bloom(world).has(:sunflowers)
+}
+
+test "a joint is broken or made as soon as a ledge is moved or removed" {
+  set_time_limit(1m)
+  var world = played([first_ledge, second_ledge], 20)
+  drag(edit world, ((15.0, 34.6), (15.0, 32.6)))
+  expect ticks_pouring(world, (8.0, 33.0)) == 100
+  run_for(edit world, 5)
+  expect world.waterfall.ledges[1].rightward.sum() < 50_000
+
+  drag(edit world, ((15.0, 32.6), (15.0, 34.6)))
+  run_for(edit world, 3)
+  expect ticks_pouring(world, (8.0, 33.0)) == 0
+  expect ticks_pouring(world, (22.0, 36.4)) == 100
+  expect world.waterfall.ledges[1].span
+    == span.Span(point_of(second_ledge.0), point_of(second_ledge.1))
+
+  world.apply(:press(point_of((15.0, 34.6)), :mend))
+  expect ticks_pouring(world, (8.0, 33.0)) == 100
+}
+
+test "ledges that only cross each keep their own water" {
+  set_time_limit(1m)
+  world = played([((-4.0, 30.0), (12.0, 38.0)), ((16.0, 30.0), (2.0, 39.0))], 10)
+  expect ticks_pouring(world, (12.0, 38.0)) == 100
+
+  // The second ledge only catches drips from the rest of the lip.
+  expect ticks_pouring(world, (2.0, 39.0)) < 30
+}
