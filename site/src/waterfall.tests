@@ -85,3 +85,86 @@ test "a stream throws up fine droplets where it strikes a ledge" {
   expect rising.size > 10
   expect rising.all(drop => drop.volume < 600 and 28_000 < drop.y < 32_000)
 }
+
+// ## Heaps of ledges
+
+// In steps of 15 cm, and in so small a space that many ends touch. The river doesn't reach it.
+type Across = Int where 0 <= it <= 24
+type Down = Int where 0 <= it <= 12
+type Tangle = List<(Across, Down, Across, Down)> where 2 <= it.size <= max_ledges
+
+fn spans_of(tangle: Tangle) -> List<Span> {
+  tangle.map(
+    ((x, left_y, extra_width, right_y)) => Span(
+      Point { x: 36_000 + x * 150, y: 24_000 + left_y * 150 },
+      Point { x: 39_000 + (x + extra_width) * 150, y: 24_000 + right_y * 150 },
+    )
+  )
+}
+
+// Each ledge has five liters on it.
+fn soaked(spans: [Span]) -> Waterfall {
+  var waterfall = Waterfall(1)
+  for index, span in spans {
+    _ = waterfall.add_ledge(span)
+    waterfall.ledges[index].gather(span.left.x + span.width() / 2, 5_000_000)
+    waterfall.supplied += 5_000_000
+  }
+
+  waterfall
+}
+
+fn are_close(a: Point, b: Point, reach: Int) -> Bool {
+  (a.x - b.x).pow(2) + (a.y - b.y).pow(2) <= reach * reach
+}
+
+// Whether this ledge touches the end and could carry its water lower, without making a V. It walks
+// along the top in steps, and so it misses a touch that's in the last millimeter of reach.
+fn could_carry_on(span: Span, end: Point) -> Bool {
+  low_end = if span.left.y > span.right.y { span.left } else { span.right }
+  if low_end.y <= end.y or are_close(low_end, end, 600) { return false }
+  for x in max(span.left.x, end.x - 600)..=min(span.right.x, end.x + 600) by 10 {
+    if are_close(Point { x, y: span.y_at(x) }, end, 599) { return true }
+  }
+
+  false
+}
+
+test "no water falls from an end while a ledge that it touches could carry it lower" (
+  tangle: Tangle,
+) {
+  spans = spans_of(tangle)
+  var free_ends = List<Point>()
+  for span in spans {
+    for end in [span.left, span.right] {
+      if not spans.any(other => other != span and could_carry_on(other, end)) {
+        free_ends.push(end)
+      }
+    }
+  }
+
+  // The drops aren't moved, so each is where it started.
+  var waterfall = soaked(spans)
+  for _ in 0..60 { waterfall.pour() }
+  for drop in waterfall.drops.filter(drop => drop.x > 30_000) {
+    expect free_ends.any(end => (drop.x - end.x).abs() <= 450 and 0 <= drop.y - end.y < 100)
+  }
+}
+
+// Whether nine tenths of the water gets below the ledges in half a minute.
+fn does_drain(spans: [Span]) -> Bool {
+  var waterfall = soaked(spans)
+  for _ in 0..30 {
+    run_for(edit waterfall, 1)
+    held = waterfall.ledges.sum(ledge => ledge.leftward.sum() + ledge.rightward.sum())
+    among = waterfall.drops.filter(drop => drop.x > 30_000 and drop.y < 27_000)
+    if held + among.sum(drop => drop.volume) < spans.size * 500_000 { return true }
+  }
+
+  false
+}
+
+test "no heap of ledges traps water" (tangle: Tangle) {
+  set_time_limit(2m)
+  expect does_drain(spans_of(tangle))
+}
