@@ -9,7 +9,7 @@ A rainbow hangs in the finest mist, and moss grows where the air stays damp. A d
 
 ## Playing
 - **Press and hold on the lip** to chip a notch. A deeper one takes more of the river, and pours larger drops.
-- **Drag across the cliff** to lay a ledge, which gathers spray and pours it from its low end. One that's nearly level pours from both ends. Drag an end to tilt it, or the middle to move it. There are 14.
+- **Drag across the cliff** to lay a ledge, which gathers spray and pours it from its low end. One that's nearly level pours from both ends. Drag an end to tilt it, or the middle to move it, and let an end touch another ledge to make a chute. There are 14.
 - **Mend** (M, or the right button) fills a notch or takes back a ledge, and **Shape** (S) goes back to building.
 - **Air** (A) charts the damp corridor, and reddens the drops that are about to break.
 - **Example** (E) builds one way to water every garden, and **Clear** (C) leaves the bare cliff.
@@ -23,6 +23,14 @@ Water is counted in whole microliters, so none is lost to rounding. The brief na
 - *Delivered* water is all that has reached the ground, including the sand between the gardens.
 
 A drop's limit is on its width times the square of its speed, and one that's 20 mm wide reaches it at 16 m/s. The drops are larger than real ones so that they can be seen.
+
+### Where ledges meet
+- A ledge's end *touches* another ledge when it's within 0.6 m, in any direction, of that ledge's top, ends included.
+- Water that leaves such an end goes onto the ledge that it touches, and runs on like any other water there. If it touches several, the nearest takes it, and of two that are equally near, the one that was laid first.
+- Where two low ends are within 0.6 m of each other, as in a V, neither takes the other's water. It falls from there, unless a third ledge touches too. A ledge that slopes by less than 1% has no low end.
+- No layout traps water. Where joints would lead it round a ring, even one that includes a fall, the ring's lowest end lets it go: to the next nearest ledge that leads out, or else into the air. The trickle from the high end of a nearly level ledge doesn't count as a way out.
+- Moving or removing a ledge makes or breaks a joint at once, and ledges stay where they're put.
+- Ledges that only cross, with no end touching, aren't joined. Each carries its own water to its own ends.
 
 ### Proved
 These hold for every call that returns. That nothing panics is only tested.

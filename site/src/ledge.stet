@@ -2,7 +2,7 @@
 import ./air { Air, cell_at }
 import ./dice { Dice }
 import ./drops { Coordinate, Drop, Percent, total }
-import ./span { Point, Span }
+import ./span { Point, Side, Span }
 import ./spout { Spout }
 
 pub const part_count = 12
@@ -22,6 +22,10 @@ pub spec fn Ledge.total(self) -> Int { @leftward.sum() + @rightward.sum() }
 // How much of what a ledge catches runs to its right end.
 pub fn rightward_share(span: Span) -> Percent { (50 + span.slope() * 5).clamp(0, 100) }
 
+pub fn share_toward(span: Span, side: Side) -> Percent {
+  if side == :right { rightward_share(span) } else { 100 - rightward_share(span) }
+}
+
 pub fn Ledge.gather(edit self, x: Coordinate, volume: Size) {
   claim @total() == old @total() + volume
 
@@ -31,18 +35,15 @@ pub fn Ledge.gather(edit self, x: Coordinate, volume: Size) {
   @leftward[part] += volume - going_right
 }
 
-// Runs the water on for one tick, and pours what has reached an end.
-pub fn Ledge.run(edit self, edit falling: List<Drop>, edit dice: Dice) {
-  claim @total() + total(falling) == old @total() + total(old falling)
+// Runs the water on for one tick.
+pub fn Ledge.run(edit self) {
+  claim @total() == old @total()
 
   ticks_to_cross = 1 + @span.width() / 2000
   for part in 1..part_count {
     seep(edit @leftward, part, part - 1, ticks_to_cross)
     seep(edit @rightward, part_count - 1 - part, part_count - part, ticks_to_cross)
   }
-
-  spout_beyond(@span.left, -1).drip(edit @leftward[0], edit falling, edit dice)
-  spout_beyond(@span.right, 1).drip(edit @rightward[part_count - 1], edit falling, edit dice)
 }
 
 fn seep(edit film: Film, from: Int, to: Int, ticks_to_cross: Int) {
@@ -53,9 +54,37 @@ fn seep(edit film: Film, from: Int, to: Int, ticks_to_cross: Int) {
   film[to] += moved
 }
 
+// Takes away the water that has reached this end, and returns its volume.
+pub fn Ledge.drain(edit self, side: Side) -> Size {
+  claim @total() + result == old @total()
+
+  match side {
+    :left => replace(edit @leftward[0], 0)
+    :right => replace(edit @rightward[part_count - 1], 0)
+  }
+}
+
+// Pours the water that has reached this end into the air.
+pub fn Ledge.drip(edit self, side: Side, edit falling: List<Drop>, edit dice: Dice) {
+  claim @total() + total(falling) == old @total() + total(old falling)
+
+  spout = spout_beyond(@span, side)
+  match side {
+    :left => spout.drip(edit @leftward[0], edit falling, edit dice)
+    :right => spout.drip(edit @rightward[part_count - 1], edit falling, edit dice)
+  }
+}
+
 // Drops start clear of the end, so that they don't land on the ledge that they've just left.
-fn spout_beyond(end: Point, side: Int) -> Spout {
-  Spout { x: end.x + side * 250, y: end.y, spread: 200, speed_x: side * 1200, usual_volume: 14_000 }
+pub fn spout_beyond(span: Span, side: Side) -> Spout {
+  (end, outward) = (span.end(side), if side == :left { -1 } else { 1 })
+  Spout {
+    x: end.x + outward * 250,
+    y: end.y,
+    spread: 200,
+    speed_x: outward * 1200,
+    usual_volume: 14_000,
+  }
 }
 
 // The rock is hot, so a long ledge isn't a free way to carry water.

@@ -10,7 +10,11 @@ fn sprayed(descent: Int) -> Ledge {
 
 fn poured_from(take ledge: Ledge) -> List<Drop> {
   var falling = List<Drop>(), dice = Dice(1)
-  for _ in 0..300 { ledge.run(edit falling, edit dice) }
+  for _ in 0..300 {
+    ledge.run()
+    for side in Side.all { ledge.drip(side, edit falling, edit dice) }
+  }
+
   falling
 }
 

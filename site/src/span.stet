@@ -11,6 +11,12 @@ pub const max_width = 16_000
 
 pub data Point { x: Coordinate, y: Coordinate }
 
+pub fn Point.distance_squared(self, other: Point) -> Int {
+  (@x - other.x) * (@x - other.x) + (@y - other.y) * (@y - other.y)
+}
+
+pub type Side = left | right
+
 // A ledge is never steeper than 45 degrees.
 pub type Span { pub readonly left: Point, pub readonly right: Point }
   claim min_width <= @right.x - @left.x <= max_width
@@ -49,6 +55,10 @@ pub fn Span.shifted(self, across: Int, down: Int) -> Span {
   }
 }
 
+pub fn Span.end(self, side: Side) -> Point {
+  if side == :left { @left } else { @right }
+}
+
 pub fn Span.width(self) -> Int { @right.x - @left.x }
 
 // In percent. It's positive if the right end is the lower one.
@@ -56,6 +66,18 @@ pub fn Span.slope(self) -> Int { (@right.y - @left.y) * 100 / @width() }
 
 pub fn Span.y_at(self, x: Coordinate) -> Int {
   @left.y + (@right.y - @left.y) * (x - @left.x) / @width()
+}
+
+// The square of the distance to the nearest point of the span, rounded up.
+pub fn Span.distance_squared(self, point: Point) -> Int {
+  require is_on_cliff(point)
+
+  (x, y, descent) = (point.x - @left.x, point.y - @left.y, @right.y - @left.y)
+  (along, aside) = (x * @width() + y * descent, y * @width() - x * descent)
+  length_squared = @left.distance_squared(@right)
+  if along <= 0 { return @left.distance_squared(point) }
+  if along >= length_squared { return @right.distance_squared(point) }
+  (aside * aside).ceil_div(length_squared)
 }
 
 // Whether a short move from one point to another lands on the span from above.

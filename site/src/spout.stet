@@ -13,6 +13,11 @@ pub data Spout {
   usual_volume: UsualVolume,
 }
 
+// The average of the drops that `drip` makes.
+pub fn Spout.usual_drop(self) -> Drop {
+  Drop { x: @x, y: @y + 50, speed_x: @speed_x, speed_y: 2250, volume: @usual_volume }
+}
+
 // Turns the water that's hanging here into drops, until too little is left for the next one.
 pub fn Spout.drip(self, edit hanging: Size, edit falling: List<Drop>, edit dice: Dice) {
   claim hanging + total(falling) == old hanging + total(old falling)

@@ -5,9 +5,10 @@ import ./breakup
 import ./dice { Dice }
 import ./drops { Drop, total }
 import ./ground { Deliveries }
+import ./joints { End, Routes }
 import ./ledge { Ledge }
 import ./lip { Lip, SlotIndex, river_flow }
-import ./span { Point, Span }
+import ./span { Point, Side, Span }
 
 pub const max_ledges = 14
 
@@ -24,6 +25,7 @@ pub type Waterfall {
   pub readonly air: Air = Air(),
   pub readonly deliveries: Deliveries = Deliveries(),
   pub readonly supplied: Size = 0,
+  joints: Routes = Routes(),
   dice: Dice,
 }
   // Falling water, vapor and delivered water always add up to what the river supplied.
@@ -64,7 +66,21 @@ fn Waterfall.pour(edit self) {
   @supplied += river_flow
   for edit ledge in @ledges {
     ledge.dry(edit @air)
-    ledge.run(edit @drops, edit @dice)
+    ledge.run()
+  }
+
+  for ledge in 0..@ledges.size {
+    for side in Side.all { @pour_from(End { ledge, side }) }
+  }
+}
+
+fn Waterfall.pour_from(edit self, end: End) {
+  if @joints.get(end) is some(other) {
+    x = @ledges[end.ledge].span.end(end.side).x
+    volume = @ledges[end.ledge].drain(end.side)
+    @ledges[other].gather(x, volume)
+  } else {
+    @ledges[end.ledge].drip(end.side, edit @drops, edit @dice)
   }
 }
 
@@ -164,12 +180,19 @@ pub fn Waterfall.add_ledge(edit self, span: Span) -> Size? {
 
   if @ledges.size == max_ledges { return none }
   @ledges.push(Ledge { span })
+  @joints = joints_of(@ledges)
   @ledges.size - 1
 }
 
-pub fn Waterfall.move_ledge(edit self, index: Size, span: Span) { @ledges[index].span = span }
+pub fn Waterfall.move_ledge(edit self, index: Size, span: Span) {
+  @ledges[index].span = span
+  @joints = joints_of(@ledges)
+}
 
 // The water that was on the ledge falls from where it was.
 pub fn Waterfall.remove_ledge(edit self, index: Size) {
   @ledges.remove(index).spill(edit @drops, edit @dice)
+  @joints = joints_of(@ledges)
 }
+
+fn joints_of(ledges: [Ledge]) -> Routes { joints.find(ledges.map(ledge => ledge.span)) }

@@ -168,3 +168,7 @@ test "no heap of ledges traps water" (tangle: Tangle) {
   set_time_limit(2m)
   expect does_drain(spans_of(tangle))
 }
+
+test "nor does a stair that would lift water and drop it back where it began" {
+  expect does_drain(joints.laid(joints.endless_stair))
+}
