@@ -37,6 +37,7 @@ These hold for every call that returns. That nothing panics is only tested.
 - **Falling water, vapor and delivered water add up to what the river supplied,** after every tick and after anything that the player does. Each tick supplies the same amount, and never lowers the total that's been delivered. (waterfall.stet)
 - **A drop's fragments total its volume exactly.** (breakup.stet)
 - **A drop breaks in the air only past the limit.** The step that shatters drops breaks every one that's past it, and leaves all the others unchanged. The step that moves them never makes more drops, and a drop only splashes where it's found to have hit a ledge or the ground. Finding that it has hit a ledge is only tested. (breakup.stet, waterfall.stet)
+- **An end that touches a ledge which reaches lower pours no drops,** unless the two make a V. It's joined to that ledge, or to one that's at least as near, and no end is joined to a ledge that it doesn't touch. That holds after anything that the player does. Measuring what touches and what makes a V, and that the water arrives on the joined ledge, are only tested. (joints.stet, waterfall.stet)
 - Damper air never takes more from a drop than drier air would, and saturated air takes nothing. How damp each place becomes is only tested. (drops.stet)
 - Water that reaches the ground is credited to the garden at that spot, and to no other. (ground.stet)
 - A ledge is always within the cliff's bounds, 3 to 16 m wide, and no steeper than 45 degrees. (span.stet)
@@ -46,10 +47,11 @@ These hold for every call that returns. That nothing panics is only tested.
 - The bare river never lands, a notch gets some of it down, and a ladder of ledges gets most of it down.
 - Small drops dry sooner, and a droplet that would vanish in dry air arrives through the corridor.
 - How the lip and the ledges share out their water, how vapor drifts, and what each gesture does.
+- Chutes carry the stream to their ends, and no layout traps water, which is tried on rings and on random heaps of ledges.
 - Gardens grow and wilt with their water, and the example keeps all seven in bloom.
 - What's drawn. The page's tests look in the picture for the cliff, the water, a ledge, the rainbow, the gardens, moss, the creatures and the chart of the air, and they read the page's text. They run on a software GPU, and the frame rate on a real one hasn't been measured.
 
 ## The code
-It's all in site/src. Start with waterfall.stet, which moves the water, and world.stet, which adds the gardens, the breeze and the player's hand. Those run on the CPU. scene/painter.stet draws them, with no images: every shape is cut out by a shader. play.stet runs the frames, and app.stet is the page.
+It's all in site/src. Start with waterfall.stet, which moves the water, and world.stet, which adds the gardens, the breeze and the player's hand. joints.stet finds where ledges meet. Those run on the CPU. scene/painter.stet draws them, with no images: every shape is cut out by a shader. play.stet runs the frames, and app.stet is the page.
 
 The page uses Stet's look, icons, dialog, toasts, tooltips and shortcuts. It leaves out extra/gestures, since nothing pans or zooms, and extra/data_table, since the balance is a sum of four fixed lines and not a table to sort.

@@ -13,18 +13,48 @@ pub data End { ledge: Size, side: Side }
 // The ledge that gets the water from each end. An end that isn't here leads to no ledge.
 pub type Routes = Map<End, Size>
 
+pub spec fn fit(spans: [Span], joints: Routes) -> Bool {
+  every end: End {
+    if end.ledge < spans.size { fits(spans, end, joints.get(end), spans.size) }
+  }
+}
+
+// An end is only joined to a ledge that it touches. And it's never left to pour through rock: if it
+// touches a ledge that reaches lower, it's joined to that one, or to one that's at least as near.
+// That's asked of the first `count` ledges.
+spec fn fits(spans: [Span], end: End, joint: Size?, count: Int) -> Bool {
+  (if joint is some(onto) { onto < spans.size and can_pour_onto(spans, end, onto) })
+    and every other in 0..count {
+      if can_pour_onto(spans, end, other) and reaches_below(spans[other], place(spans, end).y) {
+        joint is some(onto) and gap(spans, end, onto) <= gap(spans, end, other)
+      }
+    }
+}
+
+spec fn reaches_below(span: Span, y: Int) -> Bool { max(span.left.y, span.right.y) > y }
+
 // Joins each end to the nearest ledge that it touches, unless that would trap water.
 pub fn find(spans: [Span]) -> Routes {
+  claim fit(spans, result)
+
   // The ends are settled from the top down. So it's always the lowest end of a ring that would
   // close it, and what falls from there is clear of the whole ring.
-  ends = List.filled_by(2 * spans.size, k => End { ledge: k / 2, side: Side.all[k % 2] })
+  ends = all_ends(spans.size).sorted_by(end => place(spans, end).y)
+  prove every end: End { ends.has(end) == (end.ledge < spans.size) }
 
-  // A joint can lift water a little, so a ring may also be closed by a fall. `routes` has those
-  // too.
+  // A joint can lift water a little, so even a fall may close a ring. `routes` has both kinds.
   var joints = Routes(), routes = Routes()
-  for end in ends.sorted_by(end => place(spans, end).y) {
-    if join(spans, end, edit routes) is some(other) {
+  for i, end in ends {
+    invariant every key, _ in routes { ends[..i].has(key) }
+    invariant every key: End {
+      if joints.has(key) or ends[..i].has(key) {
+        key.ledge < spans.size and fits(spans, key, joints.get(key), spans.size)
+      }
+    }
+
+    if taker(spans, routes, end) is some(other) {
       joints[end] = other
+      routes[end] = other
     } else if ledge_below(spans, end) is some(other) {
       routes[end] = other
     }
@@ -33,44 +63,96 @@ pub fn find(spans: [Span]) -> Routes {
   joints
 }
 
-fn place(spans: [Span], end: End) -> Point { spans[end.ledge].end(end.side) }
+fn all_ends(ledge_count: Size) -> List<End> {
+  claim every end: End { result.has(end) == (end.ledge < ledge_count) }
 
-// Adds a route to the nearest ledge that can take this end's water, and returns that ledge.
-fn join(spans: [Span], end: End, edit routes: Routes) -> Size? {
-  touched = List.filled_by(spans.size, k => k).filter(other => can_pour_onto(spans, end, other))
-  for other in touched.sorted_by(other => spans[other].distance_squared(place(spans, end))) {
-    routes[end] = other
-    if has_way_out(spans, routes, end.ledge) { return other }
+  var ends = List<End>()
+  for ledge in 0..ledge_count {
+    invariant every end: End { ends.has(end) == (end.ledge < ledge) }
+
+    ends.push(End { ledge, side: :left })
+    ends.push(End { ledge, side: :right })
   }
 
-  _ = routes.swap_remove(end)
-  none
+  ends
+}
+
+fn place(spans: [Span], end: End) -> Point {
+  require end.ledge < spans.size
+  claim never panics
+
+  spans[end.ledge].end(end.side)
+}
+
+// The square of the distance from the end to the other ledge's top.
+fn gap(spans: [Span], end: End, other: Size) -> Int {
+  require end.ledge < spans.size and other < spans.size
+  claim never panics
+
+  spans[other].distance_squared(place(spans, end))
+}
+
+// The nearest ledge that can take this end's water.
+fn taker(spans: [Span], routes: Routes, end: End) -> Size? {
+  proved require is_next(spans, routes, end)
+  claim fits(spans, end, result, spans.size)
+
+  var nearest: Size? = none
+  for other in 0..spans.size {
+    invariant fits(spans, end, nearest, other)
+
+    if not can_pour_onto(spans, end, other) or would_trap(spans, routes, end, other) { continue }
+    if nearest is some(onto) and gap(spans, end, onto) <= gap(spans, end, other) { continue }
+    nearest = other
+  }
+
+  nearest
+}
+
+// No end that's lower than this one has been settled yet.
+spec fn is_next(spans: [Span], routes: Routes, end: End) -> Bool {
+  end.ledge < spans.size and every settled, _ in routes {
+    settled.ledge < spans.size and place(spans, settled).y <= place(spans, end).y
+  }
 }
 
 // Whether the end touches the other ledge, and doesn't make a V with it.
 fn can_pour_onto(spans: [Span], end: End, other: Size) -> Bool {
-  at = place(spans, end)
-  is_v = share_toward(spans[end.ledge], end.side) > 50
-    and Side.all.any(
-      side => share_toward(spans[other], side) > 50
-        and spans[other].end(side).distance_squared(at) <= reach * reach
-    )
-  other != end.ledge and spans[other].distance_squared(at) <= reach * reach and not is_v
+  require end.ledge < spans.size and other < spans.size
+  claim never panics
+
+  is_v = low_side(spans[end.ledge]) == end.side
+    and low_side(spans[other]) is some(side)
+    and spans[other].end(side).distance_squared(place(spans, end)) <= reach * reach
+  other != end.ledge and gap(spans, end, other) <= reach * reach and not is_v
 }
 
-// Whether the main flow from this ledge comes to an end that leads to no ledge. A trickle from a
-// high end doesn't count, since a few of those in a row let almost nothing out.
-fn has_way_out(spans: [Span], routes: Routes, start: Size) -> Bool {
-  var seen = Set.of([start]), waiting: List<Size> = [start]
+// A level ledge has none.
+fn low_side(span: Span) -> Side? {
+  if span.slope() == 0 { return none }
+  if span.slope() > 0 { :right } else { :left }
+}
+
+// Whether joining the end to the other ledge would leave its main flow with no way out. A trickle
+// from a high end doesn't count, since a few of those in a row let almost nothing through.
+fn would_trap(spans: [Span], routes: Routes, end: End, other: Size) -> Bool {
+  proved require is_next(spans, routes, end) and other < spans.size
+  spec leads_lower = reaches_below(spans[other], place(spans, end).y)
+  claim if leads_lower { not result }
+
+  var seen = Set.of([end.ledge, other]), waiting: List<Size> = [end.ledge, other]
   while waiting.pop() is some(ledge) {
+    invariant if leads_lower { waiting.last() == other }
+
     for side in Side.all {
-      if share_toward(spans[ledge], side) < 50 { continue }
-      next = routes.get(End { ledge, side }) else return true
+      outlet = End { ledge, side }
+      if outlet == end or share_toward(spans[ledge], side) < 50 { continue }
+      next = routes.get(outlet) else return false
       if seen.add(next) { waiting.push(next) }
     }
   }
 
-  false
+  true
 }
 
 // The ledge that a usual drop from this end lands on, in still air.

@@ -71,12 +71,16 @@ pub fn Span.y_at(self, x: Coordinate) -> Int {
 // The square of the distance to the nearest point of the span, rounded up.
 pub fn Span.distance_squared(self, point: Point) -> Int {
   require is_on_cliff(point)
+  claim never panics
 
   (x, y, descent) = (point.x - @left.x, point.y - @left.y, @right.y - @left.y)
-  (along, aside) = (x * @width() + y * descent, y * @width() - x * descent)
+  (along, aside) = (x * @width() + y * descent, (y * @width() - x * descent).abs())
   length_squared = @left.distance_squared(@right)
   if along <= 0 { return @left.distance_squared(point) }
   if along >= length_squared { return @right.distance_squared(point) }
+  prove (y * @width()).abs() <= 800_000_000 and (x * descent).abs() <= 1_536_000_000
+  prove aside <= 2_400_000_000
+  prove aside * aside <= 2_400_000_000 * aside
   (aside * aside).ceil_div(length_squared)
 }
 

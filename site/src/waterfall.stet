@@ -31,6 +31,8 @@ pub type Waterfall {
   // Falling water, vapor and delivered water always add up to what the river supplied.
   claim falling_water(@lip, @ledges, @drops) + @air.total() + @deliveries.total() == @supplied
   claim @ledges.size <= max_ledges
+  // The joints always fit the ledges as they lie now.
+  claim joints.fit(@ledges.map(ledge => ledge.span), @joints)
 
 // Water counts as falling all the way down, even while it clings to the lip or runs along a ledge.
 pub spec fn falling_water(lip: Lip, ledges: [Ledge], drops: [Drop]) -> Int {
@@ -75,6 +77,9 @@ fn Waterfall.pour(edit self) {
 }
 
 fn Waterfall.pour_from(edit self, end: End) {
+  // A joined end makes no drops.
+  claim if (old @joints).has(end) { @drops == old @drops }
+
   if @joints.get(end) is some(other) {
     x = @ledges[end.ledge].span.end(end.side).x
     volume = @ledges[end.ledge].drain(end.side)
