@@ -38,8 +38,9 @@ pub fn find(spans: [Span]) -> Routes {
   claim fit(spans, result)
 
   // The ends are settled from the top down. So it's always the lowest end of a ring that would
-  // close it, and what falls from there is clear of the whole ring.
-  ends = all_ends(spans.size).sorted_by(end => place(spans, end).y)
+  // close it, and what falls from there is clear of the whole ring. A level ledge comes after a
+  // foot that rests on it, or that foot would pour through it.
+  ends = all_ends(spans.size).sorted_by(end => (place(spans, end).y, spans[end.ledge].slope() == 0))
   prove every end: End { ends.has(end) == (end.ledge < spans.size) }
 
   // A joint can lift water a little, so even a fall may close a ring. `routes` has both kinds.

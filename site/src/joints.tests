@@ -83,3 +83,13 @@ test "a ring that's closed by a fall lets go too" {
   expect joined(endless_stair, 3, :right) == 4
   expect joined(endless_stair[..4], 0, :right) == 1
 }
+
+test "of two ledges that are equally near, the first to be laid takes the water" {
+  expect joined([slope, (800, 3300, 2000, 3600), (800, 3300, 2000, 4000)], 0, :right) == 1
+}
+
+test "a floor that's walled in lets go from its own end, and not from a foot that rests on it" {
+  trough = [(700, 3300, 1500, 3300), slope, (1400, 3300, 2000, 3150)]
+  expect joined(trough, 1, :right) == 0 and joined(trough, 2, :left) == 0
+  expect joined(trough, 0, :right) is none
+}
