@@ -176,6 +176,46 @@ test "Air charts the damp corridor, and reddens the drops that are about to brea
   expect not row_has(tab, 0.0, 21.0, color => color.r > color.b + 100)
 }
 
+// Where a place in the world is, in a window of any size.
+fn pixel_of(window: (Int, Int), x: F64, y: F64) -> (F64, F64) {
+  (width, height) = (F64(window.0), F64(window.1))
+  meter = min(height / 105.0, width / 108.0)
+  (width / 2.0 + x * meter, (height - 105.0 * meter) * 0.6 + (y + 2.0) * meter)
+}
+
+fn color_in(tab: BrowserTab, window: (Int, Int), x: F64, y: F64) -> TestColor {
+  pixel = pixel_of(window, x, y)
+  tab.color_at(css("canvas"), pixel.0, pixel.1)
+}
+
+test "the chart runs from the lip to the gardens, and leaves the sand in front of them dry" {
+  set_time_limit(10m)
+  window = each((1260, 840), (390, 800))
+  tab = open_blank_tab()
+  tab.add_gpu()
+  tab.resize(window.0, window.1)
+  tab.set_frame_rate(10)
+  tab.visit("/")
+  tab.set_gpu_drawing(false)
+  wait(200ms)
+  lip = pixel_of(window, 0.0, 17.0)
+  tab.point_at(css("canvas"), lip.0, lip.1)
+  tab.pointer_down()
+  wait(25s)
+  tab.pointer_up()
+  tab.click("Air")
+  watch(tab, 0s)
+  for y in 24..=80 by 8 { expect is_blue(color_in(tab, window, 3.0, F64(y))) }
+
+  signposts = tab.bounding_box(css(".signposts")).y.to_int_clamped(0, window.1)
+  for y in signposts..window.1 by 20 {
+    for x in -12..=12 {
+      sand = tab.color_at(css("canvas"), pixel_of(window, F64(x), 0.0).0, F64(y))
+      expect sand.b < sand.r
+    }
+  }
+}
+
 test "the example brings moss, doves and butterflies, and then lamps and fireflies" {
   set_time_limit(10m)
   tab = open_world()
