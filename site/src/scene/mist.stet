@@ -96,6 +96,11 @@ fn Haze.threads(self, at: Vec2, light: Light) -> Rgba {
 pub fn Haze.chart(self, at: Vec2) -> Rgba {
   damp = @at(at).r
   slope = vec2(@at(at + vec2(0.5, 0)).r - damp, @at(at + vec2(0, 0.5)).r - damp).length() * 2
+  chart_color(at, damp, slope)
+}
+
+// `slope` is how much the damp changes in a meter.
+fn chart_color(_at: Vec2, damp: F32, slope: F32) -> Rgba {
   to_contour = abs(fract(damp * 10) - 0.5) / 10 / (slope + 0.0001)
   shade = rgb(0, 0.1, 0.5).mix(rgb(0.02, 0.6, 0.5), damp) * (round(damp * 10) / 10).sqrt()
   (shade + rgb(0.1, 0.45, 0.6) * coverage(0.07 - to_contour)).with_alpha(0.75)
