@@ -11,7 +11,7 @@ A rainbow hangs in the finest mist, and moss grows where the air stays damp. A d
 - **Press and hold on the lip** to chip a notch. A deeper one takes more of the river, and pours larger drops.
 - **Drag across the cliff** to lay a ledge, which gathers spray and pours it from its low end. One that's nearly level pours from both ends. Drag an end to tilt it, or the middle to move it, and let an end touch another ledge to make a chute. There are 14.
 - **Mend** (M, or the right button) fills a notch or takes back a ledge, and **Shape** (S) goes back to building.
-- **Air** (A) charts the damp corridor, and reddens the drops that are about to break.
+- **Air** (A) charts the damp corridor, and reddens the drops that are about to break. The chart fades out at the foot of the gardens, and 64 m to either side of the lip's middle, and the rest is only dimmed.
 - **Example** (E) builds one way to water every garden, and **Clear** (C) leaves the bare cliff.
 
 The gauge under a garden shows how much of its thirst is being met. Shaping needs a mouse, a pen or a finger, and a reload starts afresh.
@@ -49,6 +49,7 @@ These hold for every call that returns. That nothing panics is only tested.
 - How the lip and the ledges share out their water, how vapor drifts, and what each gesture does.
 - Chutes carry the stream to their ends, and no layout traps water, which is tried on rings and on random heaps of ledges.
 - Gardens grow and wilt with their water, and the example keeps all seven in bloom.
+- The chart shows damp only where there's air.
 - What's drawn. The page's tests look in the picture for the cliff, the water, a ledge, the rainbow, the gardens, moss, the creatures and the chart of the air, and they read the page's text. They run on a software GPU, and the frame rate on a real one hasn't been measured.
 
 ## The code

@@ -11,6 +11,7 @@ import ../lip
 import ../traces { Trace }
 import ./shapes { billows, coverage, over }
 import ./spray
+import ./terraces
 
 pub const bounds = Camera2d {
   top_left: vec2(meters(air.left_edge), 0),
@@ -49,6 +50,12 @@ fn blurred(traces: Grid<Trace>, uv: Vec2, radius: F32) -> Trace {
 
 fn Haze.at(self, at: Vec2) -> Rgba { @texture.sample((at - bounds.top_left) / bounds.size) }
 
+// Fades from 1.0 to 0.0 at the grid's edges. Beyond them, the texture only repeats its last cells.
+fn on_grid(at: Vec2) -> F32 {
+  inside = bounds.size / 2 - (at - bounds.top_left - bounds.size / 2).map(abs)
+  smoothstep(0, 6, min(inside.x, inside.y))
+}
+
 pub fn Haze.moss(self, at: Vec2) -> F32 { @at(at).b }
 
 // This and the colors below are premultiplied.
@@ -65,7 +72,7 @@ pub fn Haze.wet_rock(self, at: Vec2, light: Light) -> Rgba {
   top_side = saturate(0.4 + (foothold - billows((at - vec2(0, 0.7)) * vec2(0.22, 0.42)) - 0.07) * 4)
   moss =
     rgb(0.008, 0.04, 0.025).mix(rgb(0.08, 0.2, 0.025), top_side * (0.3 + noise(at * 3.3) * 0.9))
-  over(light.on(moss, 0.22).opaque() * cover, wet)
+  over(light.on(moss, 0.22).opaque() * cover, wet) * on_grid(at)
 }
 
 pub fn Haze.mist(self, at: Vec2, light: Light) -> Rgba {
@@ -100,10 +107,15 @@ pub fn Haze.chart(self, at: Vec2) -> Rgba {
 }
 
 // `slope` is how much the damp changes in a meter.
-fn chart_color(_at: Vec2, damp: F32, slope: F32) -> Rgba {
+fn chart_color(at: Vec2, damp: F32, slope: F32) -> Rgba {
   to_contour = abs(fract(damp * 10) - 0.5) / 10 / (slope + 0.0001)
   shade = rgb(0, 0.1, 0.5).mix(rgb(0.02, 0.6, 0.5), damp) * (round(damp * 10) / 10).sqrt()
-  (shade + rgb(0.1, 0.45, 0.6) * coverage(0.07 - to_contour)).with_alpha(0.75)
+  contour = rgb(0.1, 0.45, 0.6) * coverage(0.07 - to_contour)
+
+  // The grid goes on below the ground. It's the color that fades there and not the damp, or the
+  // contours would crowd together.
+  in_air = on_grid(at) * smoothstep(0, 4, terraces.foot - at.y)
+  ((shade + contour) * in_air).with_alpha(0.75)
 }
 
 // The bow is centered opposite the sun, so it sinks as the sun climbs. A fainter one with its

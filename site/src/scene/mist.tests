@@ -15,3 +15,8 @@ test "whatever damp it's given, the chart only dims what's outside the air" (
   if x.abs() >= 640 or y <= 0 or y >= 885 { expect color == dimmed }
   if x.abs() <= 560 and 170 <= y <= 840 and damp >= 10 { expect color.b > 0.15 }
 }
+
+test "the chart fades out down the gardens' walls" {
+  blues = List.filled_by(9, k => chart_color(vec2(0, 84.5 + F32(k) / 2), 1, 0).b)
+  for k in 1..9 { expect 0 < blues[k - 1] - blues[k] < blues[0] / 4 }
+}

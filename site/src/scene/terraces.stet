@@ -9,7 +9,7 @@ import ./shapes { coverage, hash, over }
 
 const half_width = meters(ground.garden_half_width)
 const sand_level = meters(ground.sand_level)
-const foot = sand_level + 2.5
+pub const foot = sand_level + 2.5
 
 // `top` is the middle of the soil.
 pub data Terrace { top: Vec2, growth: F32 }
