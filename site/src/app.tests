@@ -114,6 +114,17 @@ test "a notch makes a stream, which a ledge carries aside" {
   expect is_orange(color_at(tab, 12.0, 32.8)) and is_orange(color_at(tab, 45.0, 30.0))
 }
 
+test "two ledges that meet carry the stream to the far end, and none falls from the joint" {
+  set_time_limit(6m)
+  tab = open_world()
+  hold(tab, 0.0, 17.0)
+  drag(tab, (-4.0, 30.0), (8.0, 33.0))
+  drag(tab, (22.0, 36.4), (8.0, 32.8))
+  watch(tab, 8s)
+  expect row_has(tab, 23.0, 40.0, color => color.b > 170)
+  expect not row_has(tab, 9.0, 40.0, color => color.b > 130)
+}
+
 test "the garden under a stream turns green, and the others stay dry" {
   set_time_limit(5m)
   tab = open_world()
