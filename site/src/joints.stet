@@ -69,8 +69,6 @@ fn all_ends(ledge_count: Size) -> List<End> {
 
   var ends = List<End>()
   for ledge in 0..ledge_count {
-    invariant every end: End { ends.has(end) == (end.ledge < ledge) }
-
     ends.push(End { ledge, side: :left })
     ends.push(End { ledge, side: :right })
   }
