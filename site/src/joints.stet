@@ -161,7 +161,7 @@ fn ledge_below(spans: [Span], end: End) -> Size? {
     from = Point { x: drop.x, y: drop.y }
     drop.fall(0, edit dice)
     to = Point { x: drop.x, y: drop.y }
-    if spans.find_where(other => other.stops(from, to)) is some(hit) { return hit }
+    if span.struck(spans, from, to) is some(hit) { return hit }
   }
 
   none

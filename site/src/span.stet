@@ -65,6 +65,10 @@ pub fn Span.width(self) -> Int { @right.x - @left.x }
 pub fn Span.slope(self) -> Int { (@right.y - @left.y) * 100 / @width() }
 
 pub fn Span.y_at(self, x: Coordinate) -> Int {
+  // It's less than a millimeter from the straight line through the two ends.
+  spec run = @right.x - @left.x
+  claim ((result - @left.y) * run - (@right.y - @left.y) * (x - @left.x)).abs() < run
+
   @left.y + (@right.y - @left.y) * (x - @left.x) / @width()
 }
 
@@ -85,6 +89,41 @@ pub fn Span.distance_squared(self, point: Point) -> Int {
 }
 
 // Whether a short move from one point to another lands on the span from above.
-pub fn Span.stops(self, from: Point, to: Point) -> Bool {
+fn Span.stops(self, from: Point, to: Point) -> Bool {
   @left.x <= to.x <= @right.x and to.y >= @y_at(to.x) and from.y < @y_at(from.x)
+}
+
+// The rule as the claims have it: a move began above the top, and has ended in the rock or under
+// it.
+pub spec fn Span.is_crossed(self, from: Point, to: Point) -> Bool {
+  @is_under(from) and not @is_under(to) and not (to.x < @left.x or to.x > @right.x)
+}
+
+spec fn Span.is_under(self, point: Point) -> Bool { @y_at(point.x) > point.y }
+
+// Which span a short move lands on. If it crosses several, that's the uppermost where the move
+// ends, and of two that are equally high, the first.
+pub fn struck(spans: [Span], from: Point, to: Point) -> Size? {
+  claim is_uppermost(spans, from, to, result, spans.size)
+
+  var uppermost: Size? = none
+  for index, span in spans {
+    invariant is_uppermost(spans, from, to, uppermost, index)
+
+    if not span.stops(from, to) { continue }
+    if uppermost is some(hit) and spans[hit].y_at(to.x) <= span.y_at(to.x) { continue }
+    uppermost = index
+  }
+
+  uppermost
+}
+
+// That's asked of the first `count` spans.
+pub spec fn is_uppermost(spans: [Span], from: Point, to: Point, found: Size?, count: Int) -> Bool {
+  (if found is some(hit) { hit < count and spans[hit].is_crossed(from, to) })
+    and every other in 0..count {
+      if spans[other].is_crossed(from, to) {
+        found is some(hit) and (spans[hit].y_at(to.x), hit) <= (spans[other].y_at(to.x), other)
+      }
+    }
 }

@@ -32,7 +32,7 @@ pub type Waterfall {
   claim falling_water(@lip, @ledges, @drops) + @air.total() + @deliveries.total() == @supplied
   claim @ledges.size <= max_ledges
   // The joints always fit the ledges as they lie now.
-  claim joints.fit(@ledges.map(ledge => ledge.span), @joints)
+  claim joints.fit(spans_of(@ledges), @joints)
 
 // Water counts as falling all the way down, even while it clings to the lip or runs along a ledge.
 pub spec fn falling_water(lip: Lip, ledges: [Ledge], drops: [Drop]) -> Int {
@@ -97,8 +97,10 @@ fn Waterfall.fly(edit self, wind: Wind) {
   claim @supplied == old @supplied
   claim @deliveries.total() >= (old @deliveries).total()
 
+  spans = spans_of(@ledges)
   var aloft = List<Drop>()
   for i, before in @drops {
+    invariant spans == spans_of(@ledges)
     invariant falling_water(@lip, @ledges, aloft)
         + total(@drops[i..])
         + @air.total()
@@ -107,7 +109,7 @@ fn Waterfall.fly(edit self, wind: Wind) {
 
     var drop = copy before
     drop.fall(wind, edit @dice)
-    airborne = landed(before, drop, edit @ledges, edit @deliveries, edit @dice) else continue
+    airborne = landed(before, drop, spans, edit @ledges, edit @deliveries, edit @dice) else continue
     if dried(airborne, edit @air, edit @dice) is some(rest) { aloft.push(rest) }
   }
 
@@ -119,33 +121,46 @@ fn Waterfall.fly(edit self, wind: Wind) {
 fn landed(
   before: Drop,
   drop: Drop,
+  spans: [Span],
   edit ledges: List<Ledge>,
   edit deliveries: Deliveries,
   edit dice: Dice,
 ) -> Drop? {
+  proved require spans == spans_of(ledges)
   claim on_ledges(ledges) + deliveries.total() + (result?.volume else 0)
     == on_ledges(old ledges) + (old deliveries).total() + drop.volume
-  claim ledges.size == (old ledges).size
+  claim spans_of(ledges) == spans
   claim if result is some(rest) { rest.y < ground.level_at(rest.x) }
   claim deliveries.total() >= (old deliveries).total()
 
   // A drop that has touched nothing stays whole, and waters no garden.
   spec is_above_ground = drop.y < ground.level_at(drop.x)
-  spec is_clear = every ledge in old ledges { not ledge.span.stops(place(before), place(drop)) }
+  spec is_clear = every span in spans { not span.is_crossed(place(before), place(drop)) }
   claim if is_above_ground and is_clear { result == drop }
   claim if is_above_ground { identical(deliveries, old deliveries) }
 
-  (from, to) = (place(before), place(drop))
-  splashed = if drop.volume < least_to_splash { 0 } else { drop.volume / 50 }
-  ground_level = ground.level_at(drop.x)
-  if drop.y >= ground_level {
-    deliveries.receive(drop.x, drop.volume - splashed)
-    return splash(drop, splashed, ground_level, edit dice)
+  // Nothing that stays in the air has gone through a ledge, not even a splash.
+  claim if result is some(rest) {
+    every span in spans { not span.is_crossed(place(before), place(rest)) }
   }
 
-  hit = ledges.find_where(ledge => ledge.span.stops(from, to)) else return drop
-  ledges[hit].gather(drop.x, drop.volume - splashed)
-  splash(drop, splashed, ledges[hit].span.y_at(drop.x), edit dice)
+  // Only the uppermost ledge that it crossed gets any of it, and that gets all but the splash.
+  spec hit = span.struck(spans, place(before), place(drop))
+  claim every index in 0..ledges.size {
+    gain = if hit == index { drop.volume - (result?.volume else 0) } else { 0 }
+    ledges[index].total() == (old ledges)[index].total() + gain
+  }
+
+  splashed = if drop.volume < least_to_splash { 0 } else { drop.volume / 50 }
+  if span.struck(spans, place(before), place(drop)) is some(index) {
+    ledges[index].gather(drop.x, drop.volume - splashed)
+    return splash(drop, splashed, spans[index].y_at(drop.x), edit dice)
+  }
+
+  ground_level = ground.level_at(drop.x)
+  if drop.y < ground_level { return drop }
+  deliveries.receive(drop.x, drop.volume - splashed)
+  splash(drop, splashed, ground_level, edit dice)
 }
 
 fn place(drop: Drop) -> Point { Point { x: drop.x, y: drop.y } }
@@ -200,4 +215,6 @@ pub fn Waterfall.remove_ledge(edit self, index: Size) {
   @joints = joints_of(@ledges)
 }
 
-fn joints_of(ledges: [Ledge]) -> Routes { joints.find(ledges.map(ledge => ledge.span)) }
+fn joints_of(ledges: [Ledge]) -> Routes { joints.find(spans_of(ledges)) }
+
+pub fn spans_of(ledges: [Ledge]) -> List<Span> { ledges.map(ledge => ledge.span) }

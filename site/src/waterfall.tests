@@ -86,6 +86,32 @@ test "a stream throws up fine droplets where it strikes a ledge" {
   expect rising.all(drop => drop.volume < 600 and 28_000 < drop.y < 32_000)
 }
 
+fn held_on(ledge: Ledge) -> Int { ledge.leftward.sum() + ledge.rightward.sum() }
+
+// The drop falls about 30 cm in the tick, and the river hasn't got this far.
+fn after_a_fast_drop(ledges: [(Int, Int, Int, Int)]) -> Waterfall {
+  var waterfall = Waterfall(1)
+  for span in joints.laid(ledges) { _ = waterfall.add_ledge(span) }
+  waterfall.drops.push(Drop { y: 49_990, speed_y: 18_000, volume: 3000 })
+  waterfall.supplied += 3000
+  waterfall.step(0)
+  waterfall
+}
+
+test "a drop that crosses two ledges in one tick lands on the upper one, and splashes from it" {
+  upper = (-800, 4600, 800, 5400)
+  lower = (-800, 5420, 800, 4620)
+  (ledges, index) = each(([upper, lower], 0), ([lower, upper], 1))
+  waterfall = after_a_fast_drop(ledges)
+  expect held_on(waterfall.ledges[index]) == 2940 and held_on(waterfall.ledges[1 - index]) == 0
+  expect waterfall.drops.count(drop => 49_990 < drop.y < 50_010) == 1
+}
+
+test "where two ledges are equally high, the first to be laid takes the drop" {
+  waterfall = after_a_fast_drop([(-800, 5000, 300, 5000), (-300, 5000, 800, 5000)])
+  expect waterfall.ledges.map(held_on) == [2940, 0]
+}
+
 // ## Heaps of ledges
 
 // In steps of 15 cm, and in so small a space that many ends touch. The river doesn't reach it.
@@ -93,7 +119,7 @@ type Across = Int where 0 <= it <= 24
 type Down = Int where 0 <= it <= 12
 type Tangle = List<(Across, Down, Across, Down)> where 2 <= it.size <= max_ledges
 
-fn spans_of(tangle: Tangle) -> List<Span> {
+fn heaped(tangle: Tangle) -> List<Span> {
   tangle.map(
     ((x, left_y, extra_width, right_y)) => Span(
       Point { x: 36_000 + x * 150, y: 24_000 + left_y * 150 },
@@ -133,7 +159,7 @@ fn could_carry_on(span: Span, end: Point) -> Bool {
 test "no water falls from an end while a ledge that it touches could carry it lower" (
   tangle: Tangle,
 ) {
-  spans = spans_of(tangle)
+  spans = heaped(tangle)
   var free_ends = List<Point>()
   for span in spans {
     for end in [span.left, span.right] {
@@ -156,7 +182,7 @@ fn does_drain(spans: [Span]) -> Bool {
   var waterfall = soaked(spans)
   for _ in 0..30 {
     run_for(edit waterfall, 1)
-    held = waterfall.ledges.sum(ledge => ledge.leftward.sum() + ledge.rightward.sum())
+    held = waterfall.ledges.sum(held_on)
     among = waterfall.drops.filter(drop => drop.x > 30_000 and drop.y < 27_000)
     if held + among.sum(drop => drop.volume) < spans.size * 500_000 { return true }
   }
@@ -166,7 +192,7 @@ fn does_drain(spans: [Span]) -> Bool {
 
 test "no heap of ledges traps water" (tangle: Tangle) {
   set_time_limit(2m)
-  expect does_drain(spans_of(tangle))
+  expect does_drain(heaped(tangle))
 }
 
 test "nor does a stair that would lift water and drop it back where it began" {
