@@ -1,5 +1,6 @@
 // Which ends pour onto another ledge instead of into the air. Sizes are in millimeters.
 import ./dice { Dice }
+import ./distance { square }
 import ./drops { Drop }
 import ./ledge { share_toward, spout_beyond }
 import ./span { Point, Side, Span }
@@ -13,6 +14,9 @@ pub data End { ledge: Size, side: Side }
 // The ledge that gets the water from each end. An end that isn't here leads to no ledge.
 pub type Routes = Map<End, Size>
 
+// ## The rule, as the claims have it
+// It shares no measure with the code below, so that one slip can't change both.
+
 pub spec fn fit(spans: [Span], joints: Routes) -> Bool {
   every end: End {
     if end.ledge < spans.size { fits(spans, end, joints.get(end), spans.size) }
@@ -20,18 +24,52 @@ pub spec fn fit(spans: [Span], joints: Routes) -> Bool {
 }
 
 // An end is only joined to a ledge that it touches. And it's never left to pour through rock: if it
-// touches a ledge that reaches lower, it's joined to that one, or to one that's at least as near.
+// touches a ledge that reaches lower, it's joined to that one, or to one that comes before it.
 // That's asked of the first `count` ledges.
 spec fn fits(spans: [Span], end: End, joint: Size?, count: Int) -> Bool {
-  (if joint is some(onto) { onto < spans.size and can_pour_onto(spans, end, onto) })
+  at = tip(spans[end.ledge], end.side)
+  (if joint is some(onto) { onto < count and may_join(spans, end, onto) })
     and every other in 0..count {
-      if can_pour_onto(spans, end, other) and reaches_below(spans[other], place(spans, end).y) {
-        joint is some(onto) and gap(spans, end, onto) <= gap(spans, end, other)
+      if may_join(spans, end, other) and reaches_below(spans[other], at.y) {
+        joint is some(onto)
+          and is_no_farther(spans[onto], spans[other], at)
+          and if other < onto { not is_no_farther(spans[other], spans[onto], at) }
       }
     }
 }
 
+// The end is within 0.6 m of the other ledge's top, and the two don't make a V.
+spec fn may_join(spans: [Span], end: End, other: Size) -> Bool {
+  (own, at) = (spans[end.ledge], tip(spans[end.ledge], end.side))
+  makes_v = is_low_end(own, end.side) and any side: Side {
+    far = tip(spans[other], side)
+    is_low_end(spans[other], side) and square(far.x - at.x) + square(far.y - at.y) <= square(600)
+  }
+
+  other != end.ledge and spans[other].comes_within(at, square(600)) and not makes_v
+}
+
+spec fn tip(span: Span, side: Side) -> Point {
+  match side {
+    :left => span.left
+    :right => span.right
+  }
+}
+
+// The span slopes down to this end by 1% or more.
+spec fn is_low_end(span: Span, side: Side) -> Bool {
+  (tip(span, side).y - min(span.left.y, span.right.y)) * 100 >= span.right.x - span.left.x
+}
+
+spec fn is_no_farther(span: Span, other: Span, at: Point) -> Bool {
+  every squared: Int {
+    if other.comes_within(at, squared) { span.comes_within(at, squared) }
+  }
+}
+
 spec fn reaches_below(span: Span, y: Int) -> Bool { max(span.left.y, span.right.y) > y }
+
+// ## Finding the joints
 
 // Joins each end to the nearest ledge that it touches, unless that would trap water.
 pub fn find(spans: [Span]) -> Routes {
@@ -83,12 +121,13 @@ fn place(spans: [Span], end: End) -> Point {
   spans[end.ledge].end(end.side)
 }
 
-// The square of the distance from the end to the other ledge's top.
-fn gap(spans: [Span], end: End, other: Size) -> Int {
-  require end.ledge < spans.size and other < spans.size
-  claim never panics
+// Whether the first ledge's top is at least as near to the end as the second's is.
+fn is_as_near(spans: [Span], end: End, first: Size, second: Size) -> Bool {
+  require end.ledge < spans.size and first < spans.size and second < spans.size
+  claim result == is_no_farther(spans[first], spans[second], place(spans, end))
 
-  spans[other].distance_squared(place(spans, end))
+  at = place(spans, end)
+  spans[first].distance_squared(at) <= spans[second].distance_squared(at)
 }
 
 // The nearest ledge that can take this end's water.
@@ -101,7 +140,7 @@ fn taker(spans: [Span], routes: Routes, end: End) -> Size? {
     invariant fits(spans, end, nearest, other)
 
     if not can_pour_onto(spans, end, other) or would_trap(spans, routes, end, other) { continue }
-    if nearest is some(onto) and gap(spans, end, onto) <= gap(spans, end, other) { continue }
+    if nearest is some(onto) and is_as_near(spans, end, onto, other) { continue }
     nearest = other
   }
 
@@ -119,15 +158,20 @@ spec fn is_next(spans: [Span], routes: Routes, end: End) -> Bool {
 fn can_pour_onto(spans: [Span], end: End, other: Size) -> Bool {
   require end.ledge < spans.size and other < spans.size
   claim never panics
+  claim result == may_join(spans, end, other)
 
   is_v = low_side(spans[end.ledge]) == end.side
     and low_side(spans[other]) is some(side)
     and spans[other].end(side).distance_squared(place(spans, end)) <= reach * reach
-  other != end.ledge and gap(spans, end, other) <= reach * reach and not is_v
+  other != end.ledge
+    and spans[other].distance_squared(place(spans, end)) <= reach * reach
+    and not is_v
 }
 
 // A level ledge has none.
 fn low_side(span: Span) -> Side? {
+  claim every side: Side { (result == side) == is_low_end(span, side) }
+
   if span.slope() == 0 { return none }
   if span.slope() > 0 { :right } else { :left }
 }

@@ -1,4 +1,5 @@
 // Where a ledge lies on the cliff. All of these sizes are in millimeters.
+import ./distance { Figure }
 import ./drops { Coordinate }
 
 // The part of the cliff that can bear a ledge.
@@ -76,16 +77,21 @@ pub fn Span.y_at(self, x: Coordinate) -> Int {
 pub fn Span.distance_squared(self, point: Point) -> Int {
   require is_on_cliff(point)
   claim never panics
+  claim every squared: Int { @comes_within(point, squared) == (result <= squared) }
 
-  (x, y, descent) = (point.x - @left.x, point.y - @left.y, @right.y - @left.y)
-  (along, aside) = (x * @width() + y * descent, (y * @width() - x * descent).abs())
-  length_squared = @left.distance_squared(@right)
-  if along <= 0 { return @left.distance_squared(point) }
-  if along >= length_squared { return @right.distance_squared(point) }
-  prove (y * @width()).abs() <= 800_000_000 and (x * descent).abs() <= 1_536_000_000
-  prove aside <= 2_400_000_000
-  prove aside * aside <= 2_400_000_000 * aside
-  (aside * aside).ceil_div(length_squared)
+  (x, y) = (point.x - @left.x, point.y - @left.y)
+  Figure { x, y, width: @width(), descent: @right.y - @left.y }.distance_squared()
+}
+
+// Whether the square of the distance from some part of the top to the point is this or less.
+pub spec fn Span.comes_within(self, point: Point, squared: Int) -> Bool {
+  is_on_cliff(point)
+    and Figure {
+      x: point.x - @left.x,
+      y: point.y - @left.y,
+      width: @right.x - @left.x,
+      descent: @right.y - @left.y,
+    }.is_within(squared)
 }
 
 // Whether a short move from one point to another lands on the span from above.
