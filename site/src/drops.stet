@@ -30,6 +30,11 @@ pub data Drop {
 
 pub spec fn total(drops: [Drop]) -> Int { drops.sum(drop => drop.volume) }
 
+// The list has only been added to.
+pub spec fn are_kept(before: [Drop], after: [Drop]) -> Bool {
+  before.size <= after.size and every i in 0..before.size { after[i] == before[i] }
+}
+
 pub fn limit_speed(speed: Int) -> Speed { speed.clamp(-max_speed, max_speed) }
 
 // A drop's size, in millimeters: the side of the largest cube that it could fill.

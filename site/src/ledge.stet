@@ -1,7 +1,7 @@
 // A ledge catches spray, runs it along as a film, and pours it off as large, slow drops.
 import ./air { Air, cell_at }
 import ./dice { Dice }
-import ./drops { Coordinate, Drop, Percent, total }
+import ./drops { Coordinate, Drop, Percent, are_kept, total }
 import ./span { Point, Side, Span }
 import ./spout { Spout }
 
@@ -18,6 +18,11 @@ pub data Ledge {
 }
 
 pub spec fn Ledge.total(self) -> Int { @leftward.sum() + @rightward.sum() }
+
+// The water that has run all the way to this end.
+pub spec fn Ledge.waiting_at(self, side: Side) -> Int {
+  if side == :left { @leftward[0] } else { @rightward[part_count - 1] }
+}
 
 // How much of what a ledge catches runs to its right end.
 pub fn rightward_share(span: Span) -> Percent { (50 + span.slope() * 5).clamp(0, 100) }
@@ -57,6 +62,7 @@ fn seep(edit film: Film, from: Int, to: Int, ticks_to_cross: Int) {
 // Takes away the water that has reached this end, and returns its volume.
 pub fn Ledge.drain(edit self, side: Side) -> Size {
   claim @total() + result == old @total()
+  claim result == old @waiting_at(side) and @waiting_at(side) == 0
 
   match side {
     :left => replace(edit @leftward[0], 0)
@@ -64,9 +70,15 @@ pub fn Ledge.drain(edit self, side: Side) -> Size {
   }
 }
 
+pub spec fn is_leaving(drop: Drop, end: Point) -> Bool {
+  (drop.x - end.x).abs() <= 450 and 0 <= drop.y - end.y < 100
+}
+
 // Pours the water that has reached this end into the air.
 pub fn Ledge.drip(edit self, side: Side, edit falling: List<Drop>, edit dice: Dice) {
   claim @total() + total(falling) == old @total() + total(old falling)
+  claim are_kept(old falling, falling)
+  claim every i in (old falling).size..falling.size { is_leaving(falling[i], @span.end(side)) }
 
   spout = spout_beyond(@span, side)
   match side {

@@ -1,7 +1,7 @@
 // The lip of the cliff. Where it's smooth the river slips over as a veil of small drops. A notch
 // draws the water to itself, and pours it in large ones.
 import ./dice { Dice }
-import ./drops { Drop, total }
+import ./drops { Drop, are_kept, total }
 import ./spout { Spout }
 
 // The microliters that the river brings at each tick.
@@ -61,9 +61,14 @@ pub fn Lip.mend(edit self, slot: SlotIndex) {
 // The river is shared among the slots in proportion to this.
 pub fn pull(depth: Depth) -> Int { 1 + 3 * depth * depth }
 
+// The deepest notch pours from 19.4 m.
+pub spec fn is_at_lip(drop: Drop) -> Bool { drop.x.abs() <= 21_750 and 17_000 <= drop.y < 19_500 }
+
 // Lets one tick of the river over the edge.
 pub fn Lip.pour(edit self, edit falling: List<Drop>, edit dice: Dice) {
   claim @total() + total(falling) == old @total() + total(old falling) + river_flow
+  claim are_kept(old falling, falling)
+  claim every i in (old falling).size..falling.size { is_at_lip(falling[i]) }
 
   @brimming += river_flow
   (arrived, all_pull) = (@brimming, @depths.sum(pull))

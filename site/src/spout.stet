@@ -1,6 +1,6 @@
 // A place where gathered water lets go of the rock: a stretch of the lip, or the end of a ledge.
 import ./dice { Dice, Reach }
-import ./drops { Coordinate, Drop, Speed, limit_speed, total }
+import ./drops { Coordinate, Drop, Speed, are_kept, limit_speed, total }
 
 pub type UsualVolume = Int where 100 <= it <= 16_000
 
@@ -21,6 +21,10 @@ pub fn Spout.usual_drop(self) -> Drop {
 // Turns the water that's hanging here into drops, until too little is left for the next one.
 pub fn Spout.drip(self, edit hanging: Size, edit falling: List<Drop>, edit dice: Dice) {
   claim hanging + total(falling) == old hanging + total(old falling)
+  claim are_kept(old falling, falling)
+  claim every i in (old falling).size..falling.size {
+    (falling[i].x - @x).abs() <= @spread and 0 <= falling[i].y - @y < 100
+  }
 
   loop {
     volume = @usual_volume + dice.within(@usual_volume / 2)

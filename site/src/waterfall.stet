@@ -3,11 +3,11 @@
 import ./air { Air, Wind, cell_at }
 import ./breakup
 import ./dice { Dice }
-import ./drops { Drop, total }
+import ./drops { Drop, are_kept, total }
 import ./ground { Deliveries }
 import ./joints { End, Routes }
-import ./ledge { Ledge }
-import ./lip { Lip, SlotIndex, river_flow }
+import ./ledge { Ledge, is_leaving }
+import ./lip { Lip, SlotIndex, is_at_lip, river_flow }
 import ./span { Point, Side, Span }
 
 pub const max_ledges = 14
@@ -61,8 +61,26 @@ pub fn Waterfall.step(edit self, wind: Wind) {
   if @supplied % (ticks_per_drift * river_flow) == 0 { @air.drift(wind) }
 }
 
+// The drops that were falling are as they were, and each new one is at the lip or at an end that
+// has no joint.
+spec fn are_poured(before: [Drop], after: [Drop], spans: [Span], joints: Routes) -> Bool {
+  are_kept(before, after) and every i in before.size..after.size {
+    is_at_lip(after[i]) or any end: End {
+      end.ledge < spans.size
+        and not joints.has(end)
+        and is_leaving(after[i], spans[end.ledge].end(end.side))
+    }
+  }
+}
+
 fn Waterfall.pour(edit self) {
   claim @supplied == old @supplied + river_flow
+  claim are_poured(old @drops, @drops, spans_of(@ledges), @joints)
+
+  // No end is passed over.
+  claim every end: End {
+    if end.ledge < @ledges.size { Waterfall.pour_from(end: end) called }
+  }
 
   @lip.pour(edit @drops, edit @dice)
   @supplied += river_flow
@@ -77,8 +95,25 @@ fn Waterfall.pour(edit self) {
 }
 
 fn Waterfall.pour_from(edit self, end: End) {
-  // A joined end makes no drops.
+  proved require end.ledge < @ledges.size
+  claim spans_of(@ledges) == spans_of(old @ledges) and identical(@joints, old @joints)
+
+  // A joined end makes no drops. All that has reached it arrives on that ledge, and on no other.
   claim if (old @joints).has(end) { @drops == old @drops }
+  claim if (old @joints).get(end) is some(onto) {
+    passed = (old @ledges)[end.ledge].waiting_at(end.side)
+    @ledges[end.ledge].waiting_at(end.side) == 0
+      and @ledges[end.ledge].total() == (old @ledges)[end.ledge].total() - passed
+      and @ledges[onto].total() == (old @ledges)[onto].total() + passed
+  }
+
+  claim every other in 0..@ledges.size {
+    if other != end.ledge and (old @joints).get(end) != other {
+      @ledges[other] == (old @ledges)[other]
+    }
+  }
+
+  claim are_poured(old @drops, @drops, spans_of(@ledges), @joints)
 
   if @joints.get(end) is some(other) {
     x = @ledges[end.ledge].span.end(end.side).x

@@ -112,6 +112,21 @@ test "where two ledges are equally high, the first to be laid takes the drop" {
   expect waterfall.ledges.map(held_on) == [2940, 0]
 }
 
+test "water that crosses a joint arrives where the end touches, and is shared like any other" {
+  // The floor is 12 m wide, so each of its parts is a meter. It slopes by 4%.
+  (x, part) = each((-30, 0), (50, 0), (450, 4), (1050, 10))
+  var waterfall = Waterfall(1)
+  for span in joints.laid([(x - 400, 2600, x, 3000), (0, 3000, 1200, 3048)]) {
+    _ = waterfall.add_ledge(span)
+  }
+
+  waterfall.ledges[0].rightward[11] = 1000
+  waterfall.supplied += 1000
+  waterfall.pour_from(End { ledge: 0, side: :right })
+  expect waterfall.ledges.map(held_on) == [0, 1000]
+  expect waterfall.ledges[1].rightward[part] == 700 and waterfall.ledges[1].leftward[part] == 300
+}
+
 // ## Heaps of ledges
 
 // In steps of 15 cm, and in so small a space that many ends touch. The river doesn't reach it.
