@@ -18,10 +18,32 @@ pub spec fn is_past_limit(drop: Drop) -> Bool {
   drop.width() * speed_squared > 5_120_000_000
 }
 
+// A drop that's past the limit has become two or more fragments, which are where it was and total
+// its volume. Any other is as it was. `kept` is the fragment that has its place in the list.
+spec fn is_shattered(drop: Drop, kept: Drop, splinters: [Drop]) -> Bool {
+  opaque
+  if not is_past_limit(drop) { return kept == drop and splinters.is_empty() }
+  kept == Drop { ..drop, volume: kept.volume }
+    and not splinters.is_empty()
+    and kept.volume + total(splinters) == drop.volume
+    and every splinter in splinters { splinter.x == drop.x and splinter.y == drop.y }
+}
+
+// That's so of every drop, and there are no new ones but their splinters.
+pub spec fn are_shattered(before: [Drop], after: [Drop]) -> Bool {
+  opaque
+  before.size <= after.size and any torn: List<List<Drop>> {
+    torn.size == before.size
+      and after[before.size..] == torn.flat_map(pieces => pieces)
+      and every i in 0..before.size { is_shattered(before[i], after[i], torn[i]) }
+  }
+}
+
 // Shatters each drop that has passed the limit. One fragment takes its place in the list, and the
 // others go at the end.
 pub fn shatter_strained(edit falling: List<Drop>, edit dice: Dice) {
   claim total(falling) == total(old falling)
+  claim are_shattered(old falling, falling)
   claim falling.size >= (old falling).size
   claim every i in 0..(old falling).size {
     if is_past_limit((old falling)[i]) {
@@ -32,13 +54,37 @@ pub fn shatter_strained(edit falling: List<Drop>, edit dice: Dice) {
   }
 
   var splinters = List<Drop>()
+  spec var torn: List<List<Drop>> = []
   for i in 0..falling.size {
+    invariant torn.size == i and splinters == torn.flat_map(pieces => pieces)
+    invariant falling.size == (old falling).size
+    invariant every later in i..falling.size { falling[later] == (old falling)[later] }
+    invariant every done in 0..i { is_shattered((old falling)[done], falling[done], torn[done]) }
     invariant total(falling) + total(splinters) == total(old falling)
 
-    if strain(falling[i]) > limit { splinters.append(shatter(edit falling[i], edit dice)) }
+    if strain(falling[i]) > limit {
+      pieces = shatter(edit falling[i], edit dice)
+      spec torn += [pieces]
+      splinters.append(pieces)
+    } else {
+      spec torn += [List<Drop>()]
+    }
+
+    prove is_shattered((old falling)[i], falling[i], torn[i])
   }
 
+  spec kept = falling
   falling.append(splinters)
+  prove every i in 0..torn.size { falling[i] == kept[i] }
+  prove falling[torn.size..] == torn.flat_map(pieces => pieces)
+  proof shattered_by(old falling, falling, torn)
+}
+
+proof fn shattered_by(before: [Drop], after: [Drop], torn: [List<Drop>]) {
+  require before.size <= after.size and torn.size == before.size
+  require after[before.size..] == torn.flat_map(pieces => pieces)
+  require every i in 0..before.size { is_shattered(before[i], after[i], torn[i]) }
+  claim are_shattered(before, after)
 }
 
 // Tears splinters from a drop, and leaves it as the last fragment.
@@ -46,6 +92,7 @@ fn shatter(edit drop: Drop, edit dice: Dice) -> List<Drop> {
   proved require is_past_limit(drop)
   claim drop.volume + total(result) == old drop.volume
   claim drop.volume < old drop.volume
+  claim is_shattered(old drop, drop, result)
 
   var splinters = List<Drop>()
   while splinters.size < most_splinters and drop.volume > 1 {

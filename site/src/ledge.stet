@@ -117,6 +117,7 @@ pub fn Ledge.dry(edit self, edit air: Air) {
 // Lets all of its water fall.
 pub fn Ledge.spill(self, edit falling: List<Drop>, edit dice: Dice) {
   claim total(falling) == total(old falling) + @total()
+  claim are_kept(old falling, falling)
 
   for part in 0..part_count {
     at = middle_of(@span, part)

@@ -6,9 +6,10 @@ import ./dice { Dice }
 import ./drops { Drop, are_kept, total }
 import ./ground { Deliveries }
 import ./joints { End, Routes }
-import ./ledge { Ledge, is_leaving }
-import ./lip { Lip, SlotIndex, is_at_lip, river_flow }
+import ./ledge { Ledge }
+import ./lip { Lip, SlotIndex, river_flow }
 import ./span { Point, Side, Span }
+import ./tick { Flight, are_flown, are_poured }
 
 pub const max_ledges = 14
 
@@ -33,6 +34,13 @@ pub type Waterfall {
   claim @ledges.size <= max_ledges
   // The joints always fit the ledges as they lie now.
   claim joints.fit(spans_of(@ledges), @joints)
+  // Between ticks, no drop is divided or moved, and no water arrives, dries or is delivered.
+  claim every pub method except [step] {
+    are_kept(old @drops, @drops)
+      and @supplied == old @supplied
+      and identical(@air, old @air)
+      and identical(@deliveries, old @deliveries)
+  }
 
 // Water counts as falling all the way down, even while it clings to the lip or runs along a ledge.
 pub spec fn falling_water(lip: Lip, ledges: [Ledge], drops: [Drop]) -> Int {
@@ -51,26 +59,24 @@ pub fn Waterfall.new(seed: u32) -> Waterfall {
 
 pub fn Waterfall.step(edit self, wind: Wind) {
   claim @supplied == old @supplied + river_flow
+  claim spans_of(@ledges) == spans_of(old @ledges)
+  claim @is_tick_after(old self)
 
   // Water that has been delivered is never taken back.
   claim @deliveries.total() >= (old @deliveries).total()
 
   @pour()
+  spec poured = @drops
   @fly(wind)
+  spec flown = @drops
   breakup.shatter_strained(edit @drops, edit @dice)
   if @supplied % (ticks_per_drift * river_flow) == 0 { @air.drift(wind) }
+  prove are_poured(old @drops, poured, spans_of(@ledges), @joints)
+  prove are_flown(poured, flown, spans_of(@ledges)) and breakup.are_shattered(flown, @drops)
 }
 
-// The drops that were falling are as they were, and each new one is at the lip or at an end that
-// has no joint.
-spec fn are_poured(before: [Drop], after: [Drop], spans: [Span], joints: Routes) -> Bool {
-  are_kept(before, after) and every i in before.size..after.size {
-    is_at_lip(after[i]) or any end: End {
-      end.ledge < spans.size
-        and not joints.has(end)
-        and is_leaving(after[i], spans[end.ledge].end(end.side))
-    }
-  }
+pub spec fn Waterfall.is_tick_after(self, before: Waterfall) -> Bool {
+  tick.is_lawful(before.drops, @drops, spans_of(@ledges), @joints)
 }
 
 fn Waterfall.pour(edit self) {
@@ -128,13 +134,18 @@ fn Waterfall.pour_from(edit self, end: End) {
 fn Waterfall.fly(edit self, wind: Wind) {
   // The drops get no more numerous here, and none is left under the ground.
   claim @drops.size <= (old @drops).size
+  claim are_flown(old @drops, @drops, spans_of(@ledges))
   claim every drop in @drops { drop.y < ground.level_at(drop.x) }
   claim @supplied == old @supplied
   claim @deliveries.total() >= (old @deliveries).total()
 
   spans = spans_of(@ledges)
   var aloft = List<Drop>()
+  spec var flights: [Flight] = []
   for i, before in @drops {
+    invariant @drops[..i] == flights.map(flight => flight.start)
+    invariant aloft == flights.filter_map(flight => flight.rest)
+    invariant every flight in flights { flight.is_lawful(spans) }
     invariant spans == spans_of(@ledges)
     invariant falling_water(@lip, @ledges, aloft)
         + total(@drops[i..])
@@ -144,8 +155,12 @@ fn Waterfall.fly(edit self, wind: Wind) {
 
     var drop = copy before
     drop.fall(wind, edit @dice)
-    airborne = landed(before, drop, spans, edit @ledges, edit @deliveries, edit @dice) else continue
-    if dried(airborne, edit @air, edit @dice) is some(rest) { aloft.push(rest) }
+    airborne = landed(before, drop, spans, edit @ledges, edit @deliveries, edit @dice)
+    rest = if airborne is some(part) { dried(part, edit @air, edit @dice) } else { none }
+    if rest is some(kept) { aloft.push(kept) }
+    spec flight = Flight { start: before, moved: drop, rest }
+    prove flight.is_lawful(spans)
+    spec flights += [flight]
   }
 
   @drops = aloft
@@ -173,6 +188,10 @@ fn landed(
   spec is_clear = every span in spans { not span.is_crossed(place(before), place(drop)) }
   claim if is_above_ground and is_clear { result == drop }
   claim if is_above_ground { identical(deliveries, old deliveries) }
+
+  claim if result is some(rest) and not (is_above_ground and is_clear) {
+    rest.x == drop.x and rest.volume * 50 <= drop.volume
+  }
 
   // Nothing that stays in the air has gone through a ledge, not even a splash.
   claim if result is some(rest) {
@@ -215,6 +234,8 @@ fn splash(drop: Drop, volume: Int, surface_y: Int, edit dice: Dice) -> Drop? {
 // What's left of the drop after the air has taken its share.
 fn dried(drop: Drop, edit air: Air, edit dice: Dice) -> Drop? {
   claim air.total() + (result?.volume else 0) == (old air).total() + drop.volume
+  claim 0 <= drop.volume - (result?.volume else 0) <= 19
+  claim if result is some(rest) { rest == Drop { ..drop, volume: rest.volume } }
 
   cell = cell_at(drop.x, drop.y)
   vapor = drop.evaporation(air.humidity(cell), u8(dice.below(256)))

@@ -60,6 +60,17 @@ test "the first drops make a damp corridor that protects those that follow" {
   expect waterfall.air.humidity(cell_at(15_000, 60_000)) == 0
 }
 
+test "a tick shatters a drop that it carries past the limit, and no other" {
+  // This drop is 20 mm wide, so its limit is 16 m/s. It gains about 5 cm/s in the tick.
+  (speed_y, pieces) = each((15_900, 1), (15_990, 20))
+  var waterfall = Waterfall(1)
+  waterfall.drops.push(Drop { y: 50_000, speed_y, volume: 8500 })
+  waterfall.supplied += 8500
+  waterfall.step(0)
+  fallen = waterfall.drops.filter(drop => drop.y > 50_000)
+  expect fallen.size == pieces and 8485 <= fallen.sum(drop => drop.volume) <= 8486
+}
+
 test "a ledge that's taken away spills its water" {
   var waterfall = terraced()
   run_for(edit waterfall, 3)

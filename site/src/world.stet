@@ -1,7 +1,7 @@
 // The whole world as plain values. The files in scene/ draw it.
 import ./air { Wind }
 import ./daylight { Light }
-import ./drops { ticks_a_second }
+import ./drops { are_kept, ticks_a_second }
 import ./gardens { Gardens }
 import ./hand { Hand, Tool }
 import ./layouts
@@ -39,6 +39,10 @@ fn World.wind(self) -> Wind {
 }
 
 pub fn World.apply(edit self, move: Move) {
+  // No move divides a drop, or brings any water.
+  claim are_kept(old @waterfall.drops, @waterfall.drops)
+  claim @waterfall.supplied == old @waterfall.supplied
+
   match move {
     :point(at) => @hand.move_to(at, edit @waterfall)
     :press(at, tool) => @hand.press(at, tool, edit @waterfall)
@@ -53,6 +57,10 @@ pub fn World.apply(edit self, move: Move) {
 }
 
 pub fn World.step(edit self) {
+  // It's one tick of the water, and no more.
+  claim @waterfall.is_tick_after(old @waterfall)
+  claim @waterfall.supplied == old @waterfall.supplied + 20_000
+
   @ticks += 1
   @hand.step(edit @waterfall)
   @waterfall.step(@wind())
