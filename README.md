@@ -29,6 +29,7 @@ A drop's limit is on its width times the square of its speed, and one that's 20 
 - Water that leaves such an end goes onto the ledge that it touches, and runs on like any other water there. If it touches several, the nearest takes it, and of two that are equally near, the one that was laid first.
 - Where two low ends are within 0.6 m of each other, as in a V, neither takes the other's water. It falls from there, unless a third ledge touches too. A ledge that slopes by less than 1% has no low end.
 - No layout traps water. Where joints would lead it round a ring, even one that includes a fall, the ring's lowest end lets it go: to the next nearest ledge that leads out, or else into the air. The trickle from the high end of a nearly level ledge doesn't count as a way out.
+- Nor does water pile up in a maze, such as a stack of level shelves that each send half of it back. If a ledge's water would cross more than 400 m of ledges, on average, before it's clear of them, the ledge is *backed up*. It then runs all of its water toward the nearest way out, though never uphill. Its joints stay as they are.
 - Moving or removing a ledge makes or breaks a joint at once, and ledges stay where they're put.
 - Ledges that only cross, with no end touching, aren't joined. Each carries its own water to its own ends.
 

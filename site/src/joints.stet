@@ -14,6 +14,9 @@ pub data End { ledge: Size, side: Side }
 // The ledge that gets the water from each end. An end that isn't here leads to no ledge.
 pub type Routes = Map<End, Size>
 
+// `routes` has the joints, and also the ledge that each free end's drops usually fall on.
+pub data Network { joints: Routes, routes: Routes }
+
 // ## The rule, as the claims have it
 // It shares no measure with the code below, so that one slip can't change both.
 
@@ -72,8 +75,8 @@ spec fn reaches_below(span: Span, y: Int) -> Bool { max(span.left.y, span.right.
 // ## Finding the joints
 
 // Joins each end to the nearest ledge that it touches, unless that would trap water.
-pub fn find(spans: [Span]) -> Routes {
-  claim fit(spans, result)
+pub fn find(spans: [Span]) -> Network {
+  claim fit(spans, result.joints)
 
   // The ends are settled from the top down. So it's always the lowest end of a ring that would
   // close it, and what falls from there is clear of the whole ring. A level ledge comes after a
@@ -81,7 +84,7 @@ pub fn find(spans: [Span]) -> Routes {
   ends = all_ends(spans.size).sorted_by(end => (place(spans, end).y, spans[end.ledge].slope() == 0))
   prove every end: End { ends.has(end) == (end.ledge < spans.size) }
 
-  // A joint can lift water a little, so even a fall may close a ring. `routes` has both kinds.
+  // A joint can lift water a little, so even a fall may close a ring.
   var joints = Routes(), routes = Routes()
   for i, end in ends {
     invariant every key, _ in routes { ends[..i].has(key) }
@@ -99,7 +102,7 @@ pub fn find(spans: [Span]) -> Routes {
     }
   }
 
-  joints
+  Network { joints, routes }
 }
 
 fn all_ends(ledge_count: Size) -> List<End> {

@@ -10,7 +10,7 @@ pub fn laid(ledges: [(Int, Int, Int, Int)]) -> List<Span> {
 
 // Which ledge is joined to this end.
 fn joined(ledges: [(Int, Int, Int, Int)], ledge: Size, side: Side) -> Size? {
-  find(laid(ledges)).get(End { ledge, side })
+  find(laid(ledges)).joints.get(End { ledge, side })
 }
 
 const slope = (-400, 3000, 800, 3300)

@@ -10,9 +10,13 @@ pub const part_count = 12
 // The water on each part of a ledge, from left to right.
 pub type Film = List<Size> where it.size == part_count
 
+// A ledge shares its water between its ends by its tilt, unless it's backed up (drainage.stet).
+pub type Heading = either | only(Side)
+
 // A ledge that's nearly level pours from both ends, so it keeps a film running each way.
 pub data Ledge {
   span: Span,
+  heading: Heading = :either,
   leftward: Film = List.filled(part_count, 0),
   rightward: Film = List.filled(part_count, 0),
 }
@@ -24,18 +28,22 @@ pub spec fn Ledge.waiting_at(self, side: Side) -> Int {
   if side == :left { @leftward[0] } else { @rightward[part_count - 1] }
 }
 
-// How much of what a ledge catches runs to its right end.
-pub fn rightward_share(span: Span) -> Percent { (50 + span.slope() * 5).clamp(0, 100) }
+// How much of what a ledge catches runs to this end.
+pub fn share_toward(span: Span, side: Side, heading: Heading = :either) -> Percent {
+  rightward = match heading {
+    :either => (50 + span.slope() * 5).clamp(0, 100)
+    :only(:left) => 0
+    :only(:right) => 100
+  }
 
-pub fn share_toward(span: Span, side: Side) -> Percent {
-  if side == :right { rightward_share(span) } else { 100 - rightward_share(span) }
+  if side == :right { rightward } else { 100 - rightward }
 }
 
 pub fn Ledge.gather(edit self, x: Coordinate, volume: Size) {
   claim @total() == old @total() + volume
 
   part = ((x - @span.left.x) * part_count / @span.width()).clamp(0, part_count - 1)
-  going_right = volume * rightward_share(@span) / 100
+  going_right = volume * share_toward(@span, :right, heading: @heading) / 100
   @rightward[part] += going_right
   @leftward[part] += volume - going_right
 }

@@ -3,6 +3,7 @@
 import ./air { Air, Wind, cell_at }
 import ./breakup
 import ./dice { Dice }
+import ./drainage
 import ./drops { Drop, are_kept, total }
 import ./ground { Deliveries }
 import ./joints { End, Routes }
@@ -256,21 +257,31 @@ pub fn Waterfall.add_ledge(edit self, span: Span) -> Size? {
 
   if @ledges.size == max_ledges { return none }
   @ledges.push(Ledge { span })
-  @joints = joints_of(@ledges)
+  @joints = join(edit @ledges)
   @ledges.size - 1
 }
 
 pub fn Waterfall.move_ledge(edit self, index: Size, span: Span) {
   @ledges[index].span = span
-  @joints = joints_of(@ledges)
+  @joints = join(edit @ledges)
 }
 
 // The water that was on the ledge falls from where it was.
 pub fn Waterfall.remove_ledge(edit self, index: Size) {
   @ledges.remove(index).spill(edit @drops, edit @dice)
-  @joints = joints_of(@ledges)
+  @joints = join(edit @ledges)
 }
 
-fn joints_of(ledges: [Ledge]) -> Routes { joints.find(spans_of(ledges)) }
+// Returns the joints, and gives each ledge its heading.
+fn join(edit ledges: List<Ledge>) -> Routes {
+  claim spans_of(ledges) == spans_of(old ledges) and on_ledges(ledges) == on_ledges(old ledges)
+  claim joints.fit(spans_of(ledges), result)
+
+  spans = spans_of(ledges)
+  network = joints.find(spans)
+  headings = drainage.headings(spans, network.routes)
+  for index, edit ledge in ledges { ledge.heading = headings[index] }
+  network.joints
+}
 
 pub fn spans_of(ledges: [Ledge]) -> List<Span> { ledges.map(ledge => ledge.span) }

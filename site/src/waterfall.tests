@@ -224,3 +224,51 @@ test "no heap of ledges traps water" (tangle: Tangle) {
 test "nor does a stair that would lift water and drop it back where it began" {
   expect does_drain(joints.laid(joints.endless_stair))
 }
+
+// ## Long shelves under a running stream
+
+// The liters on the ledges after each quarter of a minute under a full notch.
+fn liters_held(spans: [Span], quarters: Int) -> List<Int> {
+  var waterfall = notched(), liters = List<Int>()
+  for span in spans { _ = waterfall.add_ledge(span) }
+  for _ in 0..quarters {
+    run_for(edit waterfall, 15)
+    liters.push(waterfall.ledges.sum(held_on) / 1_000_000)
+  }
+
+  liters
+}
+
+test "under a running stream, the water on a maze of level shelves levels off" {
+  set_time_limit(2m)
+
+  // The river brings 18 liters in each quarter.
+  liters = liters_held(drainage.shelves(each(drainage.Maze.all)), 3)
+  expect liters[2] == liters[1] <= 5
+}
+
+test "and the stream comes out at the far end, and the shelves drain when it stops" {
+  set_time_limit(1m)
+  var waterfall = notched()
+  for span in drainage.shelves(:level) { _ = waterfall.add_ledge(span) }
+  run_for(edit waterfall, 15)
+
+  // The notch's sides drip past the shelves, but in smaller drops than these.
+  pouring = waterfall.drops.filter(drop => drop.volume > 9000 and drop.y > 31_000)
+  expect pouring.size > 50 and pouring.all(drop => drop.x > 14_000)
+
+  for index, span in drainage.shelves(:level) {
+    waterfall.move_ledge(index, span.shifted(30_000, 0))
+  }
+
+  run_for(edit waterfall, 10)
+  expect waterfall.ledges.sum(held_on) < 50_000
+}
+
+test "a maze that's taken apart shares its water by its tilt again" {
+  var waterfall = Waterfall(1)
+  for span in drainage.shelves(:level) { _ = waterfall.add_ledge(span) }
+  expect waterfall.ledges[1].heading == :only(:right)
+  for _ in 0..12 { waterfall.remove_ledge(1) }
+  expect waterfall.ledges.all(ledge => ledge.heading == :either)
+}
