@@ -272,3 +272,55 @@ test "a maze that's taken apart shares its water by its tilt again" {
   for _ in 0..12 { waterfall.remove_ledge(1) }
   expect waterfall.ledges.all(ledge => ledge.heading == :either)
 }
+
+// Shelves up to 16 m long that overlap under the notch. Most are nearly level, and there are few
+// heights, so that one end often touches many of them.
+type Meters = Int where 0 <= it <= 13
+type Height = Int where 0 <= it <= 2
+type Tilt = level | under_a_percent | by_a_percent | by_a_tenth
+data Shelf { start: Meters, extra_width: Meters, height: Height, tilt: Tilt, leans_left: Bool }
+type Shelves = List<Shelf> where 10 <= it.size <= max_ledges
+
+fn span_of(shelf: Shelf) -> Span {
+  width = 3000 + shelf.extra_width * 1000
+  descent = match shelf.tilt {
+    :level => 0
+    :under_a_percent => width / 200
+    :by_a_percent => width / 100
+    :by_a_tenth => width / 10
+  }
+
+  left = Point { x: -2500 - shelf.start * 500, y: 24_000 + shelf.height * 150 }
+  right_y = if shelf.leans_left { left.y - descent } else { left.y + descent }
+  Span(left, Point { x: left.x + width, y: right_y })
+}
+
+// Whether the shelves come to let go of all but a twentieth of the stream, while they and the air
+// around them hold less than a minute of it.
+fn does_level_off(spans: [Span]) -> Bool {
+  var waterfall = notched(), held = 0
+  for span in spans { _ = waterfall.add_ledge(span) }
+  while held < 3600 * river_flow {
+    for _ in 0..240 {
+      waterfall.step(0)
+
+      // To save time, what has fallen clear of the shelves is delivered at once.
+      for drop in waterfall.drops.filter(drop => drop.y > 27_000) {
+        waterfall.deliveries.receive(drop.x, drop.volume)
+      }
+
+      waterfall.drops.retain(drop => drop.y <= 27_000)
+    }
+
+    now = waterfall.ledges.sum(held_on) + waterfall.drops.sum(drop => drop.volume)
+    if now - held < 240 * river_flow / 20 { return true }
+    held = now
+  }
+
+  false
+}
+
+test "the water levels off on any stack of long shelves" (shelves: Shelves) {
+  set_time_limit(3m)
+  expect does_level_off(shelves.map(span_of))
+}
