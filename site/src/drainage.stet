@@ -1,9 +1,10 @@
 // Keeps water from piling up in a maze of ledges. joints.stet leaves every ledge a way out, but
 // that isn't enough: if each of 14 level shelves sends half of its water back to the first, only
 // one part in thousands gets through. Sizes are in millimeters.
-import ./joints { End, Routes }
+import ./joints { End, Network, Routes }
 import ./ledge { Heading, share_toward }
 import ./span { Side, Span }
+import ./traps
 
 // A ledge is backed up if its water would cross more ledge than this, on average, before it's clear
 // of them all. A level row from one edge of the cliff to the other comes to less.
@@ -14,7 +15,13 @@ const longest_run = 400_000
 const most_crossings = 300
 
 // Each ledge that's backed up is headed for its nearest way out.
-pub fn headings(spans: [Span], routes: Routes) -> List<Heading> {
+pub fn headings(spans: [Span], network: Network) -> List<Heading> {
+  proved require traps.are_absent(spans, [], network.joints)
+  proved require traps.are_among(network.joints, network.routes)
+  claim traps.run_downhill(result, spans)
+  claim traps.are_absent(spans, result, network.joints)
+
+  routes = network.routes
   ways = ways_out(spans, routes)
   var chosen = List.filled(spans.size, Heading.either)
 
@@ -34,6 +41,7 @@ pub fn headings(spans: [Span], routes: Routes) -> List<Heading> {
     }
   }
 
+  proof traps.head_safely(spans, network.joints, routes, ways, chosen)
   chosen
 }
 
@@ -55,14 +63,28 @@ fn downstream(spans: [Span], routes: Routes, first: Size) -> Set<Size> {
 // For each ledge, the end from which water can get clear by crossing the fewest others. Only an end
 // that has half of the water or more will do, so none is sent uphill.
 fn ways_out(spans: [Span], routes: Routes) -> List<Heading> {
+  claim traps.lead_out(result, routes) and traps.run_downhill(result, spans)
+
   var ways = List.filled(spans.size, Heading.either)
   for _ in spans {
+    invariant traps.lead_out(ways, routes) and traps.run_downhill(ways, spans)
+
     nearer = copy ways
     for ledge, span in spans {
+      invariant traps.lead_out(ways, routes) and traps.run_downhill(ways, spans)
+      invariant every k in 0..spans.size { nearer[k] == :either or nearer[k] == ways[k] }
+
       for side in Side.all {
+        invariant traps.lead_out(ways, routes) and traps.run_downhill(ways, spans)
+        invariant every k in 0..spans.size { nearer[k] == :either or nearer[k] == ways[k] }
+
         if ways[ledge] != :either or share_toward(span, side) < 50 { continue }
         if routes.get(End { ledge, side }) is some(next) and nearer[next] == :either { continue }
+        spec earlier = ways
         ways[ledge] = :only(side)
+        prove every group: Set<Size> {
+          if traps.keeps_ways(group, ways, routes) { traps.keeps_ways(group, earlier, routes) }
+        }
       }
     }
   }

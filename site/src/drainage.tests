@@ -15,7 +15,7 @@ fn shelf(maze: Maze, k: Int) -> (Int, Int, Int, Int) {
   }
 }
 
-fn headings_of(spans: [Span]) -> List<Heading> { headings(spans, joints.find(spans).routes) }
+fn headings_of(spans: [Span]) -> List<Heading> { headings(spans, joints.find(spans)) }
 
 test "a maze's shelves are headed for its open end" {
   // Both ends of the first shelf lead to the second, so either will do for it.

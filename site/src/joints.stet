@@ -4,6 +4,7 @@ import ./distance { square }
 import ./drops { Drop }
 import ./ledge { share_toward, spout_beyond }
 import ./span { Point, Side, Span }
+import ./traps
 
 // An end touches a ledge whose top is this near.
 const reach = 600
@@ -77,25 +78,38 @@ spec fn reaches_below(span: Span, y: Int) -> Bool { max(span.left.y, span.right.
 // Joins each end to the nearest ledge that it touches, unless that would trap water.
 pub fn find(spans: [Span]) -> Network {
   claim fit(spans, result.joints)
+  claim traps.are_absent(spans, [], result.joints)
+  claim traps.are_among(result.joints, result.routes)
+  claim every _, onto in result.routes { onto < spans.size }
 
   // The ends are settled from the top down. So it's always the lowest end of a ring that would
   // close it, and what falls from there is clear of the whole ring. A level ledge comes after a
   // foot that rests on it, or that foot would pour through it.
   ends = all_ends(spans.size).sorted_by(end => (place(spans, end).y, spans[end.ledge].slope() == 0))
   prove every end: End { ends.has(end) == (end.ledge < spans.size) }
+  prove every end: End { ends.count(other => other == end) <= 1 }
 
   // A joint can lift water a little, so even a fall may close a ring.
   var joints = Routes(), routes = Routes()
+  proof traps.none_without_joints(spans, joints)
   for i, end in ends {
-    invariant every key, _ in routes { ends[..i].has(key) }
+    invariant every key, onto in routes { ends[..i].has(key) and onto < spans.size }
+    invariant traps.are_absent(spans, [], joints) and traps.are_among(joints, routes)
     invariant every key: End {
       if joints.has(key) or ends[..i].has(key) {
         key.ledge < spans.size and fits(spans, key, joints.get(key), spans.size)
       }
     }
 
+    prove not ends[..i].has(end) by {
+      prove ends.count(other => other == end) <= 1
+      prove ends[..i + 1].count(other => other == end) <= 1
+    }
+
     if taker(spans, routes, end) is some(other) {
+      spec earlier = joints
       joints[end] = other
+      proof traps.join_safely(spans, earlier, routes, joints, end, other)
       routes[end] = other
     } else if ledge_below(spans, end) is some(other) {
       routes[end] = other
@@ -107,9 +121,14 @@ pub fn find(spans: [Span]) -> Network {
 
 fn all_ends(ledge_count: Size) -> List<End> {
   claim every end: End { result.has(end) == (end.ledge < ledge_count) }
+  claim every end: End { result.count(other => other == end) <= 1 }
 
   var ends = List<End>()
   for ledge in 0..ledge_count {
+    invariant every end: End {
+      ends.count(other => other == end) == if end.ledge < ledge { 1 } else { 0 }
+    }
+
     ends.push(End { ledge, side: :left })
     ends.push(End { ledge, side: :right })
   }
@@ -137,10 +156,12 @@ fn is_as_near(spans: [Span], end: End, first: Size, second: Size) -> Bool {
 fn taker(spans: [Span], routes: Routes, end: End) -> Size? {
   proved require is_next(spans, routes, end)
   claim fits(spans, end, result, spans.size)
+  claim if result is some(onto) { traps.is_safe_to_join(spans, routes, end, onto) }
 
   var nearest: Size? = none
   for other in 0..spans.size {
     invariant fits(spans, end, nearest, other)
+    invariant if nearest is some(onto) { traps.is_safe_to_join(spans, routes, end, onto) }
 
     if not can_pour_onto(spans, end, other) or would_trap(spans, routes, end, other) { continue }
     if nearest is some(onto) and is_as_near(spans, end, onto, other) { continue }
@@ -152,8 +173,10 @@ fn taker(spans: [Span], routes: Routes, end: End) -> Size? {
 
 // No end that's lower than this one has been settled yet.
 spec fn is_next(spans: [Span], routes: Routes, end: End) -> Bool {
-  end.ledge < spans.size and every settled, _ in routes {
-    settled.ledge < spans.size and place(spans, settled).y <= place(spans, end).y
+  end.ledge < spans.size and every settled, onto in routes {
+    onto < spans.size
+      and settled.ledge < spans.size
+      and place(spans, settled).y <= place(spans, end).y
   }
 }
 
@@ -185,12 +208,16 @@ fn would_trap(spans: [Span], routes: Routes, end: End, other: Size) -> Bool {
   proved require is_next(spans, routes, end) and other < spans.size
   spec leads_lower = reaches_below(spans[other], place(spans, end).y)
   claim if leads_lower { not result }
+  claim result or traps.is_safe_to_join(spans, routes, end, other)
 
   var seen = Set.of([end.ledge, other]), waiting: List<Size> = [end.ledge, other]
   while waiting.pop() is some(ledge) {
     invariant if leads_lower { waiting.last() == other }
+    invariant every member in waiting { traps.is_caught(member, spans, routes, end, other) }
 
     for side in Side.all {
+      invariant every member in waiting { traps.is_caught(member, spans, routes, end, other) }
+
       outlet = End { ledge, side }
       if outlet == end or share_toward(spans[ledge], side) < 50 { continue }
       next = routes.get(outlet) else return false
@@ -203,6 +230,9 @@ fn would_trap(spans: [Span], routes: Routes, end: End, other: Size) -> Bool {
 
 // The ledge that a usual drop from this end lands on, in still air.
 fn ledge_below(spans: [Span], end: End) -> Size? {
+  proved require end.ledge < spans.size
+  claim if result is some(hit) { hit < spans.size }
+
   var drop = spout_beyond(spans[end.ledge], end.side).usual_drop(), dice = Dice(1)
   while drop.y < span.bottom {
     from = Point { x: drop.x, y: drop.y }

@@ -30,6 +30,13 @@ pub spec fn Ledge.waiting_at(self, side: Side) -> Int {
 
 // How much of what a ledge catches runs to this end.
 pub fn share_toward(span: Span, side: Side, heading: Heading = :either) -> Percent {
+  // An end gets less than half only if it's the high end of a slope of 1% or more.
+  spec rise = max(span.left.y, span.right.y) - span.end(side).y
+  claim if heading == :either { (result < 50) == (rise * 100 >= span.right.x - span.left.x) }
+  claim if heading is :only(way) {
+    result == if way == side { 100 } else { 0 }
+  }
+
   rightward = match heading {
     :either => (50 + span.slope() * 5).clamp(0, 100)
     :only(:left) => 0
@@ -41,6 +48,10 @@ pub fn share_toward(span: Span, side: Side, heading: Heading = :either) -> Perce
 
 pub fn Ledge.gather(edit self, x: Coordinate, volume: Size) {
   claim @total() == old @total() + volume
+
+  // Each end gets its share, to within a microliter.
+  spec due = volume * share_toward(old @span, :right, heading: old @heading)
+  claim ((@rightward.sum() - (old @rightward).sum()) * 100 - due).abs() < 100
 
   part = ((x - @span.left.x) * part_count / @span.width()).clamp(0, part_count - 1)
   going_right = volume * share_toward(@span, :right, heading: @heading) / 100

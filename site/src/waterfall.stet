@@ -7,10 +7,11 @@ import ./drainage
 import ./drops { Drop, are_kept, total }
 import ./ground { Deliveries }
 import ./joints { End, Routes }
-import ./ledge { Ledge }
+import ./ledge { Heading, Ledge }
 import ./lip { Lip, SlotIndex, river_flow }
 import ./span { Point, Side, Span }
 import ./tick { Flight, are_flown, are_poured }
+import ./traps
 
 pub const max_ledges = 14
 
@@ -35,6 +36,9 @@ pub type Waterfall {
   claim @ledges.size <= max_ledges
   // The joints always fit the ledges as they lie now.
   claim joints.fit(spans_of(@ledges), @joints)
+  // No group of ledges keeps its water in by its joints, and no heading sends water uphill.
+  claim traps.are_absent(spans_of(@ledges), headings_of(@ledges), @joints)
+  claim traps.run_downhill(headings_of(@ledges), spans_of(@ledges))
   // Between ticks, no drop is divided or moved, and no water arrives, dries or is delivered.
   claim every pub method except [step] {
     are_kept(old @drops, @drops)
@@ -276,12 +280,17 @@ pub fn Waterfall.remove_ledge(edit self, index: Size) {
 fn join(edit ledges: List<Ledge>) -> Routes {
   claim spans_of(ledges) == spans_of(old ledges) and on_ledges(ledges) == on_ledges(old ledges)
   claim joints.fit(spans_of(ledges), result)
+  claim traps.are_absent(spans_of(ledges), headings_of(ledges), result)
+  claim traps.run_downhill(headings_of(ledges), spans_of(ledges))
 
   spans = spans_of(ledges)
   network = joints.find(spans)
-  headings = drainage.headings(spans, network.routes)
+  headings = drainage.headings(spans, network)
   for index, edit ledge in ledges { ledge.heading = headings[index] }
+  prove headings_of(ledges) == headings
   network.joints
 }
 
 pub fn spans_of(ledges: [Ledge]) -> List<Span> { ledges.map(ledge => ledge.span) }
+
+spec fn headings_of(ledges: [Ledge]) -> [Heading] { ledges.map(ledge => ledge.heading) }

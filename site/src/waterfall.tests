@@ -203,6 +203,56 @@ test "no water falls from an end while a ledge that it touches could carry it lo
   }
 }
 
+// In millimeters, worked out in floating point.
+fn distance_to(span: Span, at: Point) -> F64 {
+  (x, y) = (F64(at.x - span.left.x), F64(at.y - span.left.y))
+  (width, descent) = (F64(span.right.x - span.left.x), F64(span.right.y - span.left.y))
+  along = ((x * width + y * descent) / (width * width + descent * descent)).clamp(0.0, 1.0)
+  ((x - along * width).powi(2) + (y - along * descent).powi(2)).sqrt()
+}
+
+// The ends that get half of the ledge's water or more. One that isn't level has just its low end.
+fn main_sides(span: Span) -> List<Side> {
+  if (span.right.y - span.left.y).abs() * 100 < span.width() { return [:left, :right] }
+  [if span.left.y > span.right.y { :left } else { :right }]
+}
+
+// Whether water could still get clear of both ledges if the end were joined to the other.
+fn has_way_out(spans: [Span], take routes: Routes, end: End, other: Size) -> Bool {
+  routes[end] = other
+  var reached = Set.of([end.ledge, other])
+  for _ in spans {
+    for ledge, span in spans {
+      if not reached.has(ledge) { continue }
+      for side in main_sides(span) {
+        _ = reached.add(routes.get(End { ledge, side }) else return true)
+      }
+    }
+  }
+
+  false
+}
+
+test "an end passes over a ledge that it touches only for a nearer one, a V or a ring" (
+  tangle: Tangle,
+) {
+  spans = heaped(tangle)
+  network = joints.find(spans)
+  for ledge, own in spans {
+    for side in Side.all {
+      (end, at) = (End { ledge, side }, own.end(side))
+      joined_at = network.joints.get(end).map(onto => distance_to(spans[onto], at)) else 600.0
+      for other, span in spans {
+        if other == ledge or distance_to(span, at) > joined_at - 1.0 { continue }
+        is_v = main_sides(own) == [side]
+          and main_sides(span) is [low]
+          and are_close(span.end(low), at, 600)
+        expect is_v or not has_way_out(spans, network.routes, end, other)
+      }
+    }
+  }
+}
+
 // Whether nine tenths of the water gets below the ledges in half a minute.
 fn does_drain(spans: [Span]) -> Bool {
   var waterfall = soaked(spans)
