@@ -1,7 +1,7 @@
 // What pressing, dragging and letting go do to the cliff. Sizes are in millimeters.
 import ./lip { SlotIndex }
 import ./span { Point, Span, is_on_cliff }
-import ./waterfall { Waterfall }
+import ./waterfall { Waterfall, spans_of }
 
 // How near the pointer has to be to take hold of something.
 const reach = 2000
@@ -34,6 +34,28 @@ pub type Hand { pub readonly at: Point? = none, grip: Grip = :empty }
 
 pub fn Hand.new() -> Hand { Hand {} }
 
+// The place in the list of the ledge that it's holding.
+pub spec fn Hand.held(self) -> Size? {
+  match @grip {
+    :placing(index, _) | :stretching(index, _) | :carrying(index, _, _) => index
+    else => none
+  }
+}
+
+// The same ledges are in the same places in the list, and none has moved but this one.
+pub spec fn moves_only(held: Size?, before: Waterfall, after: Waterfall) -> Bool {
+  after.ledges.size == before.ledges.size and every index in 0..after.ledges.size {
+    held == index or after.ledges[index].span == before.ledges[index].span
+  }
+}
+
+// Some of the ledge's top is within 2 m of the pointer, both across and down.
+pub spec fn is_under_pointer(span: Span, at: Point) -> Bool {
+  any x in span.left.x..=span.right.x {
+    (at.x - x).abs() <= 2000 and (at.y - span.y_at(x)).abs() <= 2000
+  }
+}
+
 pub fn Hand.target(self, waterfall: Waterfall) -> Target {
   match @grip {
     :placing(index, _) | :stretching(index, _) | :carrying(index, _, _) => :ledge(index)
@@ -42,6 +64,12 @@ pub fn Hand.target(self, waterfall: Waterfall) -> Target {
 }
 
 fn target_at(at: Point, waterfall: Waterfall) -> Target {
+  claim if result.ledge_index() is some(index) {
+    index < waterfall.ledges.size and is_under_pointer(waterfall.ledges[index].span, at)
+  }
+
+  claim if result == :bare_rock { is_on_cliff(at) }
+
   for index, ledge in reverse waterfall.ledges {
     (left, right) = (ledge.span.left, ledge.span.right)
     x = at.x.clamp(left.x, right.x)
@@ -60,6 +88,26 @@ fn target_at(at: Point, waterfall: Waterfall) -> Target {
 fn is_near(a: Point, b: Point) -> Bool { (a.x - b.x).abs() <= reach and (a.y - b.y).abs() <= reach }
 
 pub fn Hand.press(edit self, at: Point, tool: Tool, edit waterfall: Waterfall) {
+  // It takes hold of a ledge that's under the pointer, or else of one that it has just laid.
+  spec before = spans_of((old waterfall).ledges)
+  claim if @held() is some(index) {
+    index < waterfall.ledges.size
+      and if index < before.size {
+        spans_of(waterfall.ledges) == before and is_under_pointer(before[index], at)
+      } else {
+        spans_of(waterfall.ledges)[..index] == before
+      }
+  }
+
+  // Otherwise it changes no ledge, except that Mend takes back one that's under the pointer.
+  claim if @held() is none {
+    spans_of(waterfall.ledges) == before
+      or (tool == :mend and any index in 0..before.size {
+        is_under_pointer(before[index], at)
+          and spans_of(waterfall.ledges) == before[..index] + before[index + 1..]
+      })
+  }
+
   (@at, @grip) = (at, :empty)
   match target_at(at, waterfall) {
     :lip_slot(slot) => {
@@ -87,6 +135,9 @@ fn work_lip(slot: SlotIndex, tool: Tool, edit waterfall: Waterfall) {
 }
 
 pub fn Hand.move_to(edit self, at: Point, edit waterfall: Waterfall) {
+  proved require if @held() is some(index) { index < waterfall.ledges.size }
+  claim @held() == old @held() and moves_only(@held(), old waterfall, waterfall)
+
   @at = at
   if @grip is :placing(index, pressed_at) and not is_near(at, pressed_at) {
     @grip = :stretching(index, pressed_at)

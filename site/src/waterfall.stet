@@ -258,6 +258,11 @@ pub fn Waterfall.mend_lip(edit self, slot: SlotIndex) { @lip.mend(slot) }
 // Returns the new ledge's place in the list, or none if they've all been used.
 pub fn Waterfall.add_ledge(edit self, span: Span) -> Size? {
   claim (result is none) == ((old @ledges).size == max_ledges)
+  claim if result is some(index) {
+    index == (old @ledges).size and spans_of(@ledges) == spans_of(old @ledges) + [span]
+  } else {
+    @ledges == old @ledges
+  }
 
   if @ledges.size == max_ledges { return none }
   @ledges.push(Ledge { span })
@@ -266,12 +271,22 @@ pub fn Waterfall.add_ledge(edit self, span: Span) -> Size? {
 }
 
 pub fn Waterfall.move_ledge(edit self, index: Size, span: Span) {
+  proved require index < @ledges.size
+  claim @ledges.size == (old @ledges).size
+  claim every k in 0..@ledges.size {
+    @ledges[k].span == if k == index { span } else { (old @ledges)[k].span }
+  }
+
   @ledges[index].span = span
   @joints = join(edit @ledges)
 }
 
 // The water that was on the ledge falls from where it was.
 pub fn Waterfall.remove_ledge(edit self, index: Size) {
+  proved require index < @ledges.size
+  spec before = spans_of(old @ledges)
+  claim spans_of(@ledges) == before[..index] + before[index + 1..]
+
   @ledges.remove(index).spill(edit @drops, edit @dice)
   @joints = join(edit @ledges)
 }

@@ -3,7 +3,7 @@ import ./air { Wind }
 import ./daylight { Light }
 import ./drops { are_kept, ticks_a_second }
 import ./gardens { Gardens }
-import ./hand { Hand, Tool }
+import ./hand { Hand, Tool, moves_only }
 import ./layouts
 import ./span { Point }
 import ./traces { Traces }
@@ -23,6 +23,8 @@ pub type World {
   pub readonly gardens: Gardens = Gardens(),
   ticks: Size = 0,
 }
+  // The hand never holds a ledge that has gone.
+  claim if @hand.held() is some(index) { index < @waterfall.ledges.size }
 
 pub fn World.new(seed: u32) -> World { World { waterfall: Waterfall(seed) } }
 
@@ -43,6 +45,17 @@ pub fn World.apply(edit self, move: Move) {
   claim are_kept(old @waterfall.drops, @waterfall.drops)
   claim @waterfall.supplied == old @waterfall.supplied
 
+  // The hand knows its ledge by its place in the list. So until the next press it either lets go,
+  // or keeps the same ledge and moves no other.
+  claim if move is not :press(_, _) and @hand.held() is not none {
+    @hand.held() == old @hand.held()
+  }
+
+  claim if move is :clear | :build_cascade | :release | :leave { @hand.held() is none }
+  claim if move is :point(_) | :release | :leave {
+    moves_only(@hand.held(), old @waterfall, @waterfall)
+  }
+
   match move {
     :point(at) => @hand.move_to(at, edit @waterfall)
     :press(at, tool) => @hand.press(at, tool, edit @waterfall)
@@ -60,6 +73,7 @@ pub fn World.step(edit self) {
   // It's one tick of the water, and no more.
   claim @waterfall.is_tick_after(old @waterfall)
   claim @waterfall.supplied == old @waterfall.supplied + 20_000
+  claim @hand.held() == old @hand.held() and moves_only(none, old @waterfall, @waterfall)
 
   @ticks += 1
   @hand.step(edit @waterfall)

@@ -48,22 +48,57 @@ fn point_at(column: Column, row: Row) -> Point {
   Point { x: column * 3000, y: 35_000 + row * 3000 }
 }
 
+// How many ticks pass after a gesture: enough for the river to reach a ledge, or none at all.
+table Pause      | ticks: Int {
+  within_a_frame | 0
+  brief          | 1
+  long           | 45
+}
+
+type Play = List<(Gesture, Pause)> where it.size <= 24
+
+fn perform(edit world: World, gesture: Gesture) {
+  match gesture {
+    :drag(column, row, to_column, to_row, tool) => {
+      world.apply(:press(point_at(column, row), tool))
+      world.apply(:point(point_at(to_column, to_row)))
+    }
+    :other(move) => world.apply(move)
+  }
+}
+
 test "no play can stop the world" (gestures: List<Gesture>) {
   set_time_limit(2m)
   var world = World(1)
   for gesture in gestures {
-    match gesture {
-      :drag(column, row, to_column, to_row, tool) => {
-        world.apply(:press(point_at(column, row), tool))
-        world.apply(:point(point_at(to_column, to_row)))
-      }
-      :other(move) => world.apply(move)
-    }
-
+    perform(edit world, gesture)
     world.step()
   }
 
   expect world.waterfall.supplied == gestures.size * 20_000
+}
+
+test "nor can play on wet ledges, with any pause between gestures" (seed: u32, play: Play) {
+  set_time_limit(2m)
+  var world = World(seed)
+  world.apply(:build_cascade)
+  run_for(edit world, 2)
+  for (gesture, pause) in play {
+    perform(edit world, gesture)
+    for _ in 0..pause.ticks { world.step() }
+  }
+
+  expect world.waterfall.supplied == (120 + play.sum(((_, pause)) => pause.ticks)) * 20_000
+}
+
+test "mending an earlier ledge in the middle of a drag doesn't put another in the hand" {
+  var world = World(1)
+  for y in [30.0, 40.0, 50.0] { drag(edit world, ((0.0, y), (10.0, y))) }
+  before = waterfall.spans_of(world.waterfall.ledges)
+  world.apply(:press(point_of((5.0, 40.0)), :shape))
+  world.apply(:press(point_of((5.0, 30.0)), :mend))
+  world.apply(:point(point_of((20.0, 60.0))))
+  expect waterfall.spans_of(world.waterfall.ledges) == before[1..]
 }
 
 test "clearing the cliff takes a wet ledge out of the hand that's dragging it" {
