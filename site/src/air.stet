@@ -1,5 +1,5 @@
 // The air in front of the cliff, as a grid of cells that hold vapor.
-import ./drops { Coordinate, Percent }
+import ./drops { Coordinate, Percent, most_water }
 
 pub const columns = 64
 pub const rows = 48
@@ -37,6 +37,7 @@ pub fn Air.humidity(self, cell: Cell) -> Percent {
 }
 
 pub fn Air.dampen(edit self, cell: Cell, vapor: Size) {
+  proved require @total() + vapor <= most_water
   claim @total() == old @total() + vapor
 
   @cells[cell] += vapor
@@ -46,10 +47,13 @@ pub fn Air.dampen(edit self, cell: Cell, vapor: Size) {
 // also sinks, since evaporation has cooled it, and so a damp corridor reaches on below the drops
 // that made it.
 pub fn Air.drift(edit self, wind: Wind) {
+  proved require @total() <= most_water
   claim @total() == old @total()
 
   var next = copy @cells
   for cell, vapor in @cells {
+    invariant next.size == cell_count and next.sum() + @blown_away == old @total()
+
     if vapor == 0 { continue }
     column = cell % columns
     if column > 0 {
@@ -64,6 +68,7 @@ pub fn Air.drift(edit self, wind: Wind) {
 
     lost = min(next[cell], 1 + vapor / 70)
     next[cell] -= lost
+    prove next.sum() >= 0 and next.sum() + @blown_away + lost == old @total()
     @blown_away += lost
   }
 
@@ -72,6 +77,7 @@ pub fn Air.drift(edit self, wind: Wind) {
 
 fn carry(edit cells: List<Size>, from: Cell, to: Cell, wanted: Size) {
   require cells.size == cell_count
+  proved require cells.sum() <= most_water
   claim cells.sum() == (old cells).sum() and cells.size == cell_count
 
   moved = min(wanted, cells[from])

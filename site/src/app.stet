@@ -1,4 +1,6 @@
 // The page: a canvas that fills the window, with the controls laid over it.
+must only panic explicitly
+
 import browser
 import shading { vec2 }
 import widgets/dialog

@@ -1,9 +1,10 @@
 // Keeps water from piling up in a maze of ledges. joints.stet leaves every ledge a way out, but
 // that isn't enough: if each of 14 level shelves sends half of its water back to the first, only
 // one part in thousands gets through. Sizes are in millimeters.
+import ./drops { Percent }
 import ./joints { End, Network, Routes }
 import ./ledge { Heading, share_toward }
-import ./span { Side, Span }
+import ./span { Side, Span, max_width }
 import ./traps
 
 // A ledge is backed up if its water would cross more ledge than this, on average, before it's clear
@@ -18,6 +19,7 @@ const most_crossings = 300
 pub fn headings(spans: [Span], network: Network) -> List<Heading> {
   proved require traps.are_absent(spans, [], network.joints)
   proved require traps.are_among(network.joints, network.routes)
+  proved require every _, onto in network.routes { onto < spans.size }
   claim traps.run_downhill(result, spans)
   claim traps.are_absent(spans, result, network.joints)
 
@@ -63,6 +65,7 @@ fn downstream(spans: [Span], routes: Routes, first: Size) -> Set<Size> {
 // For each ledge, the end from which water can get clear by crossing the fewest others. Only an end
 // that has half of the water or more will do, so none is sent uphill.
 fn ways_out(spans: [Span], routes: Routes) -> List<Heading> {
+  proved require every _, onto in routes { onto < spans.size }
   claim traps.lead_out(result, routes) and traps.run_downhill(result, spans)
 
   var ways = List.filled(spans.size, Heading.either)
@@ -95,20 +98,34 @@ fn ways_out(spans: [Span], routes: Routes) -> List<Heading> {
 // How far the water from each ledge runs, on average. A ledge counts in full each time that the
 // water comes to it.
 fn mean_runs(spans: [Span], routes: Routes, chosen: [Heading]) -> List<Int> {
-  var runs = List.filled(spans.size, 0)
-  for _ in 0..most_crossings {
-    longer = List.filled_by(spans.size, ledge => {
-      onward = Side.all.sum(side => {
-        next = routes.get(End { ledge, side }) else return 0
-        runs[next] * share_toward(spans[ledge], side, heading: chosen[ledge])
-      })
+  proved require chosen.size == spans.size and every _, onto in routes { onto < spans.size }
+  claim result.size == spans.size
 
-      spans[ledge].width() + onward / 100
-    })
+  var runs = List.filled(spans.size, 0)
+  for crossings in 0..most_crossings {
+    invariant runs.size == spans.size and every run in runs { 0 <= run <= crossings * max_width }
+
+    var longer = List<Int>()
+    for ledge, span in spans {
+      invariant longer.size == ledge
+        and every run in longer { 0 <= run <= (crossings + 1) * max_width }
+
+      left = if routes.get(End { ledge, side: :left }) is some(next) { runs[next] } else { 0 }
+      right = if routes.get(End { ledge, side: :right }) is some(next) { runs[next] } else { 0 }
+      longer.push(
+        span.width() + blend(left, right, share_toward(span, :right, heading: chosen[ledge]))
+      )
+    }
 
     if longer == runs { break }
     runs = longer
   }
 
   runs
+}
+
+fn blend(left: Size, right: Size, rightward: Percent) -> Int {
+  claim min(left, right) <= result <= max(left, right)
+
+  left + (right - left) * rightward / 100
 }

@@ -9,6 +9,10 @@ pub const max_volume = max_width * max_width * max_width
 const max_speed = 40_000
 const farthest = 200_000
 
+// The river takes over a century to bring this many microliters. Every count of water is less, and
+// so none overflows.
+pub const most_water = 4_000_000_000_000_000
+
 // The speed that gravity adds in one tick.
 const gravity = 9810 / ticks_a_second
 

@@ -1,5 +1,5 @@
 // The foot of the cliff: seven terraced gardens, with sand between them. Sizes are in millimeters.
-import ./drops { Coordinate }
+import ./drops { Coordinate, most_water }
 
 pub const garden_count = 7
 pub const garden_spacing = 15_000
@@ -35,6 +35,7 @@ pub fn Deliveries.new() -> Deliveries { Deliveries { to_gardens: List.filled(gar
 pub spec fn Deliveries.total(self) -> Int { @to_gardens.sum() + @to_sand }
 
 pub fn Deliveries.receive(edit self, x: Coordinate, volume: Size) {
+  proved require @total() + volume <= most_water
   claim @total() == old @total() + volume
 
   // A garden gets the water that lands on it, and no other.

@@ -23,9 +23,11 @@ pub fn Target.ledge_index(self) -> Size? {
   if self is :ledge(index) | :ledge_end(index, _) { index } else { none }
 }
 
+type TicksSinceChip = Int where 0 <= it < ticks_per_chip
+
 type Grip =
   | empty
-  | on_lip(Tool, ticks: Size)
+  | on_lip(Tool, ticks: TicksSinceChip)
   | placing(Size, pressed_at: Point)
   | stretching(Size, anchor: Point)
   | carrying(Size, from: Span, pressed_at: Point)
@@ -126,6 +128,8 @@ pub fn Hand.press(edit self, at: Point, tool: Tool, edit waterfall: Waterfall) {
 
 // A tap leaves a ledge that leans away from the middle of the cliff, where the far gardens are.
 fn span_around(at: Point) -> Span {
+  proved require is_on_cliff(at)
+
   tilt = if at.x < 0 { -700 } else { 700 }
   Span(Point { x: at.x - 4500, y: at.y - tilt }, Point { x: at.x + 4500, y: at.y + tilt })
 }
@@ -156,8 +160,8 @@ pub fn Hand.release(edit self) { @grip = :empty }
 // Call this at each tick, so that a hand that's held on the lip goes on working.
 pub fn Hand.step(edit self, edit waterfall: Waterfall) {
   :on_lip(tool, ticks) = @grip else return
-  @grip = :on_lip(tool, ticks + 1)
-  if (ticks + 1) % ticks_per_chip == 0 and @target(waterfall) is :lip_slot(slot) {
+  @grip = :on_lip(tool, (ticks + 1) % ticks_per_chip)
+  if ticks + 1 == ticks_per_chip and @target(waterfall) is :lip_slot(slot) {
     work_lip(slot, tool, edit waterfall)
   }
 }

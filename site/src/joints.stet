@@ -213,19 +213,39 @@ fn would_trap(spans: [Span], routes: Routes, end: End, other: Size) -> Bool {
   var seen = Set.of([end.ledge, other]), waiting: List<Size> = [end.ledge, other]
   while waiting.pop() is some(ledge) {
     invariant if leads_lower { waiting.last() == other }
+    decreases unseen(seen, spans.size) + waiting.size
     invariant every member in waiting { traps.is_caught(member, spans, routes, end, other) }
 
+    spec work = unseen(seen, spans.size) + waiting.size
     for side in Side.all {
+      invariant unseen(seen, spans.size) + waiting.size == work
       invariant every member in waiting { traps.is_caught(member, spans, routes, end, other) }
 
       outlet = End { ledge, side }
       if outlet == end or share_toward(spans[ledge], side) < 50 { continue }
       next = routes.get(outlet) else return false
+      spec earlier = seen
       if seen.add(next) { waiting.push(next) }
+      proof one_fewer(earlier, seen, next, spans.size)
     }
   }
 
   true
+}
+
+spec fn unseen(seen: Set<Size>, count: Size) -> Int {
+  claim result >= 0
+
+  if count == 0 { return 0 }
+  unseen(seen, count - 1) + if seen.has(count - 1) { 0 } else { 1 }
+}
+
+proof fn one_fewer(before: Set<Size>, after: Set<Size>, added: Size, count: Size) {
+  require every ledge: Size { after.has(ledge) == (before.has(ledge) or ledge == added) }
+  claim unseen(after, count)
+    == unseen(before, count) - if added < count and not before.has(added) { 1 } else { 0 }
+
+  if count > 0 { one_fewer(before, after, added, count - 1) }
 }
 
 // The ledge that a usual drop from this end lands on, in still air.
@@ -235,6 +255,9 @@ fn ledge_below(spans: [Span], end: End) -> Size? {
 
   var drop = spout_beyond(spans[end.ledge], end.side).usual_drop(), dice = Dice(1)
   while drop.y < span.bottom {
+    invariant drop.speed_y >= 60
+    decreases span.bottom + 1000 - drop.y
+
     from = Point { x: drop.x, y: drop.y }
     drop.fall(0, edit dice)
     to = Point { x: drop.x, y: drop.y }

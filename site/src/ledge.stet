@@ -1,11 +1,13 @@
 // A ledge catches spray, runs it along as a film, and pours it off as large, slow drops.
 import ./air { Air, cell_at }
 import ./dice { Dice }
-import ./drops { Coordinate, Drop, Percent, are_kept, total }
+import ./drops { Coordinate, Drop, Percent, are_kept, most_water, total }
 import ./span { Point, Side, Span }
 import ./spout { Spout }
 
 pub const part_count = 12
+
+type Part = Int where 0 <= it < part_count
 
 // The water on each part of a ledge, from left to right.
 pub type Film = List<Size> where it.size == part_count
@@ -47,6 +49,7 @@ pub fn share_toward(span: Span, side: Side, heading: Heading = :either) -> Perce
 }
 
 pub fn Ledge.gather(edit self, x: Coordinate, volume: Size) {
+  proved require @total() + volume <= most_water
   claim @total() == old @total() + volume
 
   // Each end gets its share, to within a microliter.
@@ -61,6 +64,7 @@ pub fn Ledge.gather(edit self, x: Coordinate, volume: Size) {
 
 // Runs the water on for one tick.
 pub fn Ledge.run(edit self) {
+  proved require @total() <= most_water
   claim @total() == old @total()
 
   ticks_to_cross = 1 + @span.width() / 2000
@@ -70,7 +74,8 @@ pub fn Ledge.run(edit self) {
   }
 }
 
-fn seep(edit film: Film, from: Int, to: Int, ticks_to_cross: Int) {
+fn seep(edit film: Film, from: Part, to: Part, ticks_to_cross: Int) {
+  proved require ticks_to_cross > 0 and film.sum() <= most_water
   claim film.sum() == (old film).sum()
 
   moved = film[from].ceil_div(ticks_to_cross)
@@ -120,6 +125,7 @@ pub fn spout_beyond(span: Span, side: Side) -> Spout {
 
 // The rock is hot, so a long ledge isn't a free way to carry water.
 pub fn Ledge.dry(edit self, edit air: Air) {
+  proved require @total() + air.total() <= most_water
   claim @total() + air.total() == old @total() + (old air).total()
 
   for part in 0..part_count {
@@ -152,7 +158,7 @@ pub fn Ledge.spill(self, edit falling: List<Drop>, edit dice: Dice) {
   }
 }
 
-fn middle_of(span: Span, part: Int) -> Point {
+fn middle_of(span: Span, part: Part) -> Point {
   x = span.left.x + span.width() * (2 * part + 1) / (2 * part_count)
   Point { x, y: span.y_at(x) }
 }

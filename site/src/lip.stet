@@ -1,7 +1,7 @@
 // The lip of the cliff. Where it's smooth the river slips over as a veil of small drops. A notch
 // draws the water to itself, and pours it in large ones.
 import ./dice { Dice }
-import ./drops { Drop, are_kept, total }
+import ./drops { Coordinate, Drop, are_kept, most_water, total }
 import ./spout { Spout }
 
 // The microliters that the river brings at each tick.
@@ -35,7 +35,7 @@ pub fn Lip.new() -> Lip {
 
 pub spec fn Lip.total(self) -> Int { @hanging.sum() + @brimming }
 
-pub fn slot_at(x: Int) -> SlotIndex? { SlotIndex.of((x + half_width).floor_div(slot_width)) }
+pub fn slot_at(x: Coordinate) -> SlotIndex? { SlotIndex.of((x + half_width).floor_div(slot_width)) }
 
 pub fn middle_of(slot: SlotIndex) -> Int { slot * slot_width + slot_width / 2 - half_width }
 
@@ -66,6 +66,7 @@ pub spec fn is_at_lip(drop: Drop) -> Bool { drop.x.abs() <= 21_750 and 17_000 <=
 
 // Lets one tick of the river over the edge.
 pub fn Lip.pour(edit self, edit falling: List<Drop>, edit dice: Dice) {
+  proved require @total() + river_flow <= most_water
   claim @total() + total(falling) == old @total() + total(old falling) + river_flow
   claim are_kept(old falling, falling)
   claim every i in (old falling).size..falling.size { is_at_lip(falling[i]) }
@@ -73,6 +74,9 @@ pub fn Lip.pour(edit self, edit falling: List<Drop>, edit dice: Dice) {
   @brimming += river_flow
   (arrived, all_pull) = (@brimming, @depths.sum(pull))
   for slot in 0..slot_count {
+    invariant @brimming * all_pull >= arrived * @depths[slot..].sum(pull)
+    invariant @total() <= most_water
+
     share = arrived * pull(@depths[slot]) / all_pull
     @brimming -= share
     @hanging[slot] += share

@@ -1,4 +1,5 @@
 // The figures and the advice that the page shows.
+import ./drops
 import ./ground { Garden }
 import ./waterfall { Waterfall, max_ledges }
 import ./world { World }
@@ -14,12 +15,23 @@ pub fn Balance.new(water: Waterfall) -> Balance {
   claim result.delivered == water.deliveries.total() / 100_000
   claim 0 <= result.vapor - water.air.total() / 100_000 <= 1
 
+  prove water.lip.total() >= 0 and drops.total(water.drops) >= 0 and water.deliveries.total() >= 0
+  prove water.air.cells.sum() >= 0 and water.ledges.sum(ledge => ledge.total()) >= 0
+  prove water.air.total() + water.ledges.sum(ledge => ledge.total()) <= drops.most_water
   delivered = water.deliveries.to_gardens.sum() + water.deliveries.to_sand
   vapor = water.air.cells.sum() + water.air.blown_away
-  falling = water.lip.hanging.sum()
-    + water.lip.brimming
-    + water.ledges.sum(ledge => ledge.leftward.sum() + ledge.rightward.sum())
-    + water.drops.sum(drop => drop.volume)
+  var held = 0
+  for index, ledge in water.ledges {
+    invariant held == water.ledges[..index].sum(other => other.total())
+
+    prove water.ledges[index + 1..].sum(other => other.total()) >= 0
+    prove held + ledge.total() + water.ledges[index + 1..].sum(other => other.total())
+      == water.ledges.sum(other => other.total())
+    held += ledge.leftward.sum() + ledge.rightward.sum()
+  }
+
+  falling =
+    water.lip.hanging.sum() + water.lip.brimming + held + water.drops.sum(drop => drop.volume)
 
   Balance {
     falling: deciliters(delivered + vapor + falling) - deciliters(delivered + vapor),
@@ -34,7 +46,7 @@ fn deciliters(microliters: Int) -> Int { microliters / microliters_per_deciliter
 // `watered` is the percentage of its thirst that the garden is getting, up to 100.
 pub data Plot { key garden: Garden, watered: Int, is_in_bloom: Bool }
 
-pub data Report { balance: Balance, plots: List<Plot>, ledges_left: Int, has_notch: Bool }
+pub data Report { balance: Balance, plots: List<Plot>, ledges_left: Size, has_notch: Bool }
 
 pub fn Report.new(world: World) -> Report {
   plots = Garden.all.map(garden => {

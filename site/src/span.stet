@@ -69,6 +69,7 @@ pub fn Span.y_at(self, x: Coordinate) -> Int {
   // It's less than a millimeter from the straight line through the two ends.
   spec run = @right.x - @left.x
   claim ((result - @left.y) * run - (@right.y - @left.y) * (x - @left.x)).abs() < run
+  claim if @left.x <= x <= @right.x { top <= result <= bottom }
 
   @left.y + (@right.y - @left.y) * (x - @left.x) / @width()
 }

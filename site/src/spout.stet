@@ -1,13 +1,15 @@
 // A place where gathered water lets go of the rock: a stretch of the lip, or the end of a ledge.
 import ./dice { Dice, Reach }
-import ./drops { Coordinate, Drop, Speed, are_kept, limit_speed, total }
+import ./drops { Drop, Speed, are_kept, limit_speed, total }
 
 pub type UsualVolume = Int where 100 <= it <= 16_000
 
+pub type NearCliff = Int where -100_000 <= it <= 100_000
+
 // Its drops start within `spread` of (x, y), with about that speed and volume.
 pub data Spout {
-  x: Coordinate,
-  y: Coordinate,
+  x: NearCliff,
+  y: NearCliff,
   spread: Reach,
   speed_x: Speed = 0,
   usual_volume: UsualVolume,

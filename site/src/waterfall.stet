@@ -4,7 +4,7 @@ import ./air { Air, Wind, cell_at }
 import ./breakup
 import ./dice { Dice }
 import ./drainage
-import ./drops { Drop, are_kept, total }
+import ./drops { Drop, are_kept, most_water, total }
 import ./ground { Deliveries }
 import ./joints { End, Routes }
 import ./ledge { Heading, Ledge }
@@ -33,6 +33,7 @@ pub type Waterfall {
 }
   // Falling water, vapor and delivered water always add up to what the river supplied.
   claim falling_water(@lip, @ledges, @drops) + @air.total() + @deliveries.total() == @supplied
+  claim @supplied <= most_water
   claim @ledges.size <= max_ledges
   // The joints always fit the ledges as they lie now.
   claim joints.fit(spans_of(@ledges), @joints)
@@ -70,6 +71,7 @@ pub fn Waterfall.step(edit self, wind: Wind) {
   // Water that has been delivered is never taken back.
   claim @deliveries.total() >= (old @deliveries).total()
 
+  if @supplied > most_water - river_flow { run_dry() }
   @pour()
   spec poured = @drops
   @fly(wind)
@@ -80,11 +82,14 @@ pub fn Waterfall.step(edit self, wind: Wind) {
   prove are_flown(poured, flown, spans_of(@ledges)) and breakup.are_shattered(flown, @drops)
 }
 
+pub fn run_dry() -> never { panic("the river has run for over a century") }
+
 pub spec fn Waterfall.is_tick_after(self, before: Waterfall) -> Bool {
   tick.is_lawful(before.drops, @drops, spans_of(@ledges), @joints)
 }
 
 fn Waterfall.pour(edit self) {
+  proved require @supplied + river_flow <= most_water
   claim @supplied == old @supplied + river_flow
   claim are_poured(old @drops, @drops, spans_of(@ledges), @joints)
 
@@ -158,9 +163,13 @@ fn Waterfall.fly(edit self, wind: Wind) {
         + @deliveries.total()
       == @supplied
 
+    prove total(@drops[i..]) == before.volume + total(@drops[i + 1..])
+    prove total(@drops[i + 1..]) >= 0 and total(aloft) >= 0 and @lip.total() >= 0
+    prove on_ledges(@ledges) + @deliveries.total() + @air.total() + before.volume <= most_water
     var drop = copy before
     drop.fall(wind, edit @dice)
     airborne = landed(before, drop, spans, edit @ledges, edit @deliveries, edit @dice)
+    prove on_ledges(@ledges) >= 0 and @deliveries.total() >= 0
     rest = if airborne is some(part) { dried(part, edit @air, edit @dice) } else { none }
     if rest is some(kept) { aloft.push(kept) }
     spec flight = Flight { start: before, moved: drop, rest }
@@ -182,6 +191,7 @@ fn landed(
   edit dice: Dice,
 ) -> Drop? {
   proved require spans == spans_of(ledges)
+  proved require on_ledges(ledges) + deliveries.total() + drop.volume <= most_water
   claim on_ledges(ledges) + deliveries.total() + (result?.volume else 0)
     == on_ledges(old ledges) + (old deliveries).total() + drop.volume
   claim spans_of(ledges) == spans
@@ -226,6 +236,8 @@ fn place(drop: Drop) -> Point { Point { x: drop.x, y: drop.y } }
 
 // The droplet that leaps up from where a drop struck a surface.
 fn splash(drop: Drop, volume: Int, surface_y: Int, edit dice: Dice) -> Drop? {
+  proved require 0 <= volume <= drop.volume and 0 < surface_y <= ground.sand_level
+
   if volume == 0 { return none }
   Drop {
     ..drop,
@@ -238,6 +250,7 @@ fn splash(drop: Drop, volume: Int, surface_y: Int, edit dice: Dice) -> Drop? {
 
 // What's left of the drop after the air has taken its share.
 fn dried(drop: Drop, edit air: Air, edit dice: Dice) -> Drop? {
+  proved require air.total() + drop.volume <= most_water
   claim air.total() + (result?.volume else 0) == (old air).total() + drop.volume
   claim 0 <= drop.volume - (result?.volume else 0) <= 19
   claim if result is some(rest) { rest == Drop { ..drop, volume: rest.volume } }

@@ -23,24 +23,25 @@ pub type World {
   pub readonly gardens: Gardens = Gardens(),
   ticks: Size = 0,
 }
+  claim @waterfall.supplied == @ticks * 20_000
   // The hand never holds a ledge that has gone.
   claim if @hand.held() is some(index) { index < @waterfall.ledges.size }
 
 pub fn World.new(seed: u32) -> World { World { waterfall: Waterfall(seed) } }
 
-fn World.seconds(self) -> F64 { F64(@ticks) / F64(ticks_a_second) }
+fn seconds_in(ticks: Size) -> F64 { F64(ticks) / F64(ticks_a_second) }
 
-pub fn World.light(self) -> Light { Light.at(@seconds()) }
+pub fn World.light(self) -> Light { Light.at(seconds_in(@ticks)) }
 
 // A light breeze that comes and goes, from either side.
-fn World.wind(self) -> Wind {
-  ((@seconds() * 0.21).sin() * 1300.0 + (@seconds() * 0.67).sin() * 700.0).to_int_clamped(
-    -2000,
-    2000,
-  )
+fn wind_at(seconds: F64) -> Wind {
+  ((seconds * 0.21).sin() * 1300.0 + (seconds * 0.67).sin() * 700.0).to_int_clamped(-2000, 2000)
 }
 
 pub fn World.apply(edit self, move: Move) {
+  claim never panics
+  claim terminates
+
   // No move divides a drop, or brings any water.
   claim are_kept(old @waterfall.drops, @waterfall.drops)
   claim @waterfall.supplied == old @waterfall.supplied
@@ -70,6 +71,9 @@ pub fn World.apply(edit self, move: Move) {
 }
 
 pub fn World.step(edit self) {
+  claim never panics except [waterfall.run_dry]
+  claim terminates
+
   // It's one tick of the water, and no more.
   claim @waterfall.is_tick_after(old @waterfall)
   claim @waterfall.supplied == old @waterfall.supplied + 20_000
@@ -77,7 +81,7 @@ pub fn World.step(edit self) {
 
   @ticks += 1
   @hand.step(edit @waterfall)
-  @waterfall.step(@wind())
+  @waterfall.step(wind_at(seconds_in(@ticks)))
   if @ticks % ticks_per_slow_step == 0 {
     @traces.follow(@waterfall, slow_step_seconds)
     @gardens.grow(@waterfall.deliveries, slow_step_seconds)

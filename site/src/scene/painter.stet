@@ -23,6 +23,7 @@ import ./terraces
 import ./wildlife
 
 pub type Painter { cliff: Cliff, traces: Grid<Trace>, sprigs: gpu.Buffer<Sprig> }
+  where traces.width == air.columns and traces.height == air.rows
 
 pub fn Painter.new() -> Painter {
   Painter {

@@ -22,7 +22,7 @@ pub fn all_sprigs() -> List<Sprig> {
 }
 
 // A tussock that's lower in the picture is nearer, and so larger.
-fn tussock(root: Vec2, seed: Int) -> List<Sprig> {
+fn tussock(root: Vec2, seed: Size) -> List<Sprig> {
   size = (root.y - 80) * 0.075
   [shade(root, size * 2)] + List.filled_by(13, k => {
     luck = random(seed * 13 + k)

@@ -18,9 +18,10 @@ pub data Sprig {
   opens_at: F32 = -1,
   droop: Vec2 = vec2(0, 0),
   root: Vec2 = vec2(0, 0),
-  garden: u32 = 0,
+  garden: GardenIndex = 0,
 }
 
+pub type GardenIndex = u32 where it < garden_count
 pub type Growth = [F32; garden_count]
 
 pub fn growth_of(gardens: Gardens) -> Growth {
