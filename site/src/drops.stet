@@ -70,6 +70,7 @@ pub fn Drop.fall(edit self, wind: Speed, edit dice: Dice) {
 pub fn Drop.evaporation(self, humidity: Percent, luck: u8) -> Int {
   claim 0 <= result <= @volume
   claim if humidity == 100 { result == 0 }
+  claim if humidity <= 80 { result > 0 }
 
   min(@volume, ((@width() + 16) * (100 - humidity) + luck) / 256)
 }

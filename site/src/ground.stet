@@ -24,7 +24,15 @@ pub fn garden_at(x: Coordinate) -> Garden? {
   Garden.all.first_where(garden => (x - garden.x).abs() <= garden_half_width)
 }
 
-pub fn level_at(x: Coordinate) -> Int { garden_at(x)?.soil_level else sand_level }
+pub fn level_at(x: Coordinate) -> Int {
+  claim every garden: Garden {
+    if (x - garden.x).abs() <= garden_half_width { result == garden.soil_level }
+  }
+
+  claim if garden_at(x) is none { result == sand_level }
+
+  garden_at(x)?.soil_level else sand_level
+}
 
 // All the water that has reached the ground, in microliters.
 pub type Deliveries { pub readonly to_gardens: List<Size>, pub readonly to_sand: Size = 0 }

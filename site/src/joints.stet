@@ -139,6 +139,7 @@ fn all_ends(ledge_count: Size) -> List<End> {
 fn place(spans: [Span], end: End) -> Point {
   require end.ledge < spans.size
   claim never panics
+  claim result == tip(spans[end.ledge], end.side)
 
   spans[end.ledge].end(end.side)
 }

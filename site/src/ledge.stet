@@ -102,6 +102,7 @@ pub spec fn is_leaving(drop: Drop, end: Point) -> Bool {
 pub fn Ledge.drip(edit self, side: Side, edit falling: List<Drop>, edit dice: Dice) {
   claim @total() + total(falling) == old @total() + total(old falling)
   claim are_kept(old falling, falling)
+  claim @waiting_at(side) < 21_000
   claim every i in (old falling).size..falling.size { is_leaving(falling[i], @span.end(side)) }
 
   spout = spout_beyond(@span, side)

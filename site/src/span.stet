@@ -20,11 +20,13 @@ pub type Side = left | right
 
 // A ledge is never steeper than 45 degrees.
 pub type Span { pub readonly left: Point, pub readonly right: Point }
-  claim min_width <= @right.x - @left.x <= max_width
+  claim 3000 <= @right.x - @left.x <= 16_000
   claim (@right.y - @left.y).abs() <= @right.x - @left.x
   claim is_on_cliff(@left) and is_on_cliff(@right)
 
 pub fn is_on_cliff(point: Point) -> Bool {
+  claim result == (point.x.abs() <= 48_000 and 22_000 <= point.y <= 72_000)
+
   -half_width <= point.x <= half_width and top <= point.y <= bottom
 }
 
@@ -57,6 +59,8 @@ pub fn Span.shifted(self, across: Int, down: Int) -> Span {
 }
 
 pub fn Span.end(self, side: Side) -> Point {
+  claim (result == @left) == (side == :left) and (result == @right) == (side == :right)
+
   if side == :left { @left } else { @right }
 }
 

@@ -23,6 +23,7 @@ pub fn Spout.usual_drop(self) -> Drop {
 // Turns the water that's hanging here into drops, until too little is left for the next one.
 pub fn Spout.drip(self, edit hanging: Size, edit falling: List<Drop>, edit dice: Dice) {
   claim hanging + total(falling) == old hanging + total(old falling)
+  claim hanging * 2 < @usual_volume * 3
   claim are_kept(old falling, falling)
   claim every i in (old falling).size..falling.size {
     (falling[i].x - @x).abs() <= @spread and 0 <= falling[i].y - @y < 100

@@ -5,7 +5,7 @@ import ./breakup
 import ./dice { Dice }
 import ./drainage
 import ./drops { Drop, are_kept, most_water, total }
-import ./ground { Deliveries }
+import ./ground { Deliveries, Garden }
 import ./joints { End, Routes }
 import ./ledge { Heading, Ledge }
 import ./lip { Lip, SlotIndex, river_flow }
@@ -123,6 +123,8 @@ fn Waterfall.pour_from(edit self, end: End) {
       and @ledges[onto].total() == (old @ledges)[onto].total() + passed
   }
 
+  // A free end lets go of all but a drop's worth.
+  claim @ledges[end.ledge].waiting_at(end.side) < 21_000
   claim every other in 0..@ledges.size {
     if other != end.ledge and (old @joints).get(end) != other {
       @ledges[other] == (old @ledges)[other]
@@ -206,6 +208,13 @@ fn landed(
 
   claim if result is some(rest) and not (is_above_ground and is_clear) {
     rest.x == drop.x and rest.volume * 50 <= drop.volume
+  }
+
+  // One that reaches the ground waters the garden at that spot with all but its splash.
+  claim every garden: Garden {
+    is_hit = is_clear and not is_above_ground and ground.garden_at(drop.x) == garden
+    gain = if is_hit { drop.volume - (result?.volume else 0) } else { 0 }
+    deliveries.to_gardens[Int(garden)] == (old deliveries).to_gardens[Int(garden)] + gain
   }
 
   // Nothing that stays in the air has gone through a ledge, not even a splash.
@@ -319,6 +328,10 @@ fn join(edit ledges: List<Ledge>) -> Routes {
   network.joints
 }
 
-pub fn spans_of(ledges: [Ledge]) -> List<Span> { ledges.map(ledge => ledge.span) }
+pub fn spans_of(ledges: [Ledge]) -> List<Span> {
+  claim result.size == ledges.size and every k in 0..ledges.size { result[k] == ledges[k].span }
+
+  ledges.map(ledge => ledge.span)
+}
 
 spec fn headings_of(ledges: [Ledge]) -> [Heading] { ledges.map(ledge => ledge.heading) }
