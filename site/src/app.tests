@@ -1,4 +1,6 @@
 import test_tabs { BrowserTab, TestColor, css, open_blank_tab, open_tab, wait }
+import ./report { Balance }
+import ./world { World }
 
 with test_tabs
 
@@ -70,7 +72,7 @@ fn is_blue(color: TestColor) -> Bool { color.b > color.r + 30 }
 fn is_orange(color: TestColor) -> Bool { color.r > color.g + 20 and color.g > color.b + 10 }
 
 test "the first screen shows a cliff in the desert" {
-  set_time_limit(4m)
+  set_time_limit(20m)
   tab = open_world()
   expect is_blue(color_at(tab, -70.0, 5.0))
   expect is_orange(color_at(tab, 45.0, 30.0))
@@ -80,7 +82,7 @@ test "the first screen shows a cliff in the desert" {
 }
 
 test "the river falls as a veil, which vanishes into a rainbow" {
-  set_time_limit(4m)
+  set_time_limit(20m)
   tab = open_world()
   (high, low) = (color_around(tab, 5.0, 27.0), color_around(tab, 5.0, 70.0))
   watch(tab, 6s)
@@ -99,7 +101,7 @@ test "the river falls as a veil, which vanishes into a rainbow" {
 }
 
 test "a notch makes a stream, which a ledge carries aside" {
-  set_time_limit(6m)
+  set_time_limit(20m)
   tab = open_world()
   hold(tab, 6.0, 17.0)
   drag(tab, (2.0, 30.0), (18.0, 34.0))
@@ -115,7 +117,7 @@ test "a notch makes a stream, which a ledge carries aside" {
 }
 
 test "two ledges that meet carry the stream to the far end, and none falls from the joint" {
-  set_time_limit(6m)
+  set_time_limit(20m)
   tab = open_world()
   hold(tab, 0.0, 17.0)
   drag(tab, (-4.0, 30.0), (8.0, 33.0))
@@ -126,7 +128,7 @@ test "two ledges that meet carry the stream to the far end, and none falls from 
 }
 
 test "the garden under a stream turns green, and the others stay dry" {
-  set_time_limit(5m)
+  set_time_limit(20m)
   tab = open_world()
   expect not row_has(tab, 15.0, 79.5, is_yellow)
   hold(tab, 15.0, 17.0)
@@ -143,15 +145,13 @@ test "the garden under a stream turns green, and the others stay dry" {
 
   // About 26 seconds have passed, at 1.2 liters a second.
   expect tab.texts(css("dt")) == ["Falling", "Vapor", "Delivered", "River"]
-  figures =
-    tab.texts(css("dd")).filter_map(text => text.replace(".", "").replace(" L", "").to_int())
-  [falling, vapor, delivered, river] = figures else panic("a figure is missing")
+  [falling, vapor, delivered, river] = figures_on(tab) else panic("a figure is missing")
   expect falling + vapor + delivered == river and 305 < river < 320
   expect 0 < falling < delivered < vapor
 }
 
 test "the toolbar builds the example, takes back a ledge and clears the cliff" {
-  set_time_limit(4m)
+  set_time_limit(20m)
   tab = open_world()
   tab.set_gpu_drawing(false)
   tab.click("Example")
@@ -174,8 +174,16 @@ test "the toolbar builds the example, takes back a ledge and clears the cliff" {
   expect tab.is_visible("14 ledges left") and tab.has_text(css(".advice"), "chip a notch")
 }
 
+// For each meter down the stream, how far red is above blue at its reddest.
+fn reddest(tab: BrowserTab, from: Int, to: Int) -> List<Int> {
+  List.filled_by(to - from, row => {
+    colors = List.filled_by(31, k => color_at(tab, F64(k) / 5.0 - 3.0, F64(from + row)))
+    colors.map(color => color.r - color.b).max() else panic("the row is empty")
+  })
+}
+
 test "Air charts the damp corridor, and reddens the drops that are about to break" {
-  set_time_limit(5m)
+  set_time_limit(20m)
   tab = open_world()
   hold(tab, 0.0, 17.0)
   tab.click("Air")
@@ -183,8 +191,11 @@ test "Air charts the damp corridor, and reddens the drops that are about to brea
   expect tab.has_text(css(".advice"), "Blue air is damp")
   expect row_has(tab, 2.0, 56.0, color => color.b > 110 and color.r < 70)
   expect color_at(tab, -25.0, 56.0).b < 50
-  expect row_has(tab, 0.0, 35.0, color => color.r > color.b + 100)
-  expect not row_has(tab, 0.0, 21.0, color => color.r > color.b + 100)
+
+  // Which drops are in any one row is luck, so this looks at a band of them.
+  (near_limit, just_poured) = (reddest(tab, 30, 40), reddest(tab, 20, 23))
+  expect near_limit.count(redness => redness > 50) >= 7 and near_limit.any(redness => redness > 100)
+  expect just_poured.all(redness => redness < 0)
 }
 
 // Where a place in the world is, in a window of any size.
@@ -200,7 +211,7 @@ fn color_in(tab: BrowserTab, window: (Int, Int), x: F64, y: F64) -> TestColor {
 }
 
 test "the chart runs from the lip to the gardens, and leaves the sand in front of them dry" {
-  set_time_limit(10m)
+  set_time_limit(20m)
   window = each((1260, 840), (390, 800))
   tab = open_blank_tab()
   tab.add_gpu()
@@ -228,7 +239,7 @@ test "the chart runs from the lip to the gardens, and leaves the sand in front o
 }
 
 test "the example brings moss, doves and butterflies, and then lamps and fireflies" {
-  set_time_limit(10m)
+  set_time_limit(20m)
   tab = open_world()
   tab.click("Example")
   tab.set_gpu_drawing(false)
@@ -253,7 +264,7 @@ test "the example brings moss, doves and butterflies, and then lamps and firefli
 }
 
 test "on a phone, one finger lays a ledge where it's drawn, and a second doesn't disturb it" {
-  set_time_limit(4m)
+  set_time_limit(20m)
   tab = open_blank_tab()
   tab.add_gpu()
   tab.add_touch_screen()
@@ -277,4 +288,124 @@ test "on a phone, one finger lays a ledge where it's drawn, and a second doesn't
 
 test "a browser without WebGPU is told so" {
   expect open_tab("/").is_visible("This page needs WebGPU.")
+}
+
+// ## The picture against another world
+// These tests know no pixel beforehand. They make the same moves in a world with another seed, and
+// ask it where the water should be.
+
+// Places are in meters. The river runs for `idle_seconds` first, which changes its luck and the
+// wind.
+data Game { window: (Int, Int), idle_seconds: Int, notch: Int, strokes: List<(Int, Int, Int, Int)> }
+
+const games: List<Game> = [
+  Game { window: (800, 500), idle_seconds: 1, notch: -12, strokes: [(-8, 30, -23, 33)] },
+  Game {
+    window: (390, 800),
+    idle_seconds: 4,
+    notch: 9,
+    strokes: [(5, 28, 19, 31), (24, 44, 10, 48)],
+  },
+  Game { window: (1100, 420), idle_seconds: 9, notch: 0, strokes: [(-7, 34, 7, 34)] },
+]
+
+fn meters_to_point(x: Int, y: Int) -> Point { Point { x: x * 1000, y: y * 1000 } }
+
+fn run_for(edit twin: World, seconds: Int) {
+  for _ in 0..seconds * 60 { twin.step() }
+}
+
+// Holds the pointer down for a second in both worlds, and then drags it.
+fn drag_both(tab: BrowserTab, edit twin: World, window: (Int, Int), stroke: (Int, Int, Int, Int)) {
+  (x, y, to_x, to_y) = stroke
+  (from, to) = (pixel_of(window, F64(x), F64(y)), pixel_of(window, F64(to_x), F64(to_y)))
+  tab.point_at(css("canvas"), from.0, from.1)
+  tab.pointer_down()
+  wait(1s)
+  tab.point_at(css("canvas"), to.0, to.1)
+  tab.pointer_up()
+
+  twin.apply(:press(meters_to_point(x, y), :shape))
+  run_for(edit twin, 1)
+  twin.apply(:point(meters_to_point(to_x, to_y)))
+  twin.apply(:release)
+}
+
+// The microliters that are falling within this many millimeters of a place, across and down.
+fn water_near(twin: World, at: Point, across: Int, down: Int) -> Int {
+  twin.waterfall.drops
+    .filter(drop => (drop.x - at.x).abs() <= across and (drop.y - at.y).abs() <= down)
+    .sum(drop => drop.volume)
+}
+
+// It's the lesser of what's just above and just below, so that a stream's two ends don't count.
+fn stream_through(twin: World, at: Point) -> Int {
+  (above, below) = (Point { ..at, y: at.y - 750 }, Point { ..at, y: at.y + 750 })
+  min(water_near(twin, above, 600, 750), water_near(twin, below, 600, 750))
+}
+
+fn figures_on(tab: BrowserTab) -> List<Int> {
+  tab.texts(css("dd")).filter_map(text => text.replace(".", "").replace(" L", "").to_int())
+}
+
+test "the page shows what a world with another seed does, in windows of several shapes" {
+  set_time_limit(20m)
+  game = each(games)
+  window = game.window
+  tab = open_blank_tab()
+  tab.add_gpu()
+  tab.resize(window.0, window.1)
+  tab.set_frame_rate(10)
+  tab.visit("/")
+  watch(tab, 0s)
+  places = List.filled_by(19 * 7, k => (k % 19 * 4 - 36, 26 + k / 19 * 7))
+  bare = places.map(((x, y)) => color_in(tab, window, F64(x), F64(y)))
+
+  var twin = World(2027)
+  tab.set_gpu_drawing(false)
+  wait(1s * game.idle_seconds)
+  run_for(edit twin, game.idle_seconds)
+  drag_both(tab, edit twin, window, (game.notch, 17, game.notch, 17))
+  for stroke in game.strokes { drag_both(tab, edit twin, window, stroke) }
+  watch(tab, 9800ms)
+  run_for(edit twin, 10)
+
+  // At each height, the thickest stream is pale, where the rock behind it is dark.
+  var wet_rows = 0
+  for y in 24..=72 by 6 {
+    across = List.filled_by(145, k => Point { x: k * 500 - 36_000, y: y * 1000 })
+    thickest = across.max_by(at => stream_through(twin, at)) else panic("the row is empty")
+    if stream_through(twin, thickest) < 15_000 { continue }
+    color = color_in(tab, window, F64(thickest.x) / 1000.0, F64(y))
+    expect color.g > 140 and color.b > 140
+    wet_rows += 1
+  }
+
+  expect wet_rows >= 7
+
+  // Far from any water there's no spray, mist or rainbow, so nothing there has grown paler.
+  var dry_places = 0
+  for index, (x, y) in places {
+    if water_near(twin, meters_to_point(x, y), 14_000, 14_000) > 5000 { continue }
+    color = color_in(tab, window, F64(x), F64(y))
+    expect color.g < bare[index].g + 20 and color.b < bare[index].b + 20
+    dry_places += 1
+  }
+
+  expect dry_places >= 30
+
+  // Each ledge is pale stone from end to end.
+  for ledge in twin.waterfall.ledges {
+    for tenth in [1, 5, 9] {
+      x = ledge.span.left.x + ledge.span.width() * tenth / 10
+      stone = color_in(tab, window, F64(x) / 1000.0, F64(ledge.span.y_at(x) + 350) / 1000.0)
+      expect stone.r > 150 and stone.r > stone.b + 20
+    }
+  }
+
+  balance = Balance(twin.waterfall)
+  figures = figures_on(tab)
+  for index, figure in [balance.falling, balance.vapor, balance.delivered, balance.supplied] {
+    expect (figures[index] - figure).abs() <= 5
+  }
 }

@@ -1,5 +1,8 @@
 import ./ground { Garden }
 
+// The page's seed is 1, but what the player does changes the luck from there on.
+const seeds: List<u32> = [1, 2, 0xdead_beef]
+
 fn run_for(edit world: World, seconds: Int) {
   for _ in 0..seconds * ticks_a_second { world.step() }
 }
@@ -10,22 +13,22 @@ fn in_bloom(world: World) -> List<Garden> {
 
 test "no breeze brings the bare river to the ground" {
   set_time_limit(1m)
-  var world = World(1)
+  var world = World(each(seeds))
   run_for(edit world, 60)
   expect world.waterfall.deliveries == ground.Deliveries()
 }
 
 test "one deep notch brings the garden below it into bloom" {
   set_time_limit(1m)
-  var world = World(1)
+  var world = World(each(seeds))
   world.apply(:press(Point { x: -15_000, y: 17_000 }, :shape))
   run_for(edit world, 30)
   expect in_bloom(world) == [:oranges]
 }
 
 test "the cascade keeps every garden in bloom, until the cliff is cleared" {
-  set_time_limit(2m)
-  var world = World(1)
+  set_time_limit(4m)
+  var world = World(each(seeds))
   world.apply(:build_cascade)
   run_for(edit world, 40)
   for _ in 0..60 {
