@@ -68,7 +68,6 @@ pub fn Air.drift(edit self, wind: Wind) {
 
     lost = min(next[cell], 1 + vapor / 70)
     next[cell] -= lost
-    prove next.sum() >= 0 and next.sum() + @blown_away + lost == old @total()
     @blown_away += lost
   }
 

@@ -57,7 +57,6 @@ pub fn shatter_strained(edit falling: List<Drop>, edit dice: Dice) {
   spec var torn: List<List<Drop>> = []
   for i in 0..falling.size {
     invariant torn.size == i and splinters == torn.flat_map(pieces => pieces)
-    invariant falling.size == (old falling).size
     invariant every later in i..falling.size { falling[later] == (old falling)[later] }
     invariant every done in 0..i { is_shattered((old falling)[done], falling[done], torn[done]) }
     invariant total(falling) + total(splinters) == total(old falling)
@@ -73,10 +72,7 @@ pub fn shatter_strained(edit falling: List<Drop>, edit dice: Dice) {
     prove is_shattered((old falling)[i], falling[i], torn[i])
   }
 
-  spec kept = falling
   falling.append(splinters)
-  prove every i in 0..torn.size { falling[i] == kept[i] }
-  prove falling[torn.size..] == torn.flat_map(pieces => pieces)
   proof shattered_by(old falling, falling, torn)
 }
 

@@ -29,9 +29,6 @@ pub fn Figure.distance_squared(self) -> Int {
   prove (nearest - 1) * length_squared < exact <= nearest * length_squared
   prove every squared: Int { @is_within(squared) == (nearest <= squared) } by {
     nearest_mark(self, squared)
-    scales(nearest, squared, length_squared)
-    scales(squared, nearest - 1, length_squared)
-    prove @is_within(squared) == (exact <= squared * length_squared)
   }
 
   nearest
@@ -63,21 +60,16 @@ proof fn nearest_mark(figure: Figure, squared: Int) {
   spec nearest = along.clamp(0, marks)
   claim figure.is_within(squared) == (square(aside) + square(nearest - along) <= squared * marks)
 
-  prove marks > 0
   prove every mark in 0..=marks {
     (to_mark(x, y, width, descent, mark) <= squared * marks * marks)
       == (square(aside) + square(mark - along) <= squared * marks)
   } by {
     pythagoras(x, y, width, descent, mark)
-    scales(square(aside) + square(mark - along), squared * marks, marks)
   }
 
   prove every mark in 0..=marks { square(nearest - along) <= square(mark - along) } by {
     squares_grow(nearest - along, mark - along)
   }
-
-  prove (to_mark(x, y, width, descent, nearest) <= squared * marks * marks)
-    == (square(aside) + square(nearest - along) <= squared * marks)
 }
 
 proof fn pythagoras(x: Int, y: Int, width: Int, descent: Int, mark: Int) {
@@ -96,9 +88,4 @@ proof fn at_the_ends(x: Int, y: Int, width: Int, descent: Int) {
 proof fn squares_grow(a: Int, b: Int) {
   require a.abs() <= b.abs()
   claim square(a) <= square(b)
-}
-
-proof fn scales(a: Int, b: Int, factor: Int) {
-  require factor > 0
-  claim (a * factor <= b * factor) == (a <= b)
 }

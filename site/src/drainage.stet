@@ -70,24 +70,14 @@ fn ways_out(spans: [Span], routes: Routes) -> List<Heading> {
 
   var ways = List.filled(spans.size, Heading.either)
   for _ in spans {
-    invariant traps.lead_out(ways, routes) and traps.run_downhill(ways, spans)
-
     nearer = copy ways
     for ledge, span in spans {
-      invariant traps.lead_out(ways, routes) and traps.run_downhill(ways, spans)
-      invariant every k in 0..spans.size { nearer[k] == :either or nearer[k] == ways[k] }
-
       for side in Side.all {
-        invariant traps.lead_out(ways, routes) and traps.run_downhill(ways, spans)
         invariant every k in 0..spans.size { nearer[k] == :either or nearer[k] == ways[k] }
 
         if ways[ledge] != :either or share_toward(span, side) < 50 { continue }
         if routes.get(End { ledge, side }) is some(next) and nearer[next] == :either { continue }
-        spec earlier = ways
         ways[ledge] = :only(side)
-        prove every group: Set<Size> {
-          if traps.keeps_ways(group, ways, routes) { traps.keeps_ways(group, earlier, routes) }
-        }
       }
     }
   }
@@ -107,9 +97,6 @@ fn mean_runs(spans: [Span], routes: Routes, chosen: [Heading]) -> List<Int> {
 
     var longer = List<Int>()
     for ledge, span in spans {
-      invariant longer.size == ledge
-        and every run in longer { 0 <= run <= (crossings + 1) * max_width }
-
       left = if routes.get(End { ledge, side: :left }) is some(next) { runs[next] } else { 0 }
       right = if routes.get(End { ledge, side: :right }) is some(next) { runs[next] } else { 0 }
       longer.push(

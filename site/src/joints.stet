@@ -125,10 +125,6 @@ fn all_ends(ledge_count: Size) -> List<End> {
 
   var ends = List<End>()
   for ledge in 0..ledge_count {
-    invariant every end: End {
-      ends.count(other => other == end) == if end.ledge < ledge { 1 } else { 0 }
-    }
-
     ends.push(End { ledge, side: :left })
     ends.push(End { ledge, side: :right })
   }
@@ -161,8 +157,8 @@ fn taker(spans: [Span], routes: Routes, end: End) -> Size? {
 
   var nearest: Size? = none
   for other in 0..spans.size {
+    // It's the answer for the ledges so far.
     invariant fits(spans, end, nearest, other)
-    invariant if nearest is some(onto) { traps.is_safe_to_join(spans, routes, end, onto) }
 
     if not can_pour_onto(spans, end, other) or would_trap(spans, routes, end, other) { continue }
     if nearest is some(onto) and is_as_near(spans, end, onto, other) { continue }

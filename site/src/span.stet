@@ -119,6 +119,7 @@ pub fn struck(spans: [Span], from: Point, to: Point) -> Size? {
 
   var uppermost: Size? = none
   for index, span in spans {
+    // It's the answer for the spans so far.
     invariant is_uppermost(spans, from, to, uppermost, index)
 
     if not span.stops(from, to) { continue }

@@ -91,6 +91,7 @@ pub proof fn join_safely(
 
   claim are_absent(spans, [], after)
 
+  // A trap that didn't need the new joint was one already, and none does need it.
   prove every group: Set<Size> {
     if is_trap(group, spans, [], after) { is_trap(group, spans, [], joints) }
   } by {
@@ -142,6 +143,8 @@ pub proof fn head_safely(
 
   claim are_absent(spans, headings, joints)
 
+  // A trap would keep its ledges' ways out inside it, so none of them has one. Then none has a
+  // heading either, and it was a trap already.
   prove every group: Set<Size> {
     if is_trap(group, spans, headings, joints) { is_trap(group, spans, [], joints) }
   } by {

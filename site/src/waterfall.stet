@@ -78,6 +78,8 @@ pub fn Waterfall.step(edit self, wind: Wind) {
   spec flown = @drops
   breakup.shatter_strained(edit @drops, edit @dice)
   if @supplied % (ticks_per_drift * river_flow) == 0 { @air.drift(wind) }
+
+  // These are the three stages of a lawful tick.
   prove are_poured(old @drops, poured, spans_of(@ledges), @joints)
   prove are_flown(poured, flown, spans_of(@ledges)) and breakup.are_shattered(flown, @drops)
 }
@@ -100,9 +102,12 @@ fn Waterfall.pour(edit self) {
 
   @lip.pour(edit @drops, edit @dice)
   @supplied += river_flow
-  for edit ledge in @ledges {
-    ledge.dry(edit @air)
-    ledge.run()
+  for index in 0..@ledges.size {
+    // No one ledge holds more than the river has brought.
+    prove @ledges[index].total() <= on_ledges(@ledges)
+    prove @lip.total() >= 0 and total(@drops) >= 0 and @deliveries.total() >= 0
+    @ledges[index].dry(edit @air)
+    @ledges[index].run()
   }
 
   for ledge in 0..@ledges.size {
