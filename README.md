@@ -9,7 +9,7 @@ A rainbow hangs in the finest mist, and moss grows where the air stays damp. A d
 
 ## Playing
 - **Press and hold on the lip** to chip a notch. A deeper one takes more of the river, and pours larger drops.
-- **Drag across the cliff** to lay a ledge, which gathers spray and pours it from its low end. One that's nearly level pours from both ends. Drag an end to tilt it, or the middle to move it, and let an end touch another ledge to make a chute. There are 14.
+- **Drag across the cliff** to lay a ledge, which gathers spray and pours it from its low end. One that's nearly level pours from both ends, unless it's backed up (see below). Drag an end to tilt it, or the middle to move it, and let an end touch another ledge to make a chute. There are 14.
 - **Mend** (M, or the right button) fills a notch or takes back a ledge, and **Shape** (S) goes back to building.
 - **Air** (A) charts the damp corridor, and reddens the drops that are about to break. The chart fades out at the foot of the gardens, and 64 m to either side of the lip's middle, and the rest is only dimmed.
 - **Example** (E) builds one way to water every garden, and **Clear** (C) leaves the bare cliff.
@@ -33,27 +33,36 @@ A drop's limit is on its width times the square of its speed, and one that's 20 
 - Moving or removing a ledge makes or breaks a joint at once, and ledges stay where they're put.
 - Ledges that only cross, with no end touching, aren't joined. Each carries its own water to its own ends.
 
+### Where a drop lands
+- A drop lands on a ledge if it began the tick above the line of its top, and ends it on or under that top, between the two ends. So one that clips a corner, and ends the tick beyond it, falls on.
+- If it crosses several in one tick, the uppermost at that spot takes it, and of two that are equally high, the one that was laid first.
+
 ### Proved
-These hold for every call that returns. That nothing panics is only tested.
 - **Falling water, vapor and delivered water add up to what the river supplied,** after every tick and after anything that the player does. Each tick supplies the same amount, and never lowers the total that's been delivered. (waterfall.stet)
-- **A drop's fragments total its volume exactly.** (breakup.stet)
-- **A drop breaks in the air only past the limit.** The step that shatters drops breaks every one that's past it, and leaves all the others unchanged. The step that moves them never makes more drops, and a drop only splashes where it's found to have hit a ledge or the ground. Finding that it has hit a ledge is only tested. (breakup.stet, waterfall.stet)
-- **An end that touches a ledge which reaches lower pours no drops,** unless the two make a V. It's joined to that ledge, or to one that's at least as near, and no end is joined to a ledge that it doesn't touch. That holds after anything that the player does. Measuring what touches and what makes a V, and that the water arrives on the joined ledge, are only tested. (joints.stet, waterfall.stet)
-- Damper air never takes more from a drop than drier air would, and saturated air takes nothing. How damp each place becomes is only tested. (drops.stet)
-- Water that reaches the ground is credited to the garden at that spot, and to no other. (ground.stet)
+- **In each whole tick, a drop shatters if it's past the limit once it has moved and dried, and only then. Its fragments total its volume exactly.** Otherwise it stays one drop, less at most 19 microliters of vapor, unless it lands. Then it leaves at most one splash, of up to a fiftieth of it. A tick pours new drops only at the lip or at an end with no joint, and nothing that the player does divides a drop. How a drop's speed changes is only tested. (tick.stet, breakup.stet, world.stet)
+- **No drop or splash goes through a ledge or the ground,** by the rule for landing above. The step that lands a drop gives all but the splash to the uppermost ledge that it crossed, or else to the ground, where it waters the garden at that spot. It gives none to any other ledge or garden. (span.stet, waterfall.stet, ground.stet)
+- **An end that touches a ledge which reaches lower pours no drops,** unless the two make a V. It's joined to that ledge, or to one that's nearer, or as near and laid earlier. No end is joined to a ledge that it doesn't touch, or makes a V with. That holds after anything that the player does. The claim has its own words for a touch and a V, and the distance is proved to be that to the nearest point of the top. That an end is also joined to a ledge which reaches no lower is only tested. (joints.stet, distance.stet)
+- **Water that has reached a joined end arrives on the joined ledge,** all of it, and on no other. A free end lets go of all but a drop's worth, and every end has its turn in each tick. Where on the ledge it arrives, and that it runs along to an end, are only tested. (waterfall.stet)
+- **Joints never shut water in.** In any group of ledges, some end gets half or more of its ledge's water and isn't joined to a ledge in the group. A ledge that's backed up never sends water to the high end of a slope. The proof doesn't follow falls, or say how soon the water gets out, so those are only tested. (traps.stet)
+- **No tick or move panics or hangs,** except that the river stops the game once it has brought 4 billion liters, which takes over a century. In the rest of the page's own code, no index is out of range and no sum overflows, short of a counter that runs out. That leaves out running out of memory, what the libraries do in drawing the page, the browser and the GPU. (world.stet, app.stet)
+- **The hand keeps the ledge that it took.** A press takes a ledge within 2 m of the pointer, across and down, or one that it has just laid, and Mend removes only such a ledge. Until the next press, the hand holds that ledge or none, and dragging moves no other. Where it's dragged to is only tested. (hand.stet, world.stet)
+- Damper air never takes more from a drop than drier air would. Saturated air takes nothing, and air that's at most 80% damp takes something. How damp each place becomes is only tested. (drops.stet)
 - A ledge is always within the cliff's bounds, 3 to 16 m wide, and no steeper than 45 degrees. (span.stet)
 - The four rounded figures that are worked out for the page add up too. Printing them is only tested. (report.stet)
+
+The proofs take Stet's libraries on trust.
 
 ### Only tested
 - The bare river never lands, a notch gets some of it down, and a ladder of ledges gets most of it down.
 - Small drops dry sooner, and a droplet that would vanish in dry air arrives through the corridor.
 - How the lip and the ledges share out their water, how vapor drifts, and what each gesture does.
-- Chutes carry the stream to their ends, and no layout traps water, which is tried on rings and on random heaps of ledges.
-- Gardens grow and wilt with their water, and the example keeps all seven in bloom.
+- Chutes carry the stream to their ends. An end passes over a ledge that it touches only for a nearer one, a V or a ring, which is checked against a model on random heaps.
+- Water drains from rings and from random heaps of ledges. Under a running stream it levels off, on five mazes of level shelves and on random stacks of long ones. Which ledges are backed up is tested on examples. The code finds a ring or a maze that includes a fall by following one average drop in still air.
+- Gardens grow and wilt with their water, and the example keeps all seven in bloom, with each of three seeds.
 - The chart shows damp only where there's air.
-- What's drawn. The page's tests look in the picture for the cliff, the water, a ledge, the rainbow, the gardens, moss, the creatures and the chart of the air, and they read the page's text. They run on a software GPU, and the frame rate on a real one hasn't been measured.
+- What's drawn. The page's tests look in the picture for the cliff, the water, a ledge, the rainbow, the gardens, moss, the creatures and the chart of the air, and they read the page's text. Most read fixed places in the page's one seeded world. One instead asks a world with another seed where the streams, the dry rock and the ledges should be, and what the figures should be, for three layouts and windows. They run on a software GPU, and the frame rate on a real one hasn't been measured.
 
 ## The code
-It's all in site/src. Start with waterfall.stet, which moves the water, and world.stet, which adds the gardens, the breeze and the player's hand. joints.stet finds where ledges meet. Those run on the CPU. scene/painter.stet draws them, with no images: every shape is cut out by a shader. play.stet runs the frames, and app.stet is the page.
+It's all in site/src. Start with waterfall.stet, which moves the water, and world.stet, which adds the gardens, the breeze and the player's hand. joints.stet finds where ledges meet, and drainage.stet which of them are backed up. Those run on the CPU. tick.stet and traps.stet only state rules for the prover. scene/painter.stet draws them, with no images: every shape is cut out by a shader. play.stet runs the frames, and app.stet is the page.
 
 The page uses Stet's look, icons, dialog, toasts, tooltips and shortcuts. It leaves out extra/gestures, since nothing pans or zooms, and extra/data_table, since the balance is a sum of four fixed lines and not a table to sort.
