@@ -5,12 +5,18 @@ import ./world { World }
 with test_tabs
 
 // In this window a meter is five pixels.
-fn open_world() -> BrowserTab {
+fn open_undrawn() -> BrowserTab {
   tab = open_blank_tab()
   tab.add_gpu()
   tab.resize(960, 525)
   tab.set_frame_rate(10)
   tab.visit("/")
+  tab.set_gpu_drawing(false)
+  tab
+}
+
+fn open_world() -> BrowserTab {
+  tab = open_undrawn()
   watch(tab, 0s)
   tab
 }
@@ -288,6 +294,22 @@ test "on a phone, one finger lays a ledge where it's drawn, and a second doesn't
 
 test "a browser without WebGPU is told so" {
   expect open_tab("/").is_visible("This page needs WebGPU.")
+}
+
+// ## When the GPU is taken away
+
+test "the game outlasts a GPU that's lost and found while the tab is hidden" {
+  set_time_limit(20m)
+  tab = open_undrawn()
+  wait(200ms)
+  drag(tab, (2.0, 30.0), (18.0, 34.0))
+  wait(200ms)
+  tab.hide()
+  tab.lose_gpu(missing_for: 1s)
+  wait(5s)
+  tab.show()
+  watch(tab, 300ms)
+  expect is_orange(color_at(tab, 12.0, 32.8)) and is_orange(color_at(tab, 45.0, 30.0))
 }
 
 // ## The picture against another world
