@@ -312,6 +312,33 @@ test "the game outlasts a GPU that's lost and found while the tab is hidden" {
   expect is_orange(color_at(tab, 12.0, 32.8)) and is_orange(color_at(tab, 45.0, 30.0))
 }
 
+// A hidden tab has no frames, so the page may get none at any stage of an outage.
+type Stage = before_loss | while_missing | once_found
+
+test "whenever the tab is hidden in an outage, the same cliff comes back and can be shaped" {
+  set_time_limit(20m)
+  (hidden_at, shown_at) = each(
+    (Stage.before_loss, Stage.while_missing),
+    (Stage.before_loss, Stage.once_found),
+    (Stage.while_missing, Stage.once_found),
+  )
+  tab = open_undrawn()
+  wait(200ms)
+  drag(tab, (2.0, 30.0), (18.0, 34.0))
+  for _ in 0..2 {
+    for stage in Stage.all {
+      if stage == hidden_at { tab.hide() }
+      if stage == shown_at { tab.show() }
+      if stage == :before_loss { tab.lose_gpu(missing_for: 3s) }
+      wait(2500ms)
+    }
+  }
+
+  drag(tab, (-38.0, 50.0), (-26.0, 50.0))
+  watch(tab, 300ms)
+  expect is_orange(color_at(tab, 12.0, 32.8)) and tab.is_visible("12 ledges left")
+}
+
 // ## The picture against another world
 // These tests know no pixel beforehand. They make the same moves in a world with another seed, and
 // ask it where the water should be.
