@@ -15,6 +15,7 @@ pub var has_gpu: Bool? = none
 pub var report = Report(World(1))
 pub var shows_air = false
 var moves: List<Move> = []
+var gpus_lost = 0
 
 pub fn toggle_air() { @shows_air = not @shows_air }
 
@@ -29,6 +30,7 @@ task find_gpu {
     if @has_gpu == true {
       await gpu.lost()
       @has_gpu = none
+      @gpus_lost += 1
     }
 
     await sleep(2s)
@@ -44,13 +46,14 @@ pub fn run(canvas: HTMLCanvasElement) {
   }
 }
 
-// Returns if the GPU is lost.
+// Returns if the GPU is lost, even when there's a new one by the next frame, as in a hidden tab.
 fn run_on_gpu(edit world: World, canvas: HTMLCanvasElement) {
+  lost_before = @gpus_lost
   var painter = Painter()
   var last_frame = await Window.next_frame(), last_report = 0.0, unspent = tick_ms / 4.0
   loop {
     now = await Window.next_frame()
-    if @has_gpu != true { return }
+    if @gpus_lost != lost_before { return }
 
     // Ticks are all the same length. A hidden tab gets no frames, so the gap is limited.
     unspent = min(unspent + now - last_frame, 6.25 * tick_ms)
