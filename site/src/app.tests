@@ -339,6 +339,22 @@ test "whenever the tab is hidden in an outage, the same cliff comes back and can
   expect is_orange(color_at(tab, 12.0, 32.8)) and tab.is_visible("12 ledges left")
 }
 
+test "a ledge that's let go while there's no GPU doesn't follow the pointer afterward" {
+  set_time_limit(20m)
+  tab = open_undrawn()
+  wait(200ms)
+  point_at(tab, 2.0, 30.0)
+  tab.pointer_down()
+  point_at(tab, 18.0, 34.0)
+  wait(200ms)
+  tab.lose_gpu(missing_for: 1s)
+  tab.pointer_up()
+  wait(3s)
+  point_at(tab, -14.0, 40.0)
+  watch(tab, 0s)
+  expect is_orange(color_at(tab, 12.0, 32.8))
+}
+
 // ## The picture against another world
 // These tests know no pixel beforehand. They make the same moves in a world with another seed, and
 // ask it where the water should be.
