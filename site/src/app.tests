@@ -355,6 +355,27 @@ test "a ledge that's let go while there's no GPU doesn't follow the pointer afte
   expect is_orange(color_at(tab, 12.0, 32.8))
 }
 
+type Interruption = outage | question
+
+test "whatever interrupts a drag, the ledge stays where it was let go" {
+  set_time_limit(20m)
+  interruption = each(Interruption.all)
+  tab = open_undrawn()
+  wait(200ms)
+  drag(tab, (2.0, 50.0), (18.0, 54.0))
+  point_at(tab, 10.0, 52.0)
+  tab.pointer_down()
+  point_at(tab, 10.0, 32.0)
+  wait(200ms)
+  if interruption == :question { tab.press("c") } else { tab.lose_gpu(missing_for: 1s) }
+  tab.pointer_up()
+  wait(3s)
+  if interruption == :question { tab.click("Cancel") }
+  point_at(tab, -14.0, 40.0)
+  watch(tab, 300ms)
+  expect is_orange(color_at(tab, 12.0, 32.8)) and not is_orange(color_at(tab, -12.0, 40.8))
+}
+
 // ## The picture against another world
 // These tests know no pixel beforehand. They make the same moves in a world with another seed, and
 // ask it where the water should be.
