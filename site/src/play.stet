@@ -29,6 +29,9 @@ task find_gpu {
     @has_gpu = await gpu.start()
     if @has_gpu == true {
       await gpu.lost()
+
+      // No moves are taken without a GPU, not even a release, so the hand lets go now.
+      send(:leave)
       @has_gpu = none
       @gpus_lost += 1
     }
