@@ -180,6 +180,21 @@ test "the toolbar builds the example, takes back a ledge and clears the cliff" {
   expect tab.is_visible("14 ledges left") and tab.has_text(css(".advice"), "chip a notch")
 }
 
+fn tap(tab: BrowserTab, x: F64, y: F64) {
+  point_at(tab, x, y)
+  tab.pointer_down()
+  tab.pointer_up()
+}
+
+test "Clear asks before it takes a ledge that has only just been laid" {
+  set_time_limit(20m)
+  tab = open_undrawn()
+  wait(200ms)
+  tap(tab, 2.0, 30.0)
+  tab.press("c")
+  expect tab.is_visible("Give them up")
+}
+
 // For each meter down the stream, how far red is above blue at its reddest.
 fn reddest(tab: BrowserTab, from: Int, to: Int) -> List<Int> {
   List.filled_by(to - from, row => {
