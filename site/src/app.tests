@@ -195,6 +195,28 @@ test "Clear asks before it takes a ledge that has only just been laid" {
   expect tab.is_visible("Give them up")
 }
 
+test "Clear and Example ask whenever there's work to lose, however new, and only then" {
+  set_time_limit(20m)
+  tab = open_undrawn()
+  for (key, y) in [("c", 17.0), ("c", 30.0), ("e", 17.0), ("e", 30.0)] {
+    // The pauses fall before the next frame, and at each frame until the figures are refreshed.
+    for pause in [0ms, 100ms, 200ms, 300ms] {
+      wait(300ms)
+      tab.press("c")
+      expect not tab.is_visible("Give them up")
+
+      tap(tab, 2.0, y)
+      wait(pause)
+      tab.press(key)
+      expect tab.is_visible("Give them up")
+
+      tab.click("Cancel")
+      tab.press("c")
+      tab.click("Give them up")
+    }
+  }
+}
+
 // For each meter down the stream, how far red is above blue at its reddest.
 fn reddest(tab: BrowserTab, from: Int, to: Int) -> List<Int> {
   List.filled_by(to - from, row => {
