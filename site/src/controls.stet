@@ -35,7 +35,7 @@ fn run(command: Command) {
 action replace_layout(move: Move) {
   skip if running
 
-  if not play.report.is_untouched() {
+  if play.has_work_to_lose {
     question = "Give up your notches and ledges?"
     if not await dialog.confirm(question, accept: "Give them up", is_destructive: true) { return }
   }

@@ -17,6 +17,11 @@ pub var shows_air = false
 var moves: List<Move> = []
 var gpus_lost = 0
 
+// A move that's waiting for the next frame counts, since it may make a notch or a ledge.
+pub live has_work_to_lose = not @report.is_untouched() or @moves.any(may_shape)
+
+fn may_shape(move: Move) -> Bool { move is :press(_, _) | :clear | :build_cascade }
+
 pub fn toggle_air() { @shows_air = not @shows_air }
 
 pub fn send(move: Move) {
@@ -61,13 +66,14 @@ fn run_on_gpu(edit world: World, canvas: HTMLCanvasElement) {
     // Ticks are all the same length. A hidden tab gets no frames, so the gap is limited.
     unspent = min(unspent + now - last_frame, 6.25 * tick_ms)
     last_frame = now
+    is_report_due = now - last_report >= report_interval_ms or @moves.any(may_shape)
     for move in replace(edit @moves, []) { world.apply(move) }
     while unspent >= tick_ms {
       world.step()
       unspent -= tick_ms
     }
 
-    if now - last_report >= report_interval_ms { (@report, last_report) = (Report(world), now) }
+    if is_report_due { (@report, last_report) = (Report(world), now) }
     graphics.resize_to_display(canvas)
     painter.draw(canvas, world, @shows_air)
   }
