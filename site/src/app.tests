@@ -217,6 +217,14 @@ test "Clear and Example ask whenever there's work to lose, however new, and only
   }
 }
 
+test "holding A down doesn't turn the chart off again" {
+  set_time_limit(20m)
+  tab = open_undrawn()
+  tab.key_down("a")
+  tab.key_repeat("a")
+  expect tab.attribute("Air", "aria-pressed") == "true"
+}
+
 // For each meter down the stream, how far red is above blue at its reddest.
 fn reddest(tab: BrowserTab, from: Int, to: Int) -> List<Int> {
   List.filled_by(to - from, row => {
