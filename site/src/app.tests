@@ -5,7 +5,7 @@ import ./world { World }
 with test_tabs
 
 // In this window a meter is five pixels.
-fn open_undrawn() -> BrowserTab {
+pub fn open_undrawn() -> BrowserTab {
   tab = open_blank_tab()
   tab.add_gpu()
   tab.resize(960, 525)
