@@ -18,6 +18,7 @@ pub var tool = Tool.shape
 var listener = shortcuts.Listener()
 
 pub fn press_key(event: KeyEvent) {
+  if event.repeat { return }
   commands = Command.all.map(id => shortcuts.Command { id, label: id.label, keys: id.keys })
   if @listener.press(event, commands) is some(command) { run(command) }
 }
