@@ -123,6 +123,16 @@ test "where two ledges are equally high, the first to be laid takes the drop" {
   expect waterfall.ledges.map(held_on) == [2940, 0]
 }
 
+test "a drop that blows against a terrace's wall runs to the sand, and doesn't leap to the soil" {
+  // The Jacarandas' wall is at 38.5 m, and their soil is five meters above this drop.
+  var waterfall = Waterfall(1)
+  waterfall.drops.push(Drop { x: 38_490, y: 84_500, speed_x: 2000, speed_y: 9000, volume: 3000 })
+  waterfall.supplied += 3000
+  waterfall.step(0)
+  expect waterfall.deliveries.to_gardens.sum() == 0 and waterfall.deliveries.to_sand == 3000
+  expect waterfall.drops.all(drop => drop.y < 20_000)
+}
+
 test "water that crosses a joint arrives where the end touches, and is shared like any other" {
   // The floor is 12 m wide, so each of its parts is a meter. It slopes by 4%.
   (x, part) = each((-30, 0), (50, 0), (450, 4), (1050, 10))
