@@ -51,12 +51,13 @@ pub spec fn are_flown(before: [Drop], after: [Drop], spans: [Span]) -> Bool {
 // and neither goes through a ledge or the ground.
 pub spec fn Flight.is_lawful(self, spans: [Span]) -> Bool {
   opaque
-  has_landed = @moved.y >= ground.level_at(@moved.x)
-    or any span in spans { span.is_crossed(place(@start), place(@moved)) }
+  is_on_ledge = any span in spans { span.is_crossed(place(@start), place(@moved)) }
+  has_landed = is_on_ledge or @moved.y >= ground.level_at(@moved.x)
   has_moved(@start, @moved)
     and (has_landed or @moved.volume - most_vapor <= (@rest?.volume else 0))
     and if @rest is some(rest) {
       rest.y < ground.level_at(rest.x)
+        and (is_on_ledge or rest.y >= min(@start.y, @moved.y))
         and (every span in spans { not span.is_crossed(place(@start), place(rest)) })
         and if has_landed {
           rest.x == @moved.x and rest.volume * 50 <= @moved.volume

@@ -222,6 +222,15 @@ fn landed(
     deliveries.to_gardens[Int(garden)] == (old deliveries).to_gardens[Int(garden)] + gain
   }
 
+  // Water never climbs to a garden, and no splash comes up through the ground.
+  claim every garden: Garden {
+    if before.y >= garden.soil_level {
+      deliveries.to_gardens[Int(garden)] == (old deliveries).to_gardens[Int(garden)]
+    }
+  }
+
+  claim if result is some(rest) and is_clear { rest.y >= min(before.y, drop.y) }
+
   // Nothing that stays in the air has gone through a ledge, not even a splash.
   claim if result is some(rest) {
     every span in spans { not span.is_crossed(place(before), place(rest)) }
