@@ -193,6 +193,9 @@ test "a joint is broken or made as soon as a ledge is moved or removed" {
   set_time_limit(1m)
   var world = played([first_ledge, second_ledge], 20)
   drag(edit world, ((15.0, 34.6), (15.0, 32.6)))
+
+  // A joined end keeps no water, and one tick may bring it less than a drop's worth.
+  world.step()
   expect ticks_pouring(world, (8.0, 33.0)) == 100
   run_for(edit world, 5)
   expect world.waterfall.ledges[1].rightward.sum() < 50_000
@@ -205,6 +208,7 @@ test "a joint is broken or made as soon as a ledge is moved or removed" {
     == span.Span(point_of(second_ledge.0), point_of(second_ledge.1))
 
   world.apply(:press(point_of((15.0, 34.6)), :mend))
+  world.step()
   expect ticks_pouring(world, (8.0, 33.0)) == 100
 }
 
