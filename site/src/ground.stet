@@ -54,3 +54,10 @@ pub fn Deliveries.receive(edit self, x: Coordinate, volume: Size) {
 
   if garden_at(x) is some(garden) { @to_gardens[Int(garden)] += volume } else { @to_sand += volume }
 }
+
+pub fn Deliveries.lose_to_sand(edit self, volume: Size) {
+  proved require @total() + volume <= most_water
+  claim @total() == old @total() + volume and @to_gardens == old @to_gardens
+
+  @to_sand += volume
+}

@@ -215,9 +215,10 @@ fn landed(
     rest.x == drop.x and rest.volume * 50 <= drop.volume
   }
 
-  // One that reaches the ground waters the garden at that spot with all but its splash.
+  // One that comes down on a garden's soil waters it with all but its splash.
   claim every garden: Garden {
-    is_hit = is_clear and not is_above_ground and ground.garden_at(drop.x) == garden
+    is_hit =
+      is_clear and ground.garden_at(drop.x) == garden and before.y < garden.soil_level <= drop.y
     gain = if is_hit { drop.volume - (result?.volume else 0) } else { 0 }
     deliveries.to_gardens[Int(garden)] == (old deliveries).to_gardens[Int(garden)] + gain
   }
@@ -251,6 +252,13 @@ fn landed(
 
   ground_level = ground.level_at(drop.x)
   if drop.y < ground_level { return drop }
+
+  // One that was already lower than the soil has struck the terrace's wall, and runs down it.
+  if before.y >= ground_level {
+    deliveries.lose_to_sand(drop.volume)
+    return none
+  }
+
   deliveries.receive(drop.x, drop.volume - splashed)
   splash(drop, splashed, ground_level, edit dice)
 }
