@@ -123,6 +123,20 @@ test "where two ledges are equally high, the first to be laid takes the drop" {
   expect waterfall.ledges.map(held_on) == [2940, 0]
 }
 
+test "a drop that comes down on the peak of a roof doesn't slip between its two ledges" {
+  // It meets the left slope, and ends the tick under the right one.
+  var waterfall = Waterfall(1)
+  for span in joints.laid([(-800, 5400, 0, 5000), (0, 5000, 800, 5400)]) {
+    _ = waterfall.add_ledge(span)
+  }
+
+  waterfall.drops.push(Drop { x: -20, y: 50_000, speed_x: 2000, speed_y: 9000, volume: 3000 })
+  waterfall.supplied += 3000
+  waterfall.step(0)
+  expect waterfall.ledges.map(held_on) == [2940, 0]
+  expect waterfall.drops.all(drop => drop.y < 50_000)
+}
+
 test "a drop that blows against a terrace's wall runs to the sand, and doesn't leap to the soil" {
   // The Jacarandas' wall is at 38.5 m, and their soil is five meters above this drop.
   var waterfall = Waterfall(1)
