@@ -112,6 +112,24 @@ pub spec fn Span.is_crossed(self, from: Point, to: Point) -> Bool {
 
 spec fn Span.is_under(self, point: Point) -> Bool { @y_at(point.x) > point.y }
 
+// Whether a straight path goes down through the top, by plain geometry and not by the rule above.
+// It starts a millimeter or more over the line of the top, ends as far under it, and meets it
+// between the two ends.
+spec fn Span.is_pierced(self, from: Point, to: Point) -> Bool {
+  (run, descent) = (@right.x - @left.x, @right.y - @left.y)
+
+  // These heights are multiplied by the run, and the place where they meet by their sum.
+  over = descent * (from.x - @left.x) - (from.y - @left.y) * run
+  under = (to.y - @left.y) * run - descent * (to.x - @left.x)
+  meeting = from.x * under + to.x * over
+  over >= run and under >= run and @left.x * (over + under) <= meeting <= @right.x * (over + under)
+}
+
+// The rule lets no drop through the rock, not even at a corner.
+pub proof fn piercing_is_crossing(span: Span, from: Point, to: Point) {
+  claim if span.is_pierced(from, to) { span.is_crossed(from, to) }
+}
+
 // Which span a short move lands on. If it crosses several, that's the uppermost where the move
 // ends, and of two that are equally high, the first.
 pub fn struck(spans: [Span], from: Point, to: Point) -> Size? {
