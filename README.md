@@ -34,14 +34,14 @@ A drop's limit is on its width times the square of its speed, and one that's 20 
 - Ledges that only cross, with no end touching, aren't joined. Each carries its own water to its own ends.
 
 ### Where a drop lands
-- A drop lands on a ledge if it began the tick above the line of its top, and ends it on or under that top, between the two ends. So one that clips a corner, and ends the tick beyond it, falls on.
+- A drop lands on a ledge if it began the tick above the line of its top, ends it on or under that line, and was between the two ends for some of the tick. So one that clips a corner is caught, and so may be one that misses it by less than a tick's sideways drift, which is usually a few centimeters.
 - If it crosses several in one tick, the uppermost at that spot takes it, and of two that are equally high, the one that was laid first.
 - A garden gets the drops that come down on its soil. One that blows against the terrace's wall runs to the sand, with no splash.
 
 ### Proved
 - **Falling water, vapor and delivered water add up to what the river supplied,** after every tick and after anything that the player does. Each tick supplies the same amount, and never lowers the total that's been delivered. (waterfall.stet)
 - **In each whole tick, a drop shatters if it's past the limit once it has moved and dried, and only then. Its fragments total its volume exactly.** Otherwise it stays one drop, less at most 19 microliters of vapor, unless it lands. Then it leaves at most one splash, of up to a fiftieth of it. A tick pours new drops only at the lip or at an end with no joint, and nothing that the player does divides a drop. How a drop's speed changes is only tested. (tick.stet, breakup.stet, world.stet)
-- **No drop or splash goes through a ledge or the ground,** by the rule for landing above. The step that lands a drop gives all but the splash to the uppermost ledge that it crossed, or else to the ground, where it waters the garden whose soil it came down on. It gives none to any other ledge or garden, and none ever climbs to a garden from below its soil. (span.stet, waterfall.stet, ground.stet)
+- **No drop or splash goes down through a ledge or the ground.** The rule for landing is proved to catch every straight path from a millimeter over a ledge's top to a millimeter under it. A splash may rise through a ledge from below, and a ledge that's being dragged catches nothing by its own movement. The step that lands a drop gives all but the splash to the uppermost ledge that it crossed, or else to the ground, where it waters the garden whose soil it came down on. It gives none to any other ledge or garden, and none ever climbs to a garden from below its soil. (span.stet, waterfall.stet, ground.stet)
 - **An end that touches a ledge which reaches lower pours no drops,** unless the two make a V. It's joined to that ledge, or to one that's nearer, or as near and laid earlier. No end is joined to a ledge that it doesn't touch, or makes a V with. That holds after anything that the player does. The claim has its own words for a touch and a V, and the distance is proved to be that to the nearest point of the top. That an end is also joined to a ledge which reaches no lower is only tested. (joints.stet, distance.stet)
 - **Water that has reached a joined end arrives on the joined ledge,** all of it, and on no other. A free end lets go of all but a drop's worth, and every end has its turn in each tick. Where on the ledge it arrives, and that it runs along to an end, are only tested. (waterfall.stet)
 - **Joints never shut water in.** In any group of ledges, some end gets half or more of its ledge's water and isn't joined to a ledge in the group. A ledge that's backed up never sends water to the high end of a slope. The proof doesn't follow falls, or say how soon the water gets out, so those are only tested. (traps.stet)

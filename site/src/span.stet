@@ -74,6 +74,7 @@ pub fn Span.y_at(self, x: Coordinate) -> Int {
   spec run = @right.x - @left.x
   claim ((result - @left.y) * run - (@right.y - @left.y) * (x - @left.x)).abs() < run
   claim if @left.x <= x <= @right.x { top <= result <= bottom }
+  claim if @left.x - 1000 <= x <= @right.x + 1000 { top - 1000 <= result <= bottom + 1000 }
 
   @left.y + (@right.y - @left.y) * (x - @left.x) / @width()
 }
@@ -101,13 +102,17 @@ pub spec fn Span.comes_within(self, point: Point, squared: Int) -> Bool {
 
 // Whether a short move from one point to another lands on the span from above.
 fn Span.stops(self, from: Point, to: Point) -> Bool {
-  @left.x <= to.x <= @right.x and to.y >= @y_at(to.x) and from.y < @y_at(from.x)
+  @left.x <= max(from.x, to.x)
+    and min(from.x, to.x) <= @right.x
+    and to.y >= @y_at(to.x)
+    and from.y < @y_at(from.x)
 }
 
-// The rule as the claims have it: a move began above the top, and has ended in the rock or under
-// it.
+// The rule as the claims have it: a move began above the line of the top, has ended on it or under
+// it, and wasn't all to one side of the span.
 pub spec fn Span.is_crossed(self, from: Point, to: Point) -> Bool {
-  @is_under(from) and not @is_under(to) and not (to.x < @left.x or to.x > @right.x)
+  is_beside = (from.x < @left.x and to.x < @left.x) or (from.x > @right.x and to.x > @right.x)
+  @is_under(from) and not @is_under(to) and not is_beside
 }
 
 spec fn Span.is_under(self, point: Point) -> Bool { @y_at(point.x) > point.y }

@@ -197,7 +197,7 @@ fn landed(
   edit deliveries: Deliveries,
   edit dice: Dice,
 ) -> Drop? {
-  proved require spans == spans_of(ledges)
+  proved require spans == spans_of(ledges) and (drop.x - before.x).abs() <= 1000
   proved require on_ledges(ledges) + deliveries.total() + drop.volume <= most_water
   claim on_ledges(ledges) + deliveries.total() + (result?.volume else 0)
     == on_ledges(old ledges) + (old deliveries).total() + drop.volume
