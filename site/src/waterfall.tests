@@ -123,6 +123,18 @@ test "where two ledges are equally high, the first to be laid takes the drop" {
   expect waterfall.ledges.map(held_on) == [2940, 0]
 }
 
+test "the water from a ledge that's taken away lands on the one that lay just under it" {
+  var waterfall = Waterfall(1)
+  lower = each((3000, 3000, 4600, 4600), (3000, 3020, 4600, 4620))
+  for span in joints.laid([(3200, 3200, 4000, 4000), lower]) { _ = waterfall.add_ledge(span) }
+  waterfall.ledges[0].gather(35_000, 1_000_000)
+  waterfall.supplied += 1_000_000
+  waterfall.remove_ledge(0)
+  for _ in 0..20 { waterfall.fly(0) }
+  expect held_on(waterfall.ledges[0]) > 900_000
+  expect waterfall.drops.all(drop => drop.y < waterfall.ledges[0].span.y_at(drop.x))
+}
+
 test "a drop that comes down on the peak of a roof doesn't slip between its two ledges" {
   // It meets the left slope, and ends the tick under the right one.
   var waterfall = Waterfall(1)
