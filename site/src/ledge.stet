@@ -140,10 +140,15 @@ pub fn Ledge.dry(edit self, edit air: Air) {
   }
 }
 
+pub spec fn is_resting_on(drop: Drop, span: Span) -> Bool {
+  span.left.x <= drop.x <= span.right.x and drop.y == span.y_at(drop.x) - 1
+}
+
 // Lets all of its water fall.
 pub fn Ledge.spill(self, edit falling: List<Drop>, edit dice: Dice) {
   claim total(falling) == total(old falling) + @total()
   claim are_kept(old falling, falling)
+  claim every i in (old falling).size..falling.size { is_resting_on(falling[i], @span) }
 
   for part in 0..part_count {
     at = middle_of(@span, part)

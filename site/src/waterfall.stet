@@ -7,7 +7,7 @@ import ./drainage
 import ./drops { Drop, are_kept, most_water, total }
 import ./ground { Deliveries, Garden }
 import ./joints { End, Routes }
-import ./ledge { Heading, Ledge }
+import ./ledge { Heading, Ledge, is_resting_on }
 import ./lip { Lip, SlotIndex, river_flow }
 import ./span { Point, Side, Span }
 import ./tick { Flight, are_flown, are_poured }
@@ -46,6 +46,12 @@ pub type Waterfall {
       and @supplied == old @supplied
       and identical(@air, old @air)
       and identical(@deliveries, old @deliveries)
+  }
+  // Any drop that's made between ticks starts on a ledge's top, and so over whatever lay beneath.
+  claim every pub method except [step] {
+    every i in (old @drops).size..@drops.size {
+      any ledge in old @ledges { is_resting_on(@drops[i], ledge.span) }
+    }
   }
 
 // Water counts as falling all the way down, even while it clings to the lip or runs along a ledge.
