@@ -158,7 +158,8 @@ pub fn Ledge.spill(self, edit falling: List<Drop>, edit dice: Dice) {
       invariant water >= 0 and total(falling) + water == goal
 
       volume = min(water, 1000 + dice.below(4000))
-      falling.push(Drop { x: at.x + dice.within(600), y: at.y, volume, look: u8(dice.below(256)) })
+      x = (at.x + dice.within(600)).clamp(@span.left.x, @span.right.x)
+      falling.push(Drop { x, y: @span.y_at(x) - 1, volume, look: u8(dice.below(256)) })
       water -= volume
     }
   }
