@@ -27,6 +27,12 @@ pub spec fn Air.total(self) -> Int { @cells.sum() + @blown_away }
 
 // A place that's outside the grid belongs to the nearest cell.
 pub fn cell_at(x: Coordinate, y: Coordinate) -> Cell {
+  spec left = result % 64 * 2000 - 64_000
+  spec top = result / 64 * 2000
+  claim if -64_000 <= x < 64_000 and 0 <= y < 96_000 {
+    left <= x < left + 2000 and top <= y < top + 2000
+  }
+
   column = ((x - left_edge) / cell_size).clamp(0, columns - 1)
   row = (y / cell_size).clamp(0, rows - 1)
   row * columns + column
@@ -38,7 +44,7 @@ pub fn Air.humidity(self, cell: Cell) -> Percent {
 
 pub fn Air.dampen(edit self, cell: Cell, vapor: Size) {
   proved require @total() + vapor <= most_water
-  claim @total() == old @total() + vapor
+  claim @total() == old @total() + vapor and @cells[cell] == (old @cells)[cell] + vapor
 
   @cells[cell] += vapor
 }

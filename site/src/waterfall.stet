@@ -292,6 +292,12 @@ fn dried(drop: Drop, edit air: Air, edit dice: Dice) -> Drop? {
   claim 0 <= drop.volume - (result?.volume else 0) <= 19
   claim if result is some(rest) { rest == Drop { ..drop, volume: rest.volume } }
 
+  // It dries by the damp where it is, and that's where its vapor goes.
+  spec here = cell_at(drop.x, drop.y)
+  spec lost = drop.volume - (result?.volume else 0)
+  claim any luck: u8 { lost == drop.evaporation((old air).humidity(here), luck) }
+  claim air.cells[here] == (old air).cells[here] + lost
+
   cell = cell_at(drop.x, drop.y)
   vapor = drop.evaporation(air.humidity(cell), u8(dice.below(256)))
   air.dampen(cell, vapor)
