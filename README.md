@@ -43,7 +43,7 @@ A drop's limit is on its width times the square of its speed, and one that's 20 
 - **In each whole tick, a drop shatters if it's past the limit once it has moved and dried, and only then. Its fragments total its volume exactly.** Otherwise it stays one drop, less at most 19 microliters of vapor, unless it lands. Then it leaves at most one splash, of up to a fiftieth of it. A tick pours new drops only at the lip or at an end with no joint, and nothing that the player does divides a drop, or starts one anywhere but on a ledge's top. How a drop's speed changes is only tested. (tick.stet, breakup.stet, world.stet)
 - **No drop or splash goes down through a ledge or the ground.** The rule for landing is proved to catch every straight path from a millimeter over a ledge's top to a millimeter under it. A splash may rise through a ledge from below, and a ledge that's being dragged catches nothing by its own movement. The step that lands a drop gives all but the splash to the uppermost ledge that it crossed, or else to the ground, where it waters the garden whose soil it came down on. It gives none to any other ledge or garden, and none ever climbs to a garden from below its soil. (span.stet, waterfall.stet, ground.stet)
 - **An end that touches a ledge which reaches lower pours no drops,** unless the two make a V. It's joined to that ledge, or to one that's nearer, or as near and laid earlier. No end is joined to a ledge that it doesn't touch, or makes a V with. That holds after anything that the player does. The claim has its own words for a touch and a V, and the distance is proved to be that to the nearest point of the top. That an end is also joined to a ledge which reaches no lower is only tested. (joints.stet, distance.stet)
-- **Water that has reached a joined end arrives on the joined ledge,** all of it, and on no other. A free end lets go of all but a drop's worth, and every end has its turn in each tick. Where on the ledge it arrives, and that it runs along to an end, are only tested. (waterfall.stet)
+- **Water that has reached a joined end arrives on the joined ledge,** all of it, and on no other. A free end lets go of all but a drop's worth, none of it straight to the air or the ground, and every end has its turn in each tick. Where on the ledge it arrives, that it runs along to an end, and how much dries on the way are only tested. (waterfall.stet)
 - **Joints never shut water in.** In any group of ledges, some end gets half or more of its ledge's water and isn't joined to a ledge in the group. A ledge that's backed up never sends water to the high end of a slope. The proof doesn't follow falls, or say how soon the water gets out, so those are only tested. (traps.stet)
 - **No tick or move panics or hangs,** except that the river stops the game once it has brought 4 billion liters, which takes over a century. In the rest of the page's own code, no index is out of range and no sum overflows, short of a counter that runs out. That leaves out running out of memory, what the libraries do in drawing the page, the browser and the GPU. (world.stet, app.stet)
 - **The hand keeps the ledge that it took.** A press takes a ledge within 2 m of the pointer, across and down, or one that it has just laid, and Mend removes only such a ledge. Until the next press, the hand holds that ledge or none, and dragging moves no other. Where it's dragged to is only tested. (hand.stet, world.stet)

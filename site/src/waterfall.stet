@@ -101,6 +101,9 @@ fn Waterfall.pour(edit self) {
   claim @supplied == old @supplied + river_flow
   claim are_poured(old @drops, @drops, spans_of(@ledges), @joints)
 
+  // Nothing reaches the ground without falling.
+  claim identical(@deliveries, old @deliveries)
+
   // No end is passed over.
   claim every end: End {
     if end.ledge < @ledges.size { Waterfall.pour_from(end: end) called }
@@ -134,8 +137,9 @@ fn Waterfall.pour_from(edit self, end: End) {
       and @ledges[onto].total() == (old @ledges)[onto].total() + passed
   }
 
-  // A free end lets go of all but a drop's worth.
+  // A free end lets go of all but a drop's worth, and only as drops.
   claim @ledges[end.ledge].waiting_at(end.side) < 21_000
+  claim identical(@air, old @air) and identical(@deliveries, old @deliveries)
   claim every other in 0..@ledges.size {
     if other != end.ledge and (old @joints).get(end) != other {
       @ledges[other] == (old @ledges)[other]
