@@ -7,14 +7,20 @@ A rainbow hangs in the finest mist, and moss grows where the air stays damp. A d
     stet prove   # proves the claims
     stet test    # takes a few minutes, since the page's tests draw in software
 
+## Open questions
+The spec is silent on these.
+- **Should the cliff outlast a reload?** Today a reload, or closing the tab, loses the notches and ledges without asking. They could be saved in the browser.
+- **Should a keyboard be able to shape the cliff?** Today it reaches the five commands, but can't chip, lay, move or mend. That would need a cursor for the arrow keys to move.
+- **Is it all right for a ring with a crack in it to fill up first?** A ring that includes a fall is found by following one average drop. If that drop slips through a gap of a few centimeters between two ledges, the ring isn't opened, and holds about 25 L before it levels off. Following several drops would find it, and make dragging slower.
+
 ## Playing
 - **Press and hold on the lip** to chip a notch. A deeper one takes more of the river, and pours larger drops.
 - **Drag across the cliff** to lay a ledge, which gathers spray and pours it from its low end. One that's nearly level pours from both ends, unless it's backed up (see below). Drag an end to tilt it, or the middle to move it, and let an end touch another ledge to make a chute. There are 14.
 - **Mend** (M, or the right button) fills a notch or takes back a ledge, and **Shape** (S) goes back to building.
 - **Air** (A) charts the damp corridor, and reddens the drops that are about to break. The chart fades out at the foot of the gardens, and 64 m to either side of the lip's middle, and the rest is only dimmed.
-- **Example** (E) builds one way to water every garden, and **Clear** (C) leaves the bare cliff.
+- **Example** (E) builds one way to water every garden, and **Clear** (C) leaves the bare cliff. Both ask first if there's a notch or a ledge to lose.
 
-The gauge under a garden shows how much of its thirst is being met. Shaping needs a mouse, a pen or a finger, and a reload starts afresh.
+The gauge under a garden shows how much of its thirst is being met. If the browser takes its GPU away, as it may after a sleep, the hand lets go and the world waits until there's another.
 
 ## The rules
 Water is counted in whole microliters, so none is lost to rounding. The brief names three kinds, and this is how they're read here:
@@ -61,6 +67,7 @@ The proofs take Stet's libraries on trust.
 - Water drains from rings and from random heaps of ledges. Under a running stream it levels off, on five mazes of level shelves and on random stacks of long ones. Which ledges are backed up is tested on examples. The code finds a ring or a maze that includes a fall by following one average drop in still air.
 - Gardens grow and wilt with their water, and the example keeps all seven in bloom, with each of three seeds.
 - The chart shows damp only where there's air.
+- The game outlasts a lost GPU, even in a hidden tab, and a drag that's interrupted leaves its ledge where it was. Clear and Example ask about work however new it is, and a key that's held down acts once.
 - What's drawn. The page's tests look in the picture for the cliff, the water, a ledge, the rainbow, the gardens, moss, the creatures and the chart of the air, and they read the page's text. Most read fixed places in the page's one seeded world. One instead asks a world with another seed where the streams, the dry rock and the ledges should be, and what the figures should be, for three layouts and windows. They run on a software GPU, and the frame rate on a real one hasn't been measured.
 
 ## The code
