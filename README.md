@@ -64,7 +64,7 @@ The proofs take Stet's libraries on trust.
 - Small drops dry sooner, and a droplet that would vanish in dry air arrives through the corridor.
 - How the lip and the ledges share out their water, how vapor drifts, and what each gesture does.
 - Chutes carry the stream to their ends. An end passes over a ledge that it touches only for a nearer one, a V or a ring, which is checked against a model on random heaps.
-- Water drains from rings and from random heaps of ledges. Under a running stream it levels off, on five mazes of level shelves and on random stacks of long ones. Which ledges are backed up is tested on examples. The code finds a ring or a maze that includes a fall by following one average drop in still air.
+- Water drains from rings and from random heaps of ledges: nine tenths of it in half a minute, or in up to 160 seconds from a maze that's just short of backing up. Under a running stream it levels off, on five mazes of level shelves and on random stacks of long ones. Which ledges are backed up is tested on examples. The code finds a ring or a maze that includes a fall by following one average drop in still air.
 - Gardens grow and wilt with their water, and the example keeps all seven in bloom, with each of three seeds.
 - The chart shows damp only where there's air.
 - The game outlasts a lost GPU, even in a hidden tab, and a drag that's interrupted leaves its ledge where it was. Clear and Example ask about work however new it is, and a key that's held down acts once.

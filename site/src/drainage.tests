@@ -17,6 +17,11 @@ fn shelf(maze: Maze, k: Int) -> (Int, Int, Int, Int) {
 
 fn headings_of(spans: [Span]) -> List<Heading> { headings(spans, joints.find(spans)) }
 
+// The longest that any ledge's water runs, on average, in millimeters.
+pub fn longest_mean_run(spans: [Span]) -> Int {
+  mean_runs(spans, joints.find(spans).routes, headings_of(spans)).max() else 0
+}
+
 test "a maze's shelves are headed for its open end" {
   // Both ends of the first shelf lead to the second, so either will do for it.
   found = headings_of(shelves(:level))

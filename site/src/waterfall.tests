@@ -289,10 +289,10 @@ test "an end passes over a ledge that it touches only for a nearer one, a V or a
   }
 }
 
-// Whether nine tenths of the water gets below the ledges in half a minute.
-fn does_drain(spans: [Span]) -> Bool {
+// Whether nine tenths of the water gets below the ledges in time.
+fn does_drain(spans: [Span], seconds: Int = 30) -> Bool {
   var waterfall = soaked(spans)
-  for _ in 0..30 {
+  for _ in 0..seconds {
     run_for(edit waterfall, 1)
     held = waterfall.ledges.sum(held_on)
     among = waterfall.drops.filter(drop => drop.x > 30_000 and drop.y < 27_000)
@@ -304,7 +304,18 @@ fn does_drain(spans: [Span]) -> Bool {
 
 test "no heap of ledges traps water" (tangle: Tangle) {
   set_time_limit(2m)
-  expect does_drain(heaped(tangle))
+  spans = heaped(tangle)
+
+  // Water may run for 400 m before it's backed up. It goes at 7 m/s or more, and nine tenths of it
+  // is out in about 2.3 times the average.
+  run = min(drainage.longest_mean_run(spans), 400_000)
+  expect does_drain(spans, seconds: max(30, run / 2500))
+}
+
+test "nor do six shelves in one place, which are just too few to be backed up" {
+  spans = heaped(List.filled(6, (0, 0, 0, 0)))
+  expect soaked(spans).ledges.all(ledge => ledge.heading == :either)
+  expect does_drain(spans, seconds: 45)
 }
 
 test "nor does a stair that would lift water and drop it back where it began" {
