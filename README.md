@@ -7,12 +7,6 @@ A rainbow hangs in the finest mist, and moss grows where the air stays damp. A d
     stet prove   # proves the claims
     stet test    # takes a few minutes, since the page's tests draw in software
 
-## Open questions
-The spec is silent on these.
-- **Should the cliff outlast a reload?** Today a reload, or closing the tab, loses the notches and ledges without asking. They could be saved in the browser.
-- **Should a keyboard be able to shape the cliff?** Today it reaches the five commands, but can't chip, lay, move or mend. That would need a cursor for the arrow keys to move.
-- **Is it all right for a ring with a crack in it to fill up first?** A ring that includes a fall is found by following one average drop. If that drop slips through a gap of a few centimeters between two ledges, the ring isn't opened, and holds about 25 L before it levels off. Following several drops would find it, and make dragging slower.
-
 ## Playing
 - **Press and hold on the lip** to chip a notch. A deeper one takes more of the river, and pours larger drops.
 - **Drag across the cliff** to lay a ledge, which gathers spray and pours it from its low end. One that's nearly level pours from both ends, unless it's backed up (see below). Drag an end to tilt it, or the middle to move it, and let an end touch another ledge to make a chute. There are 14.
@@ -22,6 +16,17 @@ The spec is silent on these.
 
 The gauge under a garden shows how much of its thirst is being met. If the browser takes its GPU away, as it may after a sleep, the hand lets go and the world waits until there's another.
 
+### What the browser keeps
+- The cliff is kept each time that it's changed: as soon as the gesture ends, or Example or Clear has acted.
+- The page opens with every notch at its depth, and every ledge exactly where it lay, in the order that they were laid. That counts as work, so Clear and Example ask first. Nothing else is kept: the river starts from 0 L, and the gardens start dry.
+- Only a change replaces what's kept. Opening the page never does, and nor does a gesture, an Example or a Clear that leaves the tab's cliff as it was. Each open tab goes on with its own cliff, and the one that was changed last is kept.
+- If what's kept can't be read, or has a notch or a ledge that's out of bounds, or too many ledges, the page opens bare and says so. It stays in the browser until the next change.
+- If the browser won't keep the cliff, the game goes on, and the page says so once in that visit. Each later change is still offered to the browser.
+
+### Limits
+- **Shaping needs a pointer.** A keyboard reaches the five commands, but can't chip, lay, move or mend.
+- **A ring with a crack in it may fill up first.** A ring that includes a fall is found by following one average drop. If that drop slips through a gap of a few centimeters between two ledges, the ring isn't opened, and holds about 25 L before it levels off.
+
 ## The rules
 Water is counted in whole microliters, so none is lost to rounding. The brief names three kinds, and this is how they're read here:
 - *Falling* water includes what's hanging at the lip or running along a ledge.
@@ -29,6 +34,8 @@ Water is counted in whole microliters, so none is lost to rounding. The brief na
 - *Delivered* water is all that has reached the ground, including the sand between the gardens.
 
 A drop's limit is on its width times the square of its speed, and one that's 20 mm wide reaches it at 16 m/s. The drops are larger than real ones so that they can be seen.
+
+Water dries on a ledge too, and damp air slows that, as it does a drop's drying. In one tick, a level ledge that's 10 m wide and wet all along loses 120 microliters to dry air, 48 to air that's half damp, and none to saturated air.
 
 ### Where ledges meet
 - A ledge's end *touches* another ledge when it's within 0.6 m, in any direction, of that ledge's top, ends included.
