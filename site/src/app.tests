@@ -250,7 +250,7 @@ test "Air charts the damp corridor, and reddens the drops that are about to brea
 }
 
 // Where a place in the world is, in a window of any size.
-fn pixel_of(window: (Int, Int), x: F64, y: F64) -> (F64, F64) {
+pub fn pixel_of(window: (Int, Int), x: F64, y: F64) -> (F64, F64) {
   (width, height) = (F64(window.0), F64(window.1))
   meter = min(height / 105.0, width / 108.0)
   (width / 2.0 + x * meter, (height - 105.0 * meter) * 0.6 + (y + 2.0) * meter)
