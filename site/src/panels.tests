@@ -1,7 +1,7 @@
-import test_tabs { BoundingBox, BrowserTab, css, wait }
+import random
+import test_tabs { BoundingBox, BrowserTab, becomes_true, css, wait }
 import ./app { open_undrawn, pixel_of }
 import ./ground { Garden }
-import ./lip
 import ./span { Point }
 import ./world { World }
 
@@ -70,5 +70,51 @@ test "on a small phone on its side, all of the example can be seen" {
 
       expect is_inside(tab.bounding_box(css("span", text: "4 ledges left")), whole(window))
     }
+  }
+}
+
+// The corners of the range, the middles of its edges, and windows that are drawn from within it.
+fn small_windows() -> List<WindowSize> {
+  var rng = random.new(14)
+  [568, 750, 932].flat_map(width => [280, 355, 430].map(height => (width, height)))
+    + List.filled_by(24, _ => (568 + rng.below(365), 280 + rng.below(151)))
+}
+
+// All that the player shapes or watches. The rock has room for a ledge's thickness.
+fn playing_field(tab: BrowserTab, window: WindowSize) -> List<BoundingBox> {
+  rock = box_between(window, Point { x: -49_000, y: 21_000 }, Point { x: 49_000, y: 73_000 })
+  lip = box_between(window, Point { x: -21_750, y: 15_000 }, Point { x: 21_750, y: 22_000 })
+  [rock, lip] + gardens_in(window) + tab.bounding_boxes(css(".signposts li"))
+}
+
+test "in any small window, the panels fit, show the counts and cover nothing that's played on" {
+  set_time_limit(20m)
+  (blooming, ledges_left) = each((0, 14), (7, 4))
+  tab = open_undrawn()
+  wait(200ms)
+  var panels: List<Text> = [css(".journal"), css(".toolbar")]
+  if blooming == 7 {
+    tab.click("Example")
+    tab.click("Air")
+    expect becomes_true(45s, () => tab.is_visible("All seven gardens are in bloom."))
+    panels.push(css(".toast"))
+  }
+
+  for window in small_windows() {
+    tab.resize(window.0, window.1)
+    (field, boxes) = (playing_field(tab, window), panels.map(panel => tab.bounding_box(panel)))
+    for index, panel in panels {
+      expect_clear_of(tab, window, panel, field + boxes[..index])
+      expect not tab.overflows_horizontally(panel)
+    }
+
+    expect tab.texts(css(".score span"))
+      == ["{blooming} of 7 in bloom", "{ledges_left} ledges left"]
+    expect tab.bounding_boxes(css(".score span")).all(count => is_inside(count, boxes[0]))
+
+    // A finger can still hit each command.
+    buttons = tab.bounding_boxes(css(".toolbar button"))
+    expect buttons.size == 5
+    expect buttons.all(it => is_inside(it, boxes[1]) and min(it.width, it.height) >= 24.0)
   }
 }
