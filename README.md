@@ -16,6 +16,8 @@ A rainbow hangs in the finest mist, and moss grows where the air stays damp. A d
 
 The gauge under a garden shows how much of its thirst is being met. If the browser takes its GPU away, as it may after a sleep, the hand lets go and the world waits until there's another.
 
+On a small phone on its side, from 568 by 280 to 932 by 430, the journal and the toolbar cover no garden, no signpost, none of the lip and no rock that can bear a ledge. The counts stay in view, and the book beside them opens the advice and the four figures, in the sky over the lip.
+
 ### What the browser keeps
 - The cliff is kept each time that it's changed: as soon as the gesture ends, or Example or Clear has acted.
 - The page opens with every notch at its depth, and every ledge exactly where it lay, in the order that they were laid. That counts as work, so Clear and Example ask first. Nothing else is kept: the river starts from 0 L, and the gardens start dry.
@@ -75,9 +77,10 @@ The proofs take Stet's libraries on trust.
 - Gardens grow and wilt with their water, and the example keeps all seven in bloom, with each of three seeds.
 - The chart shows damp only where there's air.
 - The game outlasts a lost GPU, even in a hidden tab, and a drag that's interrupted leaves its ledge where it was. Clear and Example ask about work however new it is, and a key that's held down acts once.
+- The journal, open or shut, the toolbar and a toast fit and cover nothing that's played on, in 33 windows from 568 by 280 to 932 by 430.
 - What's drawn. The page's tests look in the picture for the cliff, the water, a ledge, the rainbow, the gardens, moss, the creatures and the chart of the air, and they read the page's text. Most read fixed places in the page's one seeded world. One instead asks a world with another seed where the streams, the dry rock and the ledges should be, and what the figures should be, for three layouts and windows. They run on a software GPU, and the frame rate on a real one hasn't been measured.
 
 ## The code
 It's all in site/src. Start with waterfall.stet, which moves the water, and world.stet, which adds the gardens, the breeze and the player's hand. joints.stet finds where ledges meet, and drainage.stet which of them are backed up. Those run on the CPU. tick.stet and traps.stet only state rules for the prover. scene/painter.stet draws them, with no images: every shape is cut out by a shader. play.stet runs the frames, and app.stet is the page.
 
-The page uses Stet's look, icons, dialog, toasts, tooltips and shortcuts. It leaves out extra/gestures, since nothing pans or zooms, and extra/data_table, since the balance is a sum of four fixed lines and not a table to sort.
+The page uses Stet's look, icons, dialog, popover, toasts, tooltips and shortcuts. It leaves out extra/gestures, since nothing pans or zooms, and extra/data_table, since the balance is a sum of four fixed lines and not a table to sort.

@@ -32,6 +32,7 @@ canvas { position: fixed; inset: 0; width: 100%; height: 100%; touch-action: non
 .journal h1 { font: italic 22px/1.1 var(--font-heading); }
 .journal :is(h1, p, dl, dt, dd) { margin: 0; color: inherit; }
 .journal .score { display: flex; justify-content: space-between; gap: 0 8px; flex-wrap: wrap; color: #ffd28f; }
+.journal .more { display: none; pointer-events: auto; }
 
 .balance { display: grid; grid-template-columns: 1fr; gap: 2px; font-variant-numeric: tabular-nums; }
 .balance div { display: flex; justify-content: space-between; }
@@ -67,7 +68,7 @@ canvas { position: fixed; inset: 0; width: 100%; height: 100%; touch-action: non
 .signposts [role="meter"] div { height: 100%; background: #8fdcff; transition: width 0.25s linear; }
 
 /* A narrow window has no sky beside the cliff, so the journal becomes a strip along the top. */
-@media (max-aspect-ratio: 7/5) {
+@media (max-aspect-ratio: 7/5) and (width < 568px), (max-aspect-ratio: 7/5) and (height > 430px) {
   .journal { inset: 6px 6px auto; width: auto; grid-template-columns: auto 1fr; align-items: center; gap: 2px 20px; padding: 6px 12px; }
   .journal h1 { font-size: 18px; }
   .balance { order: 1; display: flex; justify-content: space-between; }
@@ -86,4 +87,28 @@ canvas { position: fixed; inset: 0; width: 100%; height: 100%; touch-action: non
 @media (max-height: 500px) and (min-aspect-ratio: 7/5) {
   .toolbar { inset: auto 8px 8px auto; translate: none; flex-direction: column; }
   .toolbar button { justify-content: start; }
+}
+
+/* A small one has as little as 60 pixels beside the gardens, and 45 over the lip. So the toolbar is
+   a thin column, and the journal and the toasts stay in the sky. */
+@media (568px <= width <= 932px) and (height <= 430px) {
+  .journal { top: 2px; left: 3px; display: flex; align-items: center; gap: 0; width: 144px; padding: 0 0 0 10px; font-size: 12px; }
+  .journal > :is(h1, .advice, .balance) { display: none; }
+  .journal .score { flex: 1; flex-direction: column; white-space: nowrap; }
+  .journal .more { display: flex; }
+  .journal .more > button { width: 44px; height: 44px; color: inherit; }
+
+  .entries { --popover-width: min(100vw - 156px, 520px); padding: 0; font-size: clamp(11px, 4 * var(--meter), 13px); line-height: 1.15; color: var(--cream); }
+  .entries > div { padding: 1px 8px; }
+  .entries .balance { display: flex; justify-content: space-between; white-space: nowrap; }
+  .entries .balance div { gap: 4px; }
+  .entries .balance div:first-child dt::before { content: none; }
+  .entries :is(dt, dd) { font-size: inherit; }
+
+  .toolbar { inset: auto 3px 4px auto; translate: none; flex-direction: column; gap: 0; width: 56px; padding: 2px; }
+  .toolbar button { flex-direction: column; justify-content: center; gap: 2px; height: 44px; padding: 0; font-size: 10px; }
+  .toolbar button svg { width: 16px; height: 16px; }
+
+  .toasts { --toasts-inset: 4px 64px auto auto; width: 336px; }
+  .toast { margin: 0 0 4px; padding: 3px 4px 3px 10px; font-size: 12px; line-height: 1.25; }
 }

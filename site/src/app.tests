@@ -180,7 +180,7 @@ test "the toolbar builds the example, takes back a ledge and clears the cliff" {
   expect tab.is_visible("14 ledges left") and tab.has_text(css(".advice"), "chip a notch")
 }
 
-fn tap(tab: BrowserTab, x: F64, y: F64) {
+pub fn tap(tab: BrowserTab, x: F64, y: F64) {
   point_at(tab, x, y)
   tab.pointer_down()
   tab.pointer_up()

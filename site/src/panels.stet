@@ -1,29 +1,49 @@
 // The words and figures that are laid over the picture.
+import icons { Icon }
+import widgets/floating
+import widgets/menus
 import ./ground { garden_count }
 import ./report { Report }
 
 const air_legend =
   "Blue air is damp, and slows the drying. Drops turn red as they near the limit and shatter."
 
+// A small phone on its side only has room for the counts, so there the entries are behind a button.
 pub view Journal(report: Report, shows_air: Bool) {
-  balance = report.balance
-
   <aside class="journal glass">
     <h1>"The Waterfall That Vanishes"</h1>
-    <p class="advice" role="status">
-      {if shows_air { air_legend } else { report.advice() }}
-    </p>
-    <dl class="balance">
-      <Amount label="Falling" deciliters={balance.falling}/>
-      <Amount label="Vapor" deciliters={balance.vapor}/>
-      <Amount label="Delivered" deciliters={balance.delivered}/>
-      <Amount label="River" deciliters={balance.supplied}/>
-    </dl>
+    <Entries report={report} shows_air={shows_air}/>
     <p class="score">
       <span>"{report.blooming()} of {garden_count} in bloom"</span>
       <span>"{report.ledges_left.with_noun("ledge", "ledges")} left"</span>
     </p>
+    <div class="more">
+      <menus.Popover
+        class="ghost icon"
+        aria-label="Journal"
+        popup_label="Advice and figures"
+        popup_class="entries"
+        placement={floating.Placement { side: :right, gap: 6, window_padding: 2 }}
+      >
+        view label() { <Icon name={icons.book_open}/> }
+        <Entries report={report} shows_air={shows_air}/>
+      </menus.Popover>
+    </div>
   </aside>
+}
+
+view Entries(report: Report, shows_air: Bool) {
+  balance = report.balance
+
+  <p class="advice" role="status">
+    {if shows_air { air_legend } else { report.advice() }}
+  </p>
+  <dl class="balance">
+    <Amount label="Falling" deciliters={balance.falling}/>
+    <Amount label="Vapor" deciliters={balance.vapor}/>
+    <Amount label="Delivered" deciliters={balance.delivered}/>
+    <Amount label="River" deciliters={balance.supplied}/>
+  </dl>
 }
 
 view Amount(label: Str, deciliters: Int) {

@@ -118,3 +118,30 @@ test "in any small window, the panels fit, show the counts and cover nothing tha
     expect buttons.all(it => is_inside(it, boxes[1]) and min(it.width, it.height) >= 24.0)
   }
 }
+
+test "in any small window, the advice and the four figures are one press away, and cover nothing" {
+  set_time_limit(20m)
+  tab = open_undrawn()
+  wait(200ms)
+  expect not tab.is_visible("Journal")
+
+  // With a notch and a ledge, the advice is at its longest.
+  app.tap(tab, 0.0, 17.0)
+  app.tap(tab, 2.0, 30.0)
+  wait(2s)
+  (advice, figures) = (tab.texts(css(".advice")), tab.texts(css(".balance div")))
+  expect advice.size == 1 and figures.size == 4
+  for window in small_windows() {
+    tab.resize(window.0, window.1)
+    tab.click("Journal")
+    expect tab.texts(css(".advice")) == advice and tab.texts(css(".balance div")) == figures
+    entries = tab.bounding_box(css(".entries"))
+    panels = tab.bounding_boxes(css(".journal, .toolbar"))
+    expect_clear_of(tab, window, css(".entries"), playing_field(tab, window) + panels)
+    expect not tab.overflows_horizontally(css(".entries"))
+    expect tab.bounding_boxes(css(".advice, .balance div")).all(line => is_inside(line, entries))
+
+    tab.click("Journal")
+    expect tab.texts(css(".advice, .balance")) == []
+  }
+}
