@@ -1,7 +1,19 @@
 // Whole designs for the cliff.
-import ./lip { SlotIndex, max_depth, slot_count }
+import ./lip { Depths, SlotIndex, max_depth, slot_count }
 import ./span { Point, Span }
-import ./waterfall { Waterfall }
+import ./waterfall { Waterfall, max_ledges, spans_of }
+
+// All that the player has shaped, with none of the water. The spans are in the order that their
+// ledges were laid.
+pub data Layout { depths: Depths, spans: List<Span> } where spans.size <= max_ledges
+
+pub fn Layout.bare() -> Layout { Layout { depths: lip.smooth, spans: [] } }
+
+pub fn Layout.new(waterfall: Waterfall) -> Layout {
+  claim result.depths == waterfall.lip.depths and result.spans == spans_of(waterfall.ledges)
+
+  Layout { depths: waterfall.lip.depths, spans: spans_of(waterfall.ledges) }
+}
 
 // Mends the lip and removes every ledge.
 pub fn clear(edit waterfall: Waterfall) {

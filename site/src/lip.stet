@@ -21,6 +21,10 @@ pub type SlotIndex = Int where 0 <= it < slot_count
 // How many chips have been taken from a slot.
 pub type Depth = Int where 0 <= it <= max_depth
 
+pub type Depths = List<Depth> where it.size == slot_count
+
+pub const smooth: Depths = List.filled(slot_count, 0)
+
 // `hanging` is the water at each slot that's about to drip, and `brimming` is what was left over
 // when the river was shared among them.
 pub type Lip {
@@ -29,8 +33,8 @@ pub type Lip {
   pub readonly brimming: Size = 0,
 } where depths.size == slot_count and hanging.size == slot_count
 
-pub fn Lip.new() -> Lip {
-  Lip { depths: List.filled(slot_count, 0), hanging: List.filled(slot_count, 0) }
+pub fn Lip.new(take depths: Depths = smooth) -> Lip {
+  Lip { depths, hanging: List.filled(slot_count, 0) }
 }
 
 pub spec fn Lip.total(self) -> Int { @hanging.sum() + @brimming }

@@ -7,6 +7,7 @@ import ./drainage
 import ./drops { Drop, are_kept, most_water, total }
 import ./ground { Deliveries, Garden }
 import ./joints { End, Routes }
+import ./layouts { Layout }
 import ./ledge { Heading, Ledge, is_resting_on }
 import ./lip { Lip, SlotIndex, river_flow }
 import ./span { Point, Side, Span }
@@ -61,10 +62,13 @@ pub spec fn falling_water(lip: Lip, ledges: [Ledge], drops: [Drop]) -> Int {
 
 spec fn on_ledges(ledges: [Ledge]) -> Int { ledges.sum(ledge => ledge.total()) }
 
-pub fn Waterfall.new(seed: u32) -> Waterfall {
+pub fn Waterfall.new(seed: u32, layout: Layout = Layout.bare()) -> Waterfall {
   claim result.supplied == 0
+  claim result.lip.depths == layout.depths and spans_of(result.ledges) == layout.spans
 
-  Waterfall { dice: Dice(seed) }
+  var ledges = layout.spans.map(span => Ledge { span })
+  joints = join(edit ledges)
+  Waterfall { lip: Lip(layout.depths), ledges, joints, dice: Dice(seed) }
 }
 
 // ## One tick

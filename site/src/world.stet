@@ -4,7 +4,7 @@ import ./daylight { Light }
 import ./drops { are_kept, ticks_a_second }
 import ./gardens { Gardens }
 import ./hand { Hand, Tool, moves_only }
-import ./layouts
+import ./layouts { Layout }
 import ./span { Point }
 import ./traces { Traces }
 import ./waterfall { Waterfall }
@@ -27,7 +27,15 @@ pub type World {
   // The hand never holds a ledge that has gone.
   claim if @hand.held() is some(index) { index < @waterfall.ledges.size }
 
-pub fn World.new(seed: u32) -> World { World { waterfall: Waterfall(seed) } }
+pub fn World.new(seed: u32, layout: Layout = Layout.bare()) -> World {
+  claim never panics
+  claim terminates
+
+  // It has just these notches and ledges, and the river has brought nothing yet.
+  claim Layout(result.waterfall) == layout and result.waterfall.supplied == 0
+
+  World { waterfall: Waterfall(seed, layout: layout) }
+}
 
 fn seconds_in(ticks: Size) -> F64 { F64(ticks) / F64(ticks_a_second) }
 

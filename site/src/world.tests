@@ -94,6 +94,19 @@ test "nor can play on wet ledges, with any pause between gestures" (seed: u32, p
   expect world.waterfall.supplied == (120 + play.sum(((_, pause)) => pause.ticks)) * 20_000
 }
 
+test "a world that's opened on another's layout has the same joints, and no water" (play: Play) {
+  set_time_limit(2m)
+  var world = World(1)
+  world.apply(:build_cascade)
+  for (gesture, _) in play { perform(edit world, gesture) }
+  expect World(1, layout: Layout(world.waterfall)).waterfall == world.waterfall
+
+  run_for(edit world, 1)
+  opened = World(1, layout: Layout(world.waterfall))
+  expect opened.waterfall.drops == [] and opened.gardens == Gardens()
+  expect opened.waterfall.ledges.all(ledge => ledge.leftward.sum() + ledge.rightward.sum() == 0)
+}
+
 test "mending an earlier ledge in the middle of a drag doesn't put another in the hand" {
   var world = World(1)
   for y in [30.0, 40.0, 50.0] { drag(edit world, ((0.0, y), (10.0, y))) }
