@@ -22,7 +22,7 @@ fn open_world() -> BrowserTab {
 }
 
 // Drawing is slow in a test, so only the last frames are drawn.
-fn watch(tab: BrowserTab, time: Duration) {
+pub fn watch(tab: BrowserTab, time: Duration) {
   tab.set_gpu_drawing(false)
   wait(time)
   tab.set_gpu_drawing(true)
@@ -45,7 +45,7 @@ fn color_around(tab: BrowserTab, x: F64, y: F64) -> TestColor {
 }
 
 // Whether any pixel in a row that's ten meters wide has such a color.
-fn row_has(tab: BrowserTab, x: F64, y: F64, is_wanted: fn(TestColor) -> Bool) -> Bool {
+pub fn row_has(tab: BrowserTab, x: F64, y: F64, is_wanted: fn(TestColor) -> Bool) -> Bool {
   for k in -25..25 {
     if is_wanted(color_at(tab, x + F64(k) / 5.0, y)) { return true }
   }
@@ -53,12 +53,12 @@ fn row_has(tab: BrowserTab, x: F64, y: F64, is_wanted: fn(TestColor) -> Bool) ->
   false
 }
 
-fn point_at(tab: BrowserTab, x: F64, y: F64) {
+pub fn point_at(tab: BrowserTab, x: F64, y: F64) {
   tab.point_at(css("canvas"), 480.0 + x * 5.0, (y + 2.0) * 5.0)
 }
 
 // Holds the pointer down for a second, and then drags it.
-fn drag(tab: BrowserTab, from: (F64, F64), to: (F64, F64)) {
+pub fn drag(tab: BrowserTab, from: (F64, F64), to: (F64, F64)) {
   tab.set_gpu_drawing(false)
   point_at(tab, from.0, from.1)
   tab.pointer_down()
@@ -67,7 +67,7 @@ fn drag(tab: BrowserTab, from: (F64, F64), to: (F64, F64)) {
   tab.pointer_up()
 }
 
-fn hold(tab: BrowserTab, x: F64, y: F64) { drag(tab, (x, y), (x, y)) }
+pub fn hold(tab: BrowserTab, x: F64, y: F64) { drag(tab, (x, y), (x, y)) }
 
 fn is_green(color: TestColor) -> Bool { color.g > color.r + 10 and color.g > color.b + 10 }
 
@@ -475,7 +475,7 @@ fn stream_through(twin: World, at: Point) -> Int {
   min(water_near(twin, above, 600, 750), water_near(twin, below, 600, 750))
 }
 
-fn figures_on(tab: BrowserTab) -> List<Int> {
+pub fn figures_on(tab: BrowserTab) -> List<Int> {
   tab.texts(css("dd")).filter_map(text => text.replace(".", "").replace(" L", "").to_int())
 }
 

@@ -36,6 +36,8 @@ fn run(command: Command) {
 action replace_layout(move: Move) {
   skip if running
 
+  // Without WebGPU the kept cliff isn't shown, and can't be given up.
+  if play.has_gpu == false { return }
   if play.has_work_to_lose {
     question = "Give up your notches and ledges?"
     if not await dialog.confirm(question, accept: "Give them up", is_destructive: true) { return }

@@ -1,4 +1,5 @@
 // Whole designs for the cliff.
+import json { Json }
 import ./lip { Depths, SlotIndex, max_depth, slot_count }
 import ./span { Point, Span }
 import ./waterfall { Waterfall, max_ledges, spans_of }
@@ -6,6 +7,7 @@ import ./waterfall { Waterfall, max_ledges, spans_of }
 // All that the player has shaped, with none of the water. The spans are in the order that their
 // ledges were laid.
 pub data Layout { depths: Depths, spans: List<Span> } where spans.size <= max_ledges
+pub Layout is Json { is_saved = true }
 
 pub fn Layout.bare() -> Layout { Layout { depths: lip.smooth, spans: [] } }
 

@@ -4,6 +4,8 @@ import browser
 import gpu
 import graphics
 import ./drops { ticks_a_second }
+import ./keeping
+import ./layouts { Layout }
 import ./report { Report }
 import ./scene/painter { Painter }
 import ./world { Move, World }
@@ -21,6 +23,8 @@ var gpus_lost = 0
 pub live has_work_to_lose = not @report.is_untouched() or @moves.any(may_shape)
 
 fn may_shape(move: Move) -> Bool { move is :press(_, _) | :clear | :build_cascade }
+
+fn ends_gesture(move: Move) -> Bool { move is :release | :leave | :clear | :build_cascade }
 
 pub fn toggle_air() { @shows_air = not @shows_air }
 
@@ -47,9 +51,10 @@ task find_gpu {
 
 // The world isn't in a var, since the page would then search all of its drops for changes.
 pub fn run(canvas: HTMLCanvasElement) {
-  var world = World(1)
+  var world = World(1, layout: keeping.recall())
+  @report = Report(world)
   loop {
-    _ = await Window.next_frame()
+    _ = await play_until_frame(edit world)
     if @has_gpu == true { await run_on_gpu(edit world, canvas) }
   }
 }
@@ -58,23 +63,44 @@ pub fn run(canvas: HTMLCanvasElement) {
 fn run_on_gpu(edit world: World, canvas: HTMLCanvasElement) {
   lost_before = @gpus_lost
   var painter = Painter()
-  var last_frame = await Window.next_frame(), last_report = 0.0, unspent = tick_ms / 4.0
+  var last_frame = await play_until_frame(edit world), last_report = 0.0, unspent = tick_ms / 4.0
   loop {
-    now = await Window.next_frame()
+    now = await play_until_frame(edit world)
     if @gpus_lost != lost_before { return }
 
     // Ticks are all the same length. A hidden tab gets no frames, so the gap is limited.
     unspent = min(unspent + now - last_frame, 6.25 * tick_ms)
     last_frame = now
-    is_report_due = now - last_report >= report_interval_ms or @moves.any(may_shape)
-    for move in replace(edit @moves, []) { world.apply(move) }
     while unspent >= tick_ms {
       world.step()
       unspent -= tick_ms
     }
 
-    if is_report_due { (@report, last_report) = (Report(world), now) }
+    if now - last_report >= report_interval_ms { (@report, last_report) = (Report(world), now) }
     graphics.resize_to_display(canvas)
     painter.draw(canvas, world, @shows_air)
+  }
+}
+
+// Makes the player's moves, and returns the time of the next frame. The end of a gesture doesn't
+// wait for that frame, which never comes if the tab is reloaded or hidden first.
+fn play_until_frame(edit world: World) -> F64 {
+  loop {
+    frame = await race(
+      () => some(await Window.next_frame()),
+      () => {
+        await until @moves.any(ends_gesture)
+        none
+      },
+    )
+
+    is_report_due = @moves.any(may_shape)
+    for move in replace(edit @moves, []) {
+      world.apply(move)
+      if ends_gesture(move) { keeping.keep_if_changed(Layout(world.waterfall)) }
+    }
+
+    if is_report_due { @report = Report(world) }
+    if frame is some(now) { return now }
   }
 }

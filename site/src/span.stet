@@ -1,4 +1,5 @@
 // Where a ledge lies on the cliff. All of these sizes are in millimeters.
+import json { Json }
 import ./distance { Figure }
 import ./drops { Coordinate }
 
@@ -10,7 +11,7 @@ pub const bottom = 72_000
 pub const min_width = 3000
 pub const max_width = 16_000
 
-pub data Point { x: Coordinate, y: Coordinate }
+pub data Point is Json { x: Coordinate, y: Coordinate }
 
 pub fn Point.distance_squared(self, other: Point) -> Int {
   (@x - other.x) * (@x - other.x) + (@y - other.y) * (@y - other.y)
@@ -23,6 +24,8 @@ pub type Span { pub readonly left: Point, pub readonly right: Point }
   claim 3000 <= @right.x - @left.x <= 16_000
   claim (@right.y - @left.y).abs() <= @right.x - @left.x
   claim is_on_cliff(@left) and is_on_cliff(@right)
+
+pub Span is Json
 
 pub fn is_on_cliff(point: Point) -> Bool {
   claim result == (point.x.abs() <= 48_000 and 22_000 <= point.y <= 72_000)
