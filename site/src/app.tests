@@ -186,6 +186,18 @@ pub fn tap(tab: BrowserTab, x: F64, y: F64) {
   tab.pointer_up()
 }
 
+test "the right button mends, and leaves Shape on" {
+  set_time_limit(20m)
+  tab = open_undrawn()
+  wait(200ms)
+  tab.click("Example")
+  point_at(tab, -16.5, 32.1)
+  tab.right_click(css("canvas"))
+  watch(tab, 200ms)
+  expect tab.is_visible("5 ledges left") and tab.texts(css("[aria-pressed=true]")) == ["Shape"]
+  expect not is_orange(color_at(tab, -21.0, 32.7)) and is_orange(color_at(tab, -27.5, 44.6))
+}
+
 test "Clear asks before it takes a ledge that has only just been laid" {
   set_time_limit(20m)
   tab = open_undrawn()

@@ -40,3 +40,21 @@ test "a wet ledge dampens the air along it" {
   expect air.cells.sum() == 120
   expect air.cells[cell_at(5000, 30_000)] > 0
 }
+
+// A cell is saturated by 39,000 microliters. Only those in the ledge's own row are dampened.
+fn lost_in_a_tick(vapor: Size, damp_until: Int) -> Int {
+  var ledge = sprayed(0), air = Air()
+  for x in 0..damp_until by 2000 { air.dampen(cell_at(x, 30_000), vapor) }
+  ledge.dry(edit air)
+  1_000_000 - ledge.leftward.sum() - ledge.rightward.sum()
+}
+
+test "damp air slows a ledge's drying, and saturated air stops it" {
+  (vapor, lost) = each((0, 120), (19_500, 48), (39_000, 0))
+  expect lost_in_a_tick(vapor, 10_000) == lost
+}
+
+test "each part of a ledge dries by the damp where it is" {
+  // Five of its twelve parts are in the first four meters.
+  expect lost_in_a_tick(39_000, 4000) == 70
+}

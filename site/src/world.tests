@@ -26,6 +26,17 @@ test "one deep notch brings the garden below it into bloom" {
   expect in_bloom(world) == [:oranges]
 }
 
+test "holding Shape on the lip digs a full notch in a second, and holding Mend fills it" {
+  var world = World(1)
+  for (tool, middle) in [(Tool.shape, [6, 12, 6]), (Tool.mend, [0, 0, 0])] {
+    world.apply(:press(Point { x: 0, y: 17_000 }, tool))
+    run_for(edit world, 1)
+    world.apply(:release)
+    depths = world.waterfall.lip.depths
+    expect depths[13..16] == middle and depths.sum() == middle.sum()
+  }
+}
+
 test "the cascade keeps every garden in bloom, until the cliff is cleared" {
   set_time_limit(4m)
   var world = World(each(seeds))
