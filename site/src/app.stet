@@ -10,9 +10,13 @@ import ./camera
 import ./controls { Toolbar }
 import ./ground { garden_count }
 import ./hand { Tool }
+import ./keeping
 import ./panels { Journal, Signposts }
 import ./play
 import ./span { Point }
+
+// Nothing else can replace the cliff that's kept.
+claim never uses Storage.set except [keeping.keep_if_changed]
 
 task celebrate {
   run while play.report.blooming() == garden_count

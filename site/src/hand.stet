@@ -36,6 +36,8 @@ pub type Hand { pub readonly at: Point? = none, grip: Grip = :empty }
 
 pub fn Hand.new() -> Hand { Hand {} }
 
+pub spec fn Hand.is_empty(self) -> Bool { @grip is :empty }
+
 // The place in the list of the ledge that it's holding.
 pub spec fn Hand.held(self) -> Size? {
   match @grip {

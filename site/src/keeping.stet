@@ -12,6 +12,8 @@ var has_warned = false
 
 // The cliff that the page opens with.
 pub fn recall() -> Layout {
+  claim Storage.set never called
+
   if Storage.get(:local, key) is some(text) {
     if from_text(text) is some(layout) {
       @settled = layout
@@ -24,6 +26,9 @@ pub fn recall() -> Layout {
 }
 
 pub fn keep_if_changed(layout: Layout) {
+  claim if layout == old @settled { Storage.set never called } else { Storage.set called }
+  claim before Storage.set(_, _, saved) { saved is some(text) and from_text(text) == layout }
+
   if layout == @settled { return }
   @settled = layout
   if not Storage.set(:local, key, to_text(layout)) and not @has_warned {

@@ -8,7 +8,7 @@ import ./keeping
 import ./layouts { Layout }
 import ./report { Report }
 import ./scene/painter { Painter }
-import ./world { Move, World }
+import ./world { Move, World, ends_gesture }
 
 const tick_ms = 1000.0 / F64(ticks_a_second)
 const report_interval_ms = 200.0
@@ -23,8 +23,6 @@ var gpus_lost = 0
 pub live has_work_to_lose = not @report.is_untouched() or @moves.any(may_shape)
 
 fn may_shape(move: Move) -> Bool { move is :press(_, _) | :clear | :build_cascade }
-
-fn ends_gesture(move: Move) -> Bool { move is :release | :leave | :clear | :build_cascade }
 
 pub fn toggle_air() { @shows_air = not @shows_air }
 

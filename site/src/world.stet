@@ -16,6 +16,8 @@ const slow_step_seconds = F32(ticks_per_slow_step) / F32(ticks_a_second)
 // Something that the player does.
 pub type Move = point(Point) | press(Point, Tool) | release | leave | clear | build_cascade
 
+pub fn ends_gesture(move: Move) -> Bool { move is :release | :leave | :clear | :build_cascade }
+
 pub type World {
   pub readonly waterfall: Waterfall,
   pub readonly hand: Hand = Hand(),
@@ -65,6 +67,12 @@ pub fn World.apply(edit self, move: Move) {
     moves_only(@hand.held(), old @waterfall, @waterfall)
   }
 
+  // From the end of a gesture until the next press, only Clear and Example change the cliff.
+  claim if ends_gesture(move) { @hand.is_empty() }
+  claim if (old @hand).is_empty() and move is :point(_) | :release | :leave {
+    @hand.is_empty() and Layout(@waterfall) == Layout(old @waterfall)
+  }
+
   match move {
     :point(at) => @hand.move_to(at, edit @waterfall)
     :press(at, tool) => @hand.press(at, tool, edit @waterfall)
@@ -86,6 +94,11 @@ pub fn World.step(edit self) {
   claim @waterfall.is_tick_after(old @waterfall)
   claim @waterfall.supplied == old @waterfall.supplied + 20_000
   claim @hand.held() == old @hand.held() and moves_only(none, old @waterfall, @waterfall)
+
+  // Time alone never changes the cliff.
+  claim if (old @hand).is_empty() {
+    @hand.is_empty() and Layout(@waterfall) == Layout(old @waterfall)
+  }
 
   @ticks += 1
   @hand.step(edit @waterfall)
