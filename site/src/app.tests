@@ -353,6 +353,16 @@ test "a browser without WebGPU is told so" {
   expect open_tab("/").is_visible("This page needs WebGPU.")
 }
 
+test "a page that's left running holds no more memory for each frame" {
+  set_time_limit(20m)
+  tab = open_undrawn()
+  tab.set_frame_rate(60)
+  wait(15s)
+  before = tab.memory()
+  wait(20s)
+  expect tab.memory() - before < 50_000
+}
+
 // ## When the GPU is taken away
 
 test "the game outlasts a GPU that's lost and found while the tab is hidden" {

@@ -19,6 +19,9 @@ pub var shows_air = false
 var moves: List<Move> = []
 var gpus_lost = 0
 
+// The time of a frame that hasn't been played yet.
+var due_frame: F64? = none
+
 // A move that's waiting for the next frame counts, since it may make a notch or a ledge.
 pub live has_work_to_lose = not @report.is_untouched() or @moves.any(may_shape)
 
@@ -45,6 +48,10 @@ task find_gpu {
 
     await sleep(2s)
   }
+}
+
+task watch_frames {
+  loop { @due_frame = await Window.next_frame() }
 }
 
 // The world isn't in a var, since the page would then search all of its drops for changes.
@@ -84,14 +91,7 @@ fn run_on_gpu(edit world: World, canvas: HTMLCanvasElement) {
 // wait for that frame, which never comes if the tab is reloaded or hidden first.
 fn play_until_frame(edit world: World) -> F64 {
   loop {
-    frame = await race(
-      () => some(await Window.next_frame()),
-      () => {
-        await until @moves.any(ends_gesture)
-        none
-      },
-    )
-
+    await until @due_frame is not none or @moves.any(ends_gesture)
     is_report_due = @moves.any(may_shape)
     for move in replace(edit @moves, []) {
       world.apply(move)
@@ -99,6 +99,6 @@ fn play_until_frame(edit world: World) -> F64 {
     }
 
     if is_report_due { @report = Report(world) }
-    if frame is some(now) { return now }
+    if @due_frame.take() is some(now) { return now }
   }
 }
