@@ -18,7 +18,7 @@ pub fn recall() -> Layout {
     if from_text(text) is some(layout) {
       @settled = layout
     } else {
-      warn("Your cliff couldn't be read, so this one is bare.")
+      warn("The cliff that was kept couldn't be read.")
     }
   }
 
@@ -37,7 +37,7 @@ pub fn keep_if_changed(layout: Layout) {
   }
 }
 
-// It stays until it's dismissed, since it's about lost work.
+// It stays until it's dismissed, since a tab may open in the background.
 fn warn(message: Str) { toasts.show(message, kind: :warning, duration: 0s) }
 
 fn to_text(layout: Layout) -> Text {

@@ -4,7 +4,7 @@ import ./span { Point, Span }
 
 with test_tabs
 
-const unreadable = "Your cliff couldn't be read, so this one is bare."
+const unreadable = "The cliff that was kept couldn't be read."
 const not_kept = "The cliff isn't being kept in this browser."
 
 fn open_ready() -> BrowserTab {
