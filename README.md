@@ -12,7 +12,7 @@ A rainbow hangs in the finest mist, and moss grows where the air stays damp. A d
 - **Drag across the cliff** to lay a ledge, which gathers spray and pours it from its low end. One that's nearly level pours from both ends, unless it's backed up (see below). Drag an end to tilt it, or the middle to move it, and let an end touch another ledge to make a chute. There are 14.
 - **Mend** (M, or the right button) fills a notch or takes back a ledge, and **Shape** (S) goes back to building.
 - **Air** (A) charts the damp corridor, and reddens the drops that are about to break. The chart fades out at the foot of the gardens, and 64 m to either side of the lip's middle, and the rest is only dimmed.
-- **Example** (E) builds one way to water every garden, and **Clear** (C) leaves the bare cliff. Both ask first if there's a notch or a ledge to lose.
+- **Example** (E) builds one way to water every garden, and **Clear** (C) leaves the bare cliff. Both ask first if there's a notch or a ledge to lose, and do nothing without WebGPU.
 
 The gauge under a garden shows how much of its thirst is being met. If the browser takes its GPU away, as it may after a sleep, the hand lets go and the world waits until there's another.
 
@@ -28,6 +28,7 @@ On a small phone on its side, from 568 by 280 to 932 by 430, the journal and the
 ### Limits
 - **Shaping needs a pointer.** A keyboard reaches the five commands, but can't chip, lay, move or mend.
 - **A ring with a crack in it may fill up first.** A ring that includes a fall is found by following one average drop. If that drop slips through a gap of a few centimeters between two ledges, the ring isn't opened, and holds about 25 L before it levels off.
+- **A browser that's killed may lose its last minute of changes,** since it writes them to disk in its own time. A reload, or closing the tab, loses only a gesture that hasn't ended.
 
 ## The rules
 Water is counted in whole microliters, so none is lost to rounding. The brief names three kinds, and this is how they're read here:
@@ -54,7 +55,7 @@ Water dries on a ledge too, and damp air slows that, as it does a drop's drying.
 - A garden gets the drops that come down on its soil. One that blows against the terrace's wall runs to the sand, with no splash.
 
 ### Proved
-- **Falling water, vapor and delivered water add up to what the river supplied,** after every tick and after anything that the player does. Each tick supplies the same amount, and never lowers the total that's been delivered. (waterfall.stet)
+- **Falling water, vapor and delivered water add up to what the river supplied,** after every tick, after anything that the player does, and on any cliff that the page opens with. Each tick supplies the same amount, and never lowers the total that's been delivered. (waterfall.stet)
 - **In each whole tick, a drop shatters if it's past the limit once it has moved and dried, and only then. Its fragments total its volume exactly.** Otherwise it stays one drop, less at most 19 microliters of vapor, unless it lands. Then it leaves at most one splash, of up to a fiftieth of it. A tick pours new drops only at the lip or at an end with no joint, and nothing that the player does divides a drop, or starts one anywhere but on a ledge's top. How a drop's speed changes is only tested. (tick.stet, breakup.stet, world.stet)
 - **No drop or splash goes down through a ledge or the ground.** The rule for landing is proved to catch every straight path from a millimeter over a ledge's top to a millimeter under it. A splash may rise through a ledge from below, and a ledge that's being dragged catches nothing by its own movement. The step that lands a drop gives all but the splash to the uppermost ledge that it crossed, or else to the ground, where it waters the garden whose soil it came down on. It gives none to any other ledge or garden, and none ever climbs to a garden from below its soil. (span.stet, waterfall.stet, ground.stet)
 - **An end that touches a ledge which reaches lower pours no drops,** unless the two make a V. It's joined to that ledge, or to one that's nearer, or as near and laid earlier. No end is joined to a ledge that it doesn't touch, or makes a V with. That holds after anything that the player does. The claim has its own words for a touch and a V, and the distance is proved to be that to the nearest point of the top. That an end is also joined to a ledge which reaches no lower is only tested. (joints.stet, distance.stet)
@@ -62,6 +63,8 @@ Water dries on a ledge too, and damp air slows that, as it does a drop's drying.
 - **Joints never shut water in.** In any group of ledges, some end gets half or more of its ledge's water and isn't joined to a ledge in the group. A ledge that's backed up never sends water to the high end of a slope. The proof doesn't follow falls, or say how soon the water gets out, so those are only tested. (traps.stet)
 - **No tick or move panics or hangs,** except that the river stops the game once it has brought 4 billion liters, which takes over a century. In the rest of the page's own code, no index is out of range and no sum overflows, short of a counter that runs out. That leaves out running out of memory, what the libraries do in drawing the page, the browser and the GPU. (world.stet, app.stet)
 - **The hand keeps the ledge that it took.** A press takes a ledge within 2 m of the pointer, across and down, or one that it has just laid, and Mend removes only such a ledge. Until the next press, the hand holds that ledge or none, and dragging moves no other. Where it's dragged to is only tested. (hand.stet, world.stet)
+- **A cliff that's written down reads back exactly, and a world that's opened on it has just those notches and ledges,** in that order, with the river at 0. No cliff that can be read makes that panic or hang, and each has at most 14 ledges and no notch over 12 chips deep. (keeping.stet, layouts.stet, world.stet)
+- **Only one function writes to the browser's storage. It writes the cliff that it's given, if and only if that differs from the one that the tab opened with or last gave it.** Reading what's kept writes nothing. From the end of a gesture until the next press, only Example and Clear change the cliff. That the page hands over its cliff at the end of each gesture, and opens on the one that it read, is only tested. (app.stet, keeping.stet, world.stet)
 - Damper air never takes more from a drop than drier air would. Saturated air takes nothing, and air that's at most 80% damp takes something. The step that dries a drop goes by the damp of the 2 m square that it's in, and puts its vapor there. How damp that makes the square, and how the vapor drifts, are only tested. (drops.stet, waterfall.stet, air.stet)
 - A ledge is always within the cliff's bounds, 3 to 16 m wide, and no steeper than 45 degrees. (span.stet)
 - The four rounded figures that are worked out for the page add up too. Printing them is only tested. (report.stet)
@@ -70,17 +73,18 @@ The proofs take Stet's libraries on trust.
 
 ### Only tested
 - The bare river never lands, a notch gets some of it down, and a ladder of ledges gets most of it down.
-- Small drops dry sooner, and a droplet that would vanish in dry air arrives through the corridor.
+- Small drops dry sooner, and a droplet that would vanish in dry air arrives through the corridor. Damp air slows the drying of each part of a ledge.
 - How the lip and the ledges share out their water, how vapor drifts, and what each gesture does.
 - Chutes carry the stream to their ends. An end passes over a ledge that it touches only for a nearer one, a V or a ring, which is checked against a model on random heaps.
 - Water drains from rings and from random heaps of ledges: nine tenths of it in half a minute, or in up to 160 seconds from a maze that's just short of backing up. Under a running stream it levels off, on five mazes of level shelves and on random stacks of long ones. Which ledges are backed up is tested on examples. The code finds a ring or a maze that includes a fall by following one average drop in still air.
 - Gardens grow and wilt with their water, and the example keeps all seven in bloom, with each of three seeds.
 - The chart shows damp only where there's air.
 - The game outlasts a lost GPU, even in a hidden tab, and a drag that's interrupted leaves its ledge where it was. Clear and Example ask about work however new it is, and a key that's held down acts once.
+- The cliff is kept however a gesture ends, even with no frame before the reload, and comes back with dry gardens. Two tabs, a visit without WebGPU, damaged text and full storage do as described above. A page that's left running doesn't grow.
 - The journal, open or shut, the toolbar and a toast fit and cover nothing that's played on, in 33 windows from 568 by 280 to 932 by 430.
 - What's drawn. The page's tests look in the picture for the cliff, the water, a ledge, the rainbow, the gardens, moss, the creatures and the chart of the air, and they read the page's text. Most read fixed places in the page's one seeded world. One instead asks a world with another seed where the streams, the dry rock and the ledges should be, and what the figures should be, for three layouts and windows. They run on a software GPU, and the frame rate on a real one hasn't been measured.
 
 ## The code
-It's all in site/src. Start with waterfall.stet, which moves the water, and world.stet, which adds the gardens, the breeze and the player's hand. joints.stet finds where ledges meet, and drainage.stet which of them are backed up. Those run on the CPU. tick.stet and traps.stet only state rules for the prover. scene/painter.stet draws them, with no images: every shape is cut out by a shader. play.stet runs the frames, and app.stet is the page.
+It's all in site/src. Start with waterfall.stet, which moves the water, and world.stet, which adds the gardens, the breeze and the player's hand. joints.stet finds where ledges meet, and drainage.stet which of them are backed up. Those run on the CPU. tick.stet and traps.stet only state rules for the prover. scene/painter.stet draws them, with no images: every shape is cut out by a shader. play.stet runs the frames, keeping.stet keeps the cliff in the browser, and app.stet is the page.
 
-The page uses Stet's look, icons, dialog, popover, toasts, tooltips and shortcuts. It leaves out extra/gestures, since nothing pans or zooms, and extra/data_table, since the balance is a sum of four fixed lines and not a table to sort.
+The page uses Stet's look, icons, dialog, popover, toasts, tooltips and shortcuts. It leaves out extra/gestures, since nothing pans or zooms, and extra/data_table, since the balance is a sum of four fixed lines and not a table to sort. It uses `Storage` and not `storage.slot`, since a slot follows what other tabs save.
