@@ -13,6 +13,7 @@ var has_warned = false
 // The cliff that the page opens with.
 pub fn recall() -> Layout {
   claim Storage.set never called
+  claim @settled == result
 
   if Storage.get(:local, key) is some(text) {
     if from_text(text) is some(layout) {
@@ -28,13 +29,15 @@ pub fn recall() -> Layout {
 pub fn keep_if_changed(layout: Layout) {
   claim if layout == old @settled { Storage.set never called } else { Storage.set called }
   claim before Storage.set(_, _, saved) { saved is some(text) and from_text(text) == layout }
+  claim @settled == layout
 
   if layout == @settled { return }
-  @settled = layout
   if not Storage.set(:local, key, to_text(layout)) and not @has_warned {
     @has_warned = true
     warn("The cliff isn't being kept in this browser.")
   }
+
+  @settled = layout
 }
 
 // It stays until it's dismissed, since a tab may open in the background.
