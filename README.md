@@ -1,7 +1,7 @@
 # The Waterfall That Vanishes
-A thin river falls from a desert cliff, and dries up before it lands. Fast drops shatter, small ones shrink quickly, and their vapor makes a damp corridor that protects those that follow. Shape the cliff until all seven gardens below are in bloom.
+A thin river falls from a desert cliff, and dries up before it lands. Fast drops shatter, small ones shrink quickly, and their vapor makes a damp corridor that protects those that follow. Shape the cliff until all seven gardens below are in bloom, or take on one of six challenges.
 
-A rainbow hangs in the finest mist, and moss grows where the air stays damp. A day lasts 200 seconds. Gardens in bloom bring doves and butterflies, and fireflies at night.
+A rainbow hangs in the finest mist while the sun is up, and moss grows where the air stays damp. A day lasts 200 seconds. Gardens in bloom bring doves and butterflies, and fireflies at night.
 
     stet run     # serves it at http://127.0.0.1:8080, for a browser that has WebGPU
     stet prove   # proves the claims
@@ -9,24 +9,44 @@ A rainbow hangs in the finest mist, and moss grows where the air stays damp. A d
 
 ## Playing
 - **Press and hold on the lip** to chip a notch. A deeper one takes more of the river, and pours larger drops.
-- **Drag across the cliff** to lay a ledge, which gathers spray and pours it from its low end. One that's nearly level pours from both ends, unless it's backed up (see below). Drag an end to tilt it, or the middle to move it, and let an end touch another ledge to make a chute. There are 14.
+- **Drag across the cliff** to lay a ledge, which gathers spray and pours it from its low end. One that's nearly level pours from both ends, unless it's backed up (see below). Drag an end to tilt it, or the middle to move it, and let an end touch another ledge to make a chute. Free play has 14.
 - **Mend** (M, or the right button) fills a notch or takes back a ledge, and **Shape** (S) goes back to building.
 - **Air** (A) charts the damp corridor, and reddens the drops that are about to break. The chart fades out at the foot of the gardens, and 64 m to either side of the lip's middle, and the rest is only dimmed.
 - **Example** (E) builds one way to water every garden, and **Clear** (C) leaves the bare cliff. Both ask first if there's a notch or a ledge to lose, and do nothing without WebGPU.
+- **Challenges** (H) lists Free play and the six challenges, with their goals and bests. The game goes on behind the list.
+
+If Shape is pressed on rock and can do nothing, the page says why for three seconds: there are no ledges left, the lip is hard, or that rock can't bear a ledge. For the last it outlines the rock that can, even if there are no ledges left. A press that closes the list or the journal does nothing else.
 
 The gauge under a garden shows how much of its thirst is being met. If the browser takes its GPU away, as it may after a sleep, the hand lets go and the world waits until there's another.
 
-On a small phone on its side, from 568 by 280 to 932 by 430, the journal and the toolbar cover no garden, no signpost, none of the lip and no rock that can bear a ledge. The counts stay in view, and the book beside them opens the advice and the four figures, in the sky over the lip.
+On a small phone on its side, from 568 by 280 to 932 by 430, the journal and the toolbar cover no garden, no signpost, none of the lip and no rock that can bear a ledge. The challenge's name, the counts and the countdown stay in view, and the book beside them opens the advice and the four figures, in the sky over the lip. A phone shows only the newest message, and an older one comes back when that has gone.
+
+### Challenges
+| Challenge | Gardens wanted | Ledges allowed | What differs |
+|-|-|-|-|
+| First Water | Oranges, Dates, Sunflowers | 0 | |
+| Far Corners | Almonds, Jacarandas | 5 | |
+| Gale | Almonds, Lavender, Oranges | 4 | A steady wind of 4 m/s, rightward, replaces the breeze. |
+| Drought | Lavender, Oranges, Sunflowers, Roses | 6 | The river brings 0.6 L/s, and not 1.2. |
+| Hard Rock | Lavender, Dates, Roses | 7 | The lip can't be chipped. |
+| Whole Oasis | All seven | 8 | |
+
+- Choosing another opens its cliff in the morning, with the river at 0 L and everything dry. A gesture that's under way ends, and is kept in the challenge where it began. Choosing the present one changes nothing.
+- The journal counts only the wanted gardens, whose signposts have a star.
+- A challenge is won when its wanted gardens have all been in bloom for 30 seconds of game time on end, with the cliff unchanged. The countdown starts over if one of them leaves bloom, or a notch or a ledge changes, even in a drag that puts it back. Free play has no countdown and no best.
+- A win is celebrated once, and stands until the cliff changes, even if a garden wilts. A cliff that's opened again starts dry, and can be won again.
+- The best is the win with the fewest ledges, and a tie leaves the earlier one. In a challenge, Example becomes **Best** (still E), which rebuilds that cliff and asks first as Example does. It's disabled until there's a win, and Clear never removes a best.
 
 ### What the browser keeps
-- The cliff is kept each time that it's changed: as soon as the gesture ends, or Example or Clear has acted.
-- The page opens with every notch at its depth, and every ledge exactly where it lay, in the order that they were laid. That counts as work, so Clear and Example ask first. Nothing else is kept: the river starts from 0 L, and the gardens start dry.
-- Only a change replaces what's kept. Opening the page never does, and nor does a gesture, an Example or a Clear that leaves the tab's cliff as it was. Each open tab goes on with its own cliff, and the one that was changed last is kept.
-- If what's kept can't be read, or has a notch or a ledge that's out of bounds, or too many ledges, the page opens bare and says so. It stays in the browser until the next change.
-- If the browser won't keep the cliff, the game goes on, and the page says so once in that visit. Each later change is still offered to the browser.
+- Free play and each challenge have their own cliff. It's kept each time that it's changed: as soon as the gesture ends, or Example, Best or Clear has acted.
+- The page opens on the one that was last chosen, with every notch at its depth, and every ledge exactly where it lay, in the order that they were laid. That counts as work, so Clear and Example ask first. No water is kept: the river starts from 0 L, and the gardens start dry.
+- Only a change replaces what's kept. Opening the page never does, and nor does a gesture, an Example or a Clear that leaves the tab's cliff as it was. Each open tab goes on with its own cliff, and the one that was changed last is kept. Choosing a challenge opens its kept cliff, as a reload would.
+- A new best is kept at once, and the other open tabs take it up. A tab looks at the kept best just before it writes, and replaces it only with a better one.
+- If what's kept can't be read, or has a notch or a ledge that's out of bounds, or breaks its challenge's limits, the page says so and loses only that one. Such a cliff opens bare, and stays in the browser until the next change. Such a best counts as none, and stays until the next win.
+- If the browser won't keep a cliff or a best, the game goes on, and the page says so once in that visit. The tab remembers them until it's reloaded, whatever is chosen meanwhile, and each later change or win is still offered to the browser.
 
 ### Limits
-- **Shaping needs a pointer.** A keyboard reaches the five commands, but can't chip, lay, move or mend.
+- **Shaping needs a pointer.** A keyboard reaches the six commands, but can't chip, lay, move or mend.
 - **A ring with a crack in it may fill up first.** A ring that includes a fall is found by following one average drop. If that drop slips through a gap of a few centimeters between two ledges, the ring isn't opened, and holds about 25 L before it levels off.
 - **A browser that's killed may lose its last minute of changes,** since it writes them to disk in its own time. A reload, or closing the tab, loses only a gesture that hasn't ended.
 
