@@ -4,8 +4,10 @@ import ./dice { Dice }
 import ./drops { Coordinate, Drop, are_kept, most_water, total }
 import ./spout { Spout }
 
-// The microliters that the river brings at each tick.
+// The microliters that the river brings at each tick, unless it's low.
 pub const river_flow = 20_000
+
+pub type Flow = Int where 1 <= it <= river_flow
 
 // The lip is a row of slots. These sizes are in millimeters.
 pub const slot_count = 29
@@ -69,13 +71,13 @@ pub fn pull(depth: Depth) -> Int { 1 + 3 * depth * depth }
 pub spec fn is_at_lip(drop: Drop) -> Bool { drop.x.abs() <= 21_750 and 17_000 <= drop.y < 19_500 }
 
 // Lets one tick of the river over the edge.
-pub fn Lip.pour(edit self, edit falling: List<Drop>, edit dice: Dice) {
-  proved require @total() + river_flow <= most_water
-  claim @total() + total(falling) == old @total() + total(old falling) + river_flow
+pub fn Lip.pour(edit self, flow: Flow, edit falling: List<Drop>, edit dice: Dice) {
+  proved require @total() + flow <= most_water
+  claim @total() + total(falling) == old @total() + total(old falling) + flow
   claim are_kept(old falling, falling)
   claim every i in (old falling).size..falling.size { is_at_lip(falling[i]) }
 
-  @brimming += river_flow
+  @brimming += flow
   (arrived, all_pull) = (@brimming, @depths.sum(pull))
   for slot in 0..slot_count {
     invariant @brimming * all_pull >= arrived * @depths[slot..].sum(pull)

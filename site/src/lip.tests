@@ -9,7 +9,7 @@ fn notched(slots: [SlotIndex], chips: Int) -> Lip {
 
 fn ten_seconds_of(take lip: Lip) -> List<Drop> {
   var falling = List<Drop>(), dice = Dice(1)
-  for _ in 0..600 { lip.pour(edit falling, edit dice) }
+  for _ in 0..600 { lip.pour(river_flow, edit falling, edit dice) }
   falling
 }
 

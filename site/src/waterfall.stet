@@ -2,6 +2,7 @@
 // these methods, so its balance holds whatever they do.
 import ./air { Air, Wind, cell_at }
 import ./breakup
+import ./challenges { Challenge }
 import ./dice { Dice }
 import ./drainage
 import ./drops { Drop, are_kept, most_water, total }
@@ -9,7 +10,7 @@ import ./ground { Deliveries, Garden }
 import ./joints { End, Routes }
 import ./layouts { Layout }
 import ./ledge { Heading, Ledge, is_resting_on }
-import ./lip { Lip, SlotIndex, river_flow }
+import ./lip { Lip, SlotIndex }
 import ./span { Point, Side, Span }
 import ./tick { Flight, are_flown, are_poured }
 import ./traps
@@ -23,6 +24,7 @@ const ticks_per_drift = 4
 const least_to_splash = 1500
 
 pub type Waterfall {
+  pub readonly challenge: Challenge,
   pub readonly lip: Lip = Lip(),
   pub readonly ledges: List<Ledge> = [],
   pub readonly drops: List<Drop> = [],
@@ -35,7 +37,10 @@ pub type Waterfall {
   // Falling water, vapor and delivered water always add up to what the river supplied.
   claim falling_water(@lip, @ledges, @drops) + @air.total() + @deliveries.total() == @supplied
   claim @supplied <= most_water
-  claim @ledges.size <= max_ledges
+  // The cliff is always within its challenge's limits, and never passes to another challenge.
+  claim @ledges.size <= @challenge.ledges
+  claim if @challenge.has_hard_lip() { @lip.depths == lip.smooth }
+  claim every method { @challenge == old @challenge }
   // The joints always fit the ledges as they lie now.
   claim joints.fit(spans_of(@ledges), @joints)
   // No group of ledges keeps its water in by its joints, and no heading sends water uphill.
@@ -62,32 +67,33 @@ pub spec fn falling_water(lip: Lip, ledges: [Ledge], drops: [Drop]) -> Int {
 
 spec fn on_ledges(ledges: [Ledge]) -> Int { ledges.sum(ledge => ledge.total()) }
 
-pub fn Waterfall.new(seed: u32, layout: Layout = Layout.bare()) -> Waterfall {
-  claim result.supplied == 0
+pub fn Waterfall.new(seed: u32, challenge: Challenge = :free_play, layout: Layout = Layout.bare()) -> Waterfall {
+  proved require challenge.allows(layout)
+  claim result.challenge == challenge and result.supplied == 0
   claim result.lip.depths == layout.depths and spans_of(result.ledges) == layout.spans
 
   var ledges = layout.spans.map(span => Ledge { span })
   joints = join(edit ledges)
-  Waterfall { lip: Lip(layout.depths), ledges, joints, dice: Dice(seed) }
+  Waterfall { challenge, lip: Lip(layout.depths), ledges, joints, dice: Dice(seed) }
 }
 
 // ## One tick
 
 pub fn Waterfall.step(edit self, wind: Wind) {
-  claim @supplied == old @supplied + river_flow
+  claim @supplied == old @supplied + @challenge.flow()
   claim spans_of(@ledges) == spans_of(old @ledges)
   claim @is_tick_after(old self)
 
   // Water that has been delivered is never taken back.
   claim @deliveries.total() >= (old @deliveries).total()
 
-  if @supplied > most_water - river_flow { run_dry() }
+  if @supplied > most_water - @challenge.flow() { run_dry() }
   @pour()
   spec poured = @drops
   @fly(wind)
   spec flown = @drops
   breakup.shatter_strained(edit @drops, edit @dice)
-  if @supplied % (ticks_per_drift * river_flow) == 0 { @air.drift(wind) }
+  if @supplied % (ticks_per_drift * @challenge.flow()) == 0 { @air.drift(wind) }
 
   // These are the three stages of a lawful tick.
   prove are_poured(old @drops, poured, spans_of(@ledges), @joints)
@@ -101,8 +107,8 @@ pub spec fn Waterfall.is_tick_after(self, before: Waterfall) -> Bool {
 }
 
 fn Waterfall.pour(edit self) {
-  proved require @supplied + river_flow <= most_water
-  claim @supplied == old @supplied + river_flow
+  proved require @supplied + @challenge.flow() <= most_water
+  claim @supplied == old @supplied + @challenge.flow()
   claim are_poured(old @drops, @drops, spans_of(@ledges), @joints)
 
   // Nothing reaches the ground without falling.
@@ -113,8 +119,8 @@ fn Waterfall.pour(edit self) {
     if end.ledge < @ledges.size { Waterfall.pour_from(end: end) called }
   }
 
-  @lip.pour(edit @drops, edit @dice)
-  @supplied += river_flow
+  @lip.pour(@challenge.flow(), edit @drops, edit @dice)
+  @supplied += @challenge.flow()
   for index in 0..@ledges.size {
     // No one ledge holds more than the river has brought.
     prove @ledges[index].total() <= on_ledges(@ledges)
@@ -315,20 +321,22 @@ fn dried(drop: Drop, edit air: Air, edit dice: Dice) -> Drop? {
 
 // ## Shaping the cliff
 
-pub fn Waterfall.chip_lip(edit self, slot: SlotIndex) { @lip.chip(slot) }
+pub fn Waterfall.chip_lip(edit self, slot: SlotIndex) {
+  if not @challenge.has_hard_lip() { @lip.chip(slot) }
+}
 
 pub fn Waterfall.mend_lip(edit self, slot: SlotIndex) { @lip.mend(slot) }
 
 // Returns the new ledge's place in the list, or none if they've all been used.
 pub fn Waterfall.add_ledge(edit self, span: Span) -> Size? {
-  claim (result is none) == ((old @ledges).size == max_ledges)
+  claim (result is none) == ((old @ledges).size == @challenge.ledges)
   claim if result is some(index) {
     index == (old @ledges).size and spans_of(@ledges) == spans_of(old @ledges) + [span]
   } else {
     @ledges == old @ledges
   }
 
-  if @ledges.size == max_ledges { return none }
+  if @ledges.size == @challenge.ledges { return none }
   @ledges.push(Ledge { span })
   @joints = join(edit @ledges)
   @ledges.size - 1

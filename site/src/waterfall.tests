@@ -1,3 +1,5 @@
+import ./lip { river_flow }
+
 fn run_for(edit waterfall: Waterfall, seconds: Int) {
   for _ in 0..seconds * 60 { waterfall.step(0) }
 }

@@ -1,5 +1,6 @@
 // The whole world as plain values. The files in scene/ draw it.
 import ./air { Wind }
+import ./challenges { Challenge }
 import ./daylight { Light }
 import ./drops { are_kept, ticks_a_second }
 import ./gardens { Gardens }
@@ -25,19 +26,24 @@ pub type World {
   pub readonly gardens: Gardens = Gardens(),
   ticks: Size = 0,
 }
-  claim @waterfall.supplied == @ticks * 20_000
+  claim @waterfall.supplied == @ticks * @waterfall.challenge.flow()
+  claim every method { @waterfall.challenge == old @waterfall.challenge }
   // The hand never holds a ledge that has gone.
   claim if @hand.held() is some(index) { index < @waterfall.ledges.size }
 
-pub fn World.new(seed: u32, layout: Layout = Layout.bare()) -> World {
+pub fn World.new(seed: u32, challenge: Challenge = :free_play, layout: Layout = Layout.bare()) -> World {
+  proved require challenge.allows(layout)
   claim never panics
   claim terminates
 
   // It has just these notches and ledges, and the river has brought nothing yet.
   claim Layout(result.waterfall) == layout and result.waterfall.supplied == 0
+  claim result.challenge() == challenge
 
-  World { waterfall: Waterfall(seed, layout: layout) }
+  World { waterfall: Waterfall(seed, challenge: challenge, layout: layout) }
 }
+
+pub fn World.challenge(self) -> Challenge { @waterfall.challenge }
 
 fn seconds_in(ticks: Size) -> F64 { F64(ticks) / F64(ticks_a_second) }
 
@@ -92,7 +98,7 @@ pub fn World.step(edit self) {
 
   // It's one tick of the water, and no more.
   claim @waterfall.is_tick_after(old @waterfall)
-  claim @waterfall.supplied == old @waterfall.supplied + 20_000
+  claim @waterfall.supplied == old @waterfall.supplied + @challenge().flow()
   claim @hand.held() == old @hand.held() and moves_only(none, old @waterfall, @waterfall)
 
   // Time alone never changes the cliff.
@@ -102,7 +108,7 @@ pub fn World.step(edit self) {
 
   @ticks += 1
   @hand.step(edit @waterfall)
-  @waterfall.step(wind_at(seconds_in(@ticks)))
+  @waterfall.step(@challenge().steady_wind() else wind_at(seconds_in(@ticks)))
   if @ticks % ticks_per_slow_step == 0 {
     @traces.follow(@waterfall, slow_step_seconds)
     @gardens.grow(@waterfall.deliveries, slow_step_seconds)

@@ -3,11 +3,11 @@ import ./ground { Garden }
 // The page's seed is 1, but what the player does changes the luck from there on.
 const seeds: List<u32> = [1, 2, 0xdead_beef]
 
-fn run_for(edit world: World, seconds: Int) {
+pub fn run_for(edit world: World, seconds: Int) {
   for _ in 0..seconds * ticks_a_second { world.step() }
 }
 
-fn in_bloom(world: World) -> List<Garden> {
+pub fn in_bloom(world: World) -> List<Garden> {
   Garden.all.filter(garden => world.gardens.bed(garden).is_in_bloom())
 }
 
@@ -54,24 +54,24 @@ test "the cascade keeps every garden in bloom, until the cliff is cleared" {
 }
 
 // Few places, three meters apart, so that a press often finds a ledge that an earlier one laid.
-type Column = Int where -18 <= it <= 18
-type Row = Int where -10 <= it <= 14
-type Gesture = drag(Column, Row, Column, Row, Tool) | other(Move)
+pub type Column = Int where -18 <= it <= 18
+pub type Row = Int where -10 <= it <= 14
+pub type Gesture = drag(Column, Row, Column, Row, Tool) | other(Move)
 
 fn point_at(column: Column, row: Row) -> Point {
   Point { x: column * 3000, y: 35_000 + row * 3000 }
 }
 
 // How many ticks pass after a gesture: enough for the river to reach a ledge, or none at all.
-table Pause      | ticks: Int {
+pub table Pause      | ticks: Int {
   within_a_frame | 0
   brief          | 1
   long           | 45
 }
 
-type Play = List<(Gesture, Pause)> where it.size <= 24
+pub type Play = List<(Gesture, Pause)> where it.size <= 24
 
-fn perform(edit world: World, gesture: Gesture) {
+pub fn perform(edit world: World, gesture: Gesture) {
   match gesture {
     :drag(column, row, to_column, to_row, tool) => {
       world.apply(:press(point_at(column, row), tool))
@@ -140,19 +140,19 @@ test "clearing the cliff takes a wet ledge out of the hand that's dragging it" {
 // ## Ledges that meet
 
 // In meters.
-type Place = (F64, F64)
-type Stroke = (Place, Place)
+pub type Place = (F64, F64)
+pub type Stroke = (Place, Place)
 
 const first_ledge: Stroke = ((-4.0, 30.0), (8.0, 33.0))
 const second_ledge: Stroke = ((22.0, 36.4), (8.0, 32.9))
 
-fn point_of(place: Place) -> Point { Point { x: millimeters(place.0), y: millimeters(place.1) } }
+pub fn point_of(place: Place) -> Point { Point { x: millimeters(place.0), y: millimeters(place.1) } }
 
 fn millimeters(meters: F64) -> Int {
   (meters * 1000.0).round().to_int() else panic("not a number")
 }
 
-fn drag(edit world: World, stroke: Stroke) {
+pub fn drag(edit world: World, stroke: Stroke) {
   world.apply(:press(point_of(stroke.0), :shape))
   world.apply(:point(point_of(stroke.1)))
   world.apply(:release)
