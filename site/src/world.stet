@@ -1,9 +1,11 @@
 // The whole world as plain values. The files in scene/ draw it.
 import ./air { Wind }
 import ./challenges { Challenge }
+import ./countdown { Countdown }
 import ./daylight { Light }
 import ./drops { are_kept, ticks_a_second }
 import ./gardens { Gardens }
+import ./ground { Garden }
 import ./hand { Hand, Tool, moves_only }
 import ./layouts { Layout }
 import ./span { Point }
@@ -24,6 +26,7 @@ pub type World {
   pub readonly hand: Hand = Hand(),
   pub readonly traces: Traces = Traces(),
   pub readonly gardens: Gardens = Gardens(),
+  pub readonly countdown: Countdown,
   ticks: Size = 0,
 }
   claim @waterfall.supplied == @ticks * @waterfall.challenge.flow()
@@ -40,10 +43,23 @@ pub fn World.new(seed: u32, challenge: Challenge = :free_play, layout: Layout = 
   claim Layout(result.waterfall) == layout and result.waterfall.supplied == 0
   claim result.challenge() == challenge
 
-  World { waterfall: Waterfall(seed, challenge: challenge, layout: layout) }
+  World { waterfall: Waterfall(seed, challenge: challenge, layout: layout), countdown: Countdown(layout) }
 }
 
 pub fn World.challenge(self) -> Challenge { @waterfall.challenge }
+
+// Only a world that has been won can make one.
+pub check Win { pub challenge: Challenge, pub cliff: Layout }
+
+pub fn World.win(self) -> Win? {
+  if @countdown.is_won() { Win { challenge: @challenge(), cliff: @countdown.cliff } } else { none }
+}
+
+// Free play has nothing to win.
+fn is_goal_met(challenge: Challenge, gardens: Gardens) -> Bool {
+  challenge != :free_play
+    and Garden.all.all(garden => not challenge.wants(garden) or gardens.bed(garden).is_in_bloom())
+}
 
 fn seconds_in(ticks: Size) -> F64 { F64(ticks) / F64(ticks_a_second) }
 
@@ -90,6 +106,7 @@ pub fn World.apply(edit self, move: Move) {
 
   // Any ledge that the hand was holding has gone.
   if move is :clear | :build_cascade { @hand.release() }
+  @countdown.watch(Layout(@waterfall))
 }
 
 pub fn World.step(edit self) {
@@ -106,6 +123,7 @@ pub fn World.step(edit self) {
     @hand.is_empty() and Layout(@waterfall) == Layout(old @waterfall)
   }
 
+  was_met = is_goal_met(@challenge(), @gardens)
   @ticks += 1
   @hand.step(edit @waterfall)
   @waterfall.step(@challenge().steady_wind() else wind_at(seconds_in(@ticks)))
@@ -113,4 +131,8 @@ pub fn World.step(edit self) {
     @traces.follow(@waterfall, slow_step_seconds)
     @gardens.grow(@waterfall.deliveries, slow_step_seconds)
   }
+
+  // The tick is counted first, so that it's lost if the hand chipped the lip in it.
+  @countdown.tick(was_met and is_goal_met(@challenge(), @gardens))
+  @countdown.watch(Layout(@waterfall))
 }
