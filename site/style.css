@@ -67,6 +67,17 @@ canvas { position: fixed; inset: 0; width: 100%; height: 100%; touch-action: non
 .signposts [role="meter"] { height: 3px; background: rgb(255 255 255 / 0.2); }
 .signposts [role="meter"] div { height: 100%; background: #8fdcff; transition: width 0.25s linear; }
 
+.challenges { width: min(34rem, 100vw - 24px); max-width: none; max-height: calc(100dvh - 16px); padding: 12px 16px 16px; overflow-y: auto; color: var(--cream); }
+.challenges header { display: flex; align-items: center; justify-content: space-between; margin: 0; }
+.challenges h2 { margin: 0; font: italic 22px/1.1 var(--font-heading); }
+.challenges p { margin: 0 0 8px; font-size: 13px; }
+.challenges ul { display: grid; gap: 4px; margin: 0; padding: 0; list-style: none; }
+.challenges li { margin: 0; }
+.challenges li button { display: grid; grid-template-columns: 1fr auto; gap: 0 12px; width: 100%; padding: 6px 12px; border-radius: 8px; text-align: start; background: rgb(255 255 255 / 0.06); }
+.challenges li button:hover { background: rgb(255 255 255 / 0.14); }
+.challenges li button[aria-current="true"] { color: #30180c; background: #ffd28f; }
+.challenges .goal { grid-column: 1 / -1; font-size: 13px; }
+
 /* A narrow window has no sky beside the cliff, so the journal becomes a strip along the top. */
 @media (max-aspect-ratio: 7/5) and (width < 568px), (max-aspect-ratio: 7/5) and (height > 430px) {
   .journal { inset: 6px 6px auto; width: auto; grid-template-columns: auto 1fr; align-items: center; gap: 2px 20px; padding: 6px 12px; }

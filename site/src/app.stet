@@ -7,7 +7,7 @@ import widgets/dialog
 import widgets/toasts
 import widgets/tooltips
 import ./camera
-import ./controls { Toolbar }
+import ./controls { ChallengeList, Toolbar }
 import ./ground { garden_count }
 import ./hand { Tool }
 import ./keeping
@@ -15,11 +15,11 @@ import ./panels { Journal, Signposts }
 import ./play
 import ./span { Point }
 
-// Nothing else can replace the cliff that's kept.
-claim never uses Storage.set except [keeping.keep_if_changed]
+// Nothing else can replace what's kept.
+claim never uses Storage.set except [keeping.keep_if_changed, keeping.keep_choice]
 
 task celebrate {
-  run while play.report.blooming() == garden_count
+  run while play.report.challenge == :free_play and play.report.blooming() == garden_count
 
   toasts.show("All seven gardens are in bloom.", kind: :success)
 }
@@ -34,6 +34,7 @@ view Page() {
       <Signposts report={play.report}/>
       <Toolbar/>
     }
+    <ChallengeList/>
     <dialog.ConfirmDialog/>
     <toasts.ToastList/>
     <tooltips.Tooltips/>

@@ -28,6 +28,16 @@ pub fn Challenge.wants(self, garden: Garden) -> Bool {
   }
 }
 
+pub fn Challenge.wanted(self) -> List<Garden> { Garden.all.filter(garden => @wants(garden)) }
+
+// As in "Almonds and Jacarandas, with up to 5 ledges."
+pub fn Challenge.goal(self) -> Text {
+  var names = @wanted().map(garden => garden.title)
+  last = names.pop() else panic("every challenge wants a garden")
+  gardens = if Garden.all.all(garden => @wants(garden)) { "All seven gardens" } else { "{names.join(", ")} and {last}" }
+  if @ledges == 0 { "{gardens}, with no ledges." } else { "{gardens}, with up to {@ledges} ledges." }
+}
+
 pub fn Challenge.flow(self) -> Flow {
   // At 60 ticks a second, that's 0.6 liters a second or 1.2.
   claim result * 60 == if self == :drought { 600_000 } else { 1_200_000 }

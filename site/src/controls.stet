@@ -1,20 +1,23 @@
-// The toolbar and its keys.
+// The toolbar and its keys, and the list of challenges.
 import icons { Icon }
 import widgets/dialog
 import widgets/shortcuts
+import ./challenges { Challenge }
 import ./hand { Tool }
 import ./play
 import ./world { Move }
 
-table Command | label: Str | keys: shortcuts.Keys | icon: icons.Drawing | tip: Str {
-  shape       | "Shape"    | "s"                  | icons.pickaxe       | "Chip the lip, and lay or move ledges"
-  mend        | "Mend"     | "m"                  | icons.eraser        | "Fill a notch, or take back a ledge"
-  air         | "Air"      | "a"                  | icons.wind          | "Show the damp air, and the drops that are about to break"
-  example     | "Example"  | "e"                  | icons.sparkles      | "Build one way to water every garden"
-  clear       | "Clear"    | "c"                  | icons.rotate_ccw    | "Go back to the bare cliff"
+table Command | label: Str   | keys: shortcuts.Keys | icon: icons.Drawing | tip: Str {
+  shape       | "Shape"      | "s"                  | icons.pickaxe       | "Chip the lip, and lay or move ledges"
+  mend        | "Mend"       | "m"                  | icons.eraser        | "Fill a notch, or take back a ledge"
+  air         | "Air"        | "a"                  | icons.wind          | "Show the damp air, and the drops that are about to break"
+  example     | "Example"    | "e"                  | icons.sparkles      | "Build one way to water every garden"
+  clear       | "Clear"      | "c"                  | icons.rotate_ccw    | "Go back to the bare cliff"
+  challenges  | "Challenges" | "h"                  | icons.trophy        | "Choose a challenge, or Free play"
 }
 
 pub var tool = Tool.shape
+var shows_list = false
 var listener = shortcuts.Listener()
 
 pub fn press_key(event: KeyEvent) {
@@ -28,8 +31,9 @@ fn run(command: Command) {
     :shape => @tool = :shape
     :mend => @tool = :mend
     :air => play.toggle_air()
-    :example => replace_layout(:build_cascade)
+    :example => if play.report.challenge == :free_play { replace_layout(:build_cascade) }
     :clear => replace_layout(:clear)
+    :challenges => @shows_list = play.has_gpu != false
   }
 }
 
@@ -54,6 +58,7 @@ pub view Toolbar() {
     <Button command={:air} is_on={play.shows_air}/>
     <Button command={:example}/>
     <Button command={:clear}/>
+    <Button command={:challenges}/>
   </div>
 }
 
@@ -67,4 +72,41 @@ view Button(command: Command, is_on: Bool? = none) {
   >
     <Icon name={command.icon}/>{command.label}
   </button>
+}
+
+// It's modal, so the press that closes it reaches nothing behind.
+pub view ChallengeList() {
+  if @shows_list {
+    <dialog.Dialog class="challenges" aria-label="Challenges" on.close={@shows_list = false}>
+      <header>
+        <h2>"Challenges"</h2>
+        <button class="ghost icon" aria-label="Close" on.click={@shows_list = false}>
+          <Icon name={icons.x}/>
+        </button>
+      </header>
+      <p>"Keep a challenge's gardens in bloom for 30 seconds, without changing the cliff."</p>
+      <ul>
+        for challenge in Challenge.all { <Entry challenge={challenge}/> }
+      </ul>
+    </dialog.Dialog>
+  }
+}
+
+view Entry(challenge: Challenge) {
+  live is_present = challenge == play.report.challenge
+
+  fn choose() {
+    play.choose(challenge)
+    @shows_list = false
+  }
+
+  <li>
+    <button class="plain" aria-current={@is_present} autofocus={@is_present} on.click={choose()}>
+      <strong>{challenge.title}</strong>
+      <span class="goal">
+        {challenge.goal()}
+        if challenge.twist is some(twist) { " {twist}" }
+      </span>
+    </button>
+  </li>
 }

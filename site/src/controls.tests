@@ -1,5 +1,6 @@
-import test_tabs { css, wait }
-import ./app
+import test_tabs { BrowserTab, css, wait }
+import ./app { drag, hold, point_at, tap }
+import ./keeping { kept_in, lies_at, open_ready, reload, shelves, text_of }
 
 with test_tabs
 
@@ -12,6 +13,7 @@ test "a key that's held down does no more than it did when it was pressed" {
   for command in reverse Command.all {
     tab.key_down(command.keys)
     wait(500ms)
+    if command == :challenges { tab.click("Close") }
     lit = tab.texts(css("[aria-pressed=true]"))
     for _ in 0..3 {
       tab.key_repeat(command.keys)
@@ -23,4 +25,126 @@ test "a key that's held down does no more than it did when it was pressed" {
 
   expect tab.is_visible("4 ledges left")
     and tab.texts(css("[aria-pressed=true]")) == ["Shape", "Air"]
+}
+
+// ## Choosing a challenge
+
+pub fn choose(tab: BrowserTab, title: Str) {
+  tab.click("Challenges")
+  tab.click(css(".challenges strong", text: title))
+}
+
+pub fn counts_on(tab: BrowserTab) -> List<Text> { tab.texts(css(".score span")) }
+
+test "the list has Free play and the six challenges, with their goals, and each can be chosen" {
+  set_time_limit(20m)
+  tab = open_ready()
+  tab.press("h")
+  titles = tab.texts(css(".challenges strong"))
+  expect titles
+    == ["Free play", "First Water", "Far Corners", "Gale", "Drought", "Hard Rock", "Whole Oasis"]
+  expect tab.texts(css(".goal")) == [
+    "All seven gardens, with up to 14 ledges.",
+    "Oranges, Dates and Sunflowers, with no ledges.",
+    "Almonds and Jacarandas, with up to 5 ledges.",
+    "Almonds, Lavender and Oranges, with up to 4 ledges. A steady wind blows to the right at 4 m/s.",
+    "Lavender, Oranges, Sunflowers and Roses, with up to 6 ledges. The river brings only 0.6 L/s.",
+    "Lavender, Dates and Roses, with up to 7 ledges. The lip can't be chipped.",
+    "All seven gardens, with up to 8 ledges.",
+  ]
+
+  tab.press("escape")
+  for index, (gardens, ledges) in [(7, 14), (3, 0), (2, 5), (3, 4), (4, 6), (3, 7), (7, 8)] {
+    choose(tab, titles[index])
+    expect counts_on(tab) == ["0 of {gardens} in bloom", "{ledges} ledges left"]
+    expect tab.count(css("dialog")) == 0
+  }
+}
+
+test "choosing another opens its own cliff with no water, and choosing the present one does nothing" {
+  set_time_limit(20m)
+  tab = open_ready()
+  choose(tab, "Free play")
+  expect tab.stored_keys(:local) == []
+
+  choose(tab, "Gale")
+  tap(tab, 0.0, 30.0)
+  wait(2s)
+  figures = app.figures_on(tab)
+  choose(tab, "Gale")
+  expect app.figures_on(tab) == figures and figures[3] > 20
+
+  choose(tab, "Free play")
+  expect tab.is_visible("14 ledges left") and app.figures_on(tab) == [0, 0, 0, 0]
+  choose(tab, "Gale")
+  expect tab.is_visible("3 ledges left") and app.figures_on(tab) == [0, 0, 0, 0]
+  expect tab.stored_keys(:local) == ["challenge", "cliff.gale"]
+
+  reload(tab)
+  expect counts_on(tab) == ["0 of 3 in bloom", "3 ledges left"]
+}
+
+test "a gesture that's under way ends, and is kept in the challenge where it began" {
+  set_time_limit(20m)
+  tab = open_ready()
+  point_at(tab, 0.0, 40.0)
+  tab.pointer_down()
+  point_at(tab, 10.0, 42.0)
+  tab.press("h")
+  tab.press("tab")
+  tab.press("tab")
+  tab.press("enter")
+  expect tab.is_visible("5 ledges left") and lies_at(kept_in(tab).spans[0], (0, 40), (10, 42))
+
+  point_at(tab, 20.0, 50.0)
+  tab.pointer_up()
+  wait(400ms)
+  expect tab.is_visible("5 ledges left") and tab.stored_keys(:local) == ["challenge", "cliff"]
+
+  // The pointer is free for the next gesture.
+  drag(tab, (0.0, 60.0), (10.0, 62.0))
+  expect lies_at(kept_in(tab, under: "cliff.far_corners").spans[0], (0, 60), (10, 62))
+  expect kept_in(tab).spans.size == 1 and lies_at(kept_in(tab).spans[0], (0, 40), (10, 42))
+}
+
+test "a cliff that breaks its challenge's limits opens bare and says so, and only that one is lost" {
+  set_time_limit(20m)
+  tab = open_ready()
+  tab.store(:local, "cliff.far_corners", text_of(0, shelves(6)))
+  tab.store(:local, "cliff.hard_rock", text_of(1, []))
+  tab.store(:local, "cliff.drought", text_of(1, shelves(6)))
+  for (title, left) in [("Drought", 0), ("Far Corners", 5), ("Hard Rock", 7)] {
+    choose(tab, title)
+    expect tab.is_visible("{left} ledges left")
+    expect tab.is_visible("The cliff that was kept for {title} couldn't be read.") == (left > 0)
+  }
+
+  // There's nothing to lose, and what's kept waits for a change.
+  tab.press("c")
+  expect tab.count(css("dialog")) == 0 and tab.stored(:local, "cliff.hard_rock") == text_of(1, [])
+
+  tab.store(:local, "challenge", "no such challenge")
+  reload(tab)
+  expect tab.is_visible("14 ledges left")
+}
+
+test "a cliff that the browser refused outlasts a visit to another challenge" {
+  set_time_limit(20m)
+  tab = open_ready()
+  tap(tab, 0.0, 30.0)
+  tab.set_storage_full(true)
+  tap(tab, 0.0, 40.0)
+  choose(tab, "Gale")
+  tap(tab, 0.0, 40.0)
+  choose(tab, "Free play")
+  expect tab.is_visible("12 ledges left") and tab.count(css(".toast")) == 1
+
+  // Once a change has been kept, another tab's later one is opened in its place.
+  tab.set_storage_full(false)
+  tap(tab, 0.0, 50.0)
+  choose(tab, "Gale")
+  expect tab.is_visible("3 ledges left")
+  tab.store(:local, "cliff", text_of(0, shelves(9)))
+  choose(tab, "Free play")
+  expect tab.is_visible("5 ledges left")
 }

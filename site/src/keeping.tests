@@ -4,27 +4,30 @@ import ./span { Point, Span }
 
 with test_tabs
 
+// Where Free play's cliff has always been kept.
+const key = "cliff"
 const unreadable = "The cliff that was kept couldn't be read."
 const not_kept = "The cliff isn't being kept in this browser."
 
-fn open_ready() -> BrowserTab {
+pub fn open_ready() -> BrowserTab {
   tab = open_undrawn()
   wait(200ms)
   tab
 }
 
-fn reload(tab: BrowserTab) {
+pub fn reload(tab: BrowserTab) {
   tab.reload()
   tab.set_gpu_drawing(false)
   wait(200ms)
 }
 
-fn kept_in(tab: BrowserTab) -> Layout {
-  from_text(tab.stored(:local, key) else panic("nothing is kept")) else panic("it can't be read")
+pub fn kept_in(tab: BrowserTab, under: Str = key) -> Layout {
+  text = tab.stored(:local, under) else panic("nothing is kept")
+  from_text(text, :free_play) else panic("it can't be read")
 }
 
 // A pointer's place is rounded, so each end may be a millimeter off.
-fn lies_at(span: Span, left: (Int, Int), right: (Int, Int)) -> Bool {
+pub fn lies_at(span: Span, left: (Int, Int), right: (Int, Int)) -> Bool {
   span.left.distance_squared(Point { x: left.0 * 1000, y: left.1 * 1000 }) <= 2
     and span.right.distance_squared(Point { x: right.0 * 1000, y: right.1 * 1000 }) <= 2
 }
@@ -190,7 +193,7 @@ test "a visit without WebGPU leaves what's kept, whatever keys are pressed" {
   tab.store(:local, key, text)
   tab.visit("/")
   expect tab.is_visible("This page needs WebGPU.")
-  for command in ["c", "e"] {
+  for command in ["c", "e", "h"] {
     tab.press(command)
     expect tab.count(css("dialog")) == 0
   }
@@ -203,7 +206,7 @@ test "a visit without WebGPU leaves what's kept, whatever keys are pressed" {
 // ## What's found in the browser
 
 // In meters.
-fn ledge_text(left_x: Int, left_y: Int, right_x: Int, right_y: Int) -> Text {
+pub fn ledge_text(left_x: Int, left_y: Int, right_x: Int, right_y: Int) -> Text {
   json.fill(
     `{"left":{"x":?,"y":?},"right":{"x":?,"y":?}}`,
     left_x * 1000,
@@ -214,11 +217,11 @@ fn ledge_text(left_x: Int, left_y: Int, right_x: Int, right_y: Int) -> Text {
 }
 
 // `depth` is that of the last slot.
-fn text_of(depth: Int, ledges: [Text]) -> Text {
+pub fn text_of(depth: Int, ledges: [Text]) -> Text {
   "\{\"depths\":[{"0,".repeat(28)}{depth}],\"spans\":[{ledges.join(",")}]}"
 }
 
-fn shelves(count: Int) -> List<Text> { List.filled(count, ledge_text(-8, 40, 8, 40)) }
+pub fn shelves(count: Int) -> List<Text> { List.filled(count, ledge_text(-8, 40, 8, 40)) }
 
 test "a cliff that can't be read or isn't allowed opens bare, says so, and waits for a change" {
   set_time_limit(20m)
@@ -283,7 +286,7 @@ test "a ledge is read if it's within its bounds, and only then" (
     and x + width <= 48
     and 22 <= min(y, y + descent)
     and max(y, y + descent) <= 72
-  found = from_text(text_of(0, [ledge_text(x, y, x + width, y + descent)]))
+  found = from_text(text_of(0, [ledge_text(x, y, x + width, y + descent)]), :free_play)
   expect (found is not none) == is_allowed
   if found is some(layout) {
     expect lies_at(layout.spans[0], (x, y), (x + width, y + descent))

@@ -2,7 +2,6 @@
 import icons { Icon }
 import widgets/floating
 import widgets/menus
-import ./ground { garden_count }
 import ./report { Report }
 
 const air_legend =
@@ -14,7 +13,7 @@ pub view Journal(report: Report, shows_air: Bool) {
     <h1>"The Waterfall That Vanishes"</h1>
     <Entries report={report} shows_air={shows_air}/>
     <p class="score">
-      <span>"{report.blooming()} of {garden_count} in bloom"</span>
+      <span>"{report.blooming()} of {report.challenge.wanted().size} in bloom"</span>
       <span>"{report.ledges_left.with_noun("ledge", "ledges")} left"</span>
     </p>
     <div class="more">

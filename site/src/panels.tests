@@ -114,7 +114,7 @@ test "in any small window, the panels fit, show the counts and cover nothing tha
 
     // A finger can still hit each command.
     buttons = tab.bounding_boxes(css(".toolbar button"))
-    expect buttons.size == 5
+    expect buttons.size == 6
     expect buttons.all(it => is_inside(it, boxes[1]) and min(it.width, it.height) >= 24.0)
   }
 }

@@ -3,9 +3,9 @@
 import browser
 import gpu
 import graphics
+import ./challenges { Challenge }
 import ./drops { ticks_a_second }
 import ./keeping
-import ./layouts { Layout }
 import ./report { Report }
 import ./scene/painter { Painter }
 import ./world { Move, World, ends_gesture }
@@ -18,6 +18,9 @@ pub var report = Report(World(1))
 pub var shows_air = false
 var moves: List<Move> = []
 var gpus_lost = 0
+
+// A challenge that has been chosen, and hasn't been opened yet.
+var chosen: Challenge? = none
 
 // The time of a frame that hasn't been played yet.
 var due_frame: F64? = none
@@ -32,6 +35,8 @@ pub fn toggle_air() { @shows_air = not @shows_air }
 pub fn send(move: Move) {
   if @has_gpu == true { @moves.push(move) }
 }
+
+pub fn choose(challenge: Challenge) { @chosen = challenge }
 
 // A browser may take its GPU away, as after a long sleep, and then have none for a while.
 task find_gpu {
@@ -56,12 +61,16 @@ task watch_frames {
 
 // The world isn't in a var, since the page would then search all of its drops for changes.
 pub fn run(canvas: HTMLCanvasElement) {
-  var world = World(1, layout: keeping.recall())
+  var world = open(keeping.recall_choice())
   @report = Report(world)
   loop {
     _ = await play_until_frame(edit world)
     if @has_gpu == true { await run_on_gpu(edit world, canvas) }
   }
+}
+
+fn open(challenge: Challenge) -> World {
+  World(1, challenge: challenge, layout: keeping.recall(challenge))
 }
 
 // Returns if the GPU is lost, even when there's a new one by the next frame, as in a hidden tab.
@@ -91,14 +100,22 @@ fn run_on_gpu(edit world: World, canvas: HTMLCanvasElement) {
 // wait for that frame, which never comes if the tab is reloaded or hidden first.
 fn play_until_frame(edit world: World) -> F64 {
   loop {
-    await until @due_frame is not none or @moves.any(ends_gesture)
+    await until @due_frame is not none or @moves.any(ends_gesture) or @chosen is not none
     is_report_due = @moves.any(may_shape)
-    for move in replace(edit @moves, []) {
-      world.apply(move)
-      if ends_gesture(move) { keeping.keep_if_changed(Layout(world.waterfall)) }
+    for move in replace(edit @moves, []) { make_move(edit world, move) }
+    if is_report_due { @report = Report(world) }
+    if @chosen.take() is some(challenge) and challenge != world.challenge() {
+      make_move(edit world, :leave)
+      keeping.keep_choice(challenge)
+      world = open(challenge)
+      @report = Report(world)
     }
 
-    if is_report_due { @report = Report(world) }
     if @due_frame.take() is some(now) { return now }
   }
+}
+
+fn make_move(edit world: World, move: Move) {
+  world.apply(move)
+  if ends_gesture(move) { keeping.keep_if_changed(world.waterfall) }
 }

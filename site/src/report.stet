@@ -1,4 +1,5 @@
 // The figures and the advice that the page shows.
+import ./challenges { Challenge }
 import ./drops
 import ./ground { Garden }
 import ./waterfall { Waterfall, max_ledges }
@@ -46,7 +47,7 @@ fn deciliters(microliters: Int) -> Int { microliters / microliters_per_deciliter
 // `watered` is the percentage of its thirst that the garden is getting, up to 100.
 pub data Plot { key garden: Garden, watered: Int, is_in_bloom: Bool }
 
-pub data Report { balance: Balance, plots: List<Plot>, ledges_left: Size, has_notch: Bool }
+pub data Report { challenge: Challenge, balance: Balance, plots: List<Plot>, ledges_left: Size, has_notch: Bool }
 
 pub fn Report.new(world: World) -> Report {
   plots = Garden.all.map(garden => {
@@ -59,16 +60,18 @@ pub fn Report.new(world: World) -> Report {
   })
 
   Report {
+    challenge: world.challenge(),
     balance: Balance(world.waterfall),
     plots,
-    ledges_left: max_ledges - world.waterfall.ledges.size,
+    ledges_left: world.challenge().ledges - world.waterfall.ledges.size,
     has_notch: world.waterfall.lip.depths.any(depth => depth > 0),
   }
 }
 
-pub fn Report.blooming(self) -> Int { @plots.count(plot => plot.is_in_bloom) }
+// Only the wanted gardens count.
+pub fn Report.blooming(self) -> Int { @plots.count(plot => plot.is_in_bloom and @challenge.wants(plot.garden)) }
 
-pub fn Report.is_untouched(self) -> Bool { not @has_notch and @ledges_left == max_ledges }
+pub fn Report.is_untouched(self) -> Bool { not @has_notch and @ledges_left == @challenge.ledges }
 
 pub fn Report.advice(self) -> Str {
   advice_for(@has_notch, max_ledges - @ledges_left, @blooming())
