@@ -30,8 +30,12 @@ canvas { position: fixed; inset: 0; width: 100%; height: 100%; touch-action: non
 }
 
 .journal h1 { font: italic 22px/1.1 var(--font-heading); }
-.journal :is(h1, p, dl, dt, dd) { margin: 0; color: inherit; }
+.journal :is(h1, h2, p, dl, dt, dd) { margin: 0; color: inherit; }
 .journal .score { display: flex; justify-content: space-between; gap: 0 8px; flex-wrap: wrap; color: #ffd28f; }
+.journal h2 { font: inherit; font-weight: 600; letter-spacing: 0; }
+.journal .standing { display: grid; grid-template-columns: 1fr auto; gap: 0 8px; white-space: nowrap; }
+.journal .standing .score { grid-area: 2 / 1 / auto / -1; }
+.journal .countdown { font-weight: 600; font-variant-numeric: tabular-nums; color: #a6f0b0; }
 .journal .more { display: none; pointer-events: auto; }
 
 .balance { display: grid; grid-template-columns: 1fr; gap: 2px; font-variant-numeric: tabular-nums; }
@@ -63,6 +67,10 @@ canvas { position: fixed; inset: 0; width: 100%; height: 100%; touch-action: non
 }
 
 .signposts li { min-width: 70%; margin: 0; padding: 0.1em 0.4em 0.4em; border-radius: 0.5em; text-align: center; background: rgb(48 24 24 / 0.7); transition: background 1s; }
+.signposts .wanted { position: relative; box-shadow: 0 0 0 1px #ffd28f; }
+.signposts .wanted [role="meter"] { margin-left: 0.9em; }
+.signposts .star { position: absolute; bottom: -0.4em; left: -0.15em; color: #30180c; }
+.signposts .star svg { display: block; width: 1.3em; height: 1.3em; fill: #ffd28f; }
 .signposts .blooming { background: rgb(14 62 34 / 0.85); }
 .signposts [role="meter"] { height: 3px; background: rgb(255 255 255 / 0.2); }
 .signposts [role="meter"] div { height: 100%; background: #8fdcff; transition: width 0.25s linear; }
@@ -82,6 +90,7 @@ canvas { position: fixed; inset: 0; width: 100%; height: 100%; touch-action: non
 @media (max-aspect-ratio: 7/5) and (width < 568px), (max-aspect-ratio: 7/5) and (height > 430px) {
   .journal { inset: 6px 6px auto; width: auto; grid-template-columns: auto 1fr; align-items: center; gap: 2px 20px; padding: 6px 12px; }
   .journal h1 { font-size: 18px; }
+  .journal .advice, .journal .standing { grid-row: span 2; }
   .balance { order: 1; display: flex; justify-content: space-between; }
   .balance div { gap: 0 6px; }
   .balance div:first-child dt::before { content: none; }
@@ -90,8 +99,12 @@ canvas { position: fixed; inset: 0; width: 100%; height: 100%; touch-action: non
 @media (max-aspect-ratio: 3/4) {
   .journal { grid-template-columns: 1fr; gap: 8px; padding: 12px; }
   .balance div { flex-direction: column; align-items: end; }
-  .toolbar button { flex-direction: column; gap: 2px; height: auto; padding: 6px 10px; }
+  .journal .advice, .journal .standing { grid-row: auto; }
   .toasts { --toasts-inset: auto 1rem 5rem auto; }
+}
+
+@media (max-aspect-ratio: 3/4), (max-aspect-ratio: 7/5) and (width < 520px) {
+  .toolbar button { flex-direction: column; gap: 2px; height: auto; padding: 6px clamp(2px, (100vw - 280px) / 12, 10px); }
 }
 
 /* A phone on its side has no room below the signposts. */
@@ -103,9 +116,10 @@ canvas { position: fixed; inset: 0; width: 100%; height: 100%; touch-action: non
 /* A small one has as little as 60 pixels beside the gardens, and 45 over the lip. So the toolbar is
    a thin column, and the journal and the toasts stay in the sky. */
 @media (568px <= width <= 932px) and (height <= 430px) {
-  .journal { top: 2px; left: 3px; display: flex; align-items: center; gap: 0; width: 144px; padding: 0 0 0 10px; font-size: 12px; }
+  .journal { top: 2px; left: 3px; display: flex; align-items: center; gap: 0; width: 144px; padding: 1px 0 1px 8px; font-size: 12px; }
   .journal > :is(h1, .advice, .balance) { display: none; }
-  .journal .score { flex: 1; flex-direction: column; white-space: nowrap; }
+  .journal .standing { display: block; flex: 1; line-height: 14px; }
+  .journal .score { flex-direction: column; }
   .journal .more { display: flex; }
   .journal .more > button { width: 44px; height: 44px; color: inherit; }
 

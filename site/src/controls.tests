@@ -54,10 +54,20 @@ test "the list has Free play and the six challenges, with their goals, and each 
   ]
 
   tab.press("escape")
+  starred: List<Text> = [
+    "",
+    "Oranges Dates Sunflowers",
+    "Almonds Jacarandas",
+    "Almonds Lavender Oranges",
+    "Lavender Oranges Sunflowers Roses",
+    "Lavender Dates Roses",
+    "Almonds Lavender Oranges Dates Sunflowers Roses Jacarandas",
+  ]
   for index, (gardens, ledges) in [(7, 14), (3, 0), (2, 5), (3, 4), (4, 6), (3, 7), (7, 8)] {
     choose(tab, titles[index])
     expect counts_on(tab) == ["0 of {gardens} in bloom", "{ledges} ledges left"]
-    expect tab.count(css("dialog")) == 0
+    expect tab.count(css("dialog")) == 0 and tab.texts(css(".journal h2")) == [titles[index]]
+    expect tab.texts(css(".signposts li:has(.star)")).join(" ") == starred[index]
   }
 }
 

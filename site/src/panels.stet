@@ -7,15 +7,23 @@ import ./report { Report }
 const air_legend =
   "Blue air is damp, and slows the drying. Drops turn red as they near the limit and shatter."
 
-// A small phone on its side only has room for the counts, so there the entries are behind a button.
+// A small phone on its side only has room for the standing, so there the entries are behind a button.
 pub view Journal(report: Report, shows_air: Bool) {
   <aside class="journal glass">
     <h1>"The Waterfall That Vanishes"</h1>
     <Entries report={report} shows_air={shows_air}/>
-    <p class="score">
-      <span>"{report.blooming()} of {report.challenge.wanted().size} in bloom"</span>
-      <span>"{report.ledges_left.with_noun("ledge", "ledges")} left"</span>
-    </p>
+    <div class="standing">
+      <h2>{report.challenge.title}</h2>
+      <p class="score">
+        <span>"{report.blooming()} of {report.challenge.wanted().size} in bloom"</span>
+        <span>"{report.ledges_left.with_noun("ledge", "ledges")} left"</span>
+      </p>
+      if report.countdown.is_won() {
+        <p class="countdown">"Won"</p>
+      } else if report.countdown.seconds_left() is some(seconds) {
+        <p class="countdown" role="timer">"Win in {seconds} s"</p>
+      }
+    </div>
     <div class="more">
       <menus.Popover
         class="ghost icon"
@@ -49,11 +57,13 @@ view Amount(label: Str, deciliters: Int) {
   <div><dt>{label}</dt><dd>"{(deciliters / 10).with_commas()}.{deciliters % 10} L"</dd></div>
 }
 
-// Each garden's name, over a gauge of how much of its thirst is being met.
+// Each garden's name, over a gauge of how much of its thirst is being met. Those that a
+// challenge wants have a star.
 pub view Signposts(report: Report) {
   <ul class="signposts">
     for plot in report.plots {
-      <li class.blooming={plot.is_in_bloom}>
+      is_starred = report.challenge != :free_play and report.challenge.wants(plot.garden)
+      <li class.blooming={plot.is_in_bloom} class.wanted={is_starred}>
         {plot.garden.title}
         <div
           role="meter"
@@ -62,6 +72,7 @@ pub view Signposts(report: Report) {
         >
           <div style.width="{plot.watered}%"></div>
         </div>
+        if is_starred { <span class="star" role="img" aria-label="Wanted"><Icon name={icons.star}/></span> }
       </li>
     }
   </ul>

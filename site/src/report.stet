@@ -1,5 +1,6 @@
 // The figures and the advice that the page shows.
 import ./challenges { Challenge }
+import ./countdown { Countdown }
 import ./drops
 import ./ground { Garden }
 import ./waterfall { Waterfall, max_ledges }
@@ -47,7 +48,14 @@ fn deciliters(microliters: Int) -> Int { microliters / microliters_per_deciliter
 // `watered` is the percentage of its thirst that the garden is getting, up to 100.
 pub data Plot { key garden: Garden, watered: Int, is_in_bloom: Bool }
 
-pub data Report { challenge: Challenge, balance: Balance, plots: List<Plot>, ledges_left: Size, has_notch: Bool }
+pub data Report {
+  challenge: Challenge,
+  balance: Balance,
+  plots: List<Plot>,
+  ledges_left: Size,
+  has_notch: Bool,
+  countdown: Countdown,
+}
 
 pub fn Report.new(world: World) -> Report {
   plots = Garden.all.map(garden => {
@@ -65,23 +73,52 @@ pub fn Report.new(world: World) -> Report {
     plots,
     ledges_left: world.challenge().ledges - world.waterfall.ledges.size,
     has_notch: world.waterfall.lip.depths.any(depth => depth > 0),
+    countdown: world.countdown,
   }
 }
 
 // Only the wanted gardens count.
-pub fn Report.blooming(self) -> Int { @plots.count(plot => plot.is_in_bloom and @challenge.wants(plot.garden)) }
+pub fn Report.blooming(self) -> Int {
+  @plots.count(plot => plot.is_in_bloom and @challenge.wants(plot.garden))
+}
 
 pub fn Report.is_untouched(self) -> Bool { not @has_notch and @ledges_left == @challenge.ledges }
 
 pub fn Report.advice(self) -> Str {
-  advice_for(@has_notch, max_ledges - @ledges_left, @blooming())
+  ledges = @challenge.ledges - @ledges_left
+  if @challenge == :free_play { return advice_for(@has_notch, ledges, @blooming()) }
+  if @countdown.is_won() { return advice_once_won(ledges) }
+  if @countdown.seconds_left() is not none {
+    return "Every wanted garden is in bloom. Leave the cliff as it is until the countdown ends."
+  }
+
+  challenge_advice(@challenge, @is_untouched(), @ledges_left)
+}
+
+const last_ledge_advice =
+  "That's the last ledge. Move one by its middle, or take it back with Mend."
+
+table advice_once_won(ledges: Int) -> Str {
+  0 => "Won with no ledges, which can't be beaten. Play on, or choose another challenge."
+  _ => "The challenge is won. Take back a ledge with Mend, and see if you can win with fewer."
+}
+
+table challenge_advice(challenge: Challenge, is_untouched: Bool, ledges_left: Int) -> Str {
+  :first_water | true | _ => "There are no ledges here. Press and hold on the lip to chip a notch over each starred garden."
+  :first_water | _    | _ => "Each notch takes its share of the river. If one is in the wrong place, fill it with Mend."
+  _            | _    | 0 => last_ledge_advice
+  :far_corners | _    | _ => "Chip a notch near each end of the lip, and pass its stream outward from ledge to ledge."
+  :gale        | _    | _ => "The gale carries every drop to the right. Start far to the left, and keep each fall short."
+  :drought     | _    | _ => "There's only half a river. Pour it from few notches, and split each stream low, on a level ledge."
+  :hard_rock   | _    | _ => "This lip takes no notch. Lay ledges close under it, to gather the veil before it dries."
+  _            | _    | _ => "Seven gardens, and only eight ledges. A level ledge pours from both ends, so it can feed two."
 }
 
 table advice_for(has_notch: Bool, ledges: Int, blooming: Int) -> Str {
   false | 0                    | _ => "The river turns to vapor before it lands. Press and hold on the lip to chip a notch."
   _     | _                    | 7 => "The whole oasis is in bloom. Stay for the fireflies, or try it with fewer ledges."
   _     | 0                    | _ => "Large drops fall fast, and shatter. Drag across the cliff to lay a ledge that gathers the spray."
-  _     | waterfall.max_ledges | _ => "That's the last ledge. Move one by its middle, or take it back with Mend."
+  _     | waterfall.max_ledges | _ => last_ledge_advice
   _     | 1..=2                | _ => "A ledge pours from its low end. Drag its ends to aim it, and catch the stream again before it breaks."
   _     | 3..=5                | _ => "A level ledge pours from both ends, and a slight tilt shares the water unevenly."
   _     | _                    | _ => "Thin streams dry fastest. Keep the water together in its own damp air, and split it low."

@@ -1,4 +1,6 @@
+import ./challenges { Challenge, notch, solved }
 import ./span { Point }
+import ./world { drag, run_for }
 
 test "after a second, the river's 1.2 liters are falling or are vapor" {
   var world = World(1)
@@ -18,4 +20,43 @@ test "the advice follows what the player has done" {
   }
 
   expect Report(world).advice().contains("last ledge")
+}
+
+test "a challenge never advises what it doesn't allow" {
+  challenge = each(Challenge.all[1..])
+  var world = World(1, challenge: challenge)
+  var advice: List<Text> = [Report(world).advice()]
+  expect Report(world).is_untouched()
+  notch(edit world, 0.0)
+  for k in 0..8 {
+    advice.push(Report(world).advice())
+    drag(edit world, ((0.0, 30.0 + F64(k) * 5.0), (9.0, 30.0 + F64(k) * 5.0)))
+  }
+
+  expect Report(world).advice().contains("last ledge") == (challenge != :first_water)
+  if challenge == :hard_rock {
+    expect not advice.any(it => it.lower_ascii().contains("chip"))
+  }
+
+  if challenge == :first_water { expect not advice.any(it => it.contains("a ledge")) }
+}
+
+test "a garden that isn't wanted isn't counted, though its signpost shows its bloom" {
+  set_time_limit(2m)
+  var world = World(1, challenge: :gale)
+  notch(edit world, 0.0)
+  run_for(edit world, 24)
+  report = Report(world)
+  expect report.blooming() == 0 and report.plots.count(plot => plot.is_in_bloom) == 1
+}
+
+test "the advice follows the countdown, and asks for fewer ledges only if there can be" {
+  set_time_limit(4m)
+  (challenge, once_won) =
+    each((Challenge.first_water, "can't be beaten"), (Challenge.gale, "fewer"))
+  var world = solved(challenge)
+  run_for(edit world, 30)
+  expect Report(world).advice().contains("Leave the cliff as it is")
+  run_for(edit world, 30)
+  expect Report(world).advice().contains(once_won)
 }
