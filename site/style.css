@@ -7,6 +7,7 @@
 
   /* One meter of the world. This has to agree with `framing` in src/camera.stet. */
   --meter: min(100dvh / 105, 100vw / 108);
+  --sky-width: clamp(190px, 50vw - 52 * var(--meter) - 20px, 280px);
 }
 
 html, body { margin: 0; height: 100%; overflow: hidden; background: #24141f; }
@@ -22,7 +23,7 @@ canvas { position: fixed; inset: 0; width: 100%; height: 100%; touch-action: non
   left: 12px;
   display: grid;
   gap: 10px;
-  width: clamp(190px, 50vw - 52 * var(--meter) - 20px, 280px);
+  width: var(--sky-width);
   padding: 14px 16px;
   font-size: 13px;
   line-height: 1.4;
@@ -48,6 +49,9 @@ canvas { position: fixed; inset: 0; width: 100%; height: 100%; touch-action: non
 .toolbar { bottom: 8px; left: 50%; translate: -50%; display: flex; gap: 2px; padding: 4px; }
 .toolbar button { color: inherit; }
 .toolbar button[aria-pressed="true"] { color: #30180c; background: #ffd28f; }
+
+/* The toasts fill the sky to the right. At the bottom, they would cover the end of the toolbar. */
+.toasts { --toasts-inset: 12px 12px auto auto; width: var(--sky-width); }
 
 /* Each signpost stands below its garden, and those are 15 meters apart. */
 .signposts {
@@ -84,6 +88,7 @@ canvas { position: fixed; inset: 0; width: 100%; height: 100%; touch-action: non
 .challenges li button { display: grid; grid-template-columns: 1fr auto; gap: 0 12px; width: 100%; padding: 6px 12px; border-radius: 8px; text-align: start; background: rgb(255 255 255 / 0.06); }
 .challenges li button:hover { background: rgb(255 255 255 / 0.14); }
 .challenges li button[aria-current="true"] { color: #30180c; background: #ffd28f; }
+.challenges .best { align-self: center; font-size: 13px; }
 .challenges .goal { grid-column: 1 / -1; font-size: 13px; }
 
 /* A narrow window has no sky beside the cliff, so the journal becomes a strip along the top. */
@@ -100,7 +105,7 @@ canvas { position: fixed; inset: 0; width: 100%; height: 100%; touch-action: non
   .journal { grid-template-columns: 1fr; gap: 8px; padding: 12px; }
   .balance div { flex-direction: column; align-items: end; }
   .journal .advice, .journal .standing { grid-row: auto; }
-  .toasts { --toasts-inset: auto 1rem 5rem auto; }
+  .toasts { --toasts-inset: auto 1rem 5rem auto; width: min(100vw - 2rem, 24rem); }
 }
 
 @media (max-aspect-ratio: 3/4), (max-aspect-ratio: 7/5) and (width < 520px) {

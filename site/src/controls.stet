@@ -4,6 +4,7 @@ import widgets/dialog
 import widgets/shortcuts
 import ./challenges { Challenge }
 import ./hand { Tool }
+import ./keeping
 import ./play
 import ./world { Move }
 
@@ -12,6 +13,7 @@ table Command | label: Str   | keys: shortcuts.Keys | icon: icons.Drawing | tip:
   mend        | "Mend"       | "m"                  | icons.eraser        | "Fill a notch, or take back a ledge"
   air         | "Air"        | "a"                  | icons.wind          | "Show the damp air, and the drops that are about to break"
   example     | "Example"    | "e"                  | icons.sparkles      | "Build one way to water every garden"
+  best | "Best" | "e" | icons.medal | "Rebuild your win with the fewest ledges"
   clear       | "Clear"      | "c"                  | icons.rotate_ccw    | "Go back to the bare cliff"
   challenges  | "Challenges" | "h"                  | icons.trophy        | "Choose a challenge, or Free play"
 }
@@ -20,9 +22,14 @@ pub var tool = Tool.shape
 var shows_list = false
 var listener = shortcuts.Listener()
 
+// In a challenge, Best takes the place of Example, and its key.
+live builder = if play.report.challenge == :free_play { Command.example } else { Command.best }
+live best = keeping.records.of(play.report.challenge)
+
 pub fn press_key(event: KeyEvent) {
   if event.repeat { return }
-  commands = Command.all.map(id => shortcuts.Command { id, label: id.label, keys: id.keys })
+  offered = [Command.shape, :mend, :air, @builder, :clear, :challenges]
+  commands = offered.map(id => shortcuts.Command { id, label: id.label, keys: id.keys })
   if @listener.press(event, commands) is some(command) { run(command) }
 }
 
@@ -31,7 +38,8 @@ fn run(command: Command) {
     :shape => @tool = :shape
     :mend => @tool = :mend
     :air => play.toggle_air()
-    :example => if play.report.challenge == :free_play { replace_layout(:build_cascade) }
+    :example => replace_layout(:build_cascade)
+    :best => if @best is some(cliff) { replace_layout(:rebuild(cliff)) }
     :clear => replace_layout(:clear)
     :challenges => @shows_list = play.has_gpu != false
   }
@@ -56,16 +64,17 @@ pub view Toolbar() {
     <Button command={:shape} is_on={@tool == :shape}/>
     <Button command={:mend} is_on={@tool == :mend}/>
     <Button command={:air} is_on={play.shows_air}/>
-    <Button command={:example}/>
+    <Button command={@builder} is_disabled={@builder == :best and @best is none}/>
     <Button command={:clear}/>
     <Button command={:challenges}/>
   </div>
 }
 
-view Button(command: Command, is_on: Bool? = none) {
+view Button(command: Command, is_on: Bool? = none, is_disabled: Bool = false) {
   <button
     class="ghost small"
     aria-pressed={is_on}
+    disabled={is_disabled}
     data-tip={command.tip}
     data-tip-keys={command.keys.upper_ascii()}
     on.click={run(command)}
@@ -103,6 +112,11 @@ view Entry(challenge: Challenge) {
   <li>
     <button class="plain" aria-current={@is_present} autofocus={@is_present} on.click={choose()}>
       <strong>{challenge.title}</strong>
+      if keeping.records.of(challenge) is some(cliff) {
+        <span class="best">"Best: {cliff.spans.size.with_noun("ledge", "ledges")}"</span>
+      } else if challenge != :free_play {
+        <span class="best">"No best yet"</span>
+      }
       <span class="goal">
         {challenge.goal()}
         if challenge.twist is some(twist) { " {twist}" }

@@ -1,10 +1,12 @@
-// Keeps each challenge's cliff in the browser from one visit to the next. A tab reads a cliff only as
-// it opens it, so each goes on with its own.
+// Keeps each challenge's cliff and its best in the browser, from one visit to the next. A tab reads a
+// cliff only as it opens it, so each goes on with its own.
 import json
 import widgets/toasts
+import ./bests { Bests, beats }
 import ./challenges { Challenge }
 import ./layouts { Layout }
 import ./waterfall { Waterfall }
+import ./world { Win }
 
 const choice_key = "challenge"
 
@@ -15,10 +17,15 @@ var settled = Layout.bare()
 var unkept = Map<Challenge, Text>()
 var has_warned = false
 
+pub var records = Bests()
+var unreadable_bests = Set<Challenge>()
+
 // Free play's is from before there were challenges.
 fn cliff_key(challenge: Challenge) -> Text {
   if challenge == :free_play { "cliff" } else { "cliff.{challenge.name}" }
 }
+
+fn best_key(challenge: Challenge) -> Text { "best.{challenge.name}" }
 
 pub fn recall_choice() -> Challenge {
   name = Storage.get(:local, choice_key) else return :free_play
@@ -67,11 +74,56 @@ pub fn keep_if_changed(waterfall: Waterfall) {
     _ = @unkept.swap_remove(challenge)
   } else {
     @unkept[challenge] = text
-    if not @has_warned { warn("The cliff isn't being kept in this browser.") }
-    @has_warned = true
+    warn_once("The cliff isn't being kept in this browser.")
   }
 
   @settled = layout
+}
+
+task follow_bests {
+  loop {
+    for challenge in Challenge.all {
+      if challenge != :free_play { _ = recall_best(challenge) }
+    }
+
+    // Another tab has written something.
+    await Window.wait_for(["storage"])
+  }
+}
+
+// Returns the best that's in the browser now, and takes it up if it beats this tab's.
+fn recall_best(challenge: Challenge) -> Layout? {
+  text = try Storage.get(:local, best_key(challenge))
+  if from_text(text, challenge) is some(cliff) {
+    _ = @records.offer(challenge, cliff)
+    return cliff
+  }
+
+  if @unreadable_bests.add(challenge) {
+    warn("The best that was kept for {challenge.title} couldn't be read.")
+  }
+
+  none
+}
+
+// Returns whether it's a new best. This reads the kept one again, since a tab that has been asleep
+// may not have heard of it.
+pub fn keep_if_best(win: Win) -> Bool {
+  kept = recall_best(win.challenge)
+  is_new = @records.offer(win.challenge, win.cliff)
+
+  // This may be an earlier win that the browser refused.
+  best = @records.of(win.challenge) else panic("a win leaves a best")
+  if beats(best, kept) and not Storage.set(:local, best_key(win.challenge), to_text(best)) {
+    warn_once("Your best isn't being kept in this browser.")
+  }
+
+  is_new
+}
+
+fn warn_once(message: Str) {
+  if not @has_warned { warn(message) }
+  @has_warned = true
 }
 
 // It stays until it's dismissed, since a tab may open in the background.

@@ -25,6 +25,12 @@ pub fn clear(edit waterfall: Waterfall) {
   }
 }
 
+pub fn rebuild(edit waterfall: Waterfall, layout: Layout) {
+  clear(edit waterfall)
+  waterfall.carve_lip(layout.depths)
+  for span in layout.spans { _ = waterfall.add_ledge(span) }
+}
+
 const cascade_notches: List<SlotIndex> = [4, 25]
 
 // The x and y of each ledge's two ends, in tenths of a meter.

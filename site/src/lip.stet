@@ -64,6 +64,9 @@ pub fn Lip.mend(edit self, slot: SlotIndex) {
   }
 }
 
+// Gives every slot its depth at once, which chips alone can't always do.
+pub fn Lip.carve(edit self, take depths: Depths) { @depths = depths }
+
 // The river is shared among the slots in proportion to this.
 pub fn pull(depth: Depth) -> Int { 1 + 3 * depth * depth }
 

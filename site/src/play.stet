@@ -3,12 +3,13 @@
 import browser
 import gpu
 import graphics
+import widgets/toasts
 import ./challenges { Challenge }
 import ./drops { ticks_a_second }
 import ./keeping
 import ./report { Report }
 import ./scene/painter { Painter }
-import ./world { Move, World, ends_gesture }
+import ./world { Move, Win, World, ends_gesture }
 
 const tick_ms = 1000.0 / F64(ticks_a_second)
 const report_interval_ms = 200.0
@@ -28,7 +29,7 @@ var due_frame: F64? = none
 // A move that's waiting for the next frame counts, since it may make a notch or a ledge.
 pub live has_work_to_lose = not @report.is_untouched() or @moves.any(may_shape)
 
-fn may_shape(move: Move) -> Bool { move is :press(_, _) | :clear | :build_cascade }
+fn may_shape(move: Move) -> Bool { move is :press(_, _) | :clear | :build_cascade | :rebuild(_) }
 
 pub fn toggle_air() { @shows_air = not @shows_air }
 
@@ -86,7 +87,7 @@ fn run_on_gpu(edit world: World, canvas: HTMLCanvasElement) {
     unspent = min(unspent + now - last_frame, 6.25 * tick_ms)
     last_frame = now
     while unspent >= tick_ms {
-      world.step()
+      step(edit world)
       unspent -= tick_ms
     }
 
@@ -94,6 +95,20 @@ fn run_on_gpu(edit world: World, canvas: HTMLCanvasElement) {
     graphics.resize_to_display(canvas)
     painter.draw(canvas, world, @shows_air)
   }
+}
+
+fn step(edit world: World) {
+  was_won = world.countdown.is_won()
+  world.step()
+  if not was_won and world.win() is some(win) {
+    celebrate(win, keeping.keep_if_best(win))
+    @report = Report(world)
+  }
+}
+
+fn celebrate(win: Win, is_new_best: Bool) {
+  won = "You won {win.challenge.title} with {win.cliff.spans.size.with_noun("ledge", "ledges")}"
+  toasts.show(if is_new_best { "{won}, a new best!" } else { "{won}. Your best stands." }, kind: :success)
 }
 
 // Makes the player's moves, and returns the time of the next frame. The end of a gesture doesn't

@@ -10,7 +10,7 @@ import ./ground { Deliveries, Garden }
 import ./joints { End, Routes }
 import ./layouts { Layout }
 import ./ledge { Heading, Ledge, is_resting_on }
-import ./lip { Lip, SlotIndex }
+import ./lip { Depths, Lip, SlotIndex }
 import ./span { Point, Side, Span }
 import ./tick { Flight, are_flown, are_poured }
 import ./traps
@@ -326,6 +326,10 @@ pub fn Waterfall.chip_lip(edit self, slot: SlotIndex) {
 }
 
 pub fn Waterfall.mend_lip(edit self, slot: SlotIndex) { @lip.mend(slot) }
+
+pub fn Waterfall.carve_lip(edit self, depths: Depths) {
+  if not @challenge.has_hard_lip() { @lip.carve(depths) }
+}
 
 // Returns the new ledge's place in the list, or none if they've all been used.
 pub fn Waterfall.add_ledge(edit self, span: Span) -> Size? {

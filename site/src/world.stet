@@ -17,9 +17,9 @@ const ticks_per_slow_step = 3
 const slow_step_seconds = F32(ticks_per_slow_step) / F32(ticks_a_second)
 
 // Something that the player does.
-pub type Move = point(Point) | press(Point, Tool) | release | leave | clear | build_cascade
+pub type Move = point(Point) | press(Point, Tool) | release | leave | clear | build_cascade | rebuild(Layout)
 
-pub fn ends_gesture(move: Move) -> Bool { move is :release | :leave | :clear | :build_cascade }
+pub fn ends_gesture(move: Move) -> Bool { move is :release | :leave | :clear | :build_cascade | :rebuild(_) }
 
 pub type World {
   pub readonly waterfall: Waterfall,
@@ -84,16 +84,19 @@ pub fn World.apply(edit self, move: Move) {
     @hand.held() == old @hand.held()
   }
 
-  claim if move is :clear | :build_cascade | :release | :leave { @hand.held() is none }
+  claim if move is :clear | :build_cascade | :rebuild(_) | :release | :leave { @hand.held() is none }
   claim if move is :point(_) | :release | :leave {
     moves_only(@hand.held(), old @waterfall, @waterfall)
   }
 
-  // From the end of a gesture until the next press, only Clear and Example change the cliff.
+  // From the end of a gesture until the next press, only Clear, Example and Best change the cliff.
   claim if ends_gesture(move) { @hand.is_empty() }
   claim if (old @hand).is_empty() and move is :point(_) | :release | :leave {
     @hand.is_empty() and Layout(@waterfall) == Layout(old @waterfall)
   }
+
+  // Best brings back just that cliff.
+  claim if move is :rebuild(layout) and @challenge().allows(layout) { Layout(@waterfall) == layout }
 
   match move {
     :point(at) => @hand.move_to(at, edit @waterfall)
@@ -102,10 +105,11 @@ pub fn World.apply(edit self, move: Move) {
     :leave => @hand = Hand()
     :clear => layouts.clear(edit @waterfall)
     :build_cascade => layouts.build_cascade(edit @waterfall)
+    :rebuild(layout) => layouts.rebuild(edit @waterfall, layout)
   }
 
   // Any ledge that the hand was holding has gone.
-  if move is :clear | :build_cascade { @hand.release() }
+  if move is :clear | :build_cascade | :rebuild(_) { @hand.release() }
   @countdown.watch(Layout(@waterfall))
 }
 
