@@ -30,12 +30,12 @@ pub fn watch(tab: BrowserTab, time: Duration) {
 }
 
 // x and y are in the world's meters.
-fn color_at(tab: BrowserTab, x: F64, y: F64) -> TestColor {
+pub fn color_at(tab: BrowserTab, x: F64, y: F64) -> TestColor {
   tab.color_at(css("canvas"), 480.0 + x * 5.0, (y + 2.0) * 5.0)
 }
 
 // The mean color of a patch four meters wide, for things that are made of specks.
-fn color_around(tab: BrowserTab, x: F64, y: F64) -> TestColor {
+pub fn color_around(tab: BrowserTab, x: F64, y: F64) -> TestColor {
   colors = List.filled_by(16, k => color_at(tab, x + F64(k) / 4.0 - 2.0, y + F64(k % 3 - 1)))
   TestColor {
     r: colors.sum(c => c.r) / 16,

@@ -129,6 +129,10 @@ test "a cliff that breaks its challenge's limits opens bare and says so, and onl
     expect tab.is_visible("The cliff that was kept for {title} couldn't be read.") == (left > 0)
   }
 
+  choose(tab, "Far Corners")
+  choose(tab, "Hard Rock")
+  expect tab.count(css(".toast")) == 2
+
   // There's nothing to lose, and what's kept waits for a change.
   tab.press("c")
   expect tab.count(css("dialog")) == 0 and tab.stored(:local, "cliff.hard_rock") == text_of(1, [])

@@ -67,7 +67,7 @@ pub fn Hand.target(self, waterfall: Waterfall) -> Target {
   }
 }
 
-fn target_at(at: Point, waterfall: Waterfall) -> Target {
+pub fn target_at(at: Point, waterfall: Waterfall) -> Target {
   claim if result.ledge_index() is some(index) {
     index < waterfall.ledges.size and is_under_pointer(waterfall.ledges[index].span, at)
   }

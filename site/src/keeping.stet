@@ -15,10 +15,10 @@ var settled = Layout.bare()
 
 // The changes that the browser refused, so that they outlast a visit to another challenge.
 var unkept = Map<Challenge, Text>()
-var has_warned = false
+var has_been_refused = false
+var warnings = Set<Text>()
 
 pub var records = Bests()
-var unreadable_bests = Set<Challenge>()
 
 // Free play's is from before there were challenges.
 fn cliff_key(challenge: Challenge) -> Text {
@@ -74,7 +74,7 @@ pub fn keep_if_changed(waterfall: Waterfall) {
     _ = @unkept.swap_remove(challenge)
   } else {
     @unkept[challenge] = text
-    warn_once("The cliff isn't being kept in this browser.")
+    warn_of_refusal("The cliff isn't being kept in this browser.")
   }
 
   @settled = layout
@@ -99,10 +99,7 @@ fn recall_best(challenge: Challenge) -> Layout? {
     return cliff
   }
 
-  if @unreadable_bests.add(challenge) {
-    warn("The best that was kept for {challenge.title} couldn't be read.")
-  }
-
+  warn("The best that was kept for {challenge.title} couldn't be read.")
   none
 }
 
@@ -115,19 +112,21 @@ pub fn keep_if_best(win: Win) -> Bool {
   // This may be an earlier win that the browser refused.
   best = @records.of(win.challenge) else panic("a win leaves a best")
   if beats(best, kept) and not Storage.set(:local, best_key(win.challenge), to_text(best)) {
-    warn_once("Your best isn't being kept in this browser.")
+    warn_of_refusal("Your best isn't being kept in this browser.")
   }
 
   is_new
 }
 
-fn warn_once(message: Str) {
-  if not @has_warned { warn(message) }
-  @has_warned = true
+fn warn_of_refusal(message: Str) {
+  if not @has_been_refused { warn(message) }
+  @has_been_refused = true
 }
 
-// It stays until it's dismissed, since a tab may open in the background.
-fn warn(message: Str) { toasts.show(message, kind: :warning, duration: 0s) }
+// Each is given once in a visit. It stays until it's dismissed, since a tab may open in the background.
+fn warn(message: Str) {
+  if @warnings.add(message) { toasts.show(message, kind: :warning, duration: 0s) }
+}
 
 fn to_text(layout: Layout) -> Text {
   claim every challenge: Challenge {

@@ -7,6 +7,7 @@ import widgets/toasts
 import ./challenges { Challenge }
 import ./drops { ticks_a_second }
 import ./keeping
+import ./refusals { Refusal, refusal_at }
 import ./report { Report }
 import ./scene/painter { Painter }
 import ./world { Move, Win, World, ends_gesture }
@@ -19,6 +20,7 @@ pub var report = Report(World(1))
 pub var shows_air = false
 var moves: List<Move> = []
 var gpus_lost = 0
+var outlines_rock = false
 
 // A challenge that has been chosen, and hasn't been opened yet.
 var chosen: Challenge? = none
@@ -93,7 +95,7 @@ fn run_on_gpu(edit world: World, canvas: HTMLCanvasElement) {
 
     if now - last_report >= report_interval_ms { (@report, last_report) = (Report(world), now) }
     graphics.resize_to_display(canvas)
-    painter.draw(canvas, world, @shows_air)
+    painter.draw(canvas, world, @shows_air, @outlines_rock)
   }
 }
 
@@ -131,6 +133,16 @@ fn play_until_frame(edit world: World) -> F64 {
 }
 
 fn make_move(edit world: World, move: Move) {
+  if move is :press(at, :shape) and refusal_at(at, world.waterfall) is some(refusal) { explain(refusal) }
   world.apply(move)
   if ends_gesture(move) { keeping.keep_if_changed(world.waterfall) }
+}
+
+// A toast with a button goes when its action is restarted, so these never pile up.
+action explain(refusal: Refusal) {
+  restart if running
+
+  @outlines_rock = refusal == :weak_rock
+  _ = await toasts.show_with_button(refusal.reason, "OK", duration: 3s)
+  @outlines_rock = false
 }

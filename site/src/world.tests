@@ -58,7 +58,7 @@ pub type Column = Int where -18 <= it <= 18
 pub type Row = Int where -10 <= it <= 14
 pub type Gesture = drag(Column, Row, Column, Row, Tool) | other(Move)
 
-fn point_at(column: Column, row: Row) -> Point {
+pub fn point_at(column: Column, row: Row) -> Point {
   Point { x: column * 3000, y: 35_000 + row * 3000 }
 }
 

@@ -7,6 +7,7 @@ import shading {
 import ../camera { meters }
 import ../daylight { Light }
 import ../lip
+import ../span
 import ./shapes { billows, coverage, hash }
 
 pub const bounds = Camera2d { top_left: vec2(-95, 4), size: vec2(200, 84) }
@@ -35,6 +36,8 @@ inline fn bake(width: Extent, value_at: pure fn(Vec2) -> Rgba) -> Texture {
 pub fn Cliff.width(self) -> Extent { @color.width }
 
 // ## Shape
+
+pub fn covers(at: Vec2) -> Bool { inside_outline(at) > 0 }
 
 fn inside_outline(at: Vec2) -> F32 {
   bank = abs(at.x) - lip_half_width
@@ -99,6 +102,14 @@ fn sandstone(at: Vec2) -> Rgb {
   grain = 0.88 + noise(vec2(at.x * 0.2, layer * 3)) * 0.2
   banded.mix(rgb(0.12, 0.06, 0.06), varnish * 0.55).mix(rgb(0.06, 0.045, 0.075), hollow(at) * 0.72)
     * grain
+}
+
+// A dashed line around the rock that can bear a ledge.
+pub fn bearing_outline(at: Vec2) -> Rgba {
+  (top, bottom) = (meters(span.top), meters(span.bottom))
+  inside = min(meters(span.half_width) - abs(at.x), min(at.y - top, bottom - at.y))
+  dash = coverage(0.9 - abs(fract((at.x + at.y) / 3) - 0.5) * 3)
+  rgb(0.1, 0.04, 0.02).mix(rgb(2.5, 2.1, 1.3), dash).with_alpha(coverage(0.35 - abs(inside)))
 }
 
 // ## Light

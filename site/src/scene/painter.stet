@@ -34,8 +34,8 @@ pub fn Painter.new() -> Painter {
 }
 
 // `shows_air` charts the humidity in place of the mist, and reddens the drops that are about to
-// break.
-pub fn Painter.draw(edit self, canvas: HTMLCanvasElement, world: World, shows_air: Bool) {
+// break. `outlines_rock` shows where ledges can go.
+pub fn Painter.draw(edit self, canvas: HTMLCanvasElement, world: World, shows_air: Bool, outlines_rock: Bool) {
   framed = camera.framing(F32(canvas.width) / F32(canvas.height))
   pixel_size = framed.size.x / F32(canvas.width)
   detail = cliff_detail(pixel_size)
@@ -60,6 +60,7 @@ pub fn Painter.draw(edit self, canvas: HTMLCanvasElement, world: World, shows_ai
     }
 
     draw_wildlife(edit pass, world)
+    if outlines_rock { paint(edit pass, cliff.bounds, :alpha, at => cliff.bearing_outline(at)) }
   })
 
   frame.render_to_screen(
@@ -124,7 +125,7 @@ fn draw_ledges(edit pass: RenderPass, world: World, haze: Haze) {
 fn draw_river(edit pass: RenderPass, world: World) {
   (light, brink) = (world.light(), Brink(world.waterfall.lip))
   paint(edit pass, river.bounds, :alpha, at => brink.color_at(at, light))
-  if world.hand.target(world.waterfall) is :lip_slot(slot) {
+  if world.hand.target(world.waterfall) is :lip_slot(slot) and not world.challenge().has_hard_lip() {
     x = camera.meters(lip.middle_of(slot))
     paint(edit pass, river.bounds, :alpha, at => river.chisel_mark(at, x))
   }
