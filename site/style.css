@@ -137,8 +137,10 @@ canvas { position: fixed; inset: 0; width: 100%; height: 100%; touch-action: non
   .entries :is(dt, dd) { font-size: inherit; }
 
   .toolbar { inset: auto 3px 4px auto; translate: none; flex-direction: column; gap: 0; width: 56px; padding: 2px; }
-  .toolbar button { flex-direction: column; justify-content: center; gap: 2px; height: 44px; padding: 0; font-size: 10px; }
+  .toolbar button { flex-direction: column; justify-content: center; gap: 2px; height: min(44px, (100dvh - 62px) / 6); min-height: 0; padding: 0; font-size: 10px; }
   .toolbar button svg { width: 16px; height: 16px; }
+
+  .challenges { width: 64vw; }
 
   .toasts { --toasts-inset: 4px 64px auto auto; width: 336px; }
   .toast { margin: 0 0 4px; padding: 3px 4px 3px 10px; font-size: 12px; line-height: 1.25; }

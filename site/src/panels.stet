@@ -1,13 +1,13 @@
 // The words and figures that are laid over the picture.
 import icons { Icon }
 import widgets/floating
-import widgets/menus
 import ./report { Report }
 
 const air_legend =
   "Blue air is damp, and slows the drying. Drops turn red as they near the limit and shatter."
 
-// A small phone on its side only has room for the standing, so there the entries are behind a button.
+// A small phone on its side only has room for the standing, so there the entries are behind a
+// button.
 pub view Journal(report: Report, shows_air: Bool) {
   <aside class="journal glass">
     <h1>"The Waterfall That Vanishes"</h1>
@@ -24,19 +24,36 @@ pub view Journal(report: Report, shows_air: Bool) {
         <p class="countdown" role="timer">"Win in {seconds} s"</p>
       }
     </div>
-    <div class="more">
-      <menus.Popover
-        class="ghost icon"
-        aria-label="Journal"
-        popup_label="Advice and figures"
-        popup_class="entries"
-        placement={floating.Placement { side: :right, gap: 6, window_padding: 2 }}
-      >
-        view label() { <Icon name={icons.book_open}/> }
-        <Entries report={report} shows_air={shows_air}/>
-      </menus.Popover>
-    </div>
+    <More><Entries report={report} shows_air={shows_air}/></More>
   </aside>
+}
+
+// It blocks the page while it's open, so the press that closes it does nothing else.
+view More(children: view()) {
+  var is_open = false
+
+  <div class="more" on.keydown={if event.key is "Escape" | "Tab" { @is_open = false }}>
+    <button
+      class="ghost icon"
+      aria-label="Journal"
+      aria-expanded={@is_open}
+      on.click={@is_open = not @is_open}
+    >
+      <Icon name={icons.book_open}/>
+    </button>
+    if @is_open {
+      <floating.Panel
+        id="entries"
+        anchor={floating.element_before("entries")}
+        placement={floating.Placement { side: :right, gap: 6, window_padding: 2 }}
+        popup_class="entries"
+        blocks_page={true}
+        on.dismiss={@is_open = false}
+      >
+        <div role="dialog" aria-label="Advice and figures">children()</div>
+      </floating.Panel>
+    }
+  </div>
 }
 
 view Entries(report: Report, shows_air: Bool) {
@@ -72,7 +89,9 @@ pub view Signposts(report: Report) {
         >
           <div style.width="{plot.watered}%"></div>
         </div>
-        if is_starred { <span class="star" role="img" aria-label="Wanted"><Icon name={icons.star}/></span> }
+        if is_starred {
+          <span class="star" role="img" aria-label="Wanted"><Icon name={icons.star}/></span>
+        }
       </li>
     }
   </ul>

@@ -1,5 +1,5 @@
 import random
-import test_tabs { BoundingBox, BrowserTab, becomes_true, css, wait }
+import test_tabs { BoundingBox, BrowserTab, becomes_true, css, open_blank_tab, wait }
 import ./app { open_undrawn, pixel_of }
 import ./ground { Garden }
 import ./span { Point }
@@ -141,7 +141,59 @@ test "in any small window, the advice and the four figures are one press away, a
     expect not tab.overflows_horizontally(css(".entries"))
     expect tab.bounding_boxes(css(".advice, .balance div")).all(line => is_inside(line, entries))
 
-    tab.click("Journal")
+    book = tab.bounding_box("Journal")
+    press(tab, book.x + 20.0, book.y + 20.0, false)
     expect tab.texts(css(".advice, .balance")) == []
+  }
+}
+
+test "a press that closes the list or the journal does nothing else" {
+  set_time_limit(20m)
+  is_finger = each(false, true)
+  window = (568, 430)
+  tab = open_blank_tab()
+  tab.add_gpu()
+  if is_finger { tab.add_touch_screen() }
+  tab.resize(window.0, window.1)
+  tab.set_frame_rate(10)
+  tab.visit("/")
+  tab.set_gpu_drawing(false)
+  wait(200ms)
+
+  mend = tab.bounding_box("Mend")
+  rock = pixel_of(window, -46.0, 50.0)
+  button = (mend.x + 20.0, mend.y + 20.0)
+  for opener in ["Journal", "Challenges"] {
+    for (x, y) in [rock, button] {
+      tab.click(opener)
+      expect tab.count(css(".entries, .challenges")) == 1
+      press(tab, x, y, is_finger)
+      wait(400ms)
+      expect tab.count(css(".entries, .challenges")) == 0
+      expect tab.is_visible("14 ledges left") and tab.texts(css("[aria-pressed=true]")) == ["Shape"]
+    }
+
+    tab.click(opener)
+    tab.press("escape")
+    expect tab.count(css(".entries, .challenges")) == 0
+  }
+
+  // With both shut, the same presses work.
+  for (x, y) in [rock, button] { press(tab, x, y, is_finger) }
+  wait(400ms)
+  expect tab.is_visible("13 ledges left") and tab.texts(css("[aria-pressed=true]")) == ["Mend"]
+}
+
+fn press(tab: BrowserTab, x: F64, y: F64, is_finger: Bool) {
+  // While a dialog is open, places have to be measured from it.
+  origin = if tab.count(css("dialog")) > 0 { css("dialog") } else { css("html") }
+  corner = tab.bounding_box(origin)
+  if is_finger {
+    tab.finger_down(origin, x - corner.x, y - corner.y)
+    tab.finger_up()
+  } else {
+    tab.point_at(origin, x - corner.x, y - corner.y)
+    tab.pointer_down()
+    tab.pointer_up()
   }
 }
