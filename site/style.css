@@ -86,7 +86,7 @@ canvas { position: fixed; inset: 0; width: 100%; height: 100%; touch-action: non
 .challenges p { margin: 0 0 8px; font-size: 13px; }
 .challenges ul { display: grid; gap: 4px; margin: 0; padding: 0; list-style: none; }
 .challenges li { margin: 0; }
-.challenges li button { display: grid; grid-template-columns: 1fr auto; gap: 0 12px; width: 100%; padding: 6px 12px; border-radius: 8px; text-align: start; background: rgb(255 255 255 / 0.06); }
+.challenges li button { display: grid; grid-template-columns: 1fr auto; gap: 0 12px; width: 100%; padding: 6px 12px; border-radius: 8px; text-align: start; scroll-margin: 12px; background: rgb(255 255 255 / 0.06); }
 .challenges li button:hover { background: rgb(255 255 255 / 0.14); }
 .challenges li button[aria-current="true"] { color: #30180c; background: #ffd28f; }
 .challenges .best { align-self: center; font-size: 13px; }
@@ -111,6 +111,11 @@ canvas { position: fixed; inset: 0; width: 100%; height: 100%; touch-action: non
 
 @media (max-aspect-ratio: 3/4), (max-aspect-ratio: 7/5) and (width < 520px) {
   .toolbar button { flex-direction: column; gap: 2px; height: auto; padding: 6px clamp(2px, (100vw - 280px) / 12, 10px); }
+}
+
+/* A phone has room for one toast. An older one comes back when the newest has gone. */
+@media (max-aspect-ratio: 3/4), (568px <= width <= 932px) and (height <= 430px) {
+  .toast ~ .toast { display: none; }
 }
 
 /* A phone on its side has no room below the signposts. */

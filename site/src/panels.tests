@@ -1,7 +1,11 @@
 import random
 import test_tabs { BoundingBox, BrowserTab, becomes_true, css, open_blank_tab, wait }
 import ./app { open_undrawn, pixel_of }
+import ./bests { build }
+import ./challenges { Challenge }
+import ./controls { choose }
 import ./ground { Garden }
+import ./keeping { open_ready }
 import ./span { Point }
 import ./world { World }
 
@@ -144,6 +148,74 @@ test "in any small window, the advice and the four figures are one press away, a
     book = tab.bounding_box("Journal")
     press(tab, book.x + 20.0, book.y + 20.0, false)
     expect tab.texts(css(".advice, .balance")) == []
+  }
+}
+
+// Those of the ticket, and then a phone that's upright.
+fn phones() -> List<WindowSize> { small_windows() + [(568, 320), (640, 280), (390, 800)] }
+
+// The journal, the toolbar and the one toast that shows fit, and cover nothing, nor each other.
+fn expect_all_clear(tab: BrowserTab, standing: [Text], toast: Str) {
+  for window in phones() {
+    tab.resize(window.0, window.1)
+    expect tab.texts(css(".standing :is(h2, span, .countdown)")) == standing
+    expect tab.texts(css(".toast [id]")) == [Text(toast)]
+    panels = [css(".journal"), css(".toolbar"), css(".toast", showing: toast)]
+    (field, boxes) = (playing_field(tab, window), panels.map(panel => tab.bounding_box(panel)))
+    for index, panel in panels {
+      expect_clear_of(tab, window, panel, field + boxes[..index])
+      expect not tab.overflows_horizontally(panel)
+    }
+
+    expect tab.bounding_boxes(css(".standing *")).all(line => is_inside(line, boxes[0]))
+    expect tab.bounding_boxes(css(".star")).all(star => is_inside(star, whole(window)))
+  }
+}
+
+test "on any phone, the countdown can be read, and no message covers what's played on" {
+  set_time_limit(20m)
+  tab = open_ready()
+  tab.store(:local, "best.far_corners", "damaged")
+  choose(tab, "First Water")
+  build(tab, :first_water)
+  expect becomes_true(60s, () => tab.is_visible("Win in 20 s"))
+  app.tap(tab, 52.0, 50.0)
+  wait(400ms)
+  standing: List<Text> = ["First Water", "3 of 3 in bloom", "0 ledges left", "Win in 20 s"]
+  expect_all_clear(tab, standing, "That rock can't bear a ledge. The outlined rock can.")
+
+  expect becomes_true(21s, () => tab.is_visible("Won"))
+  wait(400ms)
+  won: List<Text> = ["First Water", "3 of 3 in bloom", "0 ledges left", "Won"]
+  expect_all_clear(tab, won, "You won First Water with 0 ledges, a new best!")
+
+  // The warning has been waiting behind them.
+  wait(6s)
+  expect_all_clear(tab, won, "The best that was kept for Far Corners couldn't be read.")
+}
+
+test "on any phone, each entry in the list can be reached and read" {
+  set_time_limit(20m)
+  tab = open_ready()
+  for window in [(568, 320), (640, 280), (390, 800), (320, 568)] {
+    tab.resize(window.0, window.1)
+    expect is_inside(tab.bounding_box(css(".toolbar")), whole(window))
+    for index, challenge in Challenge.all {
+      tab.click("Challenges")
+      entry = css(".challenges li:nth-child({index + 1}) button")
+      tab.focus(entry)
+      list = tab.bounding_box(css(".challenges"))
+      expect is_inside(list, whole(window)) and is_inside(tab.bounding_box(entry), list)
+      expect not tab.overflows_horizontally(css(".challenges"))
+      tab.click(entry)
+      expect tab.texts(css(".journal h2")) == [challenge.title]
+
+      // Its advice fits in the open journal too.
+      if window.0 < window.1 { continue }
+      tab.click("Journal")
+      expect_clear_of(tab, window, css(".entries"), playing_field(tab, window))
+      tab.press("escape")
+    }
   }
 }
 
