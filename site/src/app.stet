@@ -16,7 +16,11 @@ import ./play
 import ./span { Point }
 
 // Nothing else can replace what's kept.
-claim never uses Storage.set except [keeping.keep_if_changed, keeping.keep_if_best, keeping.keep_choice]
+claim never uses Storage.set except [
+  keeping.keep_if_changed,
+  keeping.keep_if_best,
+  keeping.keep_choice,
+]
 
 task celebrate {
   run while play.report.challenge == :free_play and play.report.blooming() == garden_count

@@ -1,4 +1,5 @@
 import test_tabs { BrowserTab, TestColor, css, open_blank_tab, open_tab, wait }
+import ./controls
 import ./report { Balance }
 import ./world { World }
 
@@ -347,6 +348,26 @@ test "on a phone, one finger lays a ledge where it's drawn, and a second doesn't
   watch(tab, 200ms)
   expect tab.is_visible("13 ledges left")
   expect tab.color_at(canvas, 185.0, 491.0).r > 150 and tab.color_at(canvas, 215.0, 491.0).r < 130
+}
+
+test "the picture shows the gale, the low river and the hard lip, each only in its challenge" {
+  set_time_limit(20m)
+  tab = open_undrawn()
+  wait(200ms)
+  for title in ["Gale", "Drought", "Hard Rock", "Free play"] {
+    tab.set_gpu_drawing(false)
+    controls.choose(tab, title)
+    watch(tab, 0s)
+
+    // Sand streaks across the clear sky, the river is narrow, and the lip's ends are slate.
+    sky = List.filled_by(200, k => color_at(tab, 50.0 + F64(k % 4) * 8.0, F64(k / 4) / 5.0 - 1.0))
+    steps = List.filled_by(192, k => sky[k + 8].r - sky[k].r)
+    expect steps.any(step => step > 40) == (title == "Gale")
+    river = List.filled_by(120, k => color_at(tab, F64(k) / 5.0 - 12.0, 14.8)).count(is_blue)
+    expect if title == "Drought" { 10 < river < 32 } else { river > 40 }
+    lip_end = color_at(tab, 27.7, 18.5)
+    expect (lip_end.b > lip_end.r) == (title == "Hard Rock")
+  }
 }
 
 test "a browser without WebGPU is told so" {

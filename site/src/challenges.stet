@@ -34,8 +34,17 @@ pub fn Challenge.wanted(self) -> List<Garden> { Garden.all.filter(garden => @wan
 pub fn Challenge.goal(self) -> Text {
   var names = @wanted().map(garden => garden.title)
   last = names.pop() else panic("every challenge wants a garden")
-  gardens = if Garden.all.all(garden => @wants(garden)) { "All seven gardens" } else { "{names.join(", ")} and {last}" }
-  if @ledges == 0 { "{gardens}, with no ledges." } else { "{gardens}, with up to {@ledges} ledges." }
+  gardens = if Garden.all.all(garden => @wants(garden)) {
+    "All seven gardens"
+  } else {
+    "{names.join(", ")} and {last}"
+  }
+
+  if @ledges == 0 {
+    "{gardens}, with no ledges."
+  } else {
+    "{gardens}, with up to {@ledges} ledges."
+  }
 }
 
 pub fn Challenge.flow(self) -> Flow {

@@ -1,7 +1,8 @@
 import ./report { Balance }
 import ./world { Play, Stroke, World, drag, in_bloom, perform, point_of, run_for }
 
-// Where each notch is across the lip, and the ledges in the order that they're laid. It's in meters.
+// Where each notch is across the lip, and the ledges in the order that they're laid. It's in
+// meters.
 pub data Design { notches: List<F64>, strokes: List<Stroke> }
 
 pub const spare: Stroke = ((-4.0, 65.0), (4.0, 65.0))

@@ -13,7 +13,7 @@ table Command | label: Str   | keys: shortcuts.Keys | icon: icons.Drawing | tip:
   mend        | "Mend"       | "m"                  | icons.eraser        | "Fill a notch, or take back a ledge"
   air         | "Air"        | "a"                  | icons.wind          | "Show the damp air, and the drops that are about to break"
   example     | "Example"    | "e"                  | icons.sparkles      | "Build one way to water every garden"
-  best | "Best" | "e" | icons.medal | "Rebuild your win with the fewest ledges"
+  best        | "Best"       | "e"                  | icons.medal         | "Rebuild your win with the fewest ledges"
   clear       | "Clear"      | "c"                  | icons.rotate_ccw    | "Go back to the bare cliff"
   challenges  | "Challenges" | "h"                  | icons.trophy        | "Choose a challenge, or Free play"
 }

@@ -9,7 +9,8 @@ test "a key that's held down does no more than it did when it was pressed" {
   tab = app.open_undrawn()
   wait(200ms)
 
-  // From the last, so that Clear and Example find a bare cliff and ask nothing. Best has Example's key.
+  // From the last, so that Clear and Example find a bare cliff and ask nothing. Best has Example's
+  // key.
   for command in reverse Command.all.filter(it => it != :best) {
     tab.key_down(command.keys)
     wait(500ms)

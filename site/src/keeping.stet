@@ -1,5 +1,5 @@
-// Keeps each challenge's cliff and its best in the browser, from one visit to the next. A tab reads a
-// cliff only as it opens it, so each goes on with its own.
+// Keeps each challenge's cliff and its best in the browser, from one visit to the next. A tab reads
+// a cliff only as it opens it, so each goes on with its own.
 import json
 import widgets/toasts
 import ./bests { Bests, beats }
@@ -10,7 +10,8 @@ import ./world { Win }
 
 const choice_key = "challenge"
 
-// The open cliff as this tab found it or last changed it. Another tab may have kept a newer one since.
+// The open cliff as this tab found it or last changed it. Another tab may have kept a newer one
+// since.
 var settled = Layout.bare()
 
 // The changes that the browser refused, so that they outlast a visit to another challenge.
@@ -63,8 +64,10 @@ pub fn keep_if_changed(waterfall: Waterfall) {
   claim if cliff == old @settled { Storage.set never called } else { Storage.set called }
   claim before Storage.set(_, key, saved) {
     key == cliff_key(waterfall.challenge)
-      and saved is some(text) and from_text(text, waterfall.challenge) == cliff
+      and saved is some(text)
+      and from_text(text, waterfall.challenge) == cliff
   }
+
   claim @settled == cliff
 
   (challenge, layout) = (waterfall.challenge, Layout(waterfall))
@@ -123,7 +126,8 @@ fn warn_of_refusal(message: Str) {
   @has_been_refused = true
 }
 
-// Each is given once in a visit. It stays until it's dismissed, since a tab may open in the background.
+// Each is given once in a visit. It stays until it's dismissed, since a tab may open in the
+// background.
 fn warn(message: Str) {
   if @warnings.add(message) { toasts.show(message, kind: :warning, duration: 0s) }
 }

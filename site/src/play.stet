@@ -110,7 +110,10 @@ fn step(edit world: World) {
 
 fn celebrate(win: Win, is_new_best: Bool) {
   won = "You won {win.challenge.title} with {win.cliff.spans.size.with_noun("ledge", "ledges")}"
-  toasts.show(if is_new_best { "{won}, a new best!" } else { "{won}. Your best stands." }, kind: :success)
+  toasts.show(
+    if is_new_best { "{won}, a new best!" } else { "{won}. Your best stands." },
+    kind: :success,
+  )
 }
 
 // Makes the player's moves, and returns the time of the next frame. The end of a gesture doesn't
@@ -133,7 +136,10 @@ fn play_until_frame(edit world: World) -> F64 {
 }
 
 fn make_move(edit world: World, move: Move) {
-  if move is :press(at, :shape) and refusal_at(at, world.waterfall) is some(refusal) { explain(refusal) }
+  if move is :press(at, :shape) and refusal_at(at, world.waterfall) is some(refusal) {
+    explain(refusal)
+  }
+
   world.apply(move)
   if ends_gesture(move) { keeping.keep_if_changed(world.waterfall) }
 }

@@ -67,7 +67,11 @@ pub spec fn falling_water(lip: Lip, ledges: [Ledge], drops: [Drop]) -> Int {
 
 spec fn on_ledges(ledges: [Ledge]) -> Int { ledges.sum(ledge => ledge.total()) }
 
-pub fn Waterfall.new(seed: u32, challenge: Challenge = :free_play, layout: Layout = Layout.bare()) -> Waterfall {
+pub fn Waterfall.new(
+  seed: u32,
+  challenge: Challenge = :free_play,
+  layout: Layout = Layout.bare(),
+) -> Waterfall {
   proved require challenge.allows(layout)
   claim result.challenge == challenge and result.supplied == 0
   claim result.lip.depths == layout.depths and spans_of(result.ledges) == layout.spans

@@ -17,9 +17,18 @@ const ticks_per_slow_step = 3
 const slow_step_seconds = F32(ticks_per_slow_step) / F32(ticks_a_second)
 
 // Something that the player does.
-pub type Move = point(Point) | press(Point, Tool) | release | leave | clear | build_cascade | rebuild(Layout)
+pub type Move =
+  | point(Point)
+  | press(Point, Tool)
+  | release
+  | leave
+  | clear
+  | build_cascade
+  | rebuild(Layout)
 
-pub fn ends_gesture(move: Move) -> Bool { move is :release | :leave | :clear | :build_cascade | :rebuild(_) }
+pub fn ends_gesture(move: Move) -> Bool {
+  move is :release | :leave | :clear | :build_cascade | :rebuild(_)
+}
 
 pub type World {
   pub readonly waterfall: Waterfall,
@@ -34,7 +43,11 @@ pub type World {
   // The hand never holds a ledge that has gone.
   claim if @hand.held() is some(index) { index < @waterfall.ledges.size }
 
-pub fn World.new(seed: u32, challenge: Challenge = :free_play, layout: Layout = Layout.bare()) -> World {
+pub fn World.new(
+  seed: u32,
+  challenge: Challenge = :free_play,
+  layout: Layout = Layout.bare(),
+) -> World {
   proved require challenge.allows(layout)
   claim never panics
   claim terminates
@@ -43,7 +56,10 @@ pub fn World.new(seed: u32, challenge: Challenge = :free_play, layout: Layout = 
   claim Layout(result.waterfall) == layout and result.waterfall.supplied == 0
   claim result.challenge() == challenge
 
-  World { waterfall: Waterfall(seed, challenge: challenge, layout: layout), countdown: Countdown(layout) }
+  World {
+    waterfall: Waterfall(seed, challenge: challenge, layout: layout),
+    countdown: Countdown(layout),
+  }
 }
 
 pub fn World.challenge(self) -> Challenge { @waterfall.challenge }
@@ -84,7 +100,10 @@ pub fn World.apply(edit self, move: Move) {
     @hand.held() == old @hand.held()
   }
 
-  claim if move is :clear | :build_cascade | :rebuild(_) | :release | :leave { @hand.held() is none }
+  claim if move is :clear | :build_cascade | :rebuild(_) | :release | :leave {
+    @hand.held() is none
+  }
+
   claim if move is :point(_) | :release | :leave {
     moves_only(@hand.held(), old @waterfall, @waterfall)
   }

@@ -63,7 +63,7 @@ pub fn point_at(column: Column, row: Row) -> Point {
 }
 
 // How many ticks pass after a gesture: enough for the river to reach a ledge, or none at all.
-pub table Pause      | ticks: Int {
+pub table Pause  | ticks: Int {
   within_a_frame | 0
   brief          | 1
   long           | 45
@@ -146,7 +146,9 @@ pub type Stroke = (Place, Place)
 const first_ledge: Stroke = ((-4.0, 30.0), (8.0, 33.0))
 const second_ledge: Stroke = ((22.0, 36.4), (8.0, 32.9))
 
-pub fn point_of(place: Place) -> Point { Point { x: millimeters(place.0), y: millimeters(place.1) } }
+pub fn point_of(place: Place) -> Point {
+  Point { x: millimeters(place.0), y: millimeters(place.1) }
+}
 
 fn millimeters(meters: F64) -> Int {
   (meters * 1000.0).round().to_int() else panic("not a number")

@@ -11,6 +11,7 @@ import ../traces { Trace }
 import ../world { World }
 import ./cliff { Cliff }
 import ./desert
+import ./gale
 import ./mist { Haze }
 import ./plants
 import ./river { Brink }
@@ -35,7 +36,13 @@ pub fn Painter.new() -> Painter {
 
 // `shows_air` charts the humidity in place of the mist, and reddens the drops that are about to
 // break. `outlines_rock` shows where ledges can go.
-pub fn Painter.draw(edit self, canvas: HTMLCanvasElement, world: World, shows_air: Bool, outlines_rock: Bool) {
+pub fn Painter.draw(
+  edit self,
+  canvas: HTMLCanvasElement,
+  world: World,
+  shows_air: Bool,
+  outlines_rock: Bool,
+) {
   framed = camera.framing(F32(canvas.width) / F32(canvas.height))
   pixel_size = framed.size.x / F32(canvas.width)
   detail = cliff_detail(pixel_size)
@@ -48,6 +55,10 @@ pub fn Painter.draw(edit self, canvas: HTMLCanvasElement, world: World, shows_ai
     pass.camera = framed
     @draw_land(edit pass, world, haze)
     @draw_gardens(edit pass, world)
+    if world.challenge().steady_wind() is not none {
+      paint(edit pass, framed, :premultiplied, at => gale.color_at(at, light))
+    }
+
     if shows_air {
       paint(edit pass, framed, :premultiplied, at => haze.chart(at))
     }
@@ -60,7 +71,9 @@ pub fn Painter.draw(edit self, canvas: HTMLCanvasElement, world: World, shows_ai
     }
 
     draw_wildlife(edit pass, world)
-    if outlines_rock { paint(edit pass, cliff.bounds, :alpha, at => cliff.bearing_outline(at)) }
+    if outlines_rock {
+      paint(edit pass, cliff.bounds, :alpha, at => cliff.bearing_outline(at))
+    }
   })
 
   frame.render_to_screen(
@@ -123,9 +136,11 @@ fn draw_ledges(edit pass: RenderPass, world: World, haze: Haze) {
 }
 
 fn draw_river(edit pass: RenderPass, world: World) {
-  (light, brink) = (world.light(), Brink(world.waterfall.lip))
+  (light, brink) = (world.light(), Brink(world.waterfall.lip, world.challenge().flow()))
   paint(edit pass, river.bounds, :alpha, at => brink.color_at(at, light))
-  if world.hand.target(world.waterfall) is :lip_slot(slot) and not world.challenge().has_hard_lip() {
+  if world.challenge().has_hard_lip() {
+    paint(edit pass, river.bounds, :alpha, at => river.hard_lip(at, light))
+  } else if world.hand.target(world.waterfall) is :lip_slot(slot) {
     x = camera.meters(lip.middle_of(slot))
     paint(edit pass, river.bounds, :alpha, at => river.chisel_mark(at, x))
   }

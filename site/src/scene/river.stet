@@ -1,11 +1,11 @@
 // The top of the cliff: the plateau, and the river that winds across it and fans out to the lip.
 import shading {
-  Camera2d, Rgba, Vec2, abs, floor, fract, mix, noise, rgb, saturate, sin, smoothstep, vec2,
+  Camera2d, Rgb, Rgba, Vec2, abs, floor, fract, mix, noise, rgb, saturate, sin, smoothstep, vec2,
 }
 import ../camera { meters }
 import ../daylight { Light }
-import ../lip { Lip, slot_count }
-import ./shapes { billows, coverage }
+import ../lip { Flow, Lip, river_flow, slot_count }
+import ./shapes { billows, coverage, hash }
 import ./spray
 
 pub const bounds = Camera2d { top_left: vec2(-42, 0), size: vec2(84, 22) }
@@ -40,17 +40,18 @@ fn across_river(at: Vec2) -> F32 {
   (at.x - middle) / (0.7 + near * 3 + near.powi(4) * (half_width - 3.7))
 }
 
-// For each slot, x is its depth in meters and y is its share of the river.
-pub type Brink { slots: [Vec2; slot_count] }
+// For each slot, x is its depth in meters and y is its share of the river. `fullness` is 1.0
+// unless the river is low.
+pub type Brink { slots: [Vec2; slot_count], fullness: F32 }
 
-pub fn Brink.new(edge: Lip) -> Brink {
+pub fn Brink.new(edge: Lip, flow: Flow) -> Brink {
   all_pull = F32(edge.depths.sum(lip.pull))
   var slots = [vec2(0, 0); slot_count]
   for slot, depth in edge.depths {
     slots[slot] = vec2(meters(depth * lip.chip_depth), F32(lip.pull(depth)) / all_pull)
   }
 
-  Brink { slots }
+  Brink { slots, fullness: F32(flow) / F32(river_flow) }
 }
 
 fn Brink.between_slots(self, x: F32) -> Vec2 {
@@ -70,11 +71,39 @@ pub fn Brink.color_at(self, at: Vec2, light: Light) -> Rgba {
 
   // It whitens as it goes over, and most where it runs thickest.
   below = at.y - lip_level
-  rush = saturate(slot.y * 22)
+  rush = saturate(slot.y * 22 * @fullness)
   foam = smoothstep(-0.9 - slot.x * 0.3, 0.6 + slot.x, below) * (0.25 + threads * 0.75) * rush
   fringe = smoothstep(0.1 + threads * 2.2 * rush, -0.1, below - slot.x)
   within_banks = smoothstep(1, 0.75 + nearness(at) * 0.24, abs(across)) * coverage(at.y - horizon)
-  calm.mix(spray.white_water(light), foam).with_alpha(fringe * within_banks)
+  calm
+    .mix(mud(at, light), @dryness(at))
+    .mix(spray.white_water(light), foam)
+    .with_alpha(fringe * within_banks)
+}
+
+// A low river shrinks from its banks, and braids between bars of mud until it spreads out at the
+// lip.
+fn Brink.dryness(self, at: Vec2) -> F32 {
+  across = across_river(at)
+  height = abs(across) * 0.35 + noise(vec2(across * 6 + 3, at.y * 0.25)) * 0.65
+  smoothstep(0, 0.04, height - @fullness * 1.4 + 0.36) * smoothstep(0, -0.4, at.y - lip_level)
+}
+
+fn mud(at: Vec2, light: Light) -> Rgb {
+  cracks = smoothstep(0.07, 0, abs(noise(at * vec2(1.1, 2.6)) - 0.5))
+  light.on(rgb(0.62, 0.47, 0.3) * (1 - cracks * 0.65), 0.6)
+}
+
+// A lip that can't be chipped is a sill of black basalt, split into columns. Every other one
+// stands up out of the water.
+pub fn hard_lip(at: Vec2, light: Light) -> Rgba {
+  (column, across) = (floor(at.x / 1.5), fract(at.x / 1.5))
+  (luck, below) = (hash(column, 3), at.y - lip_level)
+  rise = fract(column / 2) * (2 + luck * 2) - 0.2
+  inside = min(min(below + rise, 3.2 + luck * 1.4 - below), half_width + 6.75 - abs(at.x))
+  joint = smoothstep(0, 0.14, min(across, 1 - across))
+  stone = rgb(0.035, 0.045, 0.065) * (0.6 + luck * 0.7) * (0.25 + joint * 0.75)
+  light.on(stone, 0.6 - across * 0.4).with_alpha(coverage(inside))
 }
 
 // A wedge that hovers over the slot that a press would chip.
