@@ -327,6 +327,29 @@ test "the example brings moss, doves and butterflies, and then lamps and firefli
   expect row_has(tab, 52.0, 62.6, firefly => firefly.g > 200 and firefly.g > firefly.b + 40)
 }
 
+// At noon, and under the midnight moon, a bow would be centered at (0, 86.7). This counts the
+// places along it, out of 60, that are redder in its outer band and greener in its middle.
+fn places_in_bow(tab: BrowserTab) -> Int {
+  List.filled_by(60, k => F64(k - 30) / 40.0).count(angle => {
+    outer = color_at(tab, 37.8 * angle.sin(), 86.7 - 37.8 * angle.cos())
+    middle = color_at(tab, 36.0 * angle.sin(), 86.7 - 36.0 * angle.cos())
+    outer.r - middle.r + middle.g - outer.g > 15
+  })
+}
+
+test "with the example running, there's a rainbow at noon and none at midnight" {
+  set_time_limit(20m)
+  tab = open_undrawn()
+  wait(200ms)
+  tab.click("Example")
+  watch(tab, 39600ms)
+  expect places_in_bow(tab) > 20
+
+  // A ledge or a tuft of moss passes for it in a few places.
+  watch(tab, 99800ms)
+  expect places_in_bow(tab) < 6
+}
+
 test "on a phone, one finger lays a ledge where it's drawn, and a second doesn't disturb it" {
   set_time_limit(20m)
   tab = open_blank_tab()

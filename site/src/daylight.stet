@@ -1,7 +1,7 @@
 // The light at one moment of the day. The sun and the moon pass behind the viewer, from left to
 // right, which is where they have to be for a rainbow to show.
 import math { pi }
-import shading { Rgb, Vec3, cos, fract, gray, rgb, sin, smoothstep, vec3 }
+import shading { Rgb, Vec3, cos, fract, gray, rgb, saturate, sin, smoothstep, vec3 }
 
 pub const day_seconds = 200.0
 const daytime_share: F32 = 0.74
@@ -10,10 +10,12 @@ const daytime_share: F32 = 0.74
 const start_of_play: F32 = 0.17
 
 // `time` is in seconds, and `night` runs from 0.0 to 1.0. `toward_sun` has z toward the viewer. At
-// night, it and `sun` describe the moon.
+// night, it and `sun` describe the moon. `sunshine` is the sun's own strength, which is 0.0 all
+// night.
 pub data Light {
   time: F32,
   night: F32,
+  sunshine: F32,
   toward_sun: Vec3,
   sun: Rgb,
   ambient: Rgb,
@@ -39,11 +41,13 @@ pub fn Light.at(seconds: F64) -> Light {
     rgb(0.17, 0.3, 0.62)
   }
 
+  sun = color * smoothstep(0, 0.2, height)
   Light {
     time: F32(seconds),
     night,
+    sunshine: if is_day { saturate(sun.r + sun.b * 0.2) } else { 0 },
     toward_sun: vec3(-cos(crossed * pi), -0.12 - height * 0.85, 0.62).normalize_or_zero(),
-    sun: color * smoothstep(0, 0.2, height),
+    sun,
     ambient: rgb(0.36, 0.25, 0.46)
       .mix(rgb(0.36, 0.37, 0.58), day)
       .mix(rgb(0.05, 0.085, 0.24), night),
@@ -68,6 +72,13 @@ test "the light never jumps, even when the moon takes over from the sun" {
   for tenth in 0..4000 {
     (now, next) = (Light.at(F64(tenth) / 10.0), Light.at(F64(tenth + 1) / 10.0))
     expect (now.sun.r * now.toward_sun.x - next.sun.r * next.toward_sun.x).abs() < 0.05
+    expect (now.sunshine - next.sunshine).abs() < 0.05
     expect (now.horizon.r - next.horizon.r).abs() < 0.05
+  }
+}
+
+test "there's no sunshine from sunset to sunrise" {
+  for second in 0..200 {
+    expect (Light.at(F64(second) + 0.5).sunshine == 0) == (114 <= second < 166)
   }
 }
