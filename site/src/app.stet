@@ -6,6 +6,7 @@ import shading { vec2 }
 import widgets/dialog
 import widgets/toasts
 import widgets/tooltips
+import ./bests
 import ./camera
 import ./controls { ChallengeList, Toolbar }
 import ./ground { garden_count }
@@ -21,6 +22,9 @@ claim never uses Storage.set except [
   keeping.keep_if_best,
   keeping.keep_choice,
 ]
+
+// A tab's bests come only from wins, and from what's kept.
+claim never uses bests.Bests.offer except [keeping.keep_if_best, keeping.take_up_bests]
 
 task celebrate {
   run while play.report.challenge == :free_play and play.report.blooming() == garden_count

@@ -62,5 +62,19 @@ pub fn Challenge.steady_wind(self) -> Wind? {
 pub fn Challenge.has_hard_lip(self) -> Bool { self == :hard_rock }
 
 pub fn Challenge.allows(self, layout: Layout) -> Bool {
+  spec most = match self {
+    :free_play => 14
+    :first_water => 0
+    :far_corners => 5
+    :gale => 4
+    :drought => 6
+    :hard_rock => 7
+    :whole_oasis => 8
+  }
+
+  claim result
+    == (layout.spans.size <= most
+      and (self != :hard_rock or every depth in layout.depths { depth == 0 }))
+
   layout.spans.size <= @ledges and (not @has_hard_lip() or layout.depths == lip.smooth)
 }

@@ -28,6 +28,14 @@ fn cliff_key(challenge: Challenge) -> Text {
 
 fn best_key(challenge: Challenge) -> Text { "best.{challenge.name}" }
 
+// No two things are kept under one key, so writing one can't change another.
+pub proof fn keys_are_apart(one: Challenge, other: Challenge) {
+  claim one == other or (cliff_key(one) != cliff_key(other) and best_key(one) != best_key(other))
+  claim cliff_key(one) != best_key(other)
+    and cliff_key(one) != choice_key
+    and best_key(one) != choice_key
+}
+
 pub fn recall_choice() -> Challenge {
   name = Storage.get(:local, choice_key) else return :free_play
   Challenge.from_name(name) else :free_play
@@ -45,18 +53,20 @@ pub fn recall(challenge: Challenge) -> Layout {
   claim Storage.set never called
   claim @settled == result and challenge.allows(result)
 
-  @settled = Layout.bare()
   kept = Storage.get(:local, cliff_key(challenge))
-  text = @unkept.get(challenge) else kept else return @settled
-  if from_text(text, challenge) is some(layout) {
-    @settled = layout
-  } else if challenge == :free_play {
-    warn("The cliff that was kept couldn't be read.")
-  } else {
-    warn("The cliff that was kept for {challenge.title} couldn't be read.")
+  var layout = Layout.bare()
+  if (@unkept.get(challenge) else kept) is some(text) {
+    if from_text(text, challenge) is some(found) {
+      layout = found
+    } else if challenge == :free_play {
+      warn("The cliff that was kept couldn't be read.")
+    } else {
+      warn("The cliff that was kept for {challenge.title} couldn't be read.")
+    }
   }
 
-  @settled
+  @settled = layout
+  layout
 }
 
 pub fn keep_if_changed(waterfall: Waterfall) {
@@ -69,39 +79,45 @@ pub fn keep_if_changed(waterfall: Waterfall) {
   }
 
   claim @settled == cliff
+  claim every other: Challenge {
+    other == waterfall.challenge or @unkept.get(other) == (old @unkept).get(other)
+  }
 
   (challenge, layout) = (waterfall.challenge, Layout(waterfall))
   if layout == @settled { return }
   text = to_text(layout)
+  var refused = copy @unkept
   if Storage.set(:local, cliff_key(challenge), text) {
-    _ = @unkept.swap_remove(challenge)
+    _ = refused.swap_remove(challenge)
   } else {
-    @unkept[challenge] = text
+    refused[challenge] = text
     warn_of_refusal("The cliff isn't being kept in this browser.")
   }
 
-  @settled = layout
+  (@settled, @unkept) = (layout, refused)
 }
 
 task follow_bests {
   loop {
-    for challenge in Challenge.all {
-      if challenge != :free_play { _ = recall_best(challenge) }
-    }
+    take_up_bests()
 
     // Another tab has written something.
     await Window.wait_for(["storage"])
   }
 }
 
-// Returns the best that's in the browser now, and takes it up if it beats this tab's.
+fn take_up_bests() {
+  for challenge in Challenge.all {
+    if challenge != :free_play and recall_best(challenge) is some(cliff) {
+      _ = @records.offer(challenge, cliff)
+    }
+  }
+}
+
+// The best that's in the browser now.
 fn recall_best(challenge: Challenge) -> Layout? {
   text = try Storage.get(:local, best_key(challenge))
-  if from_text(text, challenge) is some(cliff) {
-    _ = @records.offer(challenge, cliff)
-    return cliff
-  }
-
+  if from_text(text, challenge) is some(cliff) { return cliff }
   warn("The best that was kept for {challenge.title} couldn't be read.")
   none
 }
@@ -109,16 +125,49 @@ fn recall_best(challenge: Challenge) -> Layout? {
 // Returns whether it's a new best. This reads the kept one again, since a tab that has been asleep
 // may not have heard of it.
 pub fn keep_if_best(win: Win) -> Bool {
+  // It writes only this challenge's best: the win, or else the one that this tab already had.
+  claim before Storage.set(_, key, saved) {
+    key == best_key(win.challenge)
+      and saved is some(text)
+      and (json.spells(text, win.cliff)
+        or ((old @records).of(win.challenge) is some(own) and json.spells(text, own)))
+  }
+
+  // What it replaces has more ledges, or can't be read.
+  claim before Storage.set(area, key, saved) {
+    last Storage.get(area, key) returned found and is_no_loss(found, saved, win.challenge)
+  }
+
+  claim if result {
+    Storage.set called and @records.of(win.challenge) == win.cliff
+  }
+
+  claim @records.of(win.challenge) is some(best) and best.spans.size <= win.cliff.spans.size
+  claim every other: Challenge {
+    other == win.challenge or @records.of(other) == (old @records).of(other)
+  }
+
+  var known = copy @records
   kept = recall_best(win.challenge)
-  is_new = @records.offer(win.challenge, win.cliff)
+  if kept is some(cliff) { _ = known.offer(win.challenge, cliff) }
+  is_new = known.offer(win.challenge, win.cliff)
 
   // This may be an earlier win that the browser refused.
-  best = @records.of(win.challenge) else panic("a win leaves a best")
+  best = known.of(win.challenge) else panic("a win leaves a best")
   if beats(best, kept) and not Storage.set(:local, best_key(win.challenge), to_text(best)) {
     warn_of_refusal("Your best isn't being kept in this browser.")
   }
 
+  @records = known
   is_new
+}
+
+spec fn is_no_loss(found: Str?, saved: Str?, challenge: Challenge) -> Bool {
+  if found is some(earlier) and from_text(earlier, challenge) is some(best) {
+    saved is some(text) and any cliff: Layout {
+      json.spells(text, cliff) and cliff.spans.size < best.spans.size
+    }
+  }
 }
 
 fn warn_of_refusal(message: Str) {
@@ -133,6 +182,7 @@ fn warn(message: Str) {
 }
 
 fn to_text(layout: Layout) -> Text {
+  claim json.spells(result, layout)
   claim every challenge: Challenge {
     if challenge.allows(layout) { from_text(result, challenge) == layout }
   }

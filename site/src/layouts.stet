@@ -19,6 +19,8 @@ pub fn Layout.new(waterfall: Waterfall) -> Layout {
 
 // Mends the lip and removes every ledge.
 pub fn clear(edit waterfall: Waterfall) {
+  claim waterfall.ledges.is_empty()
+
   for index in reverse 0..waterfall.ledges.size { waterfall.remove_ledge(index) }
   for slot in 0..slot_count {
     for _ in 0..max_depth { waterfall.mend_lip(slot) }
@@ -26,9 +28,17 @@ pub fn clear(edit waterfall: Waterfall) {
 }
 
 pub fn rebuild(edit waterfall: Waterfall, layout: Layout) {
+  claim if waterfall.challenge.allows(layout) { Layout(waterfall) == layout }
+
   clear(edit waterfall)
   waterfall.carve_lip(layout.depths)
-  for span in layout.spans { _ = waterfall.add_ledge(span) }
+  for laid, span in layout.spans {
+    invariant if waterfall.challenge.allows(layout) {
+      waterfall.lip.depths == layout.depths and spans_of(waterfall.ledges) == layout.spans[..laid]
+    }
+
+    _ = waterfall.add_ledge(span)
+  }
 }
 
 const cascade_notches: List<SlotIndex> = [4, 25]

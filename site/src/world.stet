@@ -38,10 +38,33 @@ pub type World {
   pub readonly countdown: Countdown,
   ticks: Size = 0,
 }
-  claim @waterfall.supplied == @ticks * @waterfall.challenge.flow()
+  // At 60 ticks a second, that's 0.6 liters a second in a drought, and otherwise 1.2.
+  claim @waterfall.supplied
+    == if @waterfall.challenge == :drought { @ticks * 10_000 } else { @ticks * 20_000 }
   claim every method { @waterfall.challenge == old @waterfall.challenge }
   // The hand never holds a ledge that has gone.
   claim if @hand.held() is some(index) { index < @waterfall.ledges.size }
+  // A win is earned. The countdown is for the cliff that's there, and is at 0 after any change to
+  // it. It gains only a tick at a time, with the wanted gardens in bloom before and after, and only
+  // a finished one outlasts a tick without that.
+  claim @countdown.cliff == Layout(@waterfall)
+  claim if @waterfall.challenge == :free_play { @countdown.ticks_held == 0 }
+  claim every method {
+    (held, before) = (@countdown.ticks_held, old @countdown.ticks_held)
+    is_gained = @ticks == old @ticks + 1
+      and are_in_bloom(@waterfall.challenge, old @gardens)
+      and are_in_bloom(@waterfall.challenge, @gardens)
+    is_kept = before == 1800 or (@ticks == old @ticks and identical(@gardens, old @gardens))
+    held == 0
+      or (Layout(@waterfall) == Layout(old @waterfall)
+        and ((held == before + 1 and is_gained) or (held == before and is_kept)))
+  }
+
+spec fn are_in_bloom(challenge: Challenge, gardens: Gardens) -> Bool {
+  every garden: Garden {
+    if challenge.wants(garden) { gardens.bed(garden).growth >= 0.9 }
+  }
+}
 
 pub fn World.new(
   seed: u32,
@@ -54,7 +77,7 @@ pub fn World.new(
 
   // It has just these notches and ledges, and the river has brought nothing yet.
   claim Layout(result.waterfall) == layout and result.waterfall.supplied == 0
-  claim result.challenge() == challenge
+  claim result.challenge() == challenge and result.countdown.ticks_held == 0
 
   World {
     waterfall: Waterfall(seed, challenge: challenge, layout: layout),
@@ -65,9 +88,15 @@ pub fn World.new(
 pub fn World.challenge(self) -> Challenge { @waterfall.challenge }
 
 // Only a world that has been won can make one.
-pub check Win { pub challenge: Challenge, pub cliff: Layout }
+pub type Win { pub readonly challenge: Challenge, pub readonly cliff: Layout }
+  claim @challenge != :free_play and @challenge.allows(@cliff)
 
 pub fn World.win(self) -> Win? {
+  claim (result is not none) == (@countdown.ticks_held == 30 * 60)
+  claim if result is some(win) {
+    win.challenge == @challenge() and win.cliff == Layout(@waterfall)
+  }
+
   if @countdown.is_won() { Win { challenge: @challenge(), cliff: @countdown.cliff } } else { none }
 }
 
@@ -114,6 +143,11 @@ pub fn World.apply(edit self, move: Move) {
     @hand.is_empty() and Layout(@waterfall) == Layout(old @waterfall)
   }
 
+  // A move that leaves the cliff as it was doesn't disturb the countdown.
+  claim if Layout(@waterfall) == Layout(old @waterfall) {
+    @countdown.ticks_held == old @countdown.ticks_held
+  }
+
   // Best brings back just that cliff.
   claim if move is :rebuild(layout) and @challenge().allows(layout) { Layout(@waterfall) == layout }
 
@@ -146,16 +180,25 @@ pub fn World.step(edit self) {
     @hand.is_empty() and Layout(@waterfall) == Layout(old @waterfall)
   }
 
-  was_met = is_goal_met(@challenge(), @gardens)
+  // Each tick of bloom on an unchanged cliff counts, and a win stands.
+  claim if @challenge() != :free_play and Layout(@waterfall) == Layout(old @waterfall) {
+    has_bloomed = are_in_bloom(@challenge(), old @gardens) and are_in_bloom(@challenge(), @gardens)
+    if has_bloomed or (old @countdown).is_won() {
+      @countdown.ticks_held == min(old @countdown.ticks_held + 1, 1800)
+    }
+  }
+
+  challenge = @challenge()
+  was_met = is_goal_met(challenge, @gardens)
   @ticks += 1
   @hand.step(edit @waterfall)
-  @waterfall.step(@challenge().steady_wind() else wind_at(seconds_in(@ticks)))
+  @waterfall.step(challenge.steady_wind() else wind_at(seconds_in(@ticks)))
   if @ticks % ticks_per_slow_step == 0 {
     @traces.follow(@waterfall, slow_step_seconds)
     @gardens.grow(@waterfall.deliveries, slow_step_seconds)
   }
 
   // The tick is counted first, so that it's lost if the hand chipped the lip in it.
-  @countdown.tick(was_met and is_goal_met(@challenge(), @gardens))
+  @countdown.tick(was_met and is_goal_met(challenge, @gardens))
   @countdown.watch(Layout(@waterfall))
 }

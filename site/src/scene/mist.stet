@@ -125,8 +125,7 @@ fn Haze.rainbow(self, at: Vec2, light: Light) -> Rgba {
   radius = (at - center).length()
   colors = spectrum((radius - 36) / 3.6) + spectrum((48 - radius) / 4) * 0.09
   shimmer = 0.55 + noise(vec2(at.x * 0.3, at.y * 0.08 - light.time * 0.5)) * 0.6
-  strength =
-    smoothstep(0, 1.1, @at(at).a.sqrt()) * shimmer * light.sunshine
+  strength = smoothstep(0, 1.1, @at(at).a.sqrt()) * shimmer * light.sunshine
 
   // It also hides some of the white spray behind it, or its colors would wash out.
   brightness = saturate(colors.r + colors.g + colors.b)
