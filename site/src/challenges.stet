@@ -76,5 +76,5 @@ pub fn Challenge.allows(self, layout: Layout) -> Bool {
     == (layout.spans.size <= most
       and (self != :hard_rock or every depth in layout.depths { depth == 0 }))
 
-  layout.spans.size <= @ledges and (not @has_hard_lip() or layout.depths == lip.smooth)
+  layout.spans.size <= @ledges and (not @has_hard_lip() or layout.depths.all(depth => depth == 0))
 }

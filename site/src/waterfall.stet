@@ -39,7 +39,9 @@ pub type Waterfall {
   claim @supplied <= most_water
   // The cliff is always within its challenge's limits, and never passes to another challenge.
   claim @ledges.size <= @challenge.ledges
-  claim if @challenge.has_hard_lip() { @lip.depths == lip.smooth }
+  claim if @challenge.has_hard_lip() {
+    every depth in @lip.depths { depth == 0 }
+  }
   claim every method { @challenge == old @challenge }
   // The joints always fit the ledges as they lie now.
   claim joints.fit(spans_of(@ledges), @joints)
@@ -123,8 +125,9 @@ fn Waterfall.pour(edit self) {
     if end.ledge < @ledges.size { Waterfall.pour_from(end: end) called }
   }
 
-  @lip.pour(@challenge.flow(), edit @drops, edit @dice)
-  @supplied += @challenge.flow()
+  flow = @challenge.flow()
+  @lip.pour(flow, edit @drops, edit @dice)
+  @supplied += flow
   for index in 0..@ledges.size {
     // No one ledge holds more than the river has brought.
     prove @ledges[index].total() <= on_ledges(@ledges)
@@ -163,8 +166,10 @@ fn Waterfall.pour_from(edit self, end: End) {
   claim are_poured(old @drops, @drops, spans_of(@ledges), @joints)
 
   if @joints.get(end) is some(other) {
+    prove other < @ledges.size and on_ledges(@ledges) <= most_water
     x = @ledges[end.ledge].span.end(end.side).x
     volume = @ledges[end.ledge].drain(end.side)
+    prove @ledges[other].total() <= on_ledges(@ledges) and on_ledges(@ledges) + volume <= most_water
     @ledges[other].gather(x, volume)
   } else {
     @ledges[end.ledge].drip(end.side, edit @drops, edit @dice)
