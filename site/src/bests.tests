@@ -124,6 +124,24 @@ test "only a change starts the countdown over, and leaving with a second to go w
   expect bests_on(tab)[1] == "No best yet" and tab.is_disabled("Best")
 }
 
+test "the gale blows a lone notch's water aside, is won with 2, and stays out of Free play" {
+  set_time_limit(20m)
+  tab = open_ready()
+  choose(tab, "Gale")
+  hold(tab, 0.0, 17.0)
+  wait(25s)
+  expect tab.texts(css(".blooming")) == ["Sunflowers"] and tab.is_visible("0 of 3 in bloom")
+  tab.click("Clear")
+  tab.click("Give them up")
+  build(tab, :gale)
+  expect_win(tab, "You won Gale with 2 ledges, a new best!")
+
+  choose(tab, "Free play")
+  hold(tab, 0.0, 17.0)
+  wait(25s)
+  expect tab.texts(css(".blooming")) == ["Dates"]
+}
+
 test "Hard Rock and Whole Oasis are each won with 6, and both bests outlast a reload" {
   set_time_limit(20m)
   tab = open_ready()

@@ -1,4 +1,5 @@
 import ./ground { Garden }
+import ./lip
 
 // The page's seed is 1, but what the player does changes the luck from there on.
 const seeds: List<u32> = [1, 2, 0xdead_beef]
@@ -56,7 +57,7 @@ test "the cascade keeps every garden in bloom, until the cliff is cleared" {
 // Few places, three meters apart, so that a press often finds a ledge that an earlier one laid.
 pub type Column = Int where -18 <= it <= 18
 pub type Row = Int where -10 <= it <= 14
-pub type Gesture = drag(Column, Row, Column, Row, Tool) | other(Move)
+pub type Gesture = drag(Column, Row, Column, Row, Tool) | other(Move) | best(lip.Depth, Column, Row)
 
 pub fn point_at(column: Column, row: Row) -> Point {
   Point { x: column * 3000, y: 35_000 + row * 3000 }
@@ -78,6 +79,12 @@ pub fn perform(edit world: World, gesture: Gesture) {
       world.apply(:point(point_at(to_column, to_row)))
     }
     :other(move) => world.apply(move)
+
+    // A whole Layout can't be generated, so this one has a level lip and a pile of 14 ledges.
+    :best(depth, column, row) => {
+      spans = List.filled_by(14, k => span.Span(point_at(column, row), point_at(k - 7, k)))
+      world.apply(:rebuild(Layout { depths: List.filled(29, depth), spans }))
+    }
   }
 }
 
@@ -116,6 +123,21 @@ test "a world that's opened on another's layout has the same joints, and no wate
   opened = World(1, layout: Layout(world.waterfall))
   expect opened.waterfall.drops == [] and opened.gardens == Gardens()
   expect opened.waterfall.ledges.all(ledge => ledge.leftward.sum() + ledge.rightward.sum() == 0)
+}
+
+test "after any play, a cliff is rebuilt exactly, even with a lip that no chipping could make" (
+  play: Play,
+) {
+  set_time_limit(2m)
+  depths: lip.Depths = [
+    12, 0, 12, 0, 1, 2, 3, 4, 5, 6, 7, 8, 9, 0, 0, 0, 0, 0, 0, 0, 0, 0, 0, 0, 0, 0, 0, 0, 11,
+  ]
+  var world = World(1)
+  world.apply(:build_cascade)
+  cliff = Layout { ..Layout(world.waterfall), depths }
+  for (gesture, _) in play { perform(edit world, gesture) }
+  world.apply(:rebuild(cliff))
+  expect Layout(world.waterfall) == cliff
 }
 
 test "mending an earlier ledge in the middle of a drag doesn't put another in the hand" {
