@@ -52,6 +52,8 @@ canvas { position: fixed; inset: 0; width: 100%; height: 100%; touch-action: non
 
 /* The toasts fill the sky to the right. At the bottom, they would cover the end of the toolbar. */
 .toasts { --toasts-inset: 12px 12px auto auto; width: var(--sky-width); }
+
+/* A refusal has its own OK. */
 .toast[data-kind="info"] [aria-label="Dismiss"] { display: none; }
 
 /* Each signpost stands below its garden, and those are 15 meters apart. */

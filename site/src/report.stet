@@ -116,7 +116,7 @@ table challenge_advice(challenge: Challenge, is_untouched: Bool, ledges_left: In
 
 table advice_for(has_notch: Bool, ledges: Int, blooming: Int) -> Str {
   false | 0                    | _ => "The river turns to vapor before it lands. Press and hold on the lip to chip a notch."
-  _     | _                    | 7 => "The whole oasis is in bloom. Stay for the fireflies, or try it with fewer ledges."
+  _     | _                    | 7 => "The whole oasis is in bloom. Stay for the fireflies, or try it with fewer ledges in Challenges."
   _     | 0                    | _ => "Large drops fall fast, and shatter. Drag across the cliff to lay a ledge that gathers the spray."
   _     | waterfall.max_ledges | _ => last_ledge_advice
   _     | 1..=2                | _ => "A ledge pours from its low end. Drag its ends to aim it, and catch the stream again before it breaks."
