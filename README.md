@@ -5,7 +5,7 @@ A rainbow hangs in the finest mist while the sun is up, and moss grows where the
 
     stet run     # serves it at http://127.0.0.1:8080, for a browser that has WebGPU
     stet prove   # proves the claims
-    stet test    # takes a few minutes, since the page's tests draw in software
+    stet test    # takes a quarter of an hour or more, since the page's tests draw in software
 
 ## Playing
 - **Press and hold on the lip** to chip a notch. A deeper one takes more of the river, and pours larger drops.
@@ -19,7 +19,7 @@ If Shape is pressed on rock and can do nothing, the page says why for three seco
 
 The gauge under a garden shows how much of its thirst is being met. If the browser takes its GPU away, as it may after a sleep, the hand lets go and the world waits until there's another.
 
-On a small phone on its side, from 568 by 280 to 932 by 430, the journal and the toolbar cover no garden, no signpost, none of the lip and no rock that can bear a ledge. The challenge's name, the counts and the countdown stay in view, and the book beside them opens the advice and the four figures, in the sky over the lip. A phone shows only the newest message, and an older one comes back when that has gone.
+On a small phone on its side, from 568 by 280 to 932 by 430, the journal and the toolbar cover no garden, no signpost, none of the lip and no rock that can bear a ledge. The challenge's name, the counts and the countdown stay in view, and the book beside them opens the advice and the four figures, in the sky over the lip. A phone, on its side or upright, shows only the newest message, and an older one comes back when that has gone.
 
 ### Challenges
 | Challenge | Gardens wanted | Ledges allowed | What differs |
@@ -42,13 +42,15 @@ On a small phone on its side, from 568 by 280 to 932 by 430, the journal and the
 - The page opens on the one that was last chosen, with every notch at its depth, and every ledge exactly where it lay, in the order that they were laid. That counts as work, so Clear and Example ask first. No water is kept: the river starts from 0 L, and the gardens start dry.
 - Only a change replaces what's kept. Opening the page never does, and nor does a gesture, an Example or a Clear that leaves the tab's cliff as it was. Each open tab goes on with its own cliff, and the one that was changed last is kept. Choosing a challenge opens its kept cliff, as a reload would.
 - A new best is kept at once, and the other open tabs take it up. A tab looks at the kept best just before it writes, and replaces it only with a better one.
-- If what's kept can't be read, or has a notch or a ledge that's out of bounds, or breaks its challenge's limits, the page says so and loses only that one. Such a cliff opens bare, and stays in the browser until the next change. Such a best counts as none, and stays until the next win.
+- If what's kept can't be read, or has a notch or a ledge that's out of bounds, or breaks its challenge's limits, the page says so, once in a visit, and loses only that one. Such a cliff opens bare, and stays in the browser until the next change. Such a best counts as none, and stays until the next win.
 - If the browser won't keep a cliff or a best, the game goes on, and the page says so once in that visit. The tab remembers them until it's reloaded, whatever is chosen meanwhile, and each later change or win is still offered to the browser.
 
 ### Limits
 - **Shaping needs a pointer.** A keyboard reaches the six commands, but can't chip, lay, move or mend.
 - **A ring with a crack in it may fill up first.** A ring that includes a fall is found by following one average drop. If that drop slips through a gap of a few centimeters between two ledges, the ring isn't opened, and holds about 25 L before it levels off.
 - **A browser that's killed may lose its last minute of changes,** since it writes them to disk in its own time. A reload, or closing the tab, loses only a gesture that hasn't ended.
+- **Two tabs that win the same challenge within a few milliseconds** can miss each other's write, since a browser has no lock on its storage. The worse best may then be the one that's kept, until the tab with the better one wins again.
+- **A best that's put in the browser by hand is believed,** if it's within its challenge's limits.
 
 ## The rules
 Water is counted in whole microliters, so none is lost to rounding. The brief names three kinds, and this is how they're read here:
@@ -75,8 +77,8 @@ Water dries on a ledge too, and damp air slows that, as it does a drop's drying.
 - A garden gets the drops that come down on its soil. One that blows against the terrace's wall runs to the sand, with no splash.
 
 ### Proved
-- **Falling water, vapor and delivered water add up to what the river supplied,** after every tick, after anything that the player does, and on any cliff that the page opens with. Each tick supplies the same amount, and never lowers the total that's been delivered. (waterfall.stet)
-- **In each whole tick, a drop shatters if it's past the limit once it has moved and dried, and only then. Its fragments total its volume exactly.** Otherwise it stays one drop, less at most 19 microliters of vapor, unless it lands. Then it leaves at most one splash, of up to a fiftieth of it. A tick pours new drops only at the lip or at an end with no joint, and nothing that the player does divides a drop, or starts one anywhere but on a ledge's top. How a drop's speed changes is only tested. (tick.stet, breakup.stet, world.stet)
+- **Falling water, vapor and delivered water add up to what the river supplied,** after every tick, after anything that the player does, and on any cliff that the page opens with, in every challenge. Each tick supplies a sixtieth of 1.2 L, or of 0.6 L in Drought, and never lowers the total that's been delivered. (waterfall.stet, world.stet)
+- **In each whole tick of any challenge, a drop shatters if it's past the limit once it has moved and dried, and only then. Its fragments total its volume exactly.** Otherwise it stays one drop, less at most 19 microliters of vapor, unless it lands. Then it leaves at most one splash, of up to a fiftieth of it. A tick pours new drops only at the lip or at an end with no joint, and nothing that the player does divides a drop, or starts one anywhere but on a ledge's top. How a drop's speed changes is only tested. (tick.stet, breakup.stet, world.stet)
 - **No drop or splash goes down through a ledge or the ground.** The rule for landing is proved to catch every straight path from a millimeter over a ledge's top to a millimeter under it. A splash may rise through a ledge from below, and a ledge that's being dragged catches nothing by its own movement. The step that lands a drop gives all but the splash to the uppermost ledge that it crossed, or else to the ground, where it waters the garden whose soil it came down on. It gives none to any other ledge or garden, and none ever climbs to a garden from below its soil. (span.stet, waterfall.stet, ground.stet)
 - **An end that touches a ledge which reaches lower pours no drops,** unless the two make a V. It's joined to that ledge, or to one that's nearer, or as near and laid earlier. No end is joined to a ledge that it doesn't touch, or makes a V with. That holds after anything that the player does. The claim has its own words for a touch and a V, and the distance is proved to be that to the nearest point of the top. That an end is also joined to a ledge which reaches no lower is only tested. (joints.stet, distance.stet)
 - **Water that has reached a joined end arrives on the joined ledge,** all of it, and on no other. A free end lets go of all but a drop's worth, none of it straight to the air or the ground, and every end has its turn in each tick. Where on the ledge it arrives, that it runs along to an end, and how much dries on the way are only tested. (waterfall.stet)
@@ -84,7 +86,10 @@ Water dries on a ledge too, and damp air slows that, as it does a drop's drying.
 - **No tick or move panics or hangs,** except that the river stops the game once it has brought 4 billion liters, which takes over a century. In the rest of the page's own code, no index is out of range and no sum overflows, short of a counter that runs out. That leaves out running out of memory, what the libraries do in drawing the page, the browser and the GPU. (world.stet, app.stet)
 - **The hand keeps the ledge that it took.** A press takes a ledge within 2 m of the pointer, across and down, or one that it has just laid, and Mend removes only such a ledge. Until the next press, the hand holds that ledge or none, and dragging moves no other. Where it's dragged to is only tested. (hand.stet, world.stet)
 - **A cliff that's written down reads back exactly, and a world that's opened on it has just those notches and ledges,** in that order, with the river at 0. No cliff that can be read makes that panic or hang, and each has at most 14 ledges and no notch over 12 chips deep. (keeping.stet, layouts.stet, world.stet)
-- **Only one function writes to the browser's storage. It writes the cliff that it's given, if and only if that differs from the one that the tab opened with or last gave it.** Reading what's kept writes nothing. From the end of a gesture until the next press, only Example and Clear change the cliff. That the page hands over its cliff at the end of each gesture, and opens on the one that it read, is only tested. (app.stet, keeping.stet, world.stet)
+- **A cliff is always within its challenge's limits,** whether it's played, read or rebuilt: no more ledges than the table allows, and no notch in Hard Rock. A ledge is refused only when they've all been used. (waterfall.stet, challenges.stet, keeping.stet)
+- **A win is earned.** A world gives one exactly when its countdown has reached 30 seconds, and it's for the cliff that's there. The countdown starts at 0, and goes back there at any tick or move that changes the cliff. It gains one tick at a time, if and only if the wanted gardens were in bloom before and after that tick, and only a finished one outlasts a tick without that. Free play is never won. Which gardens each challenge wants, and how they come to bloom, are only tested. (world.stet)
+- **A best never gets worse.** A tab's best gives way only to a cliff with fewer ledges, and after a win it has no more than that win. What's written as a best is the win, or the best that the tab already had, and it has fewer ledges than any readable best that the tab found there just before. Rebuilding a best gives exactly its notches and ledges. That a tab's bests come only from wins and from what's kept rests on two short functions, which alone may offer one. That each win is handed over, and that Best passes the right cliff, are only tested. (bests.stet, keeping.stet, world.stet, app.stet)
+- **Only three functions write to the browser's storage: for a cliff, a best and the choice. Each writes only under its own key, and no two challenges share one.** A cliff is written under the challenge of the world that it's in, if and only if it differs from the one that the tab opened with or last gave. A win changes no other challenge's best, and opening a cliff writes nothing. From the end of a gesture until the next press, only Example, Best and Clear change the cliff. That the page hands over its cliff at the end of each gesture and before another is chosen, and opens on the one that it read, is only tested. (app.stet, keeping.stet, world.stet)
 - Damper air never takes more from a drop than drier air would. Saturated air takes nothing, and air that's at most 80% damp takes something. The step that dries a drop goes by the damp of the 2 m square that it's in, and puts its vapor there. How damp that makes the square, and how the vapor drifts, are only tested. (drops.stet, waterfall.stet, air.stet)
 - A ledge is always within the cliff's bounds, 3 to 16 m wide, and no steeper than 45 degrees. (span.stet)
 - The four rounded figures that are worked out for the page add up too. Printing them is only tested. (report.stet)
@@ -98,13 +103,15 @@ The proofs take Stet's libraries on trust.
 - Chutes carry the stream to their ends. An end passes over a ledge that it touches only for a nearer one, a V or a ring, which is checked against a model on random heaps.
 - Water drains from rings and from random heaps of ledges: nine tenths of it in half a minute, or in up to 160 seconds from a maze that's just short of backing up. Under a running stream it levels off, on five mazes of level shelves and on random stacks of long ones. Which ledges are backed up is tested on examples. The code finds a ring or a maze that includes a fall by following one average drop in still air.
 - Gardens grow and wilt with their water, and the example keeps all seven in bloom, with each of three seeds.
+- Each challenge can be won, with one seed. The gale bends the fall, and the countdown agrees with a plain list of what has happened. On the page: choosing, the counts, the stars, the advice, one celebration for a win, Best, two tabs, damaged cliffs and bests, and full storage.
+- Why a press does nothing, and that the press which closes the list or the journal does nothing else, with a mouse or a finger.
 - The chart shows damp only where there's air.
 - The game outlasts a lost GPU, even in a hidden tab, and a drag that's interrupted leaves its ledge where it was. Clear and Example ask about work however new it is, and a key that's held down acts once.
 - The cliff is kept however a gesture ends, even with no frame before the reload, and comes back with dry gardens. Two tabs, a visit without WebGPU, damaged text and full storage do as described above. A page that's left running doesn't grow.
-- The journal, open or shut, the toolbar and a toast fit and cover nothing that's played on, in 33 windows from 568 by 280 to 932 by 430.
-- What's drawn. The page's tests look in the picture for the cliff, the water, a ledge, the rainbow, the gardens, moss, the creatures and the chart of the air, and they read the page's text. Most read fixed places in the page's one seeded world. One instead asks a world with another seed where the streams, the dry rock and the ledges should be, and what the figures should be, for three layouts and windows. They run on a software GPU, and the frame rate on a real one hasn't been measured.
+- The journal, open or shut, the toolbar and a toast fit and cover nothing that's played on, in 33 windows from 568 by 280 to 932 by 430. So do the countdown and the messages, there and at 390 by 800. Each entry in the list can be reached on four phones.
+- What's drawn. The page's tests look in the picture for the cliff, the water, a ledge, the rainbow by day and not by night, the gale, the low river, the hard lip, the outline, the gardens, moss, the creatures and the chart of the air, and they read the page's text. Most read fixed places in the page's one seeded world. One instead asks a world with another seed where the streams, the dry rock and the ledges should be, and what the figures should be, for three layouts and windows. They run on a software GPU, and the frame rate on a real one hasn't been measured.
 
 ## The code
-It's all in site/src. Start with waterfall.stet, which moves the water, and world.stet, which adds the gardens, the breeze and the player's hand. joints.stet finds where ledges meet, and drainage.stet which of them are backed up. Those run on the CPU. tick.stet and traps.stet only state rules for the prover. scene/painter.stet draws them, with no images: every shape is cut out by a shader. play.stet runs the frames, keeping.stet keeps the cliff in the browser, and app.stet is the page.
+It's all in site/src. Start with waterfall.stet, which moves the water, and world.stet, which adds the gardens, the wind, the player's hand and the countdown. challenges.stet says what each challenge asks for. joints.stet finds where ledges meet, and drainage.stet which of them are backed up. Those run on the CPU. tick.stet and traps.stet only state rules for the prover. scene/painter.stet draws them, with no images: every shape is cut out by a shader. play.stet runs the frames, keeping.stet keeps the cliffs and the bests in the browser, and app.stet is the page.
 
-The page uses Stet's look, icons, dialog, popover, toasts, tooltips and shortcuts. It leaves out extra/gestures, since nothing pans or zooms, and extra/data_table, since the balance is a sum of four fixed lines and not a table to sort. It uses `Storage` and not `storage.slot`, since a slot follows what other tabs save.
+The page uses Stet's look, icons, dialog, floating panel, toasts, tooltips and shortcuts. It leaves out the popover, which lets the press that closes it through to the page, extra/gestures, since nothing pans or zooms, and extra/data_table, since the balance is a sum of four fixed lines and the list is seven buttons, and neither is a table to sort. It uses `Storage` and not `storage.slot`, since a slot follows what other tabs save.
