@@ -143,6 +143,10 @@ pub fn keep_if_best(win: Win) -> Bool {
   }
 
   claim @records.of(win.challenge) is some(best) and best.spans.size <= win.cliff.spans.size
+  claim if (old @records).of(win.challenge) is some(own) {
+    @records.of(win.challenge) is some(best) and (best == own or best.spans.size < own.spans.size)
+  }
+
   claim every other: Challenge {
     other == win.challenge or @records.of(other) == (old @records).of(other)
   }
