@@ -5,7 +5,7 @@ A rainbow hangs in the finest mist while the sun is up, and moss grows where the
 
     stet run     # serves it at http://127.0.0.1:8080, for a browser that has WebGPU
     stet prove   # proves the claims
-    stet test    # takes a quarter of an hour or more, since the page's tests draw in software
+    stet test    # takes up to half an hour, since the page's tests draw in software
 
 ## Playing
 - **Press and hold on the lip** to chip a notch. A deeper one takes more of the river, and pours larger drops.

@@ -33,7 +33,7 @@ fn wait_until_left(tab: BrowserTab, seconds: Int) {
 }
 
 test "First Water is won with no ledges, 30 seconds after the dates bloom, and celebrated once" {
-  set_time_limit(20m)
+  set_time_limit(40m)
   tab = open_ready()
   choose(tab, "First Water")
   expect counts_on(tab) == ["0 of 3 in bloom", "0 ledges left"]
@@ -61,7 +61,7 @@ test "First Water is won with no ledges, 30 seconds after the dates bloom, and c
 }
 
 test "Far Corners' best goes from 5 to 4 and stays there, and Best brings it back exactly" {
-  set_time_limit(20m)
+  set_time_limit(40m)
   tab = open_ready()
   choose(tab, "Far Corners")
   build(tab, :far_corners)
@@ -143,7 +143,7 @@ test "the gale blows a lone notch's water aside, is won with 2, and stays out of
 }
 
 test "Hard Rock and Whole Oasis are each won with 6, and both bests outlast a reload" {
-  set_time_limit(20m)
+  set_time_limit(80m)
   tab = open_ready()
   for challenge in [Challenge.hard_rock, :whole_oasis] {
     choose(tab, challenge.title)
@@ -156,7 +156,7 @@ test "Hard Rock and Whole Oasis are each won with 6, and both bests outlast a re
 }
 
 test "a tab that was opened earlier leaves a better best, and each cliff is kept by itself" {
-  set_time_limit(20m)
+  set_time_limit(40m)
   first = open_ready()
   first.click("Example")
   example = first.stored(:local, "cliff")
