@@ -13,13 +13,22 @@ A rainbow hangs in the finest mist while the sun is up, and moss grows where the
 - **Mend** (M, or the right button) fills a notch or takes back a ledge, and **Shape** (S) goes back to building.
 - **Air** (A) charts the damp corridor, and reddens the drops that are about to break. The chart fades out at the foot of the gardens, and 64 m to either side of the lip's middle, and the rest is only dimmed.
 - **Example** (E) builds one way to water every garden, and **Clear** (C) leaves the bare cliff. Both ask first if there's a notch or a ledge to lose, and do nothing without WebGPU.
+- **Undo** (Z, Ctrl+Z or Cmd+Z) takes back the last change, and never asks first.
 - **Challenges** (H) lists Free play and the six challenges, with their goals and bests. The game goes on behind the list.
 
 If Shape is pressed on rock and can do nothing, the page says why for three seconds: there are no ledges left, the lip is hard, or that rock can't bear a ledge. For the last it outlines the rock that can, even if there are no ledges left. A press that closes the list or the journal does nothing else.
 
 The gauge under a garden shows how much of its thirst is being met. If the browser takes its GPU away, as it may after a sleep, the hand lets go and the world waits until there's another.
 
-On a small phone on its side, from 568 by 280 to 932 by 430, the journal and the toolbar cover no garden, no signpost, none of the lip and no rock that can bear a ledge. The challenge's name, the counts and the countdown stay in view, and the book beside them opens the advice and the four figures, in the sky over the lip. A phone, on its side or upright, shows only the newest message, and an older one comes back when that has gone.
+On a small phone on its side, from 568 by 280 to 932 by 430, the journal and the toolbar cover no garden, no signpost, none of the lip and no rock that can bear a ledge. The challenge's name, the counts and the countdown stay in view, and the book beside them opens the advice and the four figures, in the sky over the lip. A phone, on its side or upright, shows only the newest message, and an older one comes back when that has gone. On its side, no message covers the title or the Close button of the list of challenges.
+
+### Undo
+- A change is one whole gesture, from press to release, or one Example, Best or Clear. One that leaves the cliff as it was doesn't count.
+- Undo leaves the notches and ledges exactly as they were before the change, with the ledges in the same order. Each further Undo goes one change further back, as far as the last reload. There's no redo.
+- Free play and each challenge have their own changes, which outlast a visit to another. Choosing isn't a change. If it opens another tab's newer cliff, Undo still gives the cliff that this tab had before its own last change there.
+- In the middle of a gesture, it first ends that gesture, as letting go would, and the pointer shapes nothing until its next press. With nothing to take back, it's disabled, and its keys do nothing, not even that.
+- It leaves Shape, Mend and Air as they are, and never removes a best. Like any other change to the cliff, it starts the countdown over.
+- Time doesn't go back. A ledge that stays in place keeps its water. The water on one that's removed or moved falls from where it was, and one that's put back starts dry.
 
 ### Challenges
 | Challenge | Gardens wanted | Ledges allowed | What differs |
@@ -38,7 +47,7 @@ On a small phone on its side, from 568 by 280 to 932 by 430, the journal and the
 - The best is the win with the fewest ledges, and a tie leaves the earlier one. In a challenge, Example becomes **Best** (still E), which rebuilds that cliff and asks first as Example does. It's disabled until there's a win, and Clear never removes a best.
 
 ### What the browser keeps
-- Free play and each challenge have their own cliff. It's kept each time that it's changed: as soon as the gesture ends, or Example, Best or Clear has acted.
+- Free play and each challenge have their own cliff. It's kept each time that it's changed: as soon as the gesture ends, or Example, Best, Clear or Undo has acted.
 - The page opens on the one that was last chosen, with every notch at its depth, and every ledge exactly where it lay, in the order that they were laid. That counts as work, so Clear and Example ask first. No water is kept: the river starts from 0 L, and the gardens start dry.
 - Only a change replaces what's kept. Opening the page never does, and nor does a gesture, an Example or a Clear that leaves the tab's cliff as it was. Each open tab goes on with its own cliff, and the one that was changed last is kept. Choosing a challenge opens its kept cliff, as a reload would.
 - A new best is kept at once, and the other open tabs take it up. A tab looks at the kept best just before it writes, and replaces it only with a better one.
@@ -46,7 +55,7 @@ On a small phone on its side, from 568 by 280 to 932 by 430, the journal and the
 - If the browser won't keep a cliff or a best, the game goes on, and the page says so once in that visit. The tab remembers them until it's reloaded, whatever is chosen meanwhile, and each later change or win is still offered to the browser.
 
 ### Limits
-- **Shaping needs a pointer.** A keyboard reaches the six commands, but can't chip, lay, move or mend.
+- **Shaping needs a pointer.** A keyboard reaches the seven commands, but can't chip, lay, move or mend.
 - **A ring with a crack in it may fill up first.** A ring that includes a fall is found by following one average drop. If that drop slips through a gap of a few centimeters between two ledges, the ring isn't opened, and holds about 25 L before it levels off.
 - **A browser that's killed may lose its last minute of changes,** since it writes them to disk in its own time. A reload, or closing the tab, loses only a gesture that hasn't ended.
 - **Two tabs that win the same challenge within a few milliseconds** can miss each other's write, since a browser has no lock on its storage. The worse best may then be the one that's kept, until the tab with the better one wins again.
