@@ -41,6 +41,15 @@ pub fn rebuild(edit waterfall: Waterfall, layout: Layout) {
   }
 }
 
+// Unlike `rebuild`, this leaves the water on each ledge that's already in place.
+pub fn restore(edit waterfall: Waterfall, layout: Layout) {
+  proved require waterfall.challenge.allows(layout)
+  claim Layout(waterfall) == layout
+
+  waterfall.carve_lip(layout.depths)
+  waterfall.relay_ledges(layout.spans)
+}
+
 const cascade_notches: List<SlotIndex> = [4, 25]
 
 // The x and y of each ledge's two ends, in tenths of a meter.

@@ -11,6 +11,7 @@ import ./joints { End, Routes }
 import ./layouts { Layout }
 import ./ledge { Heading, Ledge, is_resting_on }
 import ./lip { Depths, Lip, SlotIndex }
+import ./relaying
 import ./span { Point, Side, Span }
 import ./tick { Flight, are_flown, are_poured }
 import ./traps
@@ -373,6 +374,18 @@ pub fn Waterfall.remove_ledge(edit self, index: Size) {
   claim spans_of(@ledges) == before[..index] + before[index + 1..]
 
   @ledges.remove(index).spill(edit @drops, edit @dice)
+  @joints = join(edit @ledges)
+}
+
+// Leaves just these ledges, in this order. Those that are already in place keep their water, and
+// the water on the others falls from where it was.
+pub fn Waterfall.relay_ledges(edit self, spans: [Span]) {
+  proved require spans.size <= @challenge.ledges
+  claim spans_of(@ledges) == spans
+
+  (laid, spare) = relaying.relaid(@ledges, spans)
+  @ledges = laid
+  for ledge in spare { ledge.spill(edit @drops, edit @dice) }
   @joints = join(edit @ledges)
 }
 
