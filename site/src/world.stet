@@ -7,6 +7,7 @@ import ./drops { are_kept, ticks_a_second }
 import ./gardens { Gardens }
 import ./ground { Garden }
 import ./hand { Hand, Tool, moves_only }
+import ./history { History }
 import ./layouts { Layout }
 import ./span { Point }
 import ./traces { Traces }
@@ -25,9 +26,10 @@ pub type Move =
   | clear
   | build_cascade
   | rebuild(Layout)
+  | undo
 
 pub fn ends_gesture(move: Move) -> Bool {
-  move is :release | :leave | :clear | :build_cascade | :rebuild(_)
+  move is :release | :leave | :clear | :build_cascade | :rebuild(_) | :undo
 }
 
 pub type World {
@@ -36,6 +38,10 @@ pub type World {
   pub readonly traces: Traces = Traces(),
   pub readonly gardens: Gardens = Gardens(),
   pub readonly countdown: Countdown,
+  pub readonly history: History,
+
+  // The cliff as it was before the gesture that's under way, or as it is if there's none.
+  settled: Layout,
   ticks: Size = 0,
 }
   // At 60 ticks a second, that's 0.6 liters a second in a drought, and otherwise 1.2.
@@ -70,6 +76,7 @@ pub fn World.new(
   seed: u32,
   challenge: Challenge = :free_play,
   layout: Layout = Layout.bare(),
+  take history: History = History(),
 ) -> World {
   proved require challenge.allows(layout)
   claim never panics
@@ -82,6 +89,8 @@ pub fn World.new(
   World {
     waterfall: Waterfall(seed, challenge: challenge, layout: layout),
     countdown: Countdown(layout),
+    history,
+    settled: layout,
   }
 }
 
@@ -115,6 +124,17 @@ fn wind_at(seconds: F64) -> Wind {
   ((seconds * 0.21).sin() * 1300.0 + (seconds * 0.67).sin() * 700.0).to_int_clamped(-2000, 2000)
 }
 
+// A gesture that's under way counts, once it has changed the cliff.
+pub fn World.can_undo(self) -> Bool {
+  @history.has_any(@challenge()) or Layout(@waterfall) != @settled
+}
+
+// Ends one change and begins the next. One that left the cliff as it was doesn't count.
+fn World.settle(edit self) {
+  cliff = Layout(@waterfall)
+  if cliff != @settled { @history.push(@challenge(), replace(edit @settled, cliff)) }
+}
+
 pub fn World.apply(edit self, move: Move) {
   claim never panics
   claim terminates
@@ -129,7 +149,7 @@ pub fn World.apply(edit self, move: Move) {
     @hand.held() == old @hand.held()
   }
 
-  claim if move is :clear | :build_cascade | :rebuild(_) | :release | :leave {
+  claim if move is :clear | :build_cascade | :rebuild(_) | :undo | :release | :leave {
     @hand.held() is none
   }
 
@@ -137,7 +157,8 @@ pub fn World.apply(edit self, move: Move) {
     moves_only(@hand.held(), old @waterfall, @waterfall)
   }
 
-  // From the end of a gesture until the next press, only Clear, Example and Best change the cliff.
+  // From the end of a gesture until the next press, only Clear, Example, Best and Undo change the
+  // cliff.
   claim if ends_gesture(move) { @hand.is_empty() }
   claim if (old @hand).is_empty() and move is :point(_) | :release | :leave {
     @hand.is_empty() and Layout(@waterfall) == Layout(old @waterfall)
@@ -151,6 +172,8 @@ pub fn World.apply(edit self, move: Move) {
   // Best brings back just that cliff.
   claim if move is :rebuild(layout) and @challenge().allows(layout) { Layout(@waterfall) == layout }
 
+  // Any other move ends the gesture that's under way.
+  if move is not :point(_) { @settle() }
   match move {
     :point(at) => @hand.move_to(at, edit @waterfall)
     :press(at, tool) => @hand.press(at, tool, edit @waterfall)
@@ -159,11 +182,16 @@ pub fn World.apply(edit self, move: Move) {
     :clear => layouts.clear(edit @waterfall)
     :build_cascade => layouts.build_cascade(edit @waterfall)
     :rebuild(layout) => layouts.rebuild(edit @waterfall, layout)
+    :undo => if @history.pop(@challenge()) is some(cliff) {
+      layouts.restore(edit @waterfall, cliff)
+      @settled = cliff
+    }
   }
 
-  // Any ledge that the hand was holding has gone.
-  if move is :clear | :build_cascade | :rebuild(_) { @hand.release() }
+  // Any ledge that the hand was holding may have gone.
+  if move is :clear | :build_cascade | :rebuild(_) | :undo { @hand.release() }
   @countdown.watch(Layout(@waterfall))
+  if ends_gesture(move) { @settle() }
 }
 
 pub fn World.step(edit self) {
