@@ -111,8 +111,13 @@ canvas { position: fixed; inset: 0; width: 100%; height: 100%; touch-action: non
   .toasts { --toasts-inset: auto 1rem 5rem auto; width: min(100vw - 2rem, 24rem); }
 }
 
+@media (max-aspect-ratio: 7/5) and (width < 590px) {
+  .toolbar button { padding-inline: 5px; }
+}
+
 @media (max-aspect-ratio: 3/4), (max-aspect-ratio: 7/5) and (width < 520px) {
-  .toolbar button { flex-direction: column; gap: 2px; height: auto; padding: 6px clamp(2px, (100vw - 280px) / 12, 10px); }
+  .toolbar { width: min(100vw - 8px, 424px); }
+  .toolbar button { flex: 1 0 auto; flex-direction: column; gap: 2px; min-width: 28px; height: auto; padding: 6px 0; font-size: clamp(11px, 3.3vw, 13px); }
 }
 
 /* A phone has room for one toast. An older one comes back when the newest has gone. */
@@ -144,7 +149,7 @@ canvas { position: fixed; inset: 0; width: 100%; height: 100%; touch-action: non
   .entries :is(dt, dd) { font-size: inherit; }
 
   .toolbar { inset: auto 3px 4px auto; translate: none; flex-direction: column; gap: 0; width: 56px; padding: 2px; }
-  .toolbar button { flex-direction: column; justify-content: center; gap: 2px; height: min(44px, (100dvh - 62px) / 6); min-height: 0; padding: 0; font-size: 10px; }
+  .toolbar button { flex-direction: column; justify-content: center; gap: 2px; height: min(44px, (100dvh - 62px) / 7); min-height: 0; padding: 0; font-size: 10px; line-height: 1; }
   .toolbar button svg { width: 16px; height: 16px; }
 
   .challenges { width: 64vw; }

@@ -2,7 +2,7 @@ import test_tabs { BrowserTab, becomes_true, css, wait }
 import ./app { drag, hold, point_at, tap }
 import ./challenges { solution, spare }
 import ./controls { choose, counts_on }
-import ./keeping { kept_in, open_ready, reload, shelves, text_of }
+import ./keeping { kept_in, lies_at, open_ready, reload, shelves, text_of }
 
 with test_tabs
 
@@ -140,6 +140,28 @@ test "the gale blows a lone notch's water aside, is won with 2, and stays out of
   hold(tab, 0.0, 17.0)
   wait(25s)
   expect tab.texts(css(".blooming")) == ["Dates"]
+}
+
+test "Undo takes back Best, and leaves the best as it is" {
+  set_time_limit(40m)
+  tab = open_ready()
+  choose(tab, "Gale")
+  build(tab, :gale)
+  expect_win(tab, "You won Gale with 2 ledges, a new best!")
+  tab.click("Clear")
+  tab.click("Give them up")
+  drag(tab, (0.0, 60.0), (10.0, 62.0))
+  tab.click("Best")
+  tab.click("Give them up")
+  expect tab.is_visible("2 ledges left")
+
+  tab.click("Undo")
+  kept = kept_in(tab, under: "cliff.gale")
+  expect kept.depths.sum() == 0
+    and kept.spans.size == 1
+    and lies_at(kept.spans[0], (0, 60), (10, 62))
+  expect tab.is_visible("3 ledges left") and bests_on(tab)[2] == "Best: 2 ledges"
+  expect kept_in(tab, under: "best.gale").spans.size == 2
 }
 
 test "Hard Rock and Whole Oasis are each won with 6, and both bests outlast a reload" {

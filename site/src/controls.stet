@@ -11,6 +11,7 @@ import ./world { Move }
 table Command | label: Str   | keys: shortcuts.Keys | icon: icons.Drawing | tip: Str {
   shape       | "Shape"      | "s"                  | icons.pickaxe       | "Chip the lip, and lay or move ledges"
   mend        | "Mend"       | "m"                  | icons.eraser        | "Fill a notch, or take back a ledge"
+  undo        | "Undo"       | "z"                  | icons.undo_2        | "Take back your last change"
   air         | "Air"        | "a"                  | icons.wind          | "Show the damp air, and the drops that are about to break"
   example     | "Example"    | "e"                  | icons.sparkles      | "Build one way to water every garden"
   best        | "Best"       | "e"                  | icons.medal         | "Rebuild your win with the fewest ledges"
@@ -28,8 +29,9 @@ live best = keeping.records.of(play.report.challenge)
 
 pub fn press_key(event: KeyEvent) {
   if event.repeat { return }
-  offered = [Command.shape, :mend, :air, @builder, :clear, :challenges]
+  offered = [Command.shape, :mend, :undo, :air, @builder, :clear, :challenges]
   commands = offered.map(id => shortcuts.Command { id, label: id.label, keys: id.keys })
+    + [shortcuts.Command { id: Command.undo, label: Command.undo.label, keys: "mod+z" }]
   if @listener.press(event, commands) is some(command) { run(command) }
 }
 
@@ -37,6 +39,7 @@ fn run(command: Command) {
   match command {
     :shape => @tool = :shape
     :mend => @tool = :mend
+    :undo => play.send(:undo)
     :air => play.toggle_air()
     :example => replace_layout(:build_cascade)
     :best => if @best is some(cliff) { replace_layout(:rebuild(cliff)) }
@@ -63,6 +66,7 @@ pub view Toolbar() {
   <div class="toolbar glass">
     <Button command={:shape} is_on={@tool == :shape}/>
     <Button command={:mend} is_on={@tool == :mend}/>
+    <Button command={:undo} is_disabled={not play.report.can_undo}/>
     <Button command={:air} is_on={play.shows_air}/>
     <Button command={@builder} is_disabled={@builder == :best and @best is none}/>
     <Button command={:clear}/>

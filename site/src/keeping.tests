@@ -193,7 +193,7 @@ test "a visit without WebGPU leaves what's kept, whatever keys are pressed" {
   tab.store(:local, key, text)
   tab.visit("/")
   expect tab.is_visible("This page needs WebGPU.")
-  for command in ["c", "e", "h"] {
+  for command in ["c", "e", "h", "z"] {
     tab.press(command)
     expect tab.count(css("dialog")) == 0
   }

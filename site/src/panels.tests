@@ -118,8 +118,38 @@ test "in any small window, the panels fit, show the counts and cover nothing tha
 
     // A finger can still hit each command.
     buttons = tab.bounding_boxes(css(".toolbar button"))
-    expect buttons.size == 6
+    expect buttons.size == 7
     expect buttons.all(it => is_inside(it, boxes[1]) and min(it.width, it.height) >= 24.0)
+  }
+}
+
+test "on a phone, upright or on its side, every command can be seen and pressed, and covers nothing" {
+  set_time_limit(20m)
+  tab = open_ready()
+  for window in [(568, 280), (932, 430), (320, 568), (360, 640), (390, 800)] {
+    tab.resize(window.0, window.1)
+    expect_clear_of(tab, window, css(".toolbar"), playing_field(tab, window))
+    expect tab.texts(css(".toolbar button"))
+      == ["Shape", "Mend", "Undo", "Air", "Example", "Clear", "Challenges"]
+    (toolbar, buttons) =
+      (tab.bounding_box(css(".toolbar")), tab.bounding_boxes(css(".toolbar button")))
+    for index, button in buttons {
+      expect is_inside(button, toolbar) and min(button.width, button.height) >= 24.0
+      expect not tab.overflows_horizontally(css(".toolbar button:nth-child({index + 1})"))
+    }
+
+    rock = pixel_of(window, 0.0, 40.0)
+    press(tab, rock.0, rock.1, false)
+    expect tab.is_visible("13 ledges left")
+    undo = tab.bounding_box("Undo")
+    press(tab, undo.x + undo.width / 2.0, undo.y + undo.height / 2.0, false)
+    expect tab.is_visible("14 ledges left")
+  }
+
+  // These are just wide enough for each label to be beside its icon.
+  for window in [(520, 500), (590, 500)] {
+    tab.resize(window.0, window.1)
+    expect_clear_of(tab, window, css(".toolbar"), playing_field(tab, window))
   }
 }
 

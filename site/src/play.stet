@@ -6,6 +6,7 @@ import graphics
 import widgets/toasts
 import ./challenges { Challenge }
 import ./drops { ticks_a_second }
+import ./history { History }
 import ./keeping
 import ./refusals { Refusal, refusal_at }
 import ./report { Report }
@@ -31,7 +32,9 @@ var due_frame: F64? = none
 // A move that's waiting for the next frame counts, since it may make a notch or a ledge.
 pub live has_work_to_lose = not @report.is_untouched() or @moves.any(may_shape)
 
-fn may_shape(move: Move) -> Bool { move is :press(_, _) | :clear | :build_cascade | :rebuild(_) }
+fn may_shape(move: Move) -> Bool {
+  move is :press(_, _) | :clear | :build_cascade | :rebuild(_) | :undo
+}
 
 pub fn toggle_air() { @shows_air = not @shows_air }
 
@@ -64,7 +67,7 @@ task watch_frames {
 
 // The world isn't in a var, since the page would then search all of its drops for changes.
 pub fn run(canvas: HTMLCanvasElement) {
-  var world = open(keeping.recall_choice())
+  var world = open(keeping.recall_choice(), History())
   @report = Report(world)
   loop {
     _ = await play_until_frame(edit world)
@@ -72,8 +75,8 @@ pub fn run(canvas: HTMLCanvasElement) {
   }
 }
 
-fn open(challenge: Challenge) -> World {
-  World(1, challenge: challenge, layout: keeping.recall(challenge))
+fn open(challenge: Challenge, take history: History) -> World {
+  World(1, challenge: challenge, layout: keeping.recall(challenge), history: history)
 }
 
 // Returns if the GPU is lost, even when there's a new one by the next frame, as in a hidden tab.
@@ -121,13 +124,13 @@ fn celebrate(win: Win, is_new_best: Bool) {
 fn play_until_frame(edit world: World) -> F64 {
   loop {
     await until @due_frame is not none or @moves.any(ends_gesture) or @chosen is not none
-    is_report_due = @moves.any(may_shape)
+    is_report_due = @moves.any(may_shape) or @moves.any(ends_gesture)
     for move in replace(edit @moves, []) { make_move(edit world, move) }
     if is_report_due { @report = Report(world) }
     if @chosen.take() is some(challenge) and challenge != world.challenge() {
       make_move(edit world, :leave)
       keeping.keep_choice(challenge)
-      world = open(challenge)
+      world = open(challenge, world.history)
       @report = Report(world)
     }
 
@@ -138,6 +141,13 @@ fn play_until_frame(edit world: World) -> F64 {
 fn make_move(edit world: World, move: Move) {
   if move is :press(at, :shape) and refusal_at(at, world.waterfall) is some(refusal) {
     explain(refusal)
+  }
+
+  // Undo first lets go, so the gesture is kept before it's taken back.
+  if move is :undo {
+    if not world.can_undo() { return }
+    world.apply(:release)
+    keeping.keep_if_changed(world.waterfall)
   }
 
   world.apply(move)

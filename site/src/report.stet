@@ -55,6 +55,7 @@ pub data Report {
   ledges_left: Size,
   has_notch: Bool,
   countdown: Countdown,
+  can_undo: Bool,
 }
 
 pub fn Report.new(world: World) -> Report {
@@ -74,6 +75,7 @@ pub fn Report.new(world: World) -> Report {
     ledges_left: world.challenge().ledges - world.waterfall.ledges.size,
     has_notch: world.waterfall.lip.depths.any(depth => depth > 0),
     countdown: world.countdown,
+    can_undo: world.can_undo(),
   }
 }
 
