@@ -129,10 +129,19 @@ canvas { position: fixed; inset: 0; width: 100%; height: 100%; touch-action: non
 @media (max-height: 500px) and (min-aspect-ratio: 7/5) {
   .toolbar { inset: auto 8px 8px auto; translate: none; flex-direction: column; }
   .toolbar button { justify-content: start; }
+
+  /* The list stays to the left of the toasts. */
+  .challenges { --clearance: calc(var(--sky-width) + 20px); width: min(34rem, 100vw - 12px - var(--clearance)); margin-right: max(50vw - 17rem, var(--clearance)); }
 }
 
-/* A small one has as little as 60 pixels beside the gardens, and 45 over the lip. So the toolbar is
-   a thin column, and the journal and the toasts stay in the sky. */
+/* The list's title and Close stay in view as it scrolls. */
+@media (max-height: 500px) and (orientation: landscape) {
+  .challenges { padding-top: 0; scroll-padding-top: 36px; }
+  .challenges header { position: sticky; top: 0; z-index: 1; padding-block: 6px 2px; background: inherit; }
+}
+
+/* A small phone on its side has as little as 60 pixels beside the gardens, and 45 over the lip. So
+   the toolbar is a thin column, and the journal and the toasts stay in the sky. */
 @media (568px <= width <= 932px) and (height <= 430px) {
   .journal { top: 2px; left: 3px; display: flex; align-items: center; gap: 0; width: 144px; padding: 1px 0 1px 8px; font-size: 12px; }
   .journal > :is(h1, .advice, .balance) { display: none; }
@@ -152,7 +161,8 @@ canvas { position: fixed; inset: 0; width: 100%; height: 100%; touch-action: non
   .toolbar button { flex-direction: column; justify-content: center; gap: 2px; height: min(44px, (100dvh - 62px) / 7); min-height: 0; padding: 0; font-size: 10px; line-height: 1; }
   .toolbar button svg { width: 16px; height: 16px; }
 
-  .challenges { width: 64vw; }
+  /* The list starts below the toast. */
+  .challenges { width: 64vw; max-height: calc(100dvh - 50px); margin: 46px auto auto; }
 
   .toasts { --toasts-inset: 4px 64px auto auto; width: 336px; }
   .toast { margin: 0 0 4px; padding: 3px 4px 3px 10px; font-size: 12px; line-height: 1.25; }

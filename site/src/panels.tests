@@ -249,6 +249,33 @@ test "on any phone, each entry in the list can be reached and read" {
   }
 }
 
+test "on a phone on its side, a message covers neither the list's title nor its Close button" {
+  set_time_limit(20m)
+
+  // The list opens scrolled to the present challenge, and the last one's message is the longest.
+  (choice, key) = each(("free_play", "cliff"), ("whole_oasis", "cliff.whole_oasis"))
+  tab = open_ready()
+  tab.store(:local, "challenge", choice)
+  tab.store(:local, key, "damaged")
+  keeping.reload(tab)
+  for window in [
+    (568, 320), (640, 280), (568, 280), (568, 430), (932, 430), (480, 320), (956, 440),
+  ] {
+    tab.resize(window.0, window.1)
+    tab.click("Challenges")
+    expect tab.has_text(css(".toast"), "couldn't be read")
+    expect_clear_of(tab, window, css(".challenges"), [tab.bounding_box(css(".toast"))])
+
+    (list, close) = (tab.bounding_box(css(".challenges")), tab.bounding_box("Close"))
+    expect is_inside(tab.bounding_box(css(".challenges h2")), list) and is_inside(close, list)
+    present = tab.bounding_box(css(".challenges [aria-current=true]"))
+    expect is_inside(present, list) and not present.overlaps(tab.bounding_box(css("header")))
+
+    press(tab, close.x + close.width / 2.0, close.y + close.height / 2.0, false)
+    expect tab.count(css("dialog")) == 0
+  }
+}
+
 test "a press that closes the list or the journal does nothing else" {
   set_time_limit(20m)
   is_finger = each(false, true)
