@@ -106,6 +106,19 @@ test "a ledge that's dragged exactly onto a later one doesn't take its water whe
   expect played.waterfall.ledges[1] == wet
 }
 
+test "of two ledges in one place, Mend takes the later, and Undo leaves the earlier its water" {
+  var played = World(1)
+  for x in [-5.0, 30.0] { drag(edit played, ((x, 25.0), (x + 10.0, 25.0))) }
+  drag(edit played, ((35.0, 25.0), (0.0, 25.0)))
+  run_for(edit played, 2)
+  [wet, dry] = copy played.waterfall.ledges else panic("there are two ledges")
+  expect wet.span == dry.span and wet.leftward != dry.leftward
+
+  played.apply(:press(point_of((0.0, 25.0)), :mend))
+  played.apply(:undo)
+  expect played.waterfall.ledges == [wet, Ledge { span: dry.span }]
+}
+
 test "taking back a stray tap leaves the Example's water as it is, and its gardens in bloom" {
   set_time_limit(4m)
   var played = example()

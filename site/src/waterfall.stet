@@ -68,7 +68,7 @@ pub spec fn falling_water(lip: Lip, ledges: [Ledge], drops: [Drop]) -> Int {
   lip.total() + on_ledges(ledges) + total(drops)
 }
 
-spec fn on_ledges(ledges: [Ledge]) -> Int { ledges.sum(ledge => ledge.total()) }
+pub spec fn on_ledges(ledges: [Ledge]) -> Int { ledges.sum(ledge => ledge.total()) }
 
 pub fn Waterfall.new(
   seed: u32,
@@ -382,6 +382,8 @@ pub fn Waterfall.remove_ledge(edit self, index: Size) {
 pub fn Waterfall.relay_ledges(edit self, spans: [Span]) {
   proved require spans.size <= @challenge.ledges
   claim spans_of(@ledges) == spans
+  claim relaying.keep_their_water(old @ledges, @ledges)
+  claim relaying.are_undisturbed(old @ledges, @ledges)
 
   (laid, spare) = relaying.relaid(@ledges, spans)
   @ledges = laid

@@ -9,6 +9,7 @@ import ./ground { Garden }
 import ./hand { Hand, Tool, moves_only }
 import ./history { History }
 import ./layouts { Layout }
+import ./relaying
 import ./span { Point }
 import ./traces { Traces }
 import ./waterfall { Waterfall }
@@ -50,6 +51,13 @@ pub type World {
   claim every method { @waterfall.challenge == old @waterfall.challenge }
   // The hand never holds a ledge that has gone.
   claim if @hand.held() is some(index) { index < @waterfall.ledges.size }
+  claim @waterfall.challenge.allows(@settled)
+  // No challenge's changes are lost or added to in another.
+  claim every method {
+    every other: Challenge {
+      other == @waterfall.challenge or @history.of(other) == (old @history).of(other)
+    }
+  }
   // A win is earned. The countdown is for the cliff that's there, and is at 0 after any change to
   // it. It gains only a tick at a time, with the wanted gardens in bloom before and after, and only
   // a finished one outlasts a tick without that.
@@ -85,6 +93,9 @@ pub fn World.new(
   // It has just these notches and ledges, and the river has brought nothing yet.
   claim Layout(result.waterfall) == layout and result.waterfall.supplied == 0
   claim result.challenge() == challenge and result.countdown.ticks_held == 0
+
+  // Opening it isn't a change, and forgets none.
+  claim identical(result.history, history) and result.past() == history.of(challenge)
 
   World {
     waterfall: Waterfall(seed, challenge: challenge, layout: layout),
@@ -124,12 +135,24 @@ fn wind_at(seconds: F64) -> Wind {
   ((seconds * 0.21).sin() * 1300.0 + (seconds * 0.67).sin() * 700.0).to_int_clamped(-2000, 2000)
 }
 
-// A gesture that's under way counts, once it has changed the cliff.
+// The cliff before each change that can be taken back, from the oldest. A gesture that's under way
+// counts, once it has changed the cliff.
+pub spec fn World.past(self) -> [Layout] {
+  after_change(@history.of(@challenge()), @settled, Layout(@waterfall))
+}
+
+// A change that leaves the cliff as it was doesn't count.
+spec fn after_change(past: [Layout], before: Layout, after: Layout) -> [Layout] {
+  if after == before { past } else { past + [before] }
+}
+
 pub fn World.can_undo(self) -> Bool {
+  claim result == (@past().size > 0)
+
   @history.has_any(@challenge()) or Layout(@waterfall) != @settled
 }
 
-// Ends one change and begins the next. One that left the cliff as it was doesn't count.
+// Ends one change and begins the next.
 fn World.settle(edit self) {
   cliff = Layout(@waterfall)
   if cliff != @settled { @history.push(@challenge(), replace(edit @settled, cliff)) }
@@ -172,7 +195,36 @@ pub fn World.apply(edit self, move: Move) {
   // Best brings back just that cliff.
   claim if move is :rebuild(layout) and @challenge().allows(layout) { Layout(@waterfall) == layout }
 
-  // Any other move ends the gesture that's under way.
+  // A gesture is one change, from the cliff that its press found, however far it's dragged. So is
+  // each Clear, Example or Best.
+  spec past = (old self).past()
+  spec found = Layout(old @waterfall)
+  claim if move is :press(_, _) { @history.of(@challenge()) == past and @settled == found }
+  claim if move is :point(_) {
+    identical(@history, old @history) and @settled == old @settled
+  }
+
+  claim if move is :release | :leave { @past() == past }
+  claim if move is :clear | :build_cascade | :rebuild(_) {
+    @past() == after_change(past, found, Layout(@waterfall))
+  }
+
+  claim if ends_gesture(move) { @settled == Layout(@waterfall) }
+
+  // Undo gives back exactly the cliff from before the last change, and the one before that is next.
+  claim if move is :undo {
+    Layout(@waterfall) == (past.last() else found) and @past() == past[..max(past.size - 1, 0)]
+  }
+
+  // It disturbs no ledge that stays in place, and time doesn't go back.
+  claim if move is :undo {
+    relaying.keep_their_water(old @waterfall.ledges, @waterfall.ledges)
+      and relaying.are_undisturbed(old @waterfall.ledges, @waterfall.ledges)
+  }
+
+  claim @ticks == old @ticks and identical(@gardens, old @gardens)
+
+  // Only a drag goes on with the gesture that's under way.
   if move is not :point(_) { @settle() }
   match move {
     :point(at) => @hand.move_to(at, edit @waterfall)
@@ -202,6 +254,9 @@ pub fn World.step(edit self) {
   claim @waterfall.is_tick_after(old @waterfall)
   claim @waterfall.supplied == old @waterfall.supplied + @challenge().flow()
   claim @hand.held() == old @hand.held() and moves_only(none, old @waterfall, @waterfall)
+
+  // A gesture is still one change, however long it's held.
+  claim identical(@history, old @history) and @settled == old @settled
 
   // Time alone never changes the cliff.
   claim if (old @hand).is_empty() {
