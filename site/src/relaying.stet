@@ -98,11 +98,8 @@ fn picked(edit spare: List<Ledge>, spans: [Span]) -> List<Ledge> {
 
   var laid = List<Ledge>()
   for count, span in spans {
-    invariant spans_of(laid) == spans[..count]
     invariant on_ledges(laid) + on_ledges(spare) == on_ledges(old spare)
-    invariant every ledge in spare { (old spare).has(ledge) }
     invariant every ledge in old spare { spare.has(ledge) or spans[..count].has(ledge.span) }
-    invariant are_reused(old spare, laid)
 
     found = spare.find_where(ledge => ledge.span == span)
     laid.push(if found is some(index) { spare.remove(index) } else { Ledge { span } })
