@@ -98,7 +98,9 @@ Water dries on a ledge too, and damp air slows that, as it does a drop's drying.
 - **A cliff is always within its challenge's limits,** whether it's played, read or rebuilt: no more ledges than the table allows, and no notch in Hard Rock. A ledge is refused only when they've all been used. (waterfall.stet, challenges.stet, keeping.stet)
 - **A win is earned.** A world gives one exactly when its countdown has reached 30 seconds, and it's for the cliff that's there. The countdown starts at 0, and goes back there at any tick or move that changes the cliff. It gains one tick at a time, if and only if the wanted gardens were in bloom before and after that tick, and only a finished one outlasts a tick without that. Free play is never won. Which gardens each challenge wants, and how they come to bloom, are only tested. (world.stet)
 - **A best never gets worse.** A tab's best gives way only to a cliff with fewer ledges, and after a win it has no more than that win. What's written as a best is the win, or the best that the tab already had, and it has fewer ledges than any readable best that the tab found there just before. Rebuilding a best gives exactly its notches and ledges. That a tab's bests come only from wins and from what's kept rests on two short functions, which alone may offer one. That each win is handed over, and that Best passes the right cliff, are only tested. (bests.stet, keeping.stet, world.stet, app.stet)
-- **Only three functions write to the browser's storage: for a cliff, a best and the choice. Each writes only under its own key, and no two challenges share one.** A cliff is written under the challenge of the world that it's in, if and only if it differs from the one that the tab opened with or last gave. A win changes no other challenge's best, and opening a cliff writes nothing. From the end of a gesture until the next press, only Example, Best and Clear change the cliff. That the page hands over its cliff at the end of each gesture and before another is chosen, and opens on the one that it read, is only tested. (app.stet, keeping.stet, world.stet)
+- **Undo gives back exactly the cliff from before the last change,** and the one before that is next. A world notes the cliff that a press found, however long the gesture is dragged or held, and the one before each Example, Best or Clear, if and only if that changed it. It forgets one only by going back to it, and never touches another challenge's. It can undo exactly when there's one to go back to. That the page carries them from one challenge to the next, and disables the button, is only tested. (world.stet, history.stet)
+- **Taking back a gesture disturbs no other ledge.** Where Undo moves one ledge, takes away the last or puts one back, every other keeps its order and its water, on each part of it. After any Undo, a ledge that stays in place keeps its water, if no other lies exactly there. The river, the gardens and the day are left as they are. That Mend takes the later of two ledges in the very same place, which the first of these rests on, is only tested. (relaying.stet, world.stet)
+- **Only three functions write to the browser's storage: for a cliff, a best and the choice. Each writes only under its own key, and no two challenges share one.** A cliff is written under the challenge of the world that it's in, if and only if it differs from the one that the tab opened with or last gave. A win changes no other challenge's best, and opening a cliff writes nothing. From the end of a gesture until the next press, only Example, Best, Clear and Undo change the cliff. That the page hands over its cliff at the end of each gesture and before another is chosen, and opens on the one that it read, is only tested. (app.stet, keeping.stet, world.stet)
 - Damper air never takes more from a drop than drier air would. Saturated air takes nothing, and air that's at most 80% damp takes something. The step that dries a drop goes by the damp of the 2 m square that it's in, and puts its vapor there. How damp that makes the square, and how the vapor drifts, are only tested. (drops.stet, waterfall.stet, air.stet)
 - A ledge is always within the cliff's bounds, 3 to 16 m wide, and no steeper than 45 degrees. (span.stet)
 - The four rounded figures that are worked out for the page add up too. Printing them is only tested. (report.stet)
@@ -113,14 +115,15 @@ The proofs take Stet's libraries on trust.
 - Water drains from rings and from random heaps of ledges: nine tenths of it in half a minute, or in up to 160 seconds from a maze that's just short of backing up. Under a running stream it levels off, on five mazes of level shelves and on random stacks of long ones. Which ledges are backed up is tested on examples. The code finds a ring or a maze that includes a fall by following one average drop in still air.
 - Gardens grow and wilt with their water, and the example keeps all seven in bloom, with each of three seeds.
 - Each challenge can be won, with one seed. The gale bends the fall, and the countdown agrees with a plain list of what has happened. On the page: choosing, the counts, the stars, the advice, one celebration for a win, Best, two tabs, damaged cliffs and bests, and full storage.
+- Undo agrees with a plain list of each challenge's cliffs in random play, and goes back through a thousand changes. The Example stays in bloom when a stray ledge is taken back. On the page: the button and its keys, Undo in the middle of a gesture, what the browser keeps, and another challenge, a lost GPU or a reload in between.
 - Why a press does nothing, and that the press which closes the list or the journal does nothing else, with a mouse or a finger.
 - The chart shows damp only where there's air.
 - The game outlasts a lost GPU, even in a hidden tab, and a drag that's interrupted leaves its ledge where it was. Clear and Example ask about work however new it is, and a key that's held down acts once.
 - The cliff is kept however a gesture ends, even with no frame before the reload, and comes back with dry gardens. Two tabs, a visit without WebGPU, damaged text and full storage do as described above. A page that's left running doesn't grow.
-- The journal, open or shut, the toolbar and a toast fit and cover nothing that's played on, in 33 windows from 568 by 280 to 932 by 430. So do the countdown and the messages, there and at 390 by 800. Each entry in the list can be reached on four phones.
+- The journal, open or shut, the toolbar and a toast fit and cover nothing that's played on, in 33 windows from 568 by 280 to 932 by 430. So do the countdown and the messages, there and at 390 by 800. Every command can be pressed, and covers nothing, on five phones, down to 320 by 568. Each entry in the list can be reached on four phones, and a message leaves the list clear on seven that are on their sides.
 - What's drawn. The page's tests look in the picture for the cliff, the water, a ledge, the rainbow by day and not by night, the gale, the low river, the hard lip, the outline, the gardens, moss, the creatures and the chart of the air, and they read the page's text. Most read fixed places in the page's one seeded world. One instead asks a world with another seed where the streams, the dry rock and the ledges should be, and what the figures should be, for three layouts and windows. They run on a software GPU, and the frame rate on a real one hasn't been measured.
 
 ## The code
-It's all in site/src. Start with waterfall.stet, which moves the water, and world.stet, which adds the gardens, the wind, the player's hand and the countdown. challenges.stet says what each challenge asks for. joints.stet finds where ledges meet, and drainage.stet which of them are backed up. Those run on the CPU. tick.stet and traps.stet only state rules for the prover. scene/painter.stet draws them, with no images: every shape is cut out by a shader. play.stet runs the frames, keeping.stet keeps the cliffs and the bests in the browser, and app.stet is the page.
+It's all in site/src. Start with waterfall.stet, which moves the water, and world.stet, which adds the gardens, the wind, the player's hand, the countdown and Undo. challenges.stet says what each challenge asks for. history.stet holds the cliffs that Undo goes back to, and relaying.stet finds the ledges that it leaves in place. joints.stet finds where ledges meet, and drainage.stet which of them are backed up. Those run on the CPU. tick.stet and traps.stet only state rules for the prover. scene/painter.stet draws them, with no images: every shape is cut out by a shader. play.stet runs the frames, keeping.stet keeps the cliffs and the bests in the browser, and app.stet is the page.
 
 The page uses Stet's look, icons, dialog, floating panel, toasts, tooltips and shortcuts. It leaves out the popover, which lets the press that closes it through to the page, extra/gestures, since nothing pans or zooms, and extra/data_table, since the balance is a sum of four fixed lines and the list is seven buttons, and neither is a table to sort. It uses `Storage` and not `storage.slot`, since a slot follows what other tabs save.
