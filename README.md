@@ -86,21 +86,23 @@ Water dries on a ledge too, and damp air slows that, as it does a drop's drying.
 - A garden gets the drops that come down on its soil. One that blows against the terrace's wall runs to the sand, with no splash.
 
 ### Proved
+A *tick* is a sixtieth of a second of game time. A *world* is the game without the page around it. That the page passes each press, button and key to the world, and shows what the world holds, is only tested.
+
 - **Falling water, vapor and delivered water add up to what the river supplied,** after every tick, after anything that the player does, and on any cliff that the page opens with, in every challenge. Each tick supplies a sixtieth of 1.2 L, or of 0.6 L in Drought, and never lowers the total that's been delivered. (waterfall.stet, world.stet)
 - **In each whole tick of any challenge, a drop shatters if it's past the limit once it has moved and dried, and only then. Its fragments total its volume exactly.** Otherwise it stays one drop, less at most 19 microliters of vapor, unless it lands. Then it leaves at most one splash, of up to a fiftieth of it. A tick pours new drops only at the lip or at an end with no joint, and nothing that the player does divides a drop, or starts one anywhere but on a ledge's top. How a drop's speed changes is only tested. (tick.stet, breakup.stet, world.stet)
 - **No drop or splash goes down through a ledge or the ground.** The rule for landing is proved to catch every straight path from a millimeter over a ledge's top to a millimeter under it. A splash may rise through a ledge from below, and a ledge that's being dragged catches nothing by its own movement. The step that lands a drop gives all but the splash to the uppermost ledge that it crossed, or else to the ground, where it waters the garden whose soil it came down on. It gives none to any other ledge or garden, and none ever climbs to a garden from below its soil. (span.stet, waterfall.stet, ground.stet)
-- **An end that touches a ledge which reaches lower pours no drops,** unless the two make a V. It's joined to that ledge, or to one that's nearer, or as near and laid earlier. No end is joined to a ledge that it doesn't touch, or makes a V with. That holds after anything that the player does. The claim has its own words for a touch and a V, and the distance is proved to be that to the nearest point of the top. That an end is also joined to a ledge which reaches no lower is only tested. (joints.stet, distance.stet)
+- **An end that touches a ledge which reaches lower pours no drops,** unless the two make a V. It's joined to that ledge, or to one that's nearer, or as near and laid earlier. No end is joined to a ledge that it doesn't touch, or makes a V with. That holds after anything that the player does. The distance is proved to be measured to the nearest point of the ledge's top. That an end is also joined to a ledge which reaches no lower is only tested. (joints.stet, distance.stet)
 - **Water that has reached a joined end arrives on the joined ledge,** all of it, and on no other. A free end lets go of all but a drop's worth, none of it straight to the air or the ground, and every end has its turn in each tick. Where on the ledge it arrives, that it runs along to an end, and how much dries on the way are only tested. (waterfall.stet)
-- **Joints never shut water in.** In any group of ledges, some end gets half or more of its ledge's water and isn't joined to a ledge in the group. A ledge that's backed up never sends water to the high end of a slope. The proof doesn't follow falls, or say how soon the water gets out, so those are only tested. (traps.stet)
-- **No tick or move panics or hangs,** except that the river stops the game once it has brought 4 billion liters, which takes over a century. In the rest of the page's own code, no index is out of range and no sum overflows, short of a counter that runs out. That leaves out running out of memory, what the libraries do in drawing the page, the browser and the GPU. (world.stet, app.stet)
-- **The hand keeps the ledge that it took.** A press takes a ledge within 2 m of the pointer, across and down, or one that it has just laid, and Mend removes only such a ledge. Until the next press, the hand holds that ledge or none, and dragging moves no other. Where it's dragged to is only tested. (hand.stet, world.stet)
+- **Joints never shut water in.** In any group of ledges, some end gets half or more of its ledge's water and isn't joined to a ledge in the group. A ledge that's backed up never sends water to the high end of a slope. The proof doesn't follow falls, or say how soon the water gets out, so those are only tested, and a ring that includes a fall can still fill up (see Limits). (traps.stet)
+- **No tick, and nothing that the player does, crashes or hangs a world,** except that the river stops the game once it has brought 4 billion liters, which takes over a century. In the rest of the page's own code, no index is out of range and no sum overflows, short of a counter that runs out. That leaves out running out of memory, what the libraries do in drawing the page, the browser and the GPU. (world.stet, app.stet)
+- **A drag moves only the ledge that it took.** A press takes only a ledge within 2 m of the pointer, across and down, or one that it has just laid, and Mend removes only such a ledge. Until the next press, the pointer holds that ledge or none. That a press does lay, take or remove a ledge, and where it's dragged to, are only tested. (hand.stet, world.stet)
 - **A cliff that's written down reads back exactly, and a world that's opened on it has just those notches and ledges,** in that order, with the river at 0. No cliff that can be read makes that panic or hang, and each has at most 14 ledges and no notch over 12 chips deep. (keeping.stet, layouts.stet, world.stet)
-- **A cliff is always within its challenge's limits,** whether it's played, read or rebuilt: no more ledges than the table allows, and no notch in Hard Rock. A ledge is refused only when they've all been used. (waterfall.stet, challenges.stet, keeping.stet)
-- **A win is earned.** A world gives one exactly when its countdown has reached 30 seconds, and it's for the cliff that's there. The countdown starts at 0, and goes back there at any tick or move that changes the cliff. It gains one tick at a time, if and only if the wanted gardens were in bloom before and after that tick, and only a finished one outlasts a tick without that. Free play is never won. Which gardens each challenge wants, and how they come to bloom, are only tested. (world.stet)
-- **A best never gets worse.** A tab's best gives way only to a cliff with fewer ledges, and after a win it has no more than that win. What's written as a best is the win, or the best that the tab already had, and it has fewer ledges than any readable best that the tab found there just before. Rebuilding a best gives exactly its notches and ledges. That a tab's bests come only from wins and from what's kept rests on two short functions, which alone may offer one. That each win is handed over, and that Best passes the right cliff, are only tested. (bests.stet, keeping.stet, world.stet, app.stet)
-- **Undo gives back exactly the cliff from before the last change,** and the one before that is next. A world notes the cliff that a press found, however long the gesture is dragged or held, and the one before each Example, Best or Clear, if and only if that changed it. It forgets one only by going back to it, and never touches another challenge's. It can undo exactly when there's one to go back to. That the page carries them from one challenge to the next, and disables the button, is only tested. (world.stet, history.stet)
-- **Taking back a gesture disturbs no other ledge.** Where Undo moves one ledge, takes away the last or puts one back, every other keeps its order and its water, on each part of it. After any Undo, a ledge that stays in place keeps its water, if no other lies exactly there. The river, the gardens and the day are left as they are. That Mend takes the later of two ledges in the very same place, which the first of these rests on, is only tested. (relaying.stet, world.stet)
-- **Only three functions write to the browser's storage: for a cliff, a best and the choice. Each writes only under its own key, and no two challenges share one.** A cliff is written under the challenge of the world that it's in, if and only if it differs from the one that the tab opened with or last gave. A win changes no other challenge's best, and opening a cliff writes nothing. From the end of a gesture until the next press, only Example, Best, Clear and Undo change the cliff. That the page hands over its cliff at the end of each gesture and before another is chosen, and opens on the one that it read, is only tested. (app.stet, keeping.stet, world.stet)
+- **A cliff is always within its challenge's limits,** whether it's played, read or rebuilt: no more ledges than the table allows, and no notch in Hard Rock. The limit refuses a ledge only when they've all been used. (waterfall.stet, challenges.stet, keeping.stet)
+- **A win is earned.** A challenge is won exactly when 30 seconds of bloom have been counted, and the win is for the cliff that's there. A tick counts if and only if the wanted gardens were in bloom before and after it, on an unchanged cliff. The count goes back to 0 whenever the cliff changes, and until the win, whenever a tick doesn't count. Free play is never won. Which gardens each challenge wants, and how they come to bloom, are only tested. (world.stet)
+- **A best never gets worse.** A tab's best gives way only to a cliff with fewer ledges, and after a win it has no more than that win. What's written as a best is the win, or the best that the tab already had, and it has fewer ledges than any readable best that the tab found there just before. Rebuilding a best gives exactly its notches and ledges. Only two functions can give a tab a best. That they take it from a win or from what's kept, that every new best gets written, and that the Best button picks the right cliff, are only tested. (bests.stet, keeping.stet, world.stet, app.stet)
+- **Undo gives back exactly the cliff from before the last change,** and the one before that is next. A world remembers the cliff from before each whole gesture, Example, Best or Clear, if and only if that changed it. It forgets one only by going back to it, and never touches another challenge's. It can undo exactly when there's one to go back to. That the page carries them from one challenge to the next, and disables the button, is only tested. (world.stet, history.stet)
+- **Taking back a gesture disturbs no other ledge.** Where Undo moves one ledge, takes away the last or puts one back, every other keeps its order and its water, on each part of it. After any Undo, a ledge that stays in place keeps its water, if no other lies exactly there. The river, the gardens and the day are left as they are. If Mend removed one of two ledges in the very same place, the proof assumes that it took the later one, which is only tested. (relaying.stet, world.stet)
+- **Only three functions write to the browser's storage: for a cliff, a best and the choice. Each writes only under its own key, and no two challenges share one.** A cliff that's handed over to be kept is written under its own challenge, if and only if it differs from the one that the tab opened with or last handed over. A win changes no other challenge's best, and opening a cliff writes nothing. From the end of a gesture until the next press, only Example, Best, Clear and Undo change the cliff. That the page hands over its cliff at the end of each gesture and before another is chosen, and opens on the one that it read, is only tested. (app.stet, keeping.stet, world.stet)
 - Damper air never takes more from a drop than drier air would. Saturated air takes nothing, and air that's at most 80% damp takes something. The step that dries a drop goes by the damp of the 2 m square that it's in, and puts its vapor there. How damp that makes the square, and how the vapor drifts, are only tested. (drops.stet, waterfall.stet, air.stet)
 - A ledge is always within the cliff's bounds, 3 to 16 m wide, and no steeper than 45 degrees. (span.stet)
 - The four rounded figures that are worked out for the page add up too. Printing them is only tested. (report.stet)
