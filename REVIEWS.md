@@ -26,7 +26,7 @@ Two small bugs. No panic, wrong balance or wrong Undo turned up. Places are in m
    - Seen: the gap is 20 cm, and the ring isn't opened. Falling is 37.5 L after a minute, and 56.5 L after three. Run without the page in still air, its ledges hold 54 L after five minutes.
 
 ### For the owner to decide
-- **Undo can lose another tab's work for good.** Change Gale in one tab, and leave it for Free play. Build Gale's cliff in a second tab. In the first, choose Gale, which shows that newer cliff, and press Undo. The whole cliff gives way to the first tab's old one, in storage too, with no question and no redo. README.md allows this, and controls.tests expects it (read there, and not run again).
+- **Undo can lose another tab's work for good.** Change Gale in one tab, and leave it for Free play. Build Gale's cliff in a second tab. In the first, choose Gale, which shows that newer cliff, and press Undo. The whole cliff gives way to the first tab's old one, in storage too, with no question and no redo. README.md allows this, and a test in controls.tests, which I ran, expects it.
 - **A double click in a dialog shapes the cliff behind it.** One on "Give them up" leaves a cleared cliff with a new ledge, and one on Far Corners in the list opens it with "4 ledges left". Both are kept. Undo takes them back.
 - **On a short upright phone, the panels cover what's played on.** At 375 by 553, the journal lies over the whole lip, though presses pass through it. There, at 360 by 640 and at 320 by 568, the message about weak rock overlaps all seven signposts. README.md promises neither at those sizes.
 - **A phone on its side that's under 568 wide gets the large panels.** At 540 by 300 and 480 by 320, the toolbar overlaps the Jacarandas and their signpost, and the journal runs off the bottom. The ticket says "on a phone", but its cases and README.md start at 568. In a window of 800 by 510, the toolbar overlaps all seven signposts.
