@@ -5,11 +5,12 @@ import ./world { World }
 
 with test_tabs
 
-// In this window a meter is five pixels.
-pub fn open_undrawn() -> BrowserTab {
+// In the usual window a meter is five pixels.
+pub fn open_undrawn(window: (Int, Int) = (960, 525), is_finger: Bool = false) -> BrowserTab {
   tab = open_blank_tab()
   tab.add_gpu()
-  tab.resize(960, 525)
+  if is_finger { tab.add_touch_screen() }
+  tab.resize(window.0, window.1)
   tab.set_frame_rate(10)
   tab.visit("/")
   tab.set_gpu_drawing(false)
@@ -55,7 +56,10 @@ pub fn row_has(tab: BrowserTab, x: F64, y: F64, is_wanted: fn(TestColor) -> Bool
 }
 
 pub fn point_at(tab: BrowserTab, x: F64, y: F64) {
-  tab.point_at(css("canvas"), 480.0 + x * 5.0, (y + 2.0) * 5.0)
+  canvas = tab.bounding_box(css("canvas"))
+  window = (canvas.width.to_int_clamped(1, 9999), canvas.height.to_int_clamped(1, 9999))
+  pixel = pixel_of(window, x, y)
+  tab.point_at(css("canvas"), pixel.0, pixel.1)
 }
 
 // Holds the pointer down for a second, and then drags it.

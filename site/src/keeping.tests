@@ -9,8 +9,8 @@ const key = "cliff"
 const unreadable = "The cliff that was kept couldn't be read."
 const not_kept = "The cliff isn't being kept in this browser."
 
-pub fn open_ready() -> BrowserTab {
-  tab = open_undrawn()
+pub fn open_ready(window: (Int, Int) = (960, 525), is_finger: Bool = false) -> BrowserTab {
+  tab = open_undrawn(window: window, is_finger: is_finger)
   wait(200ms)
   tab
 }

@@ -1,5 +1,5 @@
 import random
-import test_tabs { BoundingBox, BrowserTab, becomes_true, css, open_blank_tab, wait }
+import test_tabs { BoundingBox, BrowserTab, becomes_true, css, wait }
 import ./app { open_undrawn, pixel_of }
 import ./bests { build }
 import ./challenges { Challenge }
@@ -280,14 +280,7 @@ test "a press that closes the list or the journal does nothing else" {
   set_time_limit(20m)
   is_finger = each(false, true)
   window = (568, 430)
-  tab = open_blank_tab()
-  tab.add_gpu()
-  if is_finger { tab.add_touch_screen() }
-  tab.resize(window.0, window.1)
-  tab.set_frame_rate(10)
-  tab.visit("/")
-  tab.set_gpu_drawing(false)
-  wait(200ms)
+  tab = open_ready(window: window, is_finger: is_finger)
 
   mend = tab.bounding_box("Mend")
   rock = pixel_of(window, -46.0, 50.0)
