@@ -336,3 +336,66 @@ test "each challenge's changes outlast a visit to another, and a lost GPU" {
   expect kept_in(tab, under: "cliff.gale") == Layout.bare() and tab.is_disabled("Undo")
   expect kept_in(tab).spans == two.spans[..1]
 }
+
+// ## Undo, and another tab's work
+
+// A meter is eight pixels.
+pub const desktop = (1260, 840)
+
+fn lay_two(tab: BrowserTab) {
+  for y in [30.0, 40.0] { drag(tab, (-30.0, y), (-20.0, y)) }
+}
+
+test "choosing a cliff that another tab has kept forgets that challenge's changes, and no other's" {
+  set_time_limit(20m)
+  tab = open_ready(window: desktop)
+  lay_two(tab)
+  choose(tab, "Gale")
+  drag(tab, (0.0, 60.0), (10.0, 62.0))
+  theirs = text_of(0, [30, 40, 50, 60].map(y => keeping.ledge_text(0, y, 10, y)))
+  tab.store(:local, "cliff", theirs)
+  four = kept_in(tab)
+
+  choose(tab, "Free play")
+  expect tab.is_visible("10 ledges left") and tab.is_disabled("Undo")
+  tab.press("z")
+  expect tab.is_visible("10 ledges left") and tab.stored(:local, "cliff") == theirs
+
+  drag(tab, (20.0, 50.0), (30.0, 52.0))
+  expect tab.is_visible("9 ledges left")
+  tab.click("Undo")
+  expect kept_in(tab) == four and tab.is_disabled("Undo")
+
+  choose(tab, "Gale")
+  expect tab.is_visible("3 ledges left")
+  tab.click("Undo")
+  expect tab.is_visible("4 ledges left")
+}
+
+test "choosing the cliff that this tab left keeps its changes, even if the browser won't keep it" {
+  set_time_limit(20m)
+  is_full = each(false, true)
+  tab = open_ready(window: desktop)
+  tab.set_storage_full(is_full)
+  lay_two(tab)
+  choose(tab, "Gale")
+  choose(tab, "Free play")
+  tab.click("Undo")
+  expect tab.is_visible("13 ledges left")
+
+  // It's the first that's left, since Mend finds it.
+  point_at(tab, -25.0, 30.0)
+  tab.right_click(css("canvas"))
+  expect tab.is_visible("14 ledges left")
+}
+
+test "a tab that stays on its challenge keeps its changes, whatever another tab keeps there" {
+  set_time_limit(20m)
+  tab = open_ready()
+  lay_two(tab)
+  two = kept_in(tab)
+  tab.store(:local, "cliff", text_of(0, shelves(4)))
+  choose(tab, "Free play")
+  tab.click("Undo")
+  expect kept_in(tab).spans == two.spans[..1]
+}
