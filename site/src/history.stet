@@ -2,7 +2,11 @@
 import ./challenges { Challenge }
 import ./layouts { Layout }
 
-pub type History { pasts: Map<Challenge, List<Layout>> = Map() }
+// `outcomes` has the cliff that each challenge's changes have led to.
+pub type History {
+  pasts: Map<Challenge, List<Layout>> = Map(),
+  outcomes: Map<Challenge, Layout> = Map(),
+}
   claim every challenge, past in @pasts {
     every cliff in past { challenge.allows(cliff) }
   }
@@ -16,12 +20,28 @@ pub fn History.has_any(self, challenge: Challenge) -> Bool {
   @pasts.get(challenge) is some(past) and not past.is_empty()
 }
 
-pub fn History.push(edit self, challenge: Challenge, take cliff: Layout) {
-  proved require challenge.allows(cliff)
+// Whether the challenge's changes, if it has any, were made to this cliff.
+pub fn History.leads_to(self, challenge: Challenge, cliff: Layout) -> Bool {
+  not @has_any(challenge) or @outcomes.get(challenge) == cliff
+}
 
-  @pasts.get_or_insert(challenge, []).push(cliff)
+// Every other challenge has the same changes, and they lead to the same cliff.
+pub spec fn History.differs_only_in(self, challenge: Challenge, earlier: History) -> Bool {
+  every other: Challenge {
+    other == challenge
+      or (@of(other) == earlier.of(other) and @outcomes.get(other) == earlier.outcomes.get(other))
+  }
+}
+
+pub fn History.push(edit self, challenge: Challenge, take before: Layout, take after: Layout) {
+  proved require challenge.allows(before) and @leads_to(challenge, before)
+
+  @pasts.get_or_insert(challenge, []).push(before)
+  @outcomes[challenge] = after
 }
 
 pub fn History.pop(edit self, challenge: Challenge) -> Layout? {
-  if edit @pasts.get(challenge) is some(past) { past.pop() } else { none }
+  cliff = try (if edit @pasts.get(challenge) is some(past) { past.pop() } else { none })
+  @outcomes[challenge] = cliff
+  cliff
 }

@@ -6,8 +6,16 @@ fn water_on(ledges: [Ledge]) -> List<(Film, Film)> {
   ledges.map(ledge => (ledge.leftward, ledge.rightward))
 }
 
-// `slide` goes on with whatever gesture is under way.
-type Step = make(Gesture) | slide(world.Column, world.Row) | let_go | undo | choose(Challenge)
+// `slide` goes on with whatever gesture is under way. `reopen` comes back to the present challenge,
+// where another tab has kept a cliff, which may be just like the one that was left.
+type Step =
+  | make(Gesture)
+  | slide(world.Column, world.Row)
+  | let_go
+  | undo
+  | choose(Challenge)
+  | reopen(theirs: Gesture, is_from_bare: Bool)
+
 type Steps = List<(Step, Pause)> where it.size <= 24
 
 // The cliffs that a challenge has had, from the first. It notes one if it differs from the last.
@@ -42,6 +50,17 @@ test "Undo agrees with a list of the cliffs that each challenge has had" (steps:
         note(edit cliffs, played)
         layout = model[Int(other)].last() else panic("each has a first cliff")
         played = World(1, challenge: other, layout: layout, history: played.history)
+      }
+      :reopen(gesture, is_from_bare) => {
+        played.apply(:leave)
+        note(edit cliffs, played)
+        (challenge, left) = (played.challenge(), Layout(played.waterfall))
+        var theirs =
+          World(1, challenge: challenge, layout: if is_from_bare { Layout.bare() } else { left })
+        perform(edit theirs, gesture)
+        layout = Layout(theirs.waterfall)
+        if layout != left { cliffs = [layout] }
+        played = World(1, challenge: challenge, layout: layout, history: played.history)
       }
     }
 

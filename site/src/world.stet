@@ -52,12 +52,10 @@ pub type World {
   // The hand never holds a ledge that has gone.
   claim if @hand.held() is some(index) { index < @waterfall.ledges.size }
   claim @waterfall.challenge.allows(@settled)
+  // Undo only takes back a change that was made to the cliff that's there.
+  claim @history.leads_to(@waterfall.challenge, @settled)
   // No challenge's changes are lost or added to in another.
-  claim every method {
-    every other: Challenge {
-      other == @waterfall.challenge or @history.of(other) == (old @history).of(other)
-    }
-  }
+  claim every method { @history.differs_only_in(@waterfall.challenge, old @history) }
   // A win is earned. The countdown is for the cliff that's there, and is at 0 after any change to
   // it. It gains only a tick at a time, with the wanted gardens in bloom before and after, and only
   // a finished one outlasts a tick without that.
@@ -155,7 +153,9 @@ pub fn World.can_undo(self) -> Bool {
 // Ends one change and begins the next.
 fn World.settle(edit self) {
   cliff = Layout(@waterfall)
-  if cliff != @settled { @history.push(@challenge(), replace(edit @settled, cliff)) }
+  if cliff != @settled {
+    @history.push(@challenge(), replace(edit @settled, cliff), cliff)
+  }
 }
 
 pub fn World.apply(edit self, move: Move) {
