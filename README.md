@@ -25,7 +25,7 @@ On a small phone on its side, from 568 by 280 to 932 by 430, the journal and the
 ### Undo
 - A change is one whole gesture, from press to release, or one Example, Best or Clear. One that leaves the cliff as it was doesn't count.
 - Undo leaves the notches and ledges exactly as they were before the change, with the ledges in the same order. Each further Undo goes one change further back, as far as the last reload. There's no redo.
-- Free play and each challenge have their own changes, which outlast a visit to another. Choosing isn't a change. If it opens another tab's newer cliff, Undo still gives the cliff that this tab had before its own last change there.
+- Free play and each challenge have their own changes, which outlast a visit to another. Choosing isn't a change. If it opens a cliff that isn't the one that this tab left there, such as another tab's newer one, that challenge's changes are forgotten, as on a reload. Otherwise they stay, even if the browser won't keep cliffs.
 - In the middle of a gesture, it first ends that gesture, as letting go would, and the pointer shapes nothing until its next press. With nothing to take back, it's disabled, and its keys do nothing, not even that.
 - It leaves Shape, Mend and Air as they are, and never removes a best. Like any other change to the cliff, it starts the countdown over.
 - Time doesn't go back. A ledge that stays in place keeps its water. The water on one that's removed or moved falls from where it was, and one that's put back starts dry.
@@ -100,7 +100,8 @@ A *tick* is a sixtieth of a second of game time. A *world* is the game without t
 - **A cliff is always within its challenge's limits,** whether it's played, read or rebuilt: no more ledges than the table allows, and no notch in Hard Rock. The limit refuses a ledge only when they've all been used. (waterfall.stet, challenges.stet, keeping.stet)
 - **A win is earned.** A challenge is won exactly when 30 seconds of bloom have been counted, and the win is for the cliff that's there. A tick counts if and only if the wanted gardens were in bloom before and after it, on an unchanged cliff. The count goes back to 0 whenever the cliff changes, and until the win, whenever a tick doesn't count. Free play is never won. Which gardens each challenge wants, and how they come to bloom, are only tested. (world.stet)
 - **A best never gets worse.** A tab's best gives way only to a cliff with fewer ledges, and after a win it has no more than that win. What's written as a best is the win, or the best that the tab already had, and it has fewer ledges than any readable best that the tab found there just before. Rebuilding a best gives exactly its notches and ledges. Only two functions can give a tab a best. That they take it from a win or from what's kept, that every new best gets written, and that the Best button picks the right cliff, are only tested. (bests.stet, keeping.stet, world.stet, app.stet)
-- **Undo gives back exactly the cliff from before the last change,** and the one before that is next. A world remembers the cliff from before each whole gesture, Example, Best or Clear, if and only if that changed it. It forgets one only by going back to it, and never touches another challenge's. It can undo exactly when there's one to go back to. That the page carries them from one challenge to the next, and disables the button, is only tested. (world.stet, history.stet)
+- **Undo gives back exactly the cliff from before the last change,** and the one before that is next. A world remembers the cliff from before each whole gesture, Example, Best or Clear, if and only if that changed it. It forgets one only by going back to it, and never touches another challenge's. It can undo exactly when there's one to go back to. That the page disables the button is only tested. (world.stet, history.stet)
+- **Undo only takes back a change that was made to the cliff that's there.** A world that's opened on the cliff that its challenge's changes led to keeps them all. Opened on any other, it forgets them, and no other challenge's. That the page carries the changes from one challenge to the next, and only this tab's, is only tested. (world.stet, history.stet)
 - **Taking back a gesture disturbs no other ledge.** Where Undo moves one ledge, takes away the last or puts one back, every other keeps its order and its water, on each part of it. After any Undo, a ledge that stays in place keeps its water, if no other lies exactly there. The river, the gardens and the day are left as they are. If Mend removed one of two ledges in the very same place, the proof assumes that it took the later one, which is only tested. (relaying.stet, world.stet)
 - **Only three functions write to the browser's storage: for a cliff, a best and the choice. Each writes only under its own key, and no two challenges share one.** A cliff that's handed over to be kept is written under its own challenge, if and only if it differs from the one that the tab opened with or last handed over. A win changes no other challenge's best, and opening a cliff writes nothing. From the end of a gesture until the next press, only Example, Best, Clear and Undo change the cliff. That the page hands over its cliff at the end of each gesture and before another is chosen, and opens on the one that it read, is only tested. (app.stet, keeping.stet, world.stet)
 - Damper air never takes more from a drop than drier air would. Saturated air takes nothing, and air that's at most 80% damp takes something. The step that dries a drop goes by the damp of the 2 m square that it's in, and puts its vapor there. How damp that makes the square, and how the vapor drifts, are only tested. (drops.stet, waterfall.stet, air.stet)
@@ -117,7 +118,7 @@ The proofs take Stet's libraries on trust.
 - Water drains from rings and from random heaps of ledges: nine tenths of it in half a minute, or in up to 160 seconds from a maze that's just short of backing up. Under a running stream it levels off, on five mazes of level shelves and on random stacks of long ones. Which ledges are backed up is tested on examples. The code finds a ring or a maze that includes a fall by following one average drop in still air.
 - Gardens grow and wilt with their water, and the example keeps all seven in bloom, with each of three seeds.
 - Each challenge can be won, with one seed. The gale bends the fall, and the countdown agrees with a plain list of what has happened. On the page: choosing, the counts, the stars, the advice, one celebration for a win, Best, two tabs, damaged cliffs and bests, and full storage.
-- Undo agrees with a plain list of each challenge's cliffs in random play, and goes back through a thousand changes. The Example stays in bloom when a stray ledge is taken back. On the page: the button and its keys, Undo in the middle of a gesture, what the browser keeps, and another challenge, a lost GPU or a reload in between.
+- Undo agrees with a plain list of each challenge's cliffs in random play, with another tab's cliffs among them, and goes back through a thousand changes. The Example stays in bloom when a stray ledge is taken back. On the page: the button and its keys, Undo in the middle of a gesture, what the browser keeps, and another challenge, another tab, a lost GPU or a reload in between.
 - Why a press does nothing, and that the press which closes the list or the journal does nothing else, with a mouse or a finger.
 - The chart shows damp only where there's air.
 - The game outlasts a lost GPU, even in a hidden tab, and a drag that's interrupted leaves its ledge where it was. Clear and Example ask about work however new it is, and a key that's held down acts once.

@@ -328,10 +328,8 @@ test "each challenge's changes outlast a visit to another, and a lost GPU" {
   tab.click("Undo")
   expect kept_in(tab).spans == two.spans[..1] and kept_in(tab, under: "cliff.gale").spans.size == 1
 
-  // Opening another tab's newer cliff isn't a change.
-  tab.store(:local, "cliff.gale", text_of(0, shelves(3)))
   choose(tab, "Gale")
-  expect tab.is_visible("1 ledge left")
+  expect tab.is_visible("3 ledges left")
   tab.click("Undo")
   expect kept_in(tab, under: "cliff.gale") == Layout.bare() and tab.is_disabled("Undo")
   expect kept_in(tab).spans == two.spans[..1]

@@ -45,3 +45,5 @@ pub fn History.pop(edit self, challenge: Challenge) -> Layout? {
   @outcomes[challenge] = cliff
   cliff
 }
+
+pub fn History.forget(edit self, challenge: Challenge) { @pasts[challenge] = [] }

@@ -92,9 +92,16 @@ pub fn World.new(
   claim Layout(result.waterfall) == layout and result.waterfall.supplied == 0
   claim result.challenge() == challenge and result.countdown.ticks_held == 0
 
-  // Opening it isn't a change, and forgets none.
-  claim identical(result.history, history) and result.past() == history.of(challenge)
+  // Opening it isn't a change. It forgets this challenge's changes if they led to another cliff,
+  // as when another tab has kept a newer one, and otherwise forgets none.
+  claim result.history.differs_only_in(challenge, old history)
+  claim if (old history).leads_to(challenge, layout) {
+    identical(result.history, old history) and result.past() == (old history).of(challenge)
+  } else {
+    result.past().is_empty()
+  }
 
+  if not history.leads_to(challenge, layout) { history.forget(challenge) }
   World {
     waterfall: Waterfall(seed, challenge: challenge, layout: layout),
     countdown: Countdown(layout),
