@@ -6,6 +6,7 @@ A rainbow hangs in the finest mist while the sun is up, and moss grows where the
     stet run     # serves it at http://127.0.0.1:8080, for a browser that has WebGPU
     stet prove   # proves the claims
     stet test    # takes up to half an hour, since the page's tests draw in software
+                 # --scripts adds the test of a mouse's buttons, which needs node
 
 ## Playing
 - **Press and hold on the lip** to chip a notch. A deeper one takes more of the river, and pours larger drops.
@@ -15,6 +16,8 @@ A rainbow hangs in the finest mist while the sun is up, and moss grows where the
 - **Example** (E) builds one way to water every garden, and **Clear** (C) leaves the bare cliff. Both ask first if there's a notch or a ledge to lose, and do nothing without WebGPU.
 - **Undo** (Z, Ctrl+Z or Cmd+Z) takes back the last change, and never asks first.
 - **Challenges** (H) lists Free play and the six challenges, with their goals and bests. The game goes on behind the list.
+
+Only a mouse's main and right buttons act on the cliff. Back, Forward and the middle button are left to the browser, and don't keep a gesture going.
 
 If Shape is pressed on rock and can do nothing, the page says why for three seconds: there are no ledges left, the lip is hard, or that rock can't bear a ledge. For the last it outlines the rock that can, even if there are no ledges left. A press that closes the list or the journal does nothing else.
 
@@ -120,6 +123,7 @@ The proofs take Stet's libraries on trust.
 - Each challenge can be won, with one seed. The gale bends the fall, and the countdown agrees with a plain list of what has happened. On the page: choosing, the counts, the stars, the advice, one celebration for a win, Best, two tabs, damaged cliffs and bests, and full storage.
 - Undo agrees with a plain list of each challenge's cliffs in random play, with another tab's cliffs among them, and goes back through a thousand changes. The Example stays in bloom when a stray ledge is taken back. On the page: the button and its keys, Undo in the middle of a gesture, what the browser keeps, and another challenge, another tab, a lost GPU or a reload in between.
 - Why a press does nothing, and that the press which closes the list or the journal does nothing else, with a mouse or a finger.
+- What each of a mouse's five buttons does, and that Back leaves the page with the cliff as it was. A page test can't press them all, so test/mouse_buttons.mjs drives Chromium. A pen isn't tested.
 - The chart shows damp only where there's air.
 - The game outlasts a lost GPU, even in a hidden tab, and a drag that's interrupted leaves its ledge where it was. Clear and Example ask about work however new it is, and a key that's held down acts once.
 - The cliff is kept however a gesture ends, even with no frame before the reload, and comes back with dry gardens. Two tabs, a visit without WebGPU, damaged text and full storage do as described above. A page that's left running doesn't grow.

@@ -54,18 +54,34 @@ fn point_of(event: PointerEvent) -> Point {
   camera.point_under(vec2(F32(event.x), F32(event.y)) / size, size.x / size.y)
 }
 
+// A mouse's other buttons are left to the browser. A finger counts as the main one.
+const main_button = 0
+const right_button = 2
+
+fn is_for_cliff(event: PointerEvent) -> Bool {
+  event.pen or event.button == main_button or event.button == right_button
+}
+
+// If a mouse's button is let go while another is down, the browser reports only a move.
+fn has_let_go(event: PointerEvent) -> Bool {
+  mouse = browser.event_of(event.handle)?.as<MouseEvent>() else return false
+  main_and_right_bits = 0b11
+  not event.pen and is_for_cliff(event) and (mouse.buttons & main_and_right_bits) == 0
+}
+
 view Scene(tool: Tool) {
   // There's one hand, so while a finger is down the others are ignored.
   var held_by: Int? = none
 
   fn press(event: PointerEvent) {
-    if @held_by is some(id) and id != event.id { return }
+    if not is_for_cliff(event) or (@held_by is some(id) and id != event.id) { return }
     @held_by = event.id
-    play.send(:press(point_of(event), if event.button == 2 { :mend } else { tool }))
+    play.send(:press(point_of(event), if event.button == right_button { :mend } else { tool }))
   }
 
   fn follow(event: PointerEvent) {
     if (@held_by else event.id) == event.id { play.send(:point(point_of(event))) }
+    if has_let_go(event) { lift(event) }
   }
 
   fn lift(event: PointerEvent) {
