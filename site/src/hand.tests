@@ -1,3 +1,8 @@
+import test_tabs { BrowserTab }
+import ./app
+import ./controls { desktop }
+import ./keeping { kept_in, lies_at, open_ready }
+
 fn at(x: Int, y: Int) -> Point { Point { x: x * 1000, y: y * 1000 } }
 
 fn drag(edit waterfall: Waterfall, from: Point, to: Point, tool: Tool = :shape) {
@@ -54,4 +59,46 @@ test "the sky and the sand can't be shaped" {
   var waterfall = Waterfall(1)
   drag(edit waterfall, each(at(0, 3), at(-70, 40), at(0, 90), at(35, 17)), at(0, 40))
   expect waterfall == Waterfall(1)
+}
+
+// ## Where two ledges are in reach
+
+// A ledge that's lit has a pale ring around each end.
+fn is_ringed(tab: BrowserTab, x: F64, y: F64) -> Bool { app.color_at(tab, x, y - 0.9).g > 200 }
+
+test "beside a joint, the mouse lights the nearer ledge" with test_tabs {
+  set_time_limit(20m)
+  tab = open_ready()
+  for y in [30.0, 36.0] { app.drag(tab, (30.0, y), (40.0, 32.0)) }
+  for (y, lit) in [(31.4, [true, false]), (33.2, [false, true])] {
+    app.point_at(tab, 37.0, y)
+    app.watch(tab, 0s)
+    expect [is_ringed(tab, 30.0, 30.0), is_ringed(tab, 30.0, 36.0)] == lit
+  }
+}
+
+test "beside a joint, Mend takes the nearer ledge, and on it the later one" with test_tabs {
+  set_time_limit(20m)
+  tab = open_ready(window: desktop)
+  app.drag(tab, (0.0, 30.0), (10.0, 32.0))
+  app.drag(tab, (20.0, 34.0), (10.0, 32.0))
+  [first, second] = kept_in(tab).spans else panic("two were laid")
+  tab.click("Mend")
+  for (x, y, left) in [(8.25, 31.625, second), (11.75, 32.375, first), (10.0, 32.0, first)] {
+    app.tap(tab, x, y)
+    expect kept_in(tab).spans == [left]
+    tab.click("Undo")
+  }
+}
+
+test "a drag carries the nearer of two ledges" with test_tabs {
+  set_time_limit(20m)
+  tab = open_ready(window: desktop)
+  for y in [30.0, 51.75] { app.drag(tab, (0.0, y), (10.0, y)) }
+  app.drag(tab, (5.0, 51.75), (5.0, 31.75))
+  for (y, depths) in [(30.0, [40_000, 31_750]), (31.0, [30_000, 41_750])] {
+    app.drag(tab, (5.0, y), (5.0, y + 10.0))
+    expect every index, span in kept_in(tab).spans { (span.left.y - depths[index]).abs() <= 2 }
+    tab.click("Undo")
+  }
 }
