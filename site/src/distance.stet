@@ -1,12 +1,12 @@
 // How far a point is from a ledge's top, and the proof that the formula finds that. Sizes are in
 // millimeters.
 
-pub type Offset = Int where -96_000 <= it <= 96_000
+pub type Offset = Int where -98_000 <= it <= 98_000
 pub type Extent = Int where -16_000 <= it <= 16_000
 
 // The point is at (x, y), and the top runs from (0, 0) to (width, descent).
 pub data Figure { x: Offset, y: Offset, width: Extent, descent: Extent }
-  where width > 0 and -50_000 <= y <= 50_000
+  where width > 0 and -52_000 <= y <= 52_000
 
 // The square of the distance to the nearest point of the top, rounded up.
 pub fn Figure.distance_squared(self) -> Int {

@@ -53,11 +53,24 @@ pub spec fn moves_only(held: Size?, before: Waterfall, after: Waterfall) -> Bool
   }
 }
 
-// Some of the ledge's top is within 2 m of the pointer, both across and down.
-pub spec fn is_under_pointer(span: Span, at: Point) -> Bool {
-  any x in span.left.x..=span.right.x {
-    (at.x - x).abs() <= 2000 and (at.y - span.y_at(x)).abs() <= 2000
-  }
+// The pointer is within 2 m above or below the ledge's top. Past an end, it's within 2 m of that
+// end, both across and down.
+spec fn is_in_reach(span: Span, at: Point) -> Bool {
+  x = at.x.clamp(span.left.x, span.right.x)
+  (at.x - x).abs() <= 2000 and (at.y - span.y_at(x)).abs() <= 2000
+}
+
+// What's found is the nearest of the first `count` spans that are in reach, and of two that are
+// equally near, the later. It's none only if none is in reach.
+spec fn is_nearest(spans: [Span], at: Point, found: Size?, count: Int) -> Bool {
+  (if found is some(index) { index < count and is_in_reach(spans[index], at) })
+    and every other in 0..count {
+      if is_in_reach(spans[other], at) {
+        found is some(index)
+          and (spans[index].distance_squared(at), other)
+            <= (spans[other].distance_squared(at), index)
+      }
+    }
 }
 
 pub fn Hand.target(self, waterfall: Waterfall) -> Target {
@@ -68,10 +81,7 @@ pub fn Hand.target(self, waterfall: Waterfall) -> Target {
 }
 
 pub fn target_at(at: Point, waterfall: Waterfall) -> Target {
-  claim if result.ledge_index() is some(index) {
-    index < waterfall.ledges.size and is_under_pointer(waterfall.ledges[index].span, at)
-  }
-
+  claim is_nearest(spans_of(waterfall.ledges), at, result.ledge_index(), waterfall.ledges.size)
   claim if result == :bare_rock { is_on_cliff(at) }
 
   for index, ledge in reverse waterfall.ledges {
@@ -92,22 +102,23 @@ pub fn target_at(at: Point, waterfall: Waterfall) -> Target {
 fn is_near(a: Point, b: Point) -> Bool { (a.x - b.x).abs() <= reach and (a.y - b.y).abs() <= reach }
 
 pub fn Hand.press(edit self, at: Point, tool: Tool, edit waterfall: Waterfall) {
-  // It takes hold of a ledge that's under the pointer, or else of one that it has just laid.
+  // It takes hold of the nearest ledge in reach, or if there's none, of one that it has just laid.
   spec before = spans_of((old waterfall).ledges)
   claim if @held() is some(index) {
-    index < waterfall.ledges.size
+    tool == :shape
+      and index < waterfall.ledges.size
       and if index < before.size {
-        spans_of(waterfall.ledges) == before and is_under_pointer(before[index], at)
+        spans_of(waterfall.ledges) == before and is_nearest(before, at, index, before.size)
       } else {
-        spans_of(waterfall.ledges)[..index] == before
+        spans_of(waterfall.ledges)[..index] == before and is_nearest(before, at, none, before.size)
       }
   }
 
-  // Otherwise it changes no ledge, except that Mend takes back one that's under the pointer.
+  // Otherwise Mend takes back the nearest ledge in reach, or there's none, and no ledge changes.
   claim if @held() is none {
-    spans_of(waterfall.ledges) == before
+    (spans_of(waterfall.ledges) == before and is_nearest(before, at, none, before.size))
       or (tool == :mend and any index in 0..before.size {
-        is_under_pointer(before[index], at)
+        is_nearest(before, at, index, before.size)
           and spans_of(waterfall.ledges) == before[..index] + before[index + 1..]
       })
   }

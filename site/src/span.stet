@@ -33,6 +33,9 @@ pub fn is_on_cliff(point: Point) -> Bool {
   -half_width <= point.x <= half_width and top <= point.y <= bottom
 }
 
+// A pointer can reach a ledge from up to 2 m outside that rock.
+fn is_by_cliff(point: Point) -> Bool { point.x.abs() <= 50_000 and 20_000 <= point.y <= 74_000 }
+
 fn nearest_on_cliff(point: Point) -> Point {
   Point { x: point.x.clamp(-half_width, half_width), y: point.y.clamp(top, bottom) }
 }
@@ -84,7 +87,7 @@ pub fn Span.y_at(self, x: Coordinate) -> Int {
 
 // The square of the distance to the nearest point of the span, rounded up.
 pub fn Span.distance_squared(self, point: Point) -> Int {
-  require is_on_cliff(point)
+  require is_by_cliff(point)
   claim never panics
   claim every squared: Int { @comes_within(point, squared) == (result <= squared) }
 
@@ -94,7 +97,7 @@ pub fn Span.distance_squared(self, point: Point) -> Int {
 
 // Whether the square of the distance from some part of the top to the point is this or less.
 pub spec fn Span.comes_within(self, point: Point, squared: Int) -> Bool {
-  is_on_cliff(point)
+  is_by_cliff(point)
     and Figure {
       x: point.x - @left.x,
       y: point.y - @left.y,
