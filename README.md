@@ -11,6 +11,7 @@ A rainbow hangs in the finest mist while the sun is up, and moss grows where the
 ## Playing
 - **Press and hold on the lip** to chip a notch. A deeper one takes more of the river, and pours larger drops.
 - **Drag across the cliff** to lay a ledge, which gathers spray and pours it from its low end. One that's nearly level pours from both ends, unless it's backed up (see below). Drag an end to tilt it, or the middle to move it, and let an end touch another ledge to make a chute. Free play has 14.
+- **A press takes the nearest ledge in reach,** measured in a straight line to its top, and of two that are equally near, the one that was laid later. That's also the one that's lit under a mouse. The reach is 2 m above or below the top, and 2 m past each end.
 - **Mend** (M, or the right button) fills a notch or takes back a ledge, and **Shape** (S) goes back to building.
 - **Air** (A) charts the damp corridor, and reddens the drops that are about to break. The chart fades out at the foot of the gardens, and 64 m to either side of the lip's middle, and the rest is only dimmed.
 - **Example** (E) builds one way to water every garden, and **Clear** (C) leaves the bare cliff. Both ask first if there's a notch or a ledge to lose, and do nothing without WebGPU.
@@ -98,14 +99,14 @@ A *tick* is a sixtieth of a second of game time. A *world* is the game without t
 - **Water that has reached a joined end arrives on the joined ledge,** all of it, and on no other. A free end lets go of all but a drop's worth, none of it straight to the air or the ground, and every end has its turn in each tick. Where on the ledge it arrives, that it runs along to an end, and how much dries on the way are only tested. (waterfall.stet)
 - **Joints never shut water in.** In any group of ledges, some end gets half or more of its ledge's water and isn't joined to a ledge in the group. A ledge that's backed up never sends water to the high end of a slope. The proof doesn't follow falls, or say how soon the water gets out, so those are only tested, and a ring that includes a fall can still fill up (see Limits). (traps.stet)
 - **No tick, and nothing that the player does, crashes or hangs a world,** except that the river stops the game once it has brought 4 billion liters, which takes over a century. In the rest of the page's own code, no index is out of range and no sum overflows, short of a counter that runs out. That leaves out running out of memory, what the libraries do in drawing the page, the browser and the GPU. (world.stet, app.stet)
-- **A drag moves only the ledge that it took.** A press takes only a ledge within 2 m of the pointer, across and down, or one that it has just laid, and Mend removes only such a ledge. Until the next press, the pointer holds that ledge or none. That a press does lay, take or remove a ledge, and where it's dragged to, are only tested. (hand.stet, world.stet)
+- **A press takes the nearest ledge in reach, and a drag moves only that one.** If any is in reach, Shape takes hold of the nearest and Mend removes it, and of two that are equally near, the later. Distances are compared by their squares, rounded up to a square millimeter. If none is, the press changes no ledge, though Shape may lay one and hold that. Until the next press, the pointer holds that ledge or none. That a press does lay a ledge, where one is dragged to, and which is lit, are only tested. (hand.stet, distance.stet, world.stet)
 - **A cliff that's written down reads back exactly, and a world that's opened on it has just those notches and ledges,** in that order, with the river at 0. No cliff that can be read makes that panic or hang, and each has at most 14 ledges and no notch over 12 chips deep. (keeping.stet, layouts.stet, world.stet)
 - **A cliff is always within its challenge's limits,** whether it's played, read or rebuilt: no more ledges than the table allows, and no notch in Hard Rock. The limit refuses a ledge only when they've all been used. (waterfall.stet, challenges.stet, keeping.stet)
 - **A win is earned.** A challenge is won exactly when 30 seconds of bloom have been counted, and the win is for the cliff that's there. A tick counts if and only if the wanted gardens were in bloom before and after it, on an unchanged cliff. The count goes back to 0 whenever the cliff changes, and until the win, whenever a tick doesn't count. Free play is never won. Which gardens each challenge wants, and how they come to bloom, are only tested. (world.stet)
 - **A best never gets worse.** A tab's best gives way only to a cliff with fewer ledges, and after a win it has no more than that win. What's written as a best is the win, or the best that the tab already had, and it has fewer ledges than any readable best that the tab found there just before. Rebuilding a best gives exactly its notches and ledges. Only two functions can give a tab a best. That they take it from a win or from what's kept, that every new best gets written, and that the Best button picks the right cliff, are only tested. (bests.stet, keeping.stet, world.stet, app.stet)
 - **Undo gives back exactly the cliff from before the last change,** and the one before that is next. A world remembers the cliff from before each whole gesture, Example, Best or Clear, if and only if that changed it. It forgets one only by going back to it, and never touches another challenge's. It can undo exactly when there's one to go back to. That the page disables the button is only tested. (world.stet, history.stet)
 - **Undo only takes back a change that was made to the cliff that's there.** A world that's opened on the cliff that its challenge's changes led to keeps them all. Opened on any other, it forgets them, and no other challenge's. That the page carries the changes from one challenge to the next, and only this tab's, is only tested. (world.stet, history.stet)
-- **Taking back a gesture disturbs no other ledge.** Where Undo moves one ledge, takes away the last or puts one back, every other keeps its order and its water, on each part of it. After any Undo, a ledge that stays in place keeps its water, if no other lies exactly there. The river, the gardens and the day are left as they are. If Mend removed one of two ledges in the very same place, the proof assumes that it took the later one, which is only tested. (relaying.stet, world.stet)
+- **Taking back a gesture disturbs no other ledge.** Where Undo moves one ledge, takes away the last or puts one back, every other keeps its order and its water, on each part of it. After any Undo, a ledge that stays in place keeps its water, if no other lies exactly there. The river, the gardens and the day are left as they are. If Mend removed one of two ledges in the very same place, this rests on its having taken the later one, which is proved separately, above. (relaying.stet, world.stet)
 - **Only three functions write to the browser's storage: for a cliff, a best and the choice. Each writes only under its own key, and no two challenges share one.** A cliff that's handed over to be kept is written under its own challenge, if and only if it differs from the one that the tab opened with or last handed over. A win changes no other challenge's best, and opening a cliff writes nothing. From the end of a gesture until the next press, only Example, Best, Clear and Undo change the cliff. That the page hands over its cliff at the end of each gesture and before another is chosen, and opens on the one that it read, is only tested. (app.stet, keeping.stet, world.stet)
 - Damper air never takes more from a drop than drier air would. Saturated air takes nothing, and air that's at most 80% damp takes something. The step that dries a drop goes by the damp of the 2 m square that it's in, and puts its vapor there. How damp that makes the square, and how the vapor drifts, are only tested. (drops.stet, waterfall.stet, air.stet)
 - A ledge is always within the cliff's bounds, 3 to 16 m wide, and no steeper than 45 degrees. (span.stet)

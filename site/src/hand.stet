@@ -84,19 +84,36 @@ pub fn target_at(at: Point, waterfall: Waterfall) -> Target {
   claim is_nearest(spans_of(waterfall.ledges), at, result.ledge_index(), waterfall.ledges.size)
   claim if result == :bare_rock { is_on_cliff(at) }
 
-  for index, ledge in reverse waterfall.ledges {
-    (left, right) = (ledge.span.left, ledge.span.right)
-    x = at.x.clamp(left.x, right.x)
-    if not is_near(at, Point { x, y: ledge.span.y_at(x) }) { continue }
-    handle = min(reach, ledge.span.width() / 4)
-    if x < left.x + handle { return :ledge_end(index, right) }
-    if x > right.x - handle { return :ledge_end(index, left) }
+  if nearest_in_reach(at, waterfall) is some(index) {
+    taken = waterfall.ledges[index].span
+    handle = min(reach, taken.width() / 4)
+    if at.x < taken.left.x + handle { return :ledge_end(index, taken.right) }
+    if at.x > taken.right.x - handle { return :ledge_end(index, taken.left) }
     return :ledge(index)
   }
 
   if is_on_cliff(at) { return :bare_rock }
   if (at.y - lip.level).abs() <= 6000 and lip.slot_at(at.x) is some(slot) { return :lip_slot(slot) }
   :nothing
+}
+
+fn nearest_in_reach(at: Point, waterfall: Waterfall) -> Size? {
+  var nearest: Size? = none
+  for index, ledge in waterfall.ledges {
+    // It's the answer for the ledges so far.
+    invariant is_nearest(spans_of(waterfall.ledges), at, nearest, index)
+
+    x = at.x.clamp(ledge.span.left.x, ledge.span.right.x)
+    if not is_near(at, Point { x, y: ledge.span.y_at(x) }) { continue }
+    if nearest is some(earlier)
+        and waterfall.ledges[earlier].span.distance_squared(at) < ledge.span.distance_squared(at) {
+      continue
+    }
+
+    nearest = index
+  }
+
+  nearest
 }
 
 fn is_near(a: Point, b: Point) -> Bool { (a.x - b.x).abs() <= reach and (a.y - b.y).abs() <= reach }

@@ -63,6 +63,27 @@ test "the sky and the sand can't be shaped" {
 
 // ## Where two ledges are in reach
 
+// The first ledge is steep and the second level. The third lies in the rock's last corner.
+fn taken_at(x: Int, y: Int) -> Size? {
+  var waterfall = Waterfall(1)
+  for (from, to) in [(at(0, 30), at(10, 40)), (at(0, 38), at(7, 38)), (at(38, 72), at(48, 72))] {
+    _ = waterfall.add_ledge(Span(from, to))
+  }
+
+  target_at(Point { x, y }, waterfall).ledge_index()
+}
+
+// The first place is 1.6 m under the steep ledge and 1.4 m over the level one, but nearer to the
+// steep one in a straight line. The third is too, but is out of its reach.
+test taken_at {
+  5000, 36_600   => some(0)
+  5000, 37_000   => some(1)
+  4000, 36_100   => some(1)
+  50_000, 74_000 => some(2)
+  50_001, 74_000 => none
+  50_000, 74_001 => none
+}
+
 // A ledge that's lit has a pale ring around each end.
 fn is_ringed(tab: BrowserTab, x: F64, y: F64) -> Bool { app.color_at(tab, x, y - 0.9).g > 200 }
 
