@@ -306,7 +306,7 @@ test "a press that closes the list or the journal does nothing else" {
   expect tab.is_visible("13 ledges left") and tab.texts(css("[aria-pressed=true]")) == ["Mend"]
 }
 
-fn press(tab: BrowserTab, x: F64, y: F64, is_finger: Bool) {
+pub fn press(tab: BrowserTab, x: F64, y: F64, is_finger: Bool) {
   // While a dialog is open, places have to be measured from it.
   origin = if tab.count(css("dialog")) > 0 { css("dialog") } else { css("html") }
   corner = tab.bounding_box(origin)
