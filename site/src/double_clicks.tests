@@ -52,3 +52,89 @@ test "after a click in the list, a later press works, and so does one elsewhere 
   tap(tab, 40.0, 70.0)
   expect tab.is_visible("5 ledges left")
 }
+
+// ## Every way to close a dialog
+
+// In this window, all of both dialogs is over rock that can bear a ledge, or a little beside it.
+const tall = (1260, 1050)
+
+type Closer = accept | cancel | entry | close | outside
+
+// Opens its dialog, and returns where to press.
+fn Closer.open(self, tab: BrowserTab) -> (F64, F64) {
+  // The question is only asked if there's work to lose.
+  tap(tab, 0.0, 17.0)
+  tab.press(if self is :accept | :cancel { "c" } else { "h" })
+  match self {
+    :accept => middle_of(tab, "Give them up")
+    :cancel => middle_of(tab, "Cancel")
+    :entry => middle_of(tab, entry("Free play"))
+    :close => middle_of(tab, "Close")
+    :outside => app.pixel_of(tall, -40.0, 50.0)
+  }
+}
+
+fn hold_and_drag(tab: BrowserTab, x: F64, y: F64, is_finger: Bool) {
+  if is_finger {
+    tab.finger_down(css("canvas"), x, y)
+    wait(600ms)
+    tab.finger_move(css("canvas"), x + 80.0, y)
+    tab.finger_up()
+  } else {
+    tab.point_at(css("canvas"), x, y)
+    tab.pointer_down()
+    wait(600ms)
+    tab.point_at(css("canvas"), x + 80.0, y)
+    tab.pointer_up()
+  }
+}
+
+test "the press after one that closes a dialog does nothing, if and only if it's soon and near" {
+  set_time_limit(20m)
+  is_finger = each(false, true)
+  tab = open_ready(window: tall, is_finger: is_finger)
+  for closer in Closer.all {
+    for (across, down, pause) in [(12.0, 15.0, 490ms), (-15.0, 15.0, 0ms), (0.0, 0.0, 510ms)] {
+      (x, y) = closer.open(tab)
+      press(tab, x, y, is_finger)
+      expect tab.count(css("dialog")) == 0
+      wait(pause)
+      hold_and_drag(tab, x + across, y + down, is_finger)
+
+      is_ignored = pause <= 500ms and across * across + down * down <= 20.0 * 20.0
+      expect tab.is_visible(if is_ignored { "14 ledges left" } else { "13 ledges left" })
+      if not is_ignored { tab.press("z") }
+    }
+  }
+}
+
+test "that press doesn't reach the toolbar either, but the one after it does" {
+  set_time_limit(20m)
+  is_finger = each(false, true)
+  tab = open_ready(window: tall, is_finger: is_finger)
+  (x, y) = middle_of(tab, "Example")
+  tab.press("h")
+  for left in [14, 14, 4] {
+    press(tab, x, y, is_finger)
+    expect tab.is_visible("{left} ledges left") and tab.count(css("dialog")) == 0
+  }
+}
+
+test "a press works at once if a key closed the dialog, or the last click closed none" {
+  set_time_limit(20m)
+  tab = open_ready(window: tall)
+  for count, key in ["escape", "enter"] {
+    tab.press("h")
+    (x, y) = middle_of(tab, css(".challenges > p"))
+    press(tab, x + F64(count) * 150.0, y, false)
+    tab.press_in("Close", key)
+    press(tab, x + F64(count) * 150.0, y, false)
+    expect tab.is_visible("{13 - count} ledges left")
+  }
+
+  // The first click just misses the entry.
+  tab.press("h")
+  gale = tab.bounding_box(entry("Gale"))
+  for x in [gale.x - 5.0, gale.x + 5.0] { press(tab, x, gale.y + 20.0, false) }
+  expect tab.is_visible("4 ledges left")
+}
