@@ -22,6 +22,8 @@ Only a mouse's main and right buttons act on the cliff. Back, Forward and the mi
 
 If Shape is pressed on rock and can do nothing, the page says why for three seconds: there are no ledges left, the lip is hard, or that rock can't bear a ledge. For the last it outlines the rock that can, even if there are no ledges left. A press that closes the list or the journal does nothing else.
 
+After a click or a tap closes the question or the list, the next press does nothing if it comes within half a second and 20 pixels, in a straight line, of where that one was let go. That holds on the cliff and on a button, even if it's then held or dragged. So a double click in a dialog shapes nothing.
+
 The gauge under a garden shows how much of its thirst is being met. If the browser takes its GPU away, as it may after a sleep, the hand lets go and the world waits until there's another.
 
 On a small phone on its side, from 568 by 280 to 932 by 430, the journal and the toolbar cover no garden, no signpost, none of the lip and no rock that can bear a ledge. The challenge's name, the counts and the countdown stay in view, and the book beside them opens the advice and the four figures, in the sky over the lip. A phone, on its side or upright, shows only the newest message, and an older one comes back when that has gone. On its side, no message covers the title or the Close button of the list of challenges.
@@ -123,7 +125,7 @@ The proofs take Stet's libraries on trust.
 - Gardens grow and wilt with their water, and the example keeps all seven in bloom, with each of three seeds.
 - Each challenge can be won, with one seed. The gale bends the fall, and the countdown agrees with a plain list of what has happened. On the page: choosing, the counts, the stars, the advice, one celebration for a win, Best, two tabs, damaged cliffs and bests, and full storage.
 - Undo agrees with a plain list of each challenge's cliffs in random play, with another tab's cliffs among them, and goes back through a thousand changes. The Example stays in bloom when a stray ledge is taken back. On the page: the button and its keys, Undo in the middle of a gesture, what the browser keeps, and another challenge, another tab, a lost GPU or a reload in between.
-- Why a press does nothing, and that the press which closes the list or the journal does nothing else, with a mouse or a finger.
+- Why a press does nothing, and that the press which closes the list or the journal does nothing else, with a mouse or a finger. Nor does a press that's soon after and near, for each way of closing the question or the list, while a later, farther or third one works.
 - What each of a mouse's five buttons does, and that Back leaves the page with the cliff as it was. A page test can't press them all, so test/mouse_buttons.mjs drives Chromium. A pen isn't tested.
 - The chart shows damp only where there's air.
 - The game outlasts a lost GPU, even in a hidden tab, and a drag that's interrupted leaves its ledge where it was. Clear and Example ask about work however new it is, and a key that's held down acts once.
@@ -132,6 +134,6 @@ The proofs take Stet's libraries on trust.
 - What's drawn. The page's tests look in the picture for the cliff, the water, a ledge, the rainbow by day and not by night, the gale, the low river, the hard lip, the outline, the gardens, moss, the creatures and the chart of the air, and they read the page's text. Most read fixed places in the page's one seeded world. One instead asks a world with another seed where the streams, the dry rock and the ledges should be, and what the figures should be, for three layouts and windows. They run on a software GPU, and the frame rate on a real one hasn't been measured.
 
 ## The code
-It's all in site/src. Start with waterfall.stet, which moves the water, and world.stet, which adds the gardens, the wind, the player's hand, the countdown and Undo. challenges.stet says what each challenge asks for. history.stet holds the cliffs that Undo goes back to, and relaying.stet finds the ledges that it leaves in place. joints.stet finds where ledges meet, and drainage.stet which of them are backed up. Those run on the CPU. tick.stet and traps.stet only state rules for the prover. scene/painter.stet draws them, with no images: every shape is cut out by a shader. play.stet runs the frames, keeping.stet keeps the cliffs and the bests in the browser, and app.stet is the page.
+It's all in site/src. Start with waterfall.stet, which moves the water, and world.stet, which adds the gardens, the wind, the player's hand, the countdown and Undo. challenges.stet says what each challenge asks for. history.stet holds the cliffs that Undo goes back to, and relaying.stet finds the ledges that it leaves in place. joints.stet finds where ledges meet, and drainage.stet which of them are backed up. Those run on the CPU. tick.stet and traps.stet only state rules for the prover. scene/painter.stet draws them, with no images: every shape is cut out by a shader. play.stet runs the frames, keeping.stet keeps the cliffs and the bests in the browser, double_clicks.stet stops the second half of a double click in a dialog, and app.stet is the page.
 
 The page uses Stet's look, icons, dialog, floating panel, toasts, tooltips and shortcuts. It leaves out the popover, which lets the press that closes it through to the page, extra/gestures, since nothing pans or zooms, and extra/data_table, since the balance is a sum of four fixed lines and the list is seven buttons, and neither is a table to sort. It uses `Storage` and not `storage.slot`, since a slot follows what other tabs save.

@@ -9,6 +9,7 @@ import widgets/tooltips
 import ./bests
 import ./camera
 import ./controls { ChallengeList, Toolbar }
+import ./double_clicks
 import ./ground { garden_count }
 import ./hand { Tool }
 import ./keeping
@@ -34,18 +35,20 @@ task celebrate {
 
 view Page() {
   <main class="dark" on.keydown={controls.press_key(event)}>
-    <Scene tool={controls.tool}/>
-    if play.has_gpu == false {
-      <p class="notice glass">"This page needs WebGPU."</p>
-    } else {
-      <Journal report={play.report} shows_air={play.shows_air}/>
-      <Signposts report={play.report}/>
-      <Toolbar/>
-    }
-    <ChallengeList/>
-    <dialog.ConfirmDialog/>
-    <toasts.ToastList/>
-    <tooltips.Tooltips/>
+    <double_clicks.Guard>
+      <Scene tool={controls.tool}/>
+      if play.has_gpu == false {
+        <p class="notice glass">"This page needs WebGPU."</p>
+      } else {
+        <Journal report={play.report} shows_air={play.shows_air}/>
+        <Signposts report={play.report}/>
+        <Toolbar/>
+      }
+      <ChallengeList/>
+      <dialog.ConfirmDialog/>
+      <toasts.ToastList/>
+      <tooltips.Tooltips/>
+    </double_clicks.Guard>
   </main>
 }
 
@@ -74,7 +77,8 @@ view Scene(tool: Tool) {
   var held_by: Int? = none
 
   fn press(event: PointerEvent) {
-    if not is_for_cliff(event) or (@held_by is some(id) and id != event.id) { return }
+    if not is_for_cliff(event) or double_clicks.is_second(event) { return }
+    if @held_by is some(id) and id != event.id { return }
     @held_by = event.id
     play.send(:press(point_of(event), if event.button == right_button { :mend } else { tool }))
   }

@@ -3,6 +3,7 @@ import icons { Icon }
 import widgets/dialog
 import widgets/shortcuts
 import ./challenges { Challenge }
+import ./double_clicks
 import ./hand { Tool }
 import ./keeping
 import ./play
@@ -55,7 +56,9 @@ action replace_layout(move: Move) {
   if play.has_gpu == false { return }
   if play.has_work_to_lose {
     question = "Give up your notches and ledges?"
-    if not await dialog.confirm(question, accept: "Give them up", is_destructive: true) { return }
+    is_accepted = await dialog.confirm(question, accept: "Give them up", is_destructive: true)
+    double_clicks.note_closing()
+    if not is_accepted { return }
   }
 
   play.send(move)
@@ -87,13 +90,18 @@ view Button(command: Command, is_on: Bool? = none, is_disabled: Bool = false) {
   </button>
 }
 
+fn close_list() {
+  @shows_list = false
+  double_clicks.note_closing()
+}
+
 // It's modal, so the press that closes it reaches nothing behind.
 pub view ChallengeList() {
   if @shows_list {
-    <dialog.Dialog class="challenges" aria-label="Challenges" on.close={@shows_list = false}>
+    <dialog.Dialog class="challenges" aria-label="Challenges" on.close={close_list()}>
       <header>
         <h2>"Challenges"</h2>
-        <button class="ghost icon" aria-label="Close" on.click={@shows_list = false}>
+        <button class="ghost icon" aria-label="Close" on.click={close_list()}>
           <Icon name={icons.x}/>
         </button>
       </header>
@@ -110,7 +118,7 @@ view Entry(challenge: Challenge) {
 
   fn choose() {
     play.choose(challenge)
-    @shows_list = false
+    close_list()
   }
 
   <li>

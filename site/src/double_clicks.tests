@@ -55,7 +55,7 @@ test "after a click in the list, a later press works, and so does one elsewhere 
 
 // ## Every way to close a dialog
 
-// In this window, all of both dialogs is over rock that can bear a ledge, or a little beside it.
+// In this window, each of the places below is over rock that can bear a ledge.
 const tall = (1260, 1050)
 
 type Closer = accept | cancel | entry | close | outside
@@ -70,7 +70,7 @@ fn Closer.open(self, tab: BrowserTab) -> (F64, F64) {
     :cancel => middle_of(tab, "Cancel")
     :entry => middle_of(tab, entry("Free play"))
     :close => middle_of(tab, "Close")
-    :outside => app.pixel_of(tall, -40.0, 50.0)
+    :outside => app.pixel_of(tall, -40.0, 30.0)
   }
 }
 
@@ -108,15 +108,24 @@ test "the press after one that closes a dialog does nothing, if and only if it's
   }
 }
 
-test "that press doesn't reach the toolbar either, but the one after it does" {
+test "that press doesn't reach the toolbar either, and the one after it works" {
   set_time_limit(20m)
   is_finger = each(false, true)
   tab = open_ready(window: tall, is_finger: is_finger)
   (x, y) = middle_of(tab, "Example")
   tab.press("h")
-  for left in [14, 14, 4] {
-    press(tab, x, y, is_finger)
-    expect tab.is_visible("{left} ledges left") and tab.count(css("dialog")) == 0
+  for _ in 0..2 { press(tab, x, y, is_finger) }
+  expect tab.is_visible("14 ledges left") and tab.count(css("dialog")) == 0
+
+  // Stet itself drops a finger's further taps on a button for half a second.
+  if is_finger { wait(600ms) }
+  press(tab, x, y, is_finger)
+  expect tab.is_visible("4 ledges left")
+
+  rock = Closer.outside.open(tab)
+  for left in [4, 4, 3] {
+    press(tab, rock.0, rock.1, is_finger)
+    expect tab.is_visible("{left} ledges left")
   }
 }
 
