@@ -319,3 +319,71 @@ pub fn press(tab: BrowserTab, x: F64, y: F64, is_finger: Bool) {
     tab.pointer_up()
   }
 }
+
+// ## On a phone that's upright
+
+// The rock, and all of the lip that a press can chip, which begins above the water.
+fn lip_and_rock(window: WindowSize) -> List<BoundingBox> {
+  [
+    box_between(window, Point { x: -21_750, y: 11_000 }, Point { x: 21_750, y: 23_000 }),
+    box_between(window, Point { x: -49_000, y: 21_000 }, Point { x: 49_000, y: 73_000 }),
+  ]
+}
+
+// The journal covers neither, open or shut. Its standing is in view, and the rest one press away.
+fn expect_journal_clear(tab: BrowserTab, windows: [WindowSize], standing: [Text]) {
+  for window in windows {
+    tab.resize(window.0, window.1)
+    expect_clear_of(tab, window, css(".journal"), lip_and_rock(window))
+    journal = tab.bounding_box(css(".journal"))
+    expect tab.texts(css(".standing :is(h2, span, .countdown)")) == standing
+    lines = tab.bounding_boxes(css(".standing :is(h2, span, .countdown)"))
+    expect lines.all(line => is_inside(line, journal))
+    if tab.is_visible(css(".toast")) { expect_clear_of(tab, window, css(".toast"), [journal]) }
+
+    has_book = tab.is_visible("Journal")
+    if has_book {
+      tab.click("Journal")
+      expect_clear_of(tab, window, css(".entries"), lip_and_rock(window) + lines)
+    }
+
+    page = css(if has_book { ".entries" } else { ".journal" })
+    (box, entries) = (tab.bounding_box(page), tab.bounding_boxes(css(".advice, .balance div")))
+    expect entries.size == 5 and entries.all(entry => is_inside(entry, box))
+    expect not tab.overflows_horizontally(page)
+    if has_book { tab.press("escape") }
+  }
+}
+
+const short_phones: List<WindowSize> = [(375, 553), (320, 548), (320, 568), (360, 640), (430, 548)]
+
+test "on a short upright phone, the journal leaves each bare cliff clear" {
+  set_time_limit(20m)
+  tab = open_ready()
+  for challenge in Challenge.all {
+    choose(tab, challenge.title)
+    standing: List<Text> = [
+      challenge.title,
+      "0 of {challenge.wanted().size} in bloom",
+      "{challenge.ledges} ledges left",
+    ]
+    expect_journal_clear(tab, short_phones, standing)
+
+    tab.resize(390, 800)
+    expect tab.texts(css(".advice, .balance div")).size == 5 and not tab.is_visible("Journal")
+  }
+}
+
+test "on a short upright phone, the journal leaves the cliff clear while Gale is being won" {
+  set_time_limit(20m)
+  tab = open_ready()
+  choose(tab, "Gale")
+  app.hold(tab, -21.0, 17.0)
+  app.drag(tab, (-31.0, 40.0), (-15.0, 32.0))
+  app.drag(tab, (-46.0, 52.0), (-30.0, 53.0))
+  for countdown in ["Win in 20 s", "Won"] {
+    expect becomes_true(60s, () => tab.is_visible(countdown))
+    wait(400ms)
+    expect_journal_clear(tab, short_phones, ["Gale", "3 of 3 in bloom", "2 ledges left", countdown])
+  }
+}
