@@ -387,3 +387,27 @@ test "on a short upright phone, the journal leaves the cliff clear while Gale is
     expect_journal_clear(tab, short_phones, ["Gale", "3 of 3 in bloom", "2 ledges left", countdown])
   }
 }
+
+// The edges and the middle of the range of widths, at every tenth height until there's sky to
+// spare, and windows that are drawn from all of it.
+fn upright_windows() -> List<WindowSize> {
+  var rng = random.new(29)
+  heights = [548] + List.filled_by(14, k => 560 + k * 10)
+  [320, 360, 400, 430].flat_map(width => heights.map(height => (width, height)))
+    + List.filled_by(20, _ => (320 + rng.below(111), 548 + rng.below(400)))
+}
+
+test "on any upright phone, the journal at its longest covers none of the lip or the rock" {
+  set_time_limit(20m)
+  tab = open_ready()
+  app.tap(tab, 0.0, 17.0)
+  app.tap(tab, 2.0, 30.0)
+  app.tap(tab, 52.0, 50.0)
+  wait(400ms)
+  expect tab.has_text(css(".advice"), "catch the stream again") and tab.is_visible(css(".toast"))
+  standing: List<Text> = ["Free play", "0 of 7 in bloom", "13 ledges left"]
+  expect_journal_clear(tab, upright_windows(), standing)
+
+  tab.click("Air")
+  expect_journal_clear(tab, short_phones, standing)
+}
