@@ -28,6 +28,8 @@ The gauge under a garden shows how much of its thirst is being met. If the brows
 
 On a small phone on its side, from 568 by 280 to 932 by 430, the journal and the toolbar cover no garden, no signpost, none of the lip and no rock that can bear a ledge. The challenge's name, the counts and the countdown stay in view, and the book beside them opens the advice and the four figures, in the sky over the lip. A phone, on its side or upright, shows only the newest message, and an older one comes back when that has gone. On its side, no message covers the title or the Close button of the list of challenges.
 
+On an upright phone from 320 to 430 wide, and 548 or more high, the journal covers none of the lip and no rock that can bear a ledge. If the phone is too short for all of it, the challenge's name, the counts and the countdown stay in view, the game's title goes, and the book opens the advice and the four figures, still in the sky.
+
 ### Undo
 - A change is one whole gesture, from press to release, or one Example, Best or Clear. One that leaves the cliff as it was doesn't count.
 - Undo leaves the notches and ledges exactly as they were before the change, with the ledges in the same order. Each further Undo goes one change further back, as far as the last reload. There's no redo.
@@ -130,7 +132,7 @@ The proofs take Stet's libraries on trust.
 - The chart shows damp only where there's air.
 - The game outlasts a lost GPU, even in a hidden tab, and a drag that's interrupted leaves its ledge where it was. Clear and Example ask about work however new it is, and a key that's held down acts once.
 - The cliff is kept however a gesture ends, even with no frame before the reload, and comes back with dry gardens. Two tabs, a visit without WebGPU, damaged text and full storage do as described above. A page that's left running doesn't grow.
-- The journal, open or shut, the toolbar and a toast fit and cover nothing that's played on, in 33 windows from 568 by 280 to 932 by 430. So do the countdown and the messages, there and at 390 by 800. Every command can be pressed, and covers nothing, on five phones, down to 320 by 568. Each entry in the list can be reached on four phones, and a message leaves the list clear on seven that are on their sides.
+- The journal, open or shut, the toolbar and a toast fit and cover nothing that's played on, in 33 windows from 568 by 280 to 932 by 430. So do the countdown and the messages, there and at 390 by 800. The journal, open or shut, leaves the lip and the rock clear in 80 upright windows with its longest advice, and in five short ones for each bare cliff, Air, the countdown and a win. That's in Chromium's fonts. Every command can be pressed, and covers nothing, on five phones, down to 320 by 568. Each entry in the list can be reached on four phones, and a message leaves the list clear on seven that are on their sides.
 - What's drawn. The page's tests look in the picture for the cliff, the water, a ledge, the rainbow by day and not by night, the gale, the low river, the hard lip, the outline, the gardens, moss, the creatures and the chart of the air, and they read the page's text. Most read fixed places in the page's one seeded world. One instead asks a world with another seed where the streams, the dry rock and the ledges should be, and what the figures should be, for three layouts and windows. They run on a software GPU, and the frame rate on a real one hasn't been measured.
 
 ## The code

@@ -38,6 +38,11 @@ canvas { position: fixed; inset: 0; width: 100%; height: 100%; touch-action: non
 .journal .standing .score { grid-area: 2 / 1 / auto / -1; }
 .journal .countdown { font-weight: 600; font-variant-numeric: tabular-nums; color: #a6f0b0; }
 .journal .more { display: none; pointer-events: auto; }
+.journal .more > button { width: 44px; height: 44px; color: inherit; }
+
+/* The advice and the figures, where they're behind the book. */
+.entries { padding: 0; line-height: 1.15; color: var(--cream); }
+.entries :is(dt, dd) { font-size: inherit; }
 
 .balance { display: grid; grid-template-columns: 1fr; gap: 2px; font-variant-numeric: tabular-nums; }
 .balance div { display: flex; justify-content: space-between; }
@@ -104,11 +109,24 @@ canvas { position: fixed; inset: 0; width: 100%; height: 100%; touch-action: non
   .balance div:first-child dt::before { content: none; }
 }
 
-@media (max-aspect-ratio: 3/4) {
+@media (max-aspect-ratio: 3/4), (width <= 430px) and (orientation: portrait) {
   .journal { grid-template-columns: 1fr; gap: 8px; padding: 12px; }
-  .balance div { flex-direction: column; align-items: end; }
+  .balance div { flex-direction: column; align-items: end; white-space: nowrap; }
   .journal .advice, .journal .standing { grid-row: auto; }
   .toasts { --toasts-inset: auto 1rem 5rem auto; width: min(100vw - 2rem, 24rem); }
+}
+
+/* The whole journal needs about 200 pixels of sky, and a short upright phone has as little as 130
+   over the lip. So there the entries are behind the book, and open under the standing. */
+@media (width <= 430px) and (orientation: portrait) and (height < 600px),
+       (width <= 430px) and (3/5 < aspect-ratio <= 1) and (height < 670px) {
+  .journal { inset: 3px 2px auto; grid-template-columns: 1fr auto; padding: 0 0 0 12px; }
+  .journal > :is(h1, .advice, .balance) { display: none; }
+  .journal .more { display: flex; }
+
+  .entries { --popover-width: calc(100vw - 4px); font-size: 13px; }
+  .entries > div { padding: 4px 12px; }
+  .entries .balance { margin-top: 2px; }
 }
 
 @media (max-aspect-ratio: 7/5) and (width < 590px) {
@@ -121,7 +139,7 @@ canvas { position: fixed; inset: 0; width: 100%; height: 100%; touch-action: non
 }
 
 /* A phone has room for one toast. An older one comes back when the newest has gone. */
-@media (max-aspect-ratio: 3/4), (568px <= width <= 932px) and (height <= 430px) {
+@media (max-aspect-ratio: 3/4), (width <= 430px) and (orientation: portrait), (568px <= width <= 932px) and (height <= 430px) {
   .toast ~ .toast { display: none; }
 }
 
@@ -148,14 +166,12 @@ canvas { position: fixed; inset: 0; width: 100%; height: 100%; touch-action: non
   .journal .standing { display: block; flex: 1; line-height: 14px; }
   .journal .score { flex-direction: column; }
   .journal .more { display: flex; }
-  .journal .more > button { width: 44px; height: 44px; color: inherit; }
 
-  .entries { --popover-width: min(100vw - 156px, 520px); padding: 0; font-size: clamp(11px, 4 * var(--meter), 13px); line-height: 1.15; color: var(--cream); }
+  .entries { --popover-width: min(100vw - 156px, 520px); font-size: clamp(11px, 4 * var(--meter), 13px); }
   .entries > div { padding: 1px 8px; }
   .entries .balance { display: flex; justify-content: space-between; white-space: nowrap; }
   .entries .balance div { gap: 4px; }
   .entries .balance div:first-child dt::before { content: none; }
-  .entries :is(dt, dd) { font-size: inherit; }
 
   .toolbar { inset: auto 3px 4px auto; translate: none; flex-direction: column; gap: 0; width: 56px; padding: 2px; }
   .toolbar button { flex-direction: column; justify-content: center; gap: 2px; height: min(44px, (100dvh - 62px) / 7); min-height: 0; padding: 0; font-size: 10px; line-height: 1; }

@@ -6,8 +6,8 @@ import ./report { Report }
 const air_legend =
   "Blue air is damp, and slows the drying. Drops turn red as they near the limit and shatter."
 
-// A small phone on its side only has room for the standing, so there the entries are behind a
-// button.
+// A phone that's short or on its side only has room for the standing, so there the entries are
+// behind a button.
 pub view Journal(report: Report, shows_air: Bool) {
   <aside class="journal glass">
     <h1>"The Waterfall That Vanishes"</h1>
