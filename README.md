@@ -32,9 +32,9 @@ On an upright phone from 320 to 430 wide, and 548 or more high, the journal cove
 
 ### Undo
 - A change is one whole gesture, from press to release, or one Example, Best or Clear. One that leaves the cliff as it was doesn't count.
-- Undo leaves the notches and ledges exactly as they were before the change, with the ledges in the same order. Each further Undo goes one change further back, as far as the last reload. There's no redo.
+- Undo leaves the notches and ledges exactly as they were before the change, with the ledges in the same order. Each further Undo goes one change further back, as far as the last reload. It only takes back a change that was made in this tab, to the cliff that's shown. There's no redo.
 - Free play and each challenge have their own changes, which outlast a visit to another. Choosing isn't a change. If it opens a cliff that isn't the one that this tab left there, such as another tab's newer one, that challenge's changes are forgotten, as on a reload. Otherwise they stay, even if the browser won't keep cliffs.
-- In the middle of a gesture, it first ends that gesture, as letting go would, and the pointer shapes nothing until its next press. With nothing to take back, it's disabled, and its keys do nothing, not even that.
+- In the middle of a gesture, its keys first end that gesture, as letting go would, and the pointer shapes nothing until its next press. A second finger can't press it then (see Limits). With nothing to take back, it's disabled, and its keys do nothing, not even that.
 - It leaves Shape, Mend and Air as they are, and never removes a best. Like any other change to the cliff, it starts the countdown over.
 - Time doesn't go back. A ledge that stays in place keeps its water. The water on one that's removed or moved falls from where it was, and one that's put back starts dry.
 
@@ -64,7 +64,11 @@ On an upright phone from 320 to 430 wide, and 548 or more high, the journal cove
 
 ### Limits
 - **Shaping needs a pointer.** A keyboard reaches the seven commands, but can't chip, lay, move or mend.
-- **A ring with a crack in it may fill up first.** A ring that includes a fall is found by following one average drop. If that drop slips through a gap of a few centimeters between two ledges, the ring isn't opened, and holds about 25 L before it levels off.
+- **A ring that includes a fall may keep filling, with a gap in it or without.** Such a ring is found by following one average drop, and if that drop goes another way than the stream, the ring isn't opened. One ring of 12 ledges had 110 L falling after three minutes, and 165 L after eight, when it was still filling. No bound is known. The four figures still add up.
+- **While one finger is down, another can't press Undo.** The tap is ignored, and the drag goes on. Lift the finger first.
+- **An end jumps to the pointer** as soon as it's dragged, if it was taken from a little way off.
+- **A message may cover something until it goes or is dismissed.** On a short upright phone, such as 375 by 553 or 360 by 640, it lies over the signposts. Except on a phone on its side, it may cover part of the list of challenges, such as Whole Oasis at 390 by 664, or Close at 800 by 600.
+- **Some small windows get the large panels.** On a phone on its side that's under 568 wide, the toolbar overlaps the Jacarandas and their signpost, and the journal runs off the bottom. At 800 by 510, the toolbar overlaps the signposts.
 - **A browser that's killed may lose its last minute of changes,** since it writes them to disk in its own time. A reload, or closing the tab, loses only a gesture that hasn't ended.
 - **Two tabs that win the same challenge within a few milliseconds** can miss each other's write, since a browser has no lock on its storage. The worse best may then be the one that's kept, until the tab with the better one wins again.
 - **A best that's put in the browser by hand is believed,** if it's within its challenge's limits.
@@ -83,8 +87,8 @@ Water dries on a ledge too, and damp air slows that, as it does a drop's drying.
 - A ledge's end *touches* another ledge when it's within 0.6 m, in any direction, of that ledge's top, ends included.
 - Water that leaves such an end goes onto the ledge that it touches, and runs on like any other water there. If it touches several, the nearest takes it, and of two that are equally near, the one that was laid first.
 - Where two low ends are within 0.6 m of each other, as in a V, neither takes the other's water. It falls from there, unless a third ledge touches too. A ledge that slopes by less than 1% has no low end.
-- No layout traps water. Where joints would lead it round a ring, even one that includes a fall, the ring's lowest end lets it go: to the next nearest ledge that leads out, or else into the air. The trickle from the high end of a nearly level ledge doesn't count as a way out.
-- Nor does water pile up in a maze, such as a stack of level shelves that each send half of it back. If a ledge's water would cross more than 400 m of ledges, on average, before it's clear of them, the ledge is *backed up*. It then runs all of its water toward the nearest way out, though never uphill. Its joints stay as they are.
+- Joints alone never trap water. Where they would lead it round a ring, the ring's lowest end lets it go: to the next nearest ledge that leads out, or else into the air. A ring that includes a fall is opened in the same way if it's found, but it may not be (see Limits). The trickle from the high end of a nearly level ledge doesn't count as a way out.
+- Water is also led out of a maze, such as a stack of level shelves that each send half of it back. If a ledge's water would cross more than 400 m of ledges, on average, before it's clear of them, the ledge is *backed up*. It then runs all of its water toward the nearest way out, though never uphill. Its joints stay as they are.
 - Moving or removing a ledge makes or breaks a joint at once, and ledges stay where they're put.
 - Ledges that only cross, with no end touching, aren't joined. Each carries its own water to its own ends.
 
@@ -101,7 +105,7 @@ A *tick* is a sixtieth of a second of game time. A *world* is the game without t
 - **No drop or splash goes down through a ledge or the ground.** The rule for landing is proved to catch every straight path from a millimeter over a ledge's top to a millimeter under it. A splash may rise through a ledge from below, and a ledge that's being dragged catches nothing by its own movement. The step that lands a drop gives all but the splash to the uppermost ledge that it crossed, or else to the ground, where it waters the garden whose soil it came down on. It gives none to any other ledge or garden, and none ever climbs to a garden from below its soil. (span.stet, waterfall.stet, ground.stet)
 - **An end that touches a ledge which reaches lower pours no drops,** unless the two make a V. It's joined to that ledge, or to one that's nearer, or as near and laid earlier. No end is joined to a ledge that it doesn't touch, or makes a V with. That holds after anything that the player does. The distance is proved to be measured to the nearest point of the ledge's top. That an end is also joined to a ledge which reaches no lower is only tested. (joints.stet, distance.stet)
 - **Water that has reached a joined end arrives on the joined ledge,** all of it, and on no other. A free end lets go of all but a drop's worth, none of it straight to the air or the ground, and every end has its turn in each tick. Where on the ledge it arrives, that it runs along to an end, and how much dries on the way are only tested. (waterfall.stet)
-- **Joints never shut water in.** In any group of ledges, some end gets half or more of its ledge's water and isn't joined to a ledge in the group. A ledge that's backed up never sends water to the high end of a slope. The proof doesn't follow falls, or say how soon the water gets out, so those are only tested, and a ring that includes a fall can still fill up (see Limits). (traps.stet)
+- **Joints never shut water in.** In any group of ledges, some end gets half or more of its ledge's water and isn't joined to a ledge in the group. A ledge that's backed up never sends water to the high end of a slope. The proof doesn't follow falls, or say how soon the water gets out, so those are only tested, and a ring that includes a fall may keep filling (see Limits). (traps.stet)
 - **No tick, and nothing that the player does, crashes or hangs a world,** except that the river stops the game once it has brought 4 billion liters, which takes over a century. In the rest of the page's own code, no index is out of range and no sum overflows, short of a counter that runs out. That leaves out running out of memory, what the libraries do in drawing the page, the browser and the GPU. (world.stet, app.stet)
 - **A press takes the nearest ledge in reach, and a drag moves only that one.** If any is in reach, Shape takes hold of the nearest and Mend removes it, and of two that are equally near, the later. Distances are compared by their squares, rounded up to a square millimeter. If none is, the press changes no ledge, though Shape may lay one and hold that. Until the next press, the pointer holds that ledge or none. That a press does lay a ledge, where one is dragged to, and which is lit, are only tested. (hand.stet, distance.stet, world.stet)
 - **A cliff that's written down reads back exactly, and a world that's opened on it has just those notches and ledges,** in that order, with the river at 0. No cliff that can be read makes that panic or hang, and each has at most 14 ledges and no notch over 12 chips deep. (keeping.stet, layouts.stet, world.stet)
@@ -123,7 +127,7 @@ The proofs take Stet's libraries on trust.
 - Small drops dry sooner, and a droplet that would vanish in dry air arrives through the corridor. Damp air slows the drying of each part of a ledge.
 - How the lip and the ledges share out their water, how vapor drifts, and what each gesture does.
 - Chutes carry the stream to their ends. An end passes over a ledge that it touches only for a nearer one, a V or a ring, which is checked against a model on random heaps.
-- Water drains from rings and from random heaps of ledges: nine tenths of it in half a minute, or in up to 160 seconds from a maze that's just short of backing up. Under a running stream it levels off, on five mazes of level shelves and on random stacks of long ones. Which ledges are backed up is tested on examples. The code finds a ring or a maze that includes a fall by following one average drop in still air.
+- Water drains from the rings that were tried, and from random heaps of ledges: nine tenths of it in half a minute, or in up to 160 seconds from a maze that's just short of backing up. Under a running stream it levels off, on five mazes of level shelves and on random stacks of long ones. Which ledges are backed up is tested on examples. The code finds a ring or a maze that includes a fall by following one average drop in still air.
 - Gardens grow and wilt with their water, and the example keeps all seven in bloom, with each of three seeds.
 - Each challenge can be won, with one seed. The gale bends the fall, and the countdown agrees with a plain list of what has happened. On the page: choosing, the counts, the stars, the advice, one celebration for a win, Best, two tabs, damaged cliffs and bests, and full storage.
 - Undo agrees with a plain list of each challenge's cliffs in random play, with another tab's cliffs among them, and goes back through a thousand changes. The Example stays in bloom when a stray ledge is taken back. On the page: the button and its keys, Undo in the middle of a gesture, what the browser keeps, and another challenge, another tab, a lost GPU or a reload in between.
