@@ -136,7 +136,9 @@ test "the gale blows a lone notch's water aside, is won with 2, and stays out of
   build(tab, :gale)
   expect_win(tab, "You won Gale with 2 ledges, a new best!")
 
+  // That entry is right over the lip, so a press at once would be half of a double click.
   choose(tab, "Free play")
+  wait(600ms)
   hold(tab, 0.0, 17.0)
   wait(25s)
   expect tab.texts(css(".blooming")) == ["Dates"]
