@@ -1,5 +1,7 @@
 import test_tabs { BrowserTab, TestColor, css, open_blank_tab, open_tab, wait }
 import ./controls
+import ./helpers/places { at_meters }
+import ./helpers/worlds { run_for }
 import ./report { Balance }
 import ./world { World }
 
@@ -510,12 +512,6 @@ const games: List<Game> = [
   Game { window: (1100, 420), idle_seconds: 9, notch: 0, strokes: [(-7, 34, 7, 34)] },
 ]
 
-fn meters_to_point(x: Int, y: Int) -> Point { Point { x: x * 1000, y: y * 1000 } }
-
-fn run_for(edit twin: World, seconds: Int) {
-  for _ in 0..seconds * 60 { twin.step() }
-}
-
 // Holds the pointer down for a second in both worlds, and then drags it.
 fn drag_both(tab: BrowserTab, edit twin: World, window: (Int, Int), stroke: (Int, Int, Int, Int)) {
   (x, y, to_x, to_y) = stroke
@@ -526,9 +522,9 @@ fn drag_both(tab: BrowserTab, edit twin: World, window: (Int, Int), stroke: (Int
   tab.point_at(css("canvas"), to.0, to.1)
   tab.pointer_up()
 
-  twin.apply(:press(meters_to_point(x, y), :shape))
+  twin.apply(:press(at_meters(F64(x), F64(y)), :shape))
   run_for(edit twin, 1)
-  twin.apply(:point(meters_to_point(to_x, to_y)))
+  twin.apply(:point(at_meters(F64(to_x), F64(to_y))))
   twin.apply(:release)
 }
 
@@ -587,7 +583,7 @@ test "the page shows what a world with another seed does, in windows of several 
   // Far from any water there's no spray, mist or rainbow, so nothing there has grown paler.
   var dry_places = 0
   for index, (x, y) in places {
-    if water_near(twin, meters_to_point(x, y), 14_000, 14_000) > 5000 { continue }
+    if water_near(twin, at_meters(F64(x), F64(y)), 14_000, 14_000) > 5000 { continue }
     color = color_in(tab, window, F64(x), F64(y))
     expect color.g < bare[index].g + 20 and color.b < bare[index].b + 20
     dry_places += 1

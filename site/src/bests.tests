@@ -1,7 +1,7 @@
 import test_tabs { BrowserTab, becomes_true, css, wait }
 import ./app { drag, hold, point_at, tap }
-import ./challenges { solution, spare }
 import ./controls { choose, counts_on }
+import ./helpers/solutions { solution, spare }
 import ./keeping { kept_in, lies_at, open_ready, reload, shelves, text_of }
 
 with test_tabs

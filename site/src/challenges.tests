@@ -1,66 +1,7 @@
+import ./helpers/random_play { Play, perform }
+import ./helpers/worlds { drag, in_bloom, notch, run_for }
 import ./report { Balance }
-import ./world { Play, Stroke, World, drag, in_bloom, perform, point_of, run_for }
-
-// Where each notch is across the lip, and the ledges in the order that they're laid. It's in
-// meters.
-pub data Design { notches: List<F64>, strokes: List<Stroke> }
-
-pub const spare: Stroke = ((-4.0, 65.0), (4.0, 65.0))
-
-// The ways to win that the ticket gives.
-pub fn solution(challenge: Challenge) -> Design {
-  match challenge {
-    :free_play => panic("Free play can't be won")
-    :first_water => Design { notches: [-15.0, 15.0, 0.0], strokes: [] }
-    :far_corners => Design {
-      notches: [-18.0, 18.0],
-      strokes: [
-        ((-29.0, 34.0), (-14.0, 32.0)), ((29.0, 34.0), (14.0, 32.0)),
-        ((-41.0, 50.0), (-27.0, 48.0)), ((41.0, 50.0), (27.0, 48.0)),
-      ],
-    }
-    :gale => Design {
-      notches: [-21.0],
-      strokes: [((-31.0, 40.0), (-15.0, 32.0)), ((-46.0, 52.0), (-30.0, 53.0))],
-    }
-    :drought => Design {
-      notches: [-15.0, 15.0],
-      strokes: [
-        ((-20.0, 32.0), (-11.0, 31.0)), ((20.0, 32.0), (11.0, 31.0)),
-        ((-28.0, 58.0), (-17.0, 58.0)), ((28.0, 58.0), (17.0, 58.0)),
-      ],
-    }
-    :hard_rock => Design {
-      notches: [],
-      strokes: [
-        ((-8.0, 24.0), (8.0, 26.0)), ((-23.0, 27.0), (-8.0, 24.0)), ((23.0, 27.0), (8.0, 24.0)),
-        ((0.0, 48.0), (13.0, 45.0)), ((-29.0, 48.0), (-20.0, 47.0)), ((29.0, 48.0), (20.0, 47.0)),
-      ],
-    }
-    :whole_oasis => Design {
-      notches: [-19.5, 19.5],
-      strokes: [
-        ((-28.0, 38.0), (-15.0, 38.0)), ((28.0, 38.0), (15.0, 38.0)),
-        ((-42.0, 56.0), (-28.0, 56.0)), ((42.0, 56.0), (28.0, 56.0)),
-        ((-17.0, 58.0), (-5.0, 58.0)), ((4.0, 63.0), (15.0, 64.0)),
-      ],
-    }
-  }
-}
-
-pub fn notch(edit world: World, x: F64) {
-  world.apply(:press(point_of((x, 17.0)), :shape))
-  run_for(edit world, 1)
-  world.apply(:release)
-}
-
-pub fn solved(challenge: Challenge, seed: u32 = 1) -> World {
-  var world = World(seed, challenge: challenge)
-  design = solution(challenge)
-  for x in design.notches { notch(edit world, x) }
-  for stroke in design.strokes { drag(edit world, stroke) }
-  world
-}
+import ./world { World }
 
 test "each challenge gives just the ledges that it allows" {
   for index, allowed in [14, 0, 5, 4, 6, 7, 8] {

@@ -1,5 +1,8 @@
-import ./challenges { Challenge, notch, solved, spare }
-import ./world { World, drag, in_bloom, point_of, run_for }
+import ./challenges { Challenge }
+import ./helpers/places { at_meters }
+import ./helpers/solutions { spare }
+import ./helpers/worlds { drag, in_bloom, notch, run_for, solved }
+import ./world { World }
 
 // Steps until the countdown shows this many seconds, which has to be within a minute.
 fn run_until_left(edit world: World, seconds: Int) {
@@ -66,8 +69,8 @@ test "a drag that puts a ledge back starts it over, even within a tick, and a me
   notch(edit world, 18.0)
   expect world.countdown.seconds_left() == 19
 
-  world.apply(:press(point_of((0.0, 65.0)), :shape))
-  for y in [68.0, 65.0] { world.apply(:point(point_of((0.0, y)))) }
+  world.apply(:press(at_meters(0.0, 65.0), :shape))
+  for y in [68.0, 65.0] { world.apply(:point(at_meters(0.0, y))) }
   expect Layout(world.waterfall) == before and ticks_until_won(edit world) == 1800
 }
 
@@ -75,7 +78,7 @@ test "each chip starts it over while the lip is held, and a change takes a win a
   set_time_limit(10m)
   var world = solved(:first_water)
   _ = ticks_until_won(edit world)
-  world.apply(:press(point_of((1.5, 17.0)), :shape))
+  world.apply(:press(at_meters(1.5, 17.0), :shape))
   expect world.win() is none
   for _ in 0..5 { world.step() }
   expect world.waterfall.lip.depths[15] == 11 and world.countdown.ticks_held == 0

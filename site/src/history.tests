@@ -1,6 +1,9 @@
-import ./ledge { Film, Ledge }
-import ./world { Gesture, Pause, World, drag, in_bloom, perform, point_of, run_for }
 import ./hand
+import ./helpers/places { at_meters }
+import ./helpers/random_play { Column, Gesture, Pause, Row, grid_point, perform }
+import ./helpers/worlds { drag, in_bloom, run_for }
+import ./ledge { Film, Ledge }
+import ./world { World }
 
 fn water_on(ledges: [Ledge]) -> List<(Film, Film)> {
   ledges.map(ledge => (ledge.leftward, ledge.rightward))
@@ -10,7 +13,7 @@ fn water_on(ledges: [Ledge]) -> List<(Film, Film)> {
 // where another tab has kept a cliff, which may be just like the one that was left.
 type Step =
   | make(Gesture)
-  | slide(world.Column, world.Row)
+  | slide(Column, Row)
   | let_go
   | undo
   | choose(Challenge)
@@ -35,7 +38,7 @@ test "Undo agrees with a list of the cliffs that each challenge has had" (steps:
         played.apply(:undo)
         expect Layout(played.waterfall) == cliffs.last()
       }
-      :slide(column, row) => played.apply(:point(world.point_at(column, row)))
+      :slide(column, row) => played.apply(:point(grid_point(column, row)))
       :make(:other(:point(at))) => played.apply(:point(at))
       :make(gesture) => {
         note(edit cliffs, played)
@@ -81,15 +84,15 @@ test "Undo agrees with a list of the cliffs that each challenge has had" (steps:
 }
 
 test "taking back a gesture leaves the water on every ledge that it didn't touch" (
-  from: (world.Column, world.Row),
-  to: (world.Column, world.Row),
+  from: (Column, Row),
+  to: (Column, Row),
   tool: hand.Tool,
 ) {
   set_time_limit(4m)
   var played = World(1)
   played.apply(:build_cascade)
   run_for(edit played, 2)
-  at = world.point_at(from.0, from.1)
+  at = grid_point(from.0, from.1)
   touched = hand.target_at(at, played.waterfall).ledge_index()
   perform(edit played, :drag(from.0, from.1, to.0, to.1, tool))
   played.step()
@@ -133,7 +136,7 @@ test "of two ledges in one place, Mend takes the later, and Undo leaves the earl
   [wet, dry] = copy played.waterfall.ledges else panic("there are two ledges")
   expect wet.span == dry.span and wet.leftward != dry.leftward
 
-  played.apply(:press(point_of((0.0, 25.0)), :mend))
+  played.apply(:press(at_meters(0.0, 25.0), :mend))
   played.apply(:undo)
   expect played.waterfall.ledges == [wet, Ledge { span: dry.span }]
 }
@@ -158,7 +161,7 @@ test "taking back a stray tap leaves the Example's water as it is, and its garde
 
 test "taking back Example leaves the water on the ledges that both cliffs have" {
   var played = example()
-  for place in [(-27.5, 44.0), (25.0, 44.3)] { played.apply(:press(point_of(place), :mend)) }
+  for at in [at_meters(-27.5, 44), at_meters(25, 44.3)] { played.apply(:press(at, :mend)) }
   played.apply(:build_cascade)
   run_for(edit played, 3)
   before = water_on(played.waterfall.ledges)

@@ -1,28 +1,12 @@
-// The x and y of a ledge's two ends, in centimeters.
-pub fn laid(ledges: [(Int, Int, Int, Int)]) -> List<Span> {
-  ledges.map(
-    ((x, y, to_x, to_y)) => Span(
-      Point { x: x * 10, y: y * 10 },
-      Point { x: to_x * 10, y: to_y * 10 },
-    )
-  )
-}
+import ./helpers/mazes { endless_stair }
+import ./helpers/places { spans_in_centimeters }
 
-// Which ledge is joined to this end.
+// Which ledge is joined to this end. Sizes are in centimeters.
 fn joined(ledges: [(Int, Int, Int, Int)], ledge: Size, side: Side) -> Size? {
-  find(laid(ledges)).joints.get(End { ledge, side })
+  find(spans_in_centimeters(ledges)).joints.get(End { ledge, side })
 }
 
 const slope = (-400, 3000, 800, 3300)
-
-// Each joint lifts the water half a meter, and the last ledge drops it back on the first.
-pub const endless_stair: List<(Int, Int, Int, Int)> = [
-  (3600, 2500, 4400, 2580),
-  (4150, 2500, 4450, 2530),
-  (4200, 2450, 4500, 2480),
-  (4250, 2400, 4550, 2430),
-  (4550, 2380, 3900, 2445),
-]
 
 test "an end touches another end that's within 0.6 m in any direction" {
   (x, y) = each((860, 3300), (800, 3360), (836, 3348), (836, 3252))

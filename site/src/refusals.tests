@@ -2,15 +2,17 @@ import test_tabs { BrowserTab, css, wait }
 import ./app { color_at, drag, hold, row_has, tap, watch }
 import ./challenges { Challenge }
 import ./controls { choose }
+import ./helpers/places { at_meters }
+import ./helpers/random_play { Play, grid_point, perform }
 import ./keeping { open_ready }
 import ./span { Span }
-import ./world { point_of }
+import ./world
 
 // In meters, on a cliff that has one ledge if it may.
 fn refusal_in(challenge: Challenge, x: F64, y: F64) -> Refusal? {
   var waterfall = Waterfall(1, challenge: challenge)
-  _ = waterfall.add_ledge(Span(point_of((40.0, 40.0)), point_of((48.0, 40.0))))
-  refusal_at(point_of((x, y)), waterfall)
+  _ = waterfall.add_ledge(Span(at_meters(40.0, 40.0), at_meters(48.0, 40.0)))
+  refusal_at(at_meters(x, y), waterfall)
 }
 
 test refusal_in {
@@ -31,12 +33,12 @@ test refusal_in {
 
 test "a press that's refused changes nothing, and one on the bearing rock that isn't lays or takes a ledge" (
   challenge: Challenge,
-  play: world.Play,
+  play: Play,
 ) {
   var played = world.World(1, challenge: challenge)
   for (gesture, _) in play {
     if gesture is :drag(column, row, _, _, _) {
-      at = world.point_at(column, row)
+      at = grid_point(column, row)
       var waterfall = copy played.waterfall, pressing = hand.Hand()
       pressing.press(at, :shape, edit waterfall)
       is_idle = waterfall == played.waterfall and pressing.target(waterfall).ledge_index() is none
@@ -45,7 +47,7 @@ test "a press that's refused changes nothing, and one on the bearing rock that i
       if span.is_on_cliff(at) { expect is_refused == is_idle }
     }
 
-    world.perform(edit played, gesture)
+    perform(edit played, gesture)
   }
 }
 

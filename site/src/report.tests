@@ -1,6 +1,5 @@
-import ./challenges { Challenge, notch, solved }
+import ./helpers/worlds { drag, notch, run_for, solved }
 import ./span { Point }
-import ./world { drag, run_for }
 
 test "after a second, the river's 1.2 liters are falling or are vapor" {
   var world = World(1)

@@ -1,23 +1,25 @@
-fn at(x: Int, y: Int) -> Point { Point { x: x * 1000, y: y * 1000 } }
+import ./helpers/places { at_meters }
 
 test "a span is the same whichever end it's drawn from" {
-  span = each(Span(at(0, 30), at(10, 32)), Span(at(10, 32), at(0, 30)))
-  expect span.left == at(0, 30) and span.right == at(10, 32) and span.slope() == 20
+  span = each(Span(at_meters(0, 30), at_meters(10, 32)), Span(at_meters(10, 32), at_meters(0, 30)))
+  expect span.left == at_meters(0, 30) and span.right == at_meters(10, 32) and span.slope() == 20
 }
 
 test "one that's too long is cut short at the same slope" {
-  expect Span(at(0, 30), at(32, 38)).right == at(16, 34)
+  expect Span(at_meters(0, 30), at_meters(32, 38)).right == at_meters(16, 34)
 }
 
 test "one that's too short turns back from the edge of the cliff" {
-  expect Span(at(47, 30), at(60, 30)).left == at(44, 30)
+  expect Span(at_meters(47, 30), at_meters(60, 30)).left == at_meters(44, 30)
 }
 
 test "it stops what falls on it, but not what passes beside it or rises from below" {
-  span = Span(at(0, 30), at(10, 40))
-  expect span.stops(at(5, 34), at(5, 35))
-  expect not span.stops(at(5, 33), at(5, 34)) and not span.stops(at(5, 36), at(5, 37))
-  expect not span.stops(at(11, 40), at(11, 42)) and not span.stops(at(5, 36), at(5, 34))
+  span = Span(at_meters(0, 30), at_meters(10, 40))
+  expect span.stops(at_meters(5, 34), at_meters(5, 35))
+  expect not span.stops(at_meters(5, 33), at_meters(5, 34))
+    and not span.stops(at_meters(5, 36), at_meters(5, 37))
+  expect not span.stops(at_meters(11, 40), at_meters(11, 42))
+    and not span.stops(at_meters(5, 36), at_meters(5, 34))
 }
 
 test "moving it keeps its shape" (from: Point, toward: Point, across: i32, down: i32) {

@@ -1,3 +1,5 @@
+import ./helpers/mazes { Maze, endless_stair, maze_spans }
+import ./helpers/places { spans_in_centimeters }
 import ./lip { river_flow }
 
 fn run_for(edit waterfall: Waterfall, seconds: Int) {
@@ -104,7 +106,7 @@ fn held_on(ledge: Ledge) -> Int { ledge.leftward.sum() + ledge.rightward.sum() }
 // The drop falls about 30 cm in the tick, and the river hasn't got this far.
 fn after_a_fast_drop(ledges: [(Int, Int, Int, Int)]) -> Waterfall {
   var waterfall = Waterfall(1)
-  for span in joints.laid(ledges) { _ = waterfall.add_ledge(span) }
+  for span in spans_in_centimeters(ledges) { _ = waterfall.add_ledge(span) }
   waterfall.drops.push(Drop { y: 49_990, speed_y: 18_000, volume: 3000 })
   waterfall.supplied += 3000
   waterfall.step(0)
@@ -128,7 +130,10 @@ test "where two ledges are equally high, the first to be laid takes the drop" {
 test "the water from a ledge that's taken away lands on the one that lay just under it" {
   var waterfall = Waterfall(1)
   lower = each((3000, 3000, 4600, 4600), (3000, 3020, 4600, 4620))
-  for span in joints.laid([(3200, 3200, 4000, 4000), lower]) { _ = waterfall.add_ledge(span) }
+  for span in spans_in_centimeters([(3200, 3200, 4000, 4000), lower]) {
+    _ = waterfall.add_ledge(span)
+  }
+
   waterfall.ledges[0].gather(35_000, 1_000_000)
   waterfall.supplied += 1_000_000
   waterfall.remove_ledge(0)
@@ -140,7 +145,7 @@ test "the water from a ledge that's taken away lands on the one that lay just un
 test "a drop that comes down on the peak of a roof doesn't slip between its two ledges" {
   // It meets the left slope, and ends the tick under the right one.
   var waterfall = Waterfall(1)
-  for span in joints.laid([(-800, 5400, 0, 5000), (0, 5000, 800, 5400)]) {
+  for span in spans_in_centimeters([(-800, 5400, 0, 5000), (0, 5000, 800, 5400)]) {
     _ = waterfall.add_ledge(span)
   }
 
@@ -165,7 +170,7 @@ test "water that crosses a joint arrives where the end touches, and is shared li
   // The floor is 12 m wide, so each of its parts is a meter. It slopes by 4%.
   (x, part) = each((-30, 0), (50, 0), (450, 4), (1050, 10))
   var waterfall = Waterfall(1)
-  for span in joints.laid([(x - 400, 2600, x, 3000), (0, 3000, 1200, 3048)]) {
+  for span in spans_in_centimeters([(x - 400, 2600, x, 3000), (0, 3000, 1200, 3048)]) {
     _ = waterfall.add_ledge(span)
   }
 
@@ -321,7 +326,7 @@ test "nor do six shelves in one place, which are just too few to be backed up" {
 }
 
 test "nor does a stair that would lift water and drop it back where it began" {
-  expect does_drain(joints.laid(joints.endless_stair))
+  expect does_drain(spans_in_centimeters(endless_stair))
 }
 
 // ## Long shelves under a running stream
@@ -342,23 +347,21 @@ test "under a running stream, the water on a maze of level shelves levels off" {
   set_time_limit(2m)
 
   // The river brings 18 liters in each quarter.
-  liters = liters_held(drainage.shelves(each(drainage.Maze.all)), 3)
+  liters = liters_held(maze_spans(each(Maze.all)), 3)
   expect liters[2] == liters[1] <= 5
 }
 
 test "and the stream comes out at the far end, and the shelves drain when it stops" {
   set_time_limit(1m)
   var waterfall = notched()
-  for span in drainage.shelves(:level) { _ = waterfall.add_ledge(span) }
+  for span in maze_spans(:level) { _ = waterfall.add_ledge(span) }
   run_for(edit waterfall, 15)
 
   // The notch's sides drip past the shelves, but in smaller drops than these.
   pouring = waterfall.drops.filter(drop => drop.volume > 9000 and drop.y > 31_000)
   expect pouring.size > 50 and pouring.all(drop => drop.x > 14_000)
 
-  for index, span in drainage.shelves(:level) {
-    waterfall.move_ledge(index, span.shifted(30_000, 0))
-  }
+  for index, span in maze_spans(:level) { waterfall.move_ledge(index, span.shifted(30_000, 0)) }
 
   run_for(edit waterfall, 10)
   expect waterfall.ledges.sum(held_on) < 50_000
@@ -366,7 +369,7 @@ test "and the stream comes out at the far end, and the shelves drain when it sto
 
 test "a maze that's taken apart shares its water by its tilt again" {
   var waterfall = Waterfall(1)
-  for span in drainage.shelves(:level) { _ = waterfall.add_ledge(span) }
+  for span in maze_spans(:level) { _ = waterfall.add_ledge(span) }
   expect waterfall.ledges[1].heading == :only(:right)
   for _ in 0..12 { waterfall.remove_ledge(1) }
   expect waterfall.ledges.all(ledge => ledge.heading == :either)

@@ -1,16 +1,10 @@
-import ./ground { Garden }
+import ./helpers/places { Place, Stroke, at_meters }
+import ./helpers/random_play { Gesture, Play, perform }
+import ./helpers/worlds { drag, in_bloom, run_for }
 import ./lip
 
 // The page's seed is 1, but what the player does changes the luck from there on.
 const seeds: List<u32> = [1, 2, 0xdead_beef]
-
-pub fn run_for(edit world: World, seconds: Int) {
-  for _ in 0..seconds * ticks_a_second { world.step() }
-}
-
-pub fn in_bloom(world: World) -> List<Garden> {
-  Garden.all.filter(garden => world.gardens.bed(garden).is_in_bloom())
-}
 
 test "no breeze brings the bare river to the ground" {
   set_time_limit(1m)
@@ -52,40 +46,6 @@ test "the cascade keeps every garden in bloom, until the cliff is cleared" {
   run_for(edit world, 25)
   expect in_bloom(world).is_empty()
   expect world.waterfall.ledges.is_empty() and world.waterfall.lip.depths.all(depth => depth == 0)
-}
-
-// Few places, three meters apart, so that a press often finds a ledge that an earlier one laid.
-pub type Column = Int where -18 <= it <= 18
-pub type Row = Int where -10 <= it <= 14
-pub type Gesture = drag(Column, Row, Column, Row, Tool) | other(Move) | best(lip.Depth, Column, Row)
-
-pub fn point_at(column: Column, row: Row) -> Point {
-  Point { x: column * 3000, y: 35_000 + row * 3000 }
-}
-
-// How many ticks pass after a gesture: enough for the river to reach a ledge, or none at all.
-pub table Pause  | ticks: Int {
-  within_a_frame | 0
-  brief          | 1
-  long           | 45
-}
-
-pub type Play = List<(Gesture, Pause)> where it.size <= 24
-
-pub fn perform(edit world: World, gesture: Gesture) {
-  match gesture {
-    :drag(column, row, to_column, to_row, tool) => {
-      world.apply(:press(point_at(column, row), tool))
-      world.apply(:point(point_at(to_column, to_row)))
-    }
-    :other(move) => world.apply(move)
-
-    // A whole Layout can't be generated, so this one has a level lip and a pile of 14 ledges.
-    :best(depth, column, row) => {
-      spans = List.filled_by(14, k => span.Span(point_at(column, row), point_at(k - 7, k)))
-      world.apply(:rebuild(Layout { depths: List.filled(29, depth), spans }))
-    }
-  }
 }
 
 test "no play can stop the world" (gestures: List<Gesture>) {
@@ -144,9 +104,9 @@ test "mending an earlier ledge in the middle of a drag doesn't put another in th
   var world = World(1)
   for y in [30.0, 40.0, 50.0] { drag(edit world, ((0.0, y), (10.0, y))) }
   before = waterfall.spans_of(world.waterfall.ledges)
-  world.apply(:press(point_of((5.0, 40.0)), :shape))
-  world.apply(:press(point_of((5.0, 30.0)), :mend))
-  world.apply(:point(point_of((20.0, 60.0))))
+  world.apply(:press(at_meters(5.0, 40.0), :shape))
+  world.apply(:press(at_meters(5.0, 30.0), :mend))
+  world.apply(:point(at_meters(20.0, 60.0)))
   expect waterfall.spans_of(world.waterfall.ledges) == before[1..]
 }
 
@@ -161,26 +121,8 @@ test "clearing the cliff takes a wet ledge out of the hand that's dragging it" {
 
 // ## Ledges that meet
 
-// In meters.
-pub type Place = (F64, F64)
-pub type Stroke = (Place, Place)
-
 const first_ledge: Stroke = ((-4.0, 30.0), (8.0, 33.0))
 const second_ledge: Stroke = ((22.0, 36.4), (8.0, 32.9))
-
-pub fn point_of(place: Place) -> Point {
-  Point { x: millimeters(place.0), y: millimeters(place.1) }
-}
-
-fn millimeters(meters: F64) -> Int {
-  (meters * 1000.0).round().to_int() else panic("not a number")
-}
-
-pub fn drag(edit world: World, stroke: Stroke) {
-  world.apply(:press(point_of(stroke.0), :shape))
-  world.apply(:point(point_of(stroke.1)))
-  world.apply(:release)
-}
 
 // These ledges under a full notch, after that many seconds.
 fn played(strokes: [Stroke], seconds: Int) -> World {
@@ -193,7 +135,7 @@ fn played(strokes: [Stroke], seconds: Int) -> World {
 
 // In how many of the next hundred ticks a large, slow drop is setting out from this place.
 fn ticks_pouring(take world: World, place: Place) -> Int {
-  at = point_of(place)
+  at = at_meters(place.0, place.1)
   var count = 0
   for _ in 0..100 {
     world.step()
@@ -252,10 +194,9 @@ test "a joint is broken or made as soon as a ledge is moved or removed" {
   run_for(edit world, 3)
   expect ticks_pouring(world, (8.0, 33.0)) == 0
   expect ticks_pouring(world, (22.0, 36.4)) == 100
-  expect world.waterfall.ledges[1].span
-    == span.Span(point_of(second_ledge.0), point_of(second_ledge.1))
+  expect world.waterfall.ledges[1].span == span.Span(at_meters(22, 36.4), at_meters(8, 32.9))
 
-  world.apply(:press(point_of((15.0, 34.6)), :mend))
+  world.apply(:press(at_meters(15.0, 34.6), :mend))
   world.step()
   expect ticks_pouring(world, (8.0, 33.0)) == 100
 }
