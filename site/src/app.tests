@@ -1,92 +1,20 @@
-import test_tabs { BrowserTab, TestColor, css, open_blank_tab, open_tab, wait }
-import ./controls
+import test_tabs { BrowserTab, css, open_tab, wait }
+import ./helpers/pictures {
+  color_around, color_at, is_blue, is_green, is_orange, is_yellow, row_has, watch,
+}
 import ./helpers/places { at_meters }
+import ./helpers/tabs {
+  WindowSize, choose, drag, figures_on, hold, open_game, pixel_of, point_at, tap,
+}
 import ./helpers/worlds { run_for }
 import ./report { Balance }
 import ./world { World }
 
 with test_tabs
 
-// In the usual window a meter is five pixels.
-pub fn open_undrawn(window: (Int, Int) = (960, 525), is_finger: Bool = false) -> BrowserTab {
-  tab = open_blank_tab()
-  tab.add_gpu()
-  if is_finger { tab.add_touch_screen() }
-  tab.resize(window.0, window.1)
-  tab.set_frame_rate(10)
-  tab.visit("/")
-  tab.set_gpu_drawing(false)
-  tab
-}
-
-fn open_world() -> BrowserTab {
-  tab = open_undrawn()
-  watch(tab, 0s)
-  tab
-}
-
-// Drawing is slow in a test, so only the last frames are drawn.
-pub fn watch(tab: BrowserTab, time: Duration) {
-  tab.set_gpu_drawing(false)
-  wait(time)
-  tab.set_gpu_drawing(true)
-  wait(200ms)
-}
-
-// x and y are in the world's meters.
-pub fn color_at(tab: BrowserTab, x: F64, y: F64) -> TestColor {
-  tab.color_at(css("canvas"), 480.0 + x * 5.0, (y + 2.0) * 5.0)
-}
-
-// The mean color of a patch four meters wide, for things that are made of specks.
-pub fn color_around(tab: BrowserTab, x: F64, y: F64) -> TestColor {
-  colors = List.filled_by(16, k => color_at(tab, x + F64(k) / 4.0 - 2.0, y + F64(k % 3 - 1)))
-  TestColor {
-    r: colors.sum(c => c.r) / 16,
-    g: colors.sum(c => c.g) / 16,
-    b: colors.sum(c => c.b) / 16,
-  }
-}
-
-// Whether any pixel in a row that's ten meters wide has such a color.
-pub fn row_has(tab: BrowserTab, x: F64, y: F64, is_wanted: fn(TestColor) -> Bool) -> Bool {
-  for k in -25..25 {
-    if is_wanted(color_at(tab, x + F64(k) / 5.0, y)) { return true }
-  }
-
-  false
-}
-
-pub fn point_at(tab: BrowserTab, x: F64, y: F64) {
-  canvas = tab.bounding_box(css("canvas"))
-  window = (canvas.width.to_int_clamped(1, 9999), canvas.height.to_int_clamped(1, 9999))
-  pixel = pixel_of(window, x, y)
-  tab.point_at(css("canvas"), pixel.0, pixel.1)
-}
-
-// Holds the pointer down for a second, and then drags it.
-pub fn drag(tab: BrowserTab, from: (F64, F64), to: (F64, F64)) {
-  tab.set_gpu_drawing(false)
-  point_at(tab, from.0, from.1)
-  tab.pointer_down()
-  wait(1s)
-  point_at(tab, to.0, to.1)
-  tab.pointer_up()
-}
-
-pub fn hold(tab: BrowserTab, x: F64, y: F64) { drag(tab, (x, y), (x, y)) }
-
-fn is_green(color: TestColor) -> Bool { color.g > color.r + 10 and color.g > color.b + 10 }
-
-fn is_yellow(color: TestColor) -> Bool { color.g > 190 and color.r > color.b + 110 }
-
-fn is_blue(color: TestColor) -> Bool { color.b > color.r + 30 }
-
-fn is_orange(color: TestColor) -> Bool { color.r > color.g + 20 and color.g > color.b + 10 }
-
 test "the first screen shows a cliff in the desert" {
   set_time_limit(20m)
-  tab = open_world()
+  tab = open_game(is_drawn: true)
   expect is_blue(color_at(tab, -70.0, 5.0))
   expect is_orange(color_at(tab, 45.0, 30.0))
   expect color_at(tab, 0.0, 60.0).r < 110
@@ -96,7 +24,7 @@ test "the first screen shows a cliff in the desert" {
 
 test "the river falls as a veil, which vanishes into a rainbow" {
   set_time_limit(20m)
-  tab = open_world()
+  tab = open_game(is_drawn: true)
   (high, low) = (color_around(tab, 5.0, 27.0), color_around(tab, 5.0, 70.0))
   watch(tab, 6s)
   expect is_blue(color_at(tab, 0.0, 15.6))
@@ -115,7 +43,7 @@ test "the river falls as a veil, which vanishes into a rainbow" {
 
 test "a notch makes a stream, which a ledge carries aside" {
   set_time_limit(20m)
-  tab = open_world()
+  tab = open_game(is_drawn: true)
   hold(tab, 6.0, 17.0)
   drag(tab, (2.0, 30.0), (18.0, 34.0))
   watch(tab, 6s)
@@ -131,7 +59,7 @@ test "a notch makes a stream, which a ledge carries aside" {
 
 test "two ledges that meet carry the stream to the far end, and none falls from the joint" {
   set_time_limit(20m)
-  tab = open_world()
+  tab = open_game(is_drawn: true)
   hold(tab, 0.0, 17.0)
   drag(tab, (-4.0, 30.0), (8.0, 33.0))
   drag(tab, (22.0, 36.4), (8.0, 32.8))
@@ -142,7 +70,7 @@ test "two ledges that meet carry the stream to the far end, and none falls from 
 
 test "the garden under a stream turns green, and the others stay dry" {
   set_time_limit(20m)
-  tab = open_world()
+  tab = open_game(is_drawn: true)
   expect not row_has(tab, 15.0, 79.5, is_yellow)
   hold(tab, 15.0, 17.0)
   watch(tab, 25s)
@@ -165,7 +93,7 @@ test "the garden under a stream turns green, and the others stay dry" {
 
 test "the toolbar builds the example, takes back a ledge and clears the cliff" {
   set_time_limit(20m)
-  tab = open_world()
+  tab = open_game(is_drawn: true)
   tab.set_gpu_drawing(false)
   tab.click("Example")
   wait(400ms)
@@ -187,16 +115,9 @@ test "the toolbar builds the example, takes back a ledge and clears the cliff" {
   expect tab.is_visible("14 ledges left") and tab.has_text(css(".advice"), "chip a notch")
 }
 
-pub fn tap(tab: BrowserTab, x: F64, y: F64) {
-  point_at(tab, x, y)
-  tab.pointer_down()
-  tab.pointer_up()
-}
-
 test "the right button mends, and leaves Shape on" {
   set_time_limit(20m)
-  tab = open_undrawn()
-  wait(200ms)
+  tab = open_game()
   tab.click("Example")
   point_at(tab, -16.5, 32.1)
   tab.right_click(css("canvas"))
@@ -207,8 +128,7 @@ test "the right button mends, and leaves Shape on" {
 
 test "Clear asks before it takes a ledge that has only just been laid" {
   set_time_limit(20m)
-  tab = open_undrawn()
-  wait(200ms)
+  tab = open_game()
   tap(tab, 2.0, 30.0)
   tab.press("c")
   expect tab.is_visible("Give them up")
@@ -216,7 +136,7 @@ test "Clear asks before it takes a ledge that has only just been laid" {
 
 test "Clear and Example ask whenever there's work to lose, however new, and only then" {
   set_time_limit(20m)
-  tab = open_undrawn()
+  tab = open_game(wait_for: 0s)
   for (key, y) in [("c", 17.0), ("c", 30.0), ("e", 17.0), ("e", 30.0)] {
     // The pauses fall before the next frame, and at each frame until the figures are refreshed.
     for pause in [0ms, 100ms, 200ms, 300ms] {
@@ -238,7 +158,7 @@ test "Clear and Example ask whenever there's work to lose, however new, and only
 
 test "holding A down doesn't turn the chart off again" {
   set_time_limit(20m)
-  tab = open_undrawn()
+  tab = open_game(wait_for: 0s)
   tab.key_down("a")
   tab.key_repeat("a")
   expect tab.attribute("Air", "aria-pressed") == "true"
@@ -254,7 +174,7 @@ fn reddest(tab: BrowserTab, from: Int, to: Int) -> List<Int> {
 
 test "Air charts the damp corridor, and reddens the drops that are about to break" {
   set_time_limit(20m)
-  tab = open_world()
+  tab = open_game(is_drawn: true)
   hold(tab, 0.0, 17.0)
   tab.click("Air")
   watch(tab, 7s)
@@ -268,36 +188,17 @@ test "Air charts the damp corridor, and reddens the drops that are about to brea
   expect just_poured.all(redness => redness < 0)
 }
 
-// Where a place in the world is, in a window of any size.
-pub fn pixel_of(window: (Int, Int), x: F64, y: F64) -> (F64, F64) {
-  (width, height) = (F64(window.0), F64(window.1))
-  meter = min(height / 105.0, width / 108.0)
-  (width / 2.0 + x * meter, (height - 105.0 * meter) * 0.6 + (y + 2.0) * meter)
-}
-
-fn color_in(tab: BrowserTab, window: (Int, Int), x: F64, y: F64) -> TestColor {
-  pixel = pixel_of(window, x, y)
-  tab.color_at(css("canvas"), pixel.0, pixel.1)
-}
-
 test "the chart runs from the lip to the gardens, and leaves the sand in front of them dry" {
   set_time_limit(20m)
   window = each((1260, 840), (390, 800))
-  tab = open_blank_tab()
-  tab.add_gpu()
-  tab.resize(window.0, window.1)
-  tab.set_frame_rate(10)
-  tab.visit("/")
-  tab.set_gpu_drawing(false)
-  wait(200ms)
-  lip = pixel_of(window, 0.0, 17.0)
-  tab.point_at(css("canvas"), lip.0, lip.1)
+  tab = open_game(window: window)
+  point_at(tab, 0.0, 17.0)
   tab.pointer_down()
   wait(25s)
   tab.pointer_up()
   tab.click("Air")
   watch(tab, 0s)
-  for y in 24..=80 by 8 { expect is_blue(color_in(tab, window, 3.0, F64(y))) }
+  for y in 24..=80 by 8 { expect is_blue(color_at(tab, 3.0, F64(y))) }
 
   signposts = tab.bounding_box(css(".signposts")).y.to_int_clamped(0, window.1)
   for y in signposts..window.1 by 20 {
@@ -310,7 +211,7 @@ test "the chart runs from the lip to the gardens, and leaves the sand in front o
 
 test "the example brings moss, doves and butterflies, and then lamps and fireflies" {
   set_time_limit(20m)
-  tab = open_world()
+  tab = open_game(is_drawn: true)
   tab.click("Example")
   tab.set_gpu_drawing(false)
   var has_cheered = false
@@ -345,8 +246,7 @@ fn places_in_bow(tab: BrowserTab) -> Int {
 
 test "with the example running, there's a rainbow at noon and none at midnight" {
   set_time_limit(20m)
-  tab = open_undrawn()
-  wait(200ms)
+  tab = open_game()
   tab.click("Example")
   watch(tab, 39600ms)
   expect places_in_bow(tab) > 20
@@ -358,17 +258,11 @@ test "with the example running, there's a rainbow at noon and none at midnight" 
 
 test "on a phone, one finger lays a ledge where it's drawn, and a second doesn't disturb it" {
   set_time_limit(20m)
-  tab = open_blank_tab()
-  tab.add_gpu()
-  tab.add_touch_screen()
-  tab.resize(390, 800)
-  tab.set_frame_rate(10)
-  tab.visit("/")
+  tab = open_game(window: (390, 800), is_finger: true, wait_for: 0s)
   toolbar = tab.bounding_box(css(".toolbar"))
   expect toolbar.x >= 0.0 and toolbar.x + toolbar.width <= 390.0
 
   canvas = css("canvas")
-  tab.set_gpu_drawing(false)
   tab.finger_down(canvas, 150.0, 490.0)
   tab.finger_down(canvas, 270.0, 400.0, 2)
   tab.finger_up(2)
@@ -381,11 +275,10 @@ test "on a phone, one finger lays a ledge where it's drawn, and a second doesn't
 
 test "the picture shows the gale, the low river and the hard lip, each only in its challenge" {
   set_time_limit(20m)
-  tab = open_undrawn()
-  wait(200ms)
+  tab = open_game()
   for title in ["Gale", "Drought", "Hard Rock", "Free play"] {
     tab.set_gpu_drawing(false)
-    controls.choose(tab, title)
+    choose(tab, title)
     watch(tab, 0s)
 
     // Sand streaks across the clear sky, the river is narrow, and the lip's ends are slate.
@@ -405,7 +298,7 @@ test "a browser without WebGPU is told so" {
 
 test "a page that's left running holds no more memory for each frame" {
   set_time_limit(20m)
-  tab = open_undrawn()
+  tab = open_game(wait_for: 0s)
   tab.set_frame_rate(60)
   wait(15s)
   before = tab.memory()
@@ -417,8 +310,7 @@ test "a page that's left running holds no more memory for each frame" {
 
 test "the game outlasts a GPU that's lost and found while the tab is hidden" {
   set_time_limit(20m)
-  tab = open_undrawn()
-  wait(200ms)
+  tab = open_game()
   drag(tab, (2.0, 30.0), (18.0, 34.0))
   wait(200ms)
   tab.hide()
@@ -439,8 +331,7 @@ test "whenever the tab is hidden in an outage, the same cliff comes back and can
     (Stage.before_loss, Stage.once_found),
     (Stage.while_missing, Stage.once_found),
   )
-  tab = open_undrawn()
-  wait(200ms)
+  tab = open_game()
   drag(tab, (2.0, 30.0), (18.0, 34.0))
   for _ in 0..2 {
     for stage in Stage.all {
@@ -458,8 +349,7 @@ test "whenever the tab is hidden in an outage, the same cliff comes back and can
 
 test "a ledge that's let go while there's no GPU doesn't follow the pointer afterward" {
   set_time_limit(20m)
-  tab = open_undrawn()
-  wait(200ms)
+  tab = open_game()
   point_at(tab, 2.0, 30.0)
   tab.pointer_down()
   point_at(tab, 18.0, 34.0)
@@ -477,8 +367,7 @@ type Interruption = outage | question
 test "whatever interrupts a drag, the ledge stays where it was let go" {
   set_time_limit(20m)
   interruption = each(Interruption.all)
-  tab = open_undrawn()
-  wait(200ms)
+  tab = open_game()
   drag(tab, (2.0, 50.0), (18.0, 54.0))
   point_at(tab, 10.0, 52.0)
   tab.pointer_down()
@@ -499,7 +388,7 @@ test "whatever interrupts a drag, the ledge stays where it was let go" {
 
 // Places are in meters. The river runs for `idle_seconds` first, which changes its luck and the
 // wind.
-data Game { window: (Int, Int), idle_seconds: Int, notch: Int, strokes: List<(Int, Int, Int, Int)> }
+data Game { window: WindowSize, idle_seconds: Int, notch: Int, strokes: List<(Int, Int, Int, Int)> }
 
 const games: List<Game> = [
   Game { window: (800, 500), idle_seconds: 1, notch: -12, strokes: [(-8, 30, -23, 33)] },
@@ -513,18 +402,13 @@ const games: List<Game> = [
 ]
 
 // Holds the pointer down for a second in both worlds, and then drags it.
-fn drag_both(tab: BrowserTab, edit twin: World, window: (Int, Int), stroke: (Int, Int, Int, Int)) {
-  (x, y, to_x, to_y) = stroke
-  (from, to) = (pixel_of(window, F64(x), F64(y)), pixel_of(window, F64(to_x), F64(to_y)))
-  tab.point_at(css("canvas"), from.0, from.1)
-  tab.pointer_down()
-  wait(1s)
-  tab.point_at(css("canvas"), to.0, to.1)
-  tab.pointer_up()
+fn drag_both(tab: BrowserTab, edit twin: World, stroke: (Int, Int, Int, Int)) {
+  (x, y, to_x, to_y) = (F64(stroke.0), F64(stroke.1), F64(stroke.2), F64(stroke.3))
+  drag(tab, (x, y), (to_x, to_y))
 
-  twin.apply(:press(at_meters(F64(x), F64(y)), :shape))
+  twin.apply(:press(at_meters(x, y), :shape))
   run_for(edit twin, 1)
-  twin.apply(:point(at_meters(F64(to_x), F64(to_y))))
+  twin.apply(:point(at_meters(to_x, to_y)))
   twin.apply(:release)
 }
 
@@ -541,29 +425,19 @@ fn stream_through(twin: World, at: Point) -> Int {
   min(water_near(twin, above, 600, 750), water_near(twin, below, 600, 750))
 }
 
-pub fn figures_on(tab: BrowserTab) -> List<Int> {
-  tab.texts(css("dd")).filter_map(text => text.replace(".", "").replace(" L", "").to_int())
-}
-
 test "the page shows what a world with another seed does, in windows of several shapes" {
   set_time_limit(20m)
   game = each(games)
-  window = game.window
-  tab = open_blank_tab()
-  tab.add_gpu()
-  tab.resize(window.0, window.1)
-  tab.set_frame_rate(10)
-  tab.visit("/")
-  watch(tab, 0s)
+  tab = open_game(window: game.window, is_drawn: true)
   places = List.filled_by(19 * 7, k => (k % 19 * 4 - 36, 26 + k / 19 * 7))
-  bare = places.map(((x, y)) => color_in(tab, window, F64(x), F64(y)))
+  bare = places.map(((x, y)) => color_at(tab, F64(x), F64(y)))
 
   var twin = World(2027)
   tab.set_gpu_drawing(false)
   wait(1s * game.idle_seconds)
   run_for(edit twin, game.idle_seconds)
-  drag_both(tab, edit twin, window, (game.notch, 17, game.notch, 17))
-  for stroke in game.strokes { drag_both(tab, edit twin, window, stroke) }
+  drag_both(tab, edit twin, (game.notch, 17, game.notch, 17))
+  for stroke in game.strokes { drag_both(tab, edit twin, stroke) }
   watch(tab, 9800ms)
   run_for(edit twin, 10)
 
@@ -573,7 +447,7 @@ test "the page shows what a world with another seed does, in windows of several 
     across = List.filled_by(145, k => Point { x: k * 500 - 36_000, y: y * 1000 })
     thickest = across.max_by(at => stream_through(twin, at)) else panic("the row is empty")
     if stream_through(twin, thickest) < 15_000 { continue }
-    color = color_in(tab, window, F64(thickest.x) / 1000.0, F64(y))
+    color = color_at(tab, F64(thickest.x) / 1000.0, F64(y))
     expect color.g > 140 and color.b > 140
     wet_rows += 1
   }
@@ -584,7 +458,7 @@ test "the page shows what a world with another seed does, in windows of several 
   var dry_places = 0
   for index, (x, y) in places {
     if water_near(twin, at_meters(F64(x), F64(y)), 14_000, 14_000) > 5000 { continue }
-    color = color_in(tab, window, F64(x), F64(y))
+    color = color_at(tab, F64(x), F64(y))
     expect color.g < bare[index].g + 20 and color.b < bare[index].b + 20
     dry_places += 1
   }
@@ -595,7 +469,7 @@ test "the page shows what a world with another seed does, in windows of several 
   for ledge in twin.waterfall.ledges {
     for tenth in [1, 5, 9] {
       x = ledge.span.left.x + ledge.span.width() * tenth / 10
-      stone = color_in(tab, window, F64(x) / 1000.0, F64(ledge.span.y_at(x) + 350) / 1000.0)
+      stone = color_at(tab, F64(x) / 1000.0, F64(ledge.span.y_at(x) + 350) / 1000.0)
       expect stone.r > 150 and stone.r > stone.b + 20
     }
   }

@@ -1,16 +1,11 @@
 import test_tabs { BrowserTab, becomes_true, css, wait }
-import ./app { drag, hold, point_at, tap }
-import ./controls { choose, counts_on }
-import ./helpers/solutions { solution, spare }
-import ./keeping { kept_in, lies_at, open_ready, reload, shelves, text_of }
+import ./helpers/kept_cliffs { cliff_text, kept_in, ledge_texts, lies_at }
+import ./helpers/solutions { spare }
+import ./helpers/tabs {
+  build_solution, choose, counts_on, drag, figures_on, hold, open_game, point_at, reload, tap,
+}
 
 with test_tabs
-
-pub fn build(tab: BrowserTab, challenge: Challenge) {
-  design = solution(challenge)
-  for x in design.notches { hold(tab, x, 17.0) }
-  for (from, to) in design.strokes { drag(tab, from, to) }
-}
 
 fn cheers_on(tab: BrowserTab) -> List<Text> { tab.texts(css(".toast[data-kind=success]")) }
 
@@ -34,7 +29,7 @@ fn wait_until_left(tab: BrowserTab, seconds: Int) {
 
 test "First Water is won with no ledges, 30 seconds after the dates bloom, and celebrated once" {
   set_time_limit(40m)
-  tab = open_ready()
+  tab = open_game()
   choose(tab, "First Water")
   expect counts_on(tab) == ["0 of 3 in bloom", "0 ledges left"]
   expect tab.is_disabled("Best") and not tab.is_visible("Example")
@@ -62,9 +57,9 @@ test "First Water is won with no ledges, 30 seconds after the dates bloom, and c
 
 test "Far Corners' best goes from 5 to 4 and stays there, and Best brings it back exactly" {
   set_time_limit(40m)
-  tab = open_ready()
+  tab = open_game()
   choose(tab, "Far Corners")
-  build(tab, :far_corners)
+  build_solution(tab, :far_corners)
   drag(tab, spare.0, spare.1)
   drag(tab, (-4.0, 45.0), (4.0, 45.0))
   expect kept_in(tab, under: "cliff.far_corners").spans.size == 5
@@ -95,9 +90,9 @@ test "Far Corners' best goes from 5 to 4 and stays there, and Best brings it bac
 
 test "only a change starts the countdown over, and leaving with a second to go wins nothing" {
   set_time_limit(20m)
-  tab = open_ready()
+  tab = open_game()
   choose(tab, "Far Corners")
-  build(tab, :far_corners)
+  build_solution(tab, :far_corners)
   drag(tab, spare.0, spare.1)
   wait_until_left(tab, 20)
   tab.click("Air")
@@ -119,21 +114,20 @@ test "only a change starts the countdown over, and leaving with a second to go w
   expect counts_on(tab) == ["0 of 7 in bloom", "14 ledges left"]
   wait(2s)
   choose(tab, "Far Corners")
-  expect counts_on(tab) == ["0 of 2 in bloom", "0 ledges left"]
-    and app.figures_on(tab) == [0, 0, 0, 0]
+  expect counts_on(tab) == ["0 of 2 in bloom", "0 ledges left"] and figures_on(tab) == [0, 0, 0, 0]
   expect bests_on(tab)[1] == "No best yet" and tab.is_disabled("Best")
 }
 
 test "the gale blows a lone notch's water aside, is won with 2, and stays out of Free play" {
   set_time_limit(20m)
-  tab = open_ready()
+  tab = open_game()
   choose(tab, "Gale")
   hold(tab, 0.0, 17.0)
   wait(25s)
   expect tab.texts(css(".blooming")) == ["Sunflowers"] and tab.is_visible("0 of 3 in bloom")
   tab.click("Clear")
   tab.click("Give them up")
-  build(tab, :gale)
+  build_solution(tab, :gale)
   expect_win(tab, "You won Gale with 2 ledges, a new best!")
 
   // That entry is right over the lip, so a press at once would be half of a double click.
@@ -146,9 +140,9 @@ test "the gale blows a lone notch's water aside, is won with 2, and stays out of
 
 test "Undo takes back Best, and leaves the best as it is" {
   set_time_limit(40m)
-  tab = open_ready()
+  tab = open_game()
   choose(tab, "Gale")
-  build(tab, :gale)
+  build_solution(tab, :gale)
   expect_win(tab, "You won Gale with 2 ledges, a new best!")
   tab.click("Clear")
   tab.click("Give them up")
@@ -168,10 +162,10 @@ test "Undo takes back Best, and leaves the best as it is" {
 
 test "Hard Rock and Whole Oasis are each won with 6, and both bests outlast a reload" {
   set_time_limit(80m)
-  tab = open_ready()
+  tab = open_game()
   for challenge in [Challenge.hard_rock, :whole_oasis] {
     choose(tab, challenge.title)
-    build(tab, challenge)
+    build_solution(tab, challenge)
     expect_win(tab, "You won {challenge.title} with 6 ledges, a new best!")
   }
 
@@ -181,7 +175,7 @@ test "Hard Rock and Whole Oasis are each won with 6, and both bests outlast a re
 
 test "a tab that was opened earlier leaves a better best, and each cliff is kept by itself" {
   set_time_limit(40m)
-  first = open_ready()
+  first = open_game()
   first.click("Example")
   example = first.stored(:local, "cliff")
   expect first.stored_keys(:local) == ["cliff"]
@@ -189,23 +183,23 @@ test "a tab that was opened earlier leaves a better best, and each cliff is kept
   expect first.is_visible("Free play") and first.is_visible("4 ledges left")
 
   choose(first, "Far Corners")
-  second = open_ready()
-  build(first, :far_corners)
+  second = open_game()
+  build_solution(first, :far_corners)
   expect_win(first, "You won Far Corners with 4 ledges, a new best!")
   expect second.is_visible("5 ledges left") and second.is_enabled("Best")
   first.close()
 
-  build(second, :far_corners)
+  build_solution(second, :far_corners)
   drag(second, spare.0, spare.1)
   expect_win(second, "You won Far Corners with 5 ledges. Your best stands.")
   choose(second, "Gale")
   tap(second, 0.0, 40.0)
 
-  third = open_ready()
+  third = open_game()
   expect third.is_visible("Gale") and third.is_visible("3 ledges left")
   expect bests_on(third)[1] == "Best: 4 ledges" and third.stored(:local, "cliff") == example
 
-  third.store(:local, "cliff.far_corners", text_of(0, shelves(6)))
+  third.store(:local, "cliff.far_corners", cliff_text(0, ledge_texts(6)))
   choose(third, "Far Corners")
   expect third.is_visible("5 ledges left") and third.count(css(".toast")) == 1
   expect bests_on(third)[1] == "Best: 4 ledges"
@@ -213,11 +207,11 @@ test "a tab that was opened earlier leaves a better best, and each cliff is kept
 
 test "a win looks at the kept best even if the tab hasn't heard of it, and a tie leaves it" {
   set_time_limit(20m)
-  tab = open_ready()
+  tab = open_game()
   choose(tab, "Gale")
-  build(tab, :gale)
+  build_solution(tab, :gale)
   wait_until_left(tab, 1)
-  earlier = text_of(3, shelves(2))
+  earlier = cliff_text(3, ledge_texts(2))
   tab.store(:local, "best.gale", earlier, is_heard: false)
   expect_win(tab, "You won Gale with 2 ledges. Your best stands.")
   expect tab.stored(:local, "best.gale") == earlier
@@ -225,12 +219,12 @@ test "a win looks at the kept best even if the tab hasn't heard of it, and a tie
 
 test "a best that breaks its challenge's limits is reported once, and only that one is lost" {
   set_time_limit(20m)
-  tab = open_ready()
-  tab.store(:local, "best.first_water", text_of(12, shelves(1)))
-  tab.store(:local, "best.far_corners", text_of(12, shelves(5)))
+  tab = open_game()
+  tab.store(:local, "best.first_water", cliff_text(12, ledge_texts(1)))
+  tab.store(:local, "best.far_corners", cliff_text(12, ledge_texts(5)))
   tab.store(:local, "best.gale", "\{")
-  tab.store(:local, "best.hard_rock", text_of(1, []))
-  tab.store(:local, "cliff.hard_rock", text_of(0, shelves(2)))
+  tab.store(:local, "best.hard_rock", cliff_text(1, []))
+  tab.store(:local, "cliff.hard_rock", cliff_text(0, ledge_texts(2)))
   reload(tab)
   tab.store(:local, "challenge", "gale")
   for title in ["First Water", "Gale", "Hard Rock"] {
@@ -247,9 +241,9 @@ test "a best that breaks its challenge's limits is reported once, and only that 
 
 test "a best that the browser refuses lasts for the visit, and is offered again at the next win" {
   set_time_limit(20m)
-  tab = open_ready()
+  tab = open_game()
   choose(tab, "Drought")
-  build(tab, :drought)
+  build_solution(tab, :drought)
   tab.set_storage_full(true)
   expect_win(tab, "You won Drought with 4 ledges, a new best!")
   expect tab.is_visible("Your best isn't being kept in this browser.") and tab.is_enabled("Best")

@@ -1,14 +1,15 @@
 import test_tabs { BrowserTab, css, wait }
-import ./app { drag, hold, point_at, tap }
-import ./keeping { kept_in, lies_at, open_ready, reload, shelves, text_of }
+import ./helpers/kept_cliffs { cliff_text, kept_in, ledge_text, ledge_texts, lies_at }
+import ./helpers/tabs {
+  choose, counts_on, desktop, drag, figures_on, hold, open_game, point_at, reload, tap,
+}
 import ./layouts { Layout }
 
 with test_tabs
 
 test "a key that's held down does no more than it did when it was pressed" {
   set_time_limit(20m)
-  tab = app.open_undrawn()
-  wait(200ms)
+  tab = open_game()
 
   // From the last, so that Clear and Example find a bare cliff and ask nothing. Best has Example's
   // key, and Undo, which would take the Example back, has a test of its own below.
@@ -31,16 +32,9 @@ test "a key that's held down does no more than it did when it was pressed" {
 
 // ## Choosing a challenge
 
-pub fn choose(tab: BrowserTab, title: Str) {
-  tab.click("Challenges")
-  tab.click(css(".challenges strong", text: title))
-}
-
-pub fn counts_on(tab: BrowserTab) -> List<Text> { tab.texts(css(".score span")) }
-
 test "the list has Free play and the six challenges, with their goals, and each can be chosen" {
   set_time_limit(20m)
-  tab = open_ready()
+  tab = open_game()
   tab.press("h")
   titles = tab.texts(css(".challenges strong"))
   expect titles
@@ -75,21 +69,21 @@ test "the list has Free play and the six challenges, with their goals, and each 
 
 test "choosing another opens its own cliff with no water, and choosing the present one does nothing" {
   set_time_limit(20m)
-  tab = open_ready()
+  tab = open_game()
   choose(tab, "Free play")
   expect tab.stored_keys(:local) == []
 
   choose(tab, "Gale")
   tap(tab, 0.0, 30.0)
   wait(2s)
-  figures = app.figures_on(tab)
+  figures = figures_on(tab)
   choose(tab, "Gale")
-  expect app.figures_on(tab) == figures and figures[3] > 20
+  expect figures_on(tab) == figures and figures[3] > 20
 
   choose(tab, "Free play")
-  expect tab.is_visible("14 ledges left") and app.figures_on(tab) == [0, 0, 0, 0]
+  expect tab.is_visible("14 ledges left") and figures_on(tab) == [0, 0, 0, 0]
   choose(tab, "Gale")
-  expect tab.is_visible("3 ledges left") and app.figures_on(tab) == [0, 0, 0, 0]
+  expect tab.is_visible("3 ledges left") and figures_on(tab) == [0, 0, 0, 0]
   expect tab.stored_keys(:local) == ["challenge", "cliff.gale"]
 
   reload(tab)
@@ -98,7 +92,7 @@ test "choosing another opens its own cliff with no water, and choosing the prese
 
 test "a gesture that's under way ends, and is kept in the challenge where it began" {
   set_time_limit(20m)
-  tab = open_ready()
+  tab = open_game()
   point_at(tab, 0.0, 40.0)
   tab.pointer_down()
   point_at(tab, 10.0, 42.0)
@@ -121,10 +115,10 @@ test "a gesture that's under way ends, and is kept in the challenge where it beg
 
 test "a cliff that breaks its challenge's limits opens bare and says so, and only that one is lost" {
   set_time_limit(20m)
-  tab = open_ready()
-  tab.store(:local, "cliff.far_corners", text_of(0, shelves(6)))
-  tab.store(:local, "cliff.hard_rock", text_of(1, []))
-  tab.store(:local, "cliff.drought", text_of(1, shelves(6)))
+  tab = open_game()
+  tab.store(:local, "cliff.far_corners", cliff_text(0, ledge_texts(6)))
+  tab.store(:local, "cliff.hard_rock", cliff_text(1, []))
+  tab.store(:local, "cliff.drought", cliff_text(1, ledge_texts(6)))
   for (title, left) in [("Drought", 0), ("Far Corners", 5), ("Hard Rock", 7)] {
     choose(tab, title)
     expect tab.is_visible("{left} ledges left")
@@ -137,7 +131,8 @@ test "a cliff that breaks its challenge's limits opens bare and says so, and onl
 
   // There's nothing to lose, and what's kept waits for a change.
   tab.press("c")
-  expect tab.count(css("dialog")) == 0 and tab.stored(:local, "cliff.hard_rock") == text_of(1, [])
+  expect tab.count(css("dialog")) == 0
+    and tab.stored(:local, "cliff.hard_rock") == cliff_text(1, [])
 
   tab.store(:local, "challenge", "no such challenge")
   reload(tab)
@@ -146,7 +141,7 @@ test "a cliff that breaks its challenge's limits opens bare and says so, and onl
 
 test "a cliff that the browser refused outlasts a visit to another challenge" {
   set_time_limit(20m)
-  tab = open_ready()
+  tab = open_game()
   tap(tab, 0.0, 30.0)
   tab.set_storage_full(true)
   tap(tab, 0.0, 40.0)
@@ -160,7 +155,7 @@ test "a cliff that the browser refused outlasts a visit to another challenge" {
   tap(tab, 0.0, 50.0)
   choose(tab, "Gale")
   expect tab.is_visible("3 ledges left")
-  tab.store(:local, "cliff", text_of(0, shelves(9)))
+  tab.store(:local, "cliff", cliff_text(0, ledge_texts(9)))
   choose(tab, "Free play")
   expect tab.is_visible("5 ledges left")
 }
@@ -169,7 +164,7 @@ test "a cliff that the browser refused outlasts a visit to another challenge" {
 
 test "Undo takes back a drag, a ledge and a notch, each exactly, and is then disabled" {
   set_time_limit(20m)
-  tab = open_ready()
+  tab = open_game()
   tab.press("z")
   expect tab.is_disabled("Undo") and tab.stored_keys(:local) == []
 
@@ -201,7 +196,7 @@ test "Undo takes back a drag, a ledge and a notch, each exactly, and is then dis
 
 test "Z, Ctrl+Z and Cmd+Z each take back one change, a held Z no more, and nothing redoes it" {
   set_time_limit(20m)
-  tab = open_ready()
+  tab = open_game()
   for y in [30.0, 40.0, 50.0, 60.0, 70.0] { tap(tab, 0.0, y) }
   tab.key_down("z")
   for _ in 0..3 { tab.key_repeat("z") }
@@ -218,7 +213,7 @@ test "Z, Ctrl+Z and Cmd+Z each take back one change, a held Z no more, and nothi
 
 test "Undo brings back a cleared Example without asking, and a reload forgets the changes" {
   set_time_limit(20m)
-  tab = open_ready()
+  tab = open_game()
   tab.click("Example")
   example = kept_in(tab)
   wait(40s)
@@ -226,7 +221,7 @@ test "Undo brings back a cleared Example without asking, and a reload forgets th
   tab.click("Give them up")
   tab.click("Undo")
   expect tab.count(css("dialog")) == 0 and tab.is_visible("4 ledges left")
-  expect app.figures_on(tab)[3] >= 480
+  expect figures_on(tab)[3] >= 480
 
   // What has come back counts as work.
   tab.press("c")
@@ -247,7 +242,7 @@ test "Undo brings back a cleared Example without asking, and a reload forgets th
 
 test "Undo puts a mended ledge back in its place in the order, and goes back through 50 moves" {
   set_time_limit(20m)
-  tab = open_ready()
+  tab = open_game()
   for y in [30.0, 40.0, 50.0] { drag(tab, (0.0, y), (10.0, y)) }
   laid = kept_in(tab)
   tab.click("Mend")
@@ -273,7 +268,7 @@ test "Undo puts a mended ledge back in its place in the order, and goes back thr
 
 test "what leaves the cliff as it was isn't a change to take back" {
   set_time_limit(20m)
-  tab = open_ready()
+  tab = open_game()
   drag(tab, (-4.0, 30.0), (8.0, 33.0))
   tap(tab, 0.0, 3.0)
   hold(tab, 2.0, 31.5)
@@ -289,7 +284,7 @@ test "what leaves the cliff as it was isn't a change to take back" {
 
 test "Undo ends the gesture that's under way and takes it back, and the pointer then shapes nothing" {
   set_time_limit(20m)
-  tab = open_ready()
+  tab = open_game()
   drag(tab, (-4.0, 30.0), (8.0, 33.0))
   first = kept_in(tab)
   point_at(tab, 20.0, 50.0)
@@ -297,7 +292,7 @@ test "Undo ends the gesture that's under way and takes it back, and the pointer 
   point_at(tab, 30.0, 52.0)
 
   // It's a change and then another, so it replaces what another tab has kept meanwhile.
-  tab.store(:local, "cliff", text_of(0, shelves(9)))
+  tab.store(:local, "cliff", cliff_text(0, ledge_texts(9)))
   tab.press("ctrl+z")
   expect tab.is_visible("13 ledges left") and kept_in(tab) == first
   point_at(tab, 35.0, 60.0)
@@ -315,7 +310,7 @@ test "Undo ends the gesture that's under way and takes it back, and the pointer 
 
 test "each challenge's changes outlast a visit to another, and a lost GPU" {
   set_time_limit(20m)
-  tab = open_ready()
+  tab = open_game()
   for y in [30.0, 40.0] { tap(tab, 0.0, y) }
   two = kept_in(tab)
   choose(tab, "Gale")
@@ -337,20 +332,17 @@ test "each challenge's changes outlast a visit to another, and a lost GPU" {
 
 // ## Undo, and another tab's work
 
-// A meter is eight pixels.
-pub const desktop = (1260, 840)
-
 fn lay_two(tab: BrowserTab) {
   for y in [30.0, 40.0] { drag(tab, (-30.0, y), (-20.0, y)) }
 }
 
 test "choosing a cliff that another tab has kept forgets that challenge's changes, and no other's" {
   set_time_limit(20m)
-  tab = open_ready(window: desktop)
+  tab = open_game(window: desktop)
   lay_two(tab)
   choose(tab, "Gale")
   drag(tab, (0.0, 60.0), (10.0, 62.0))
-  theirs = text_of(0, [30, 40, 50, 60].map(y => keeping.ledge_text(0, y, 10, y)))
+  theirs = cliff_text(0, [30, 40, 50, 60].map(y => ledge_text(0, y, 10, y)))
   tab.store(:local, "cliff", theirs)
   four = kept_in(tab)
 
@@ -373,7 +365,7 @@ test "choosing a cliff that another tab has kept forgets that challenge's change
 test "choosing the cliff that this tab left keeps its changes, even if the browser won't keep it" {
   set_time_limit(20m)
   is_full = each(false, true)
-  tab = open_ready(window: desktop)
+  tab = open_game(window: desktop)
   tab.set_storage_full(is_full)
   lay_two(tab)
   choose(tab, "Gale")
@@ -389,10 +381,10 @@ test "choosing the cliff that this tab left keeps its changes, even if the brows
 
 test "a tab that stays on its challenge keeps its changes, whatever another tab keeps there" {
   set_time_limit(20m)
-  tab = open_ready()
+  tab = open_game()
   lay_two(tab)
   two = kept_in(tab)
-  tab.store(:local, "cliff", text_of(0, shelves(4)))
+  tab.store(:local, "cliff", cliff_text(0, ledge_texts(4)))
   choose(tab, "Free play")
   tab.click("Undo")
   expect kept_in(tab).spans == two.spans[..1]

@@ -1,10 +1,10 @@
 import test_tabs { BrowserTab }
-import ./app
-import ./controls { desktop }
+import ./helpers/kept_cliffs { kept_in }
+import ./helpers/pictures { color_at, watch }
 import ./helpers/places { at_meters }
-import ./keeping { kept_in, lies_at, open_ready }
+import ./helpers/tabs { desktop, drag, open_game, point_at, tap }
 
-fn drag(edit waterfall: Waterfall, from: Point, to: Point, tool: Tool = :shape) {
+fn drag_hand(edit waterfall: Waterfall, from: Point, to: Point, tool: Tool = :shape) {
   var hand = Hand()
   hand.press(from, tool, edit waterfall)
   hand.move_to(to, edit waterfall)
@@ -12,7 +12,7 @@ fn drag(edit waterfall: Waterfall, from: Point, to: Point, tool: Tool = :shape) 
 
 fn with_a_ledge() -> Waterfall {
   var waterfall = Waterfall(1)
-  drag(edit waterfall, at_meters(0, 40), at_meters(10, 42))
+  drag_hand(edit waterfall, at_meters(0, 40), at_meters(10, 42))
   waterfall
 }
 
@@ -33,34 +33,31 @@ test "a press chips the lip, and holding deepens the notch until it's let go" {
 
 test "a drag lays a ledge, and a tap leaves one that leans outward" {
   var waterfall = with_a_ledge()
-  drag(edit waterfall, at_meters(-20, 50), at_meters(-21, 50))
+  drag_hand(edit waterfall, at_meters(-20, 50), at_meters(-21, 50))
   expect spans(waterfall)[0] == Span(at_meters(0, 40), at_meters(10, 42))
   expect spans(waterfall)[1].slope() == -15 and spans(waterfall)[1].y_at(-20_000) == 50_000
 }
 
 test "a ledge is carried by its middle, and tilted by an end" {
   var waterfall = with_a_ledge()
-  drag(edit waterfall, at_meters(5, 41), at_meters(-5, 51))
+  drag_hand(edit waterfall, at_meters(5, 41), at_meters(-5, 51))
   expect spans(waterfall) == [Span(at_meters(-10, 50), at_meters(0, 52))]
-  drag(edit waterfall, at_meters(-10, 50), at_meters(-8, 55))
+  drag_hand(edit waterfall, at_meters(-10, 50), at_meters(-8, 55))
   expect spans(waterfall) == [Span(at_meters(-8, 55), at_meters(0, 52))]
 }
 
 test "mending removes only the ledge that's touched" {
   var waterfall = with_a_ledge()
-  drag(edit waterfall, at_meters(5, 50), at_meters(5, 50), tool: :mend)
+  drag_hand(edit waterfall, at_meters(5, 50), at_meters(5, 50), tool: :mend)
   expect waterfall.ledges.size == 1
-  drag(edit waterfall, at_meters(5, 41), at_meters(9, 50), tool: :mend)
+  drag_hand(edit waterfall, at_meters(5, 41), at_meters(9, 50), tool: :mend)
   expect waterfall.ledges.is_empty()
 }
 
 test "the sky and the sand can't be shaped" {
   var waterfall = Waterfall(1)
-  drag(
-    edit waterfall,
-    each(at_meters(0, 3), at_meters(-70, 40), at_meters(0, 90), at_meters(35, 17)),
-    at_meters(0, 40),
-  )
+  (x, y) = each((0.0, 3.0), (-70.0, 40.0), (0.0, 90.0), (35.0, 17.0))
+  drag_hand(edit waterfall, at_meters(x, y), at_meters(0, 40))
   expect waterfall == Waterfall(1)
 }
 
@@ -91,28 +88,28 @@ test taken_at {
 }
 
 // A ledge that's lit has a pale ring around each end.
-fn is_ringed(tab: BrowserTab, x: F64, y: F64) -> Bool { app.color_at(tab, x, y - 0.9).g > 200 }
+fn is_ringed(tab: BrowserTab, x: F64, y: F64) -> Bool { color_at(tab, x, y - 0.9).g > 200 }
 
 test "beside a joint, the mouse lights the nearer ledge" with test_tabs {
   set_time_limit(20m)
-  tab = open_ready()
-  for y in [30.0, 36.0] { app.drag(tab, (30.0, y), (40.0, 32.0)) }
+  tab = open_game()
+  for y in [30.0, 36.0] { drag(tab, (30.0, y), (40.0, 32.0)) }
   for (y, lit) in [(31.4, [true, false]), (33.2, [false, true])] {
-    app.point_at(tab, 37.0, y)
-    app.watch(tab, 0s)
+    point_at(tab, 37.0, y)
+    watch(tab, 0s)
     expect [is_ringed(tab, 30.0, 30.0), is_ringed(tab, 30.0, 36.0)] == lit
   }
 }
 
 test "beside a joint, Mend takes the nearer ledge, and on it the later one" with test_tabs {
   set_time_limit(20m)
-  tab = open_ready(window: desktop)
-  app.drag(tab, (0.0, 30.0), (10.0, 32.0))
-  app.drag(tab, (20.0, 34.0), (10.0, 32.0))
+  tab = open_game(window: desktop)
+  drag(tab, (0.0, 30.0), (10.0, 32.0))
+  drag(tab, (20.0, 34.0), (10.0, 32.0))
   [first, second] = kept_in(tab).spans else panic("two were laid")
   tab.click("Mend")
   for (x, y, left) in [(8.25, 31.625, second), (11.75, 32.375, first), (10.0, 32.0, first)] {
-    app.tap(tab, x, y)
+    tap(tab, x, y)
     expect kept_in(tab).spans == [left]
     tab.click("Undo")
   }
@@ -120,11 +117,11 @@ test "beside a joint, Mend takes the nearer ledge, and on it the later one" with
 
 test "a drag carries the nearer of two ledges" with test_tabs {
   set_time_limit(20m)
-  tab = open_ready(window: desktop)
-  for y in [30.0, 51.75] { app.drag(tab, (0.0, y), (10.0, y)) }
-  app.drag(tab, (5.0, 51.75), (5.0, 31.75))
+  tab = open_game(window: desktop)
+  for y in [30.0, 51.75] { drag(tab, (0.0, y), (10.0, y)) }
+  drag(tab, (5.0, 51.75), (5.0, 31.75))
   for (y, depths) in [(30.0, [40_000, 31_750]), (31.0, [30_000, 41_750])] {
-    app.drag(tab, (5.0, y), (5.0, y + 10.0))
+    drag(tab, (5.0, y), (5.0, y + 10.0))
     expect every index, span in kept_in(tab).spans { (span.left.y - depths[index]).abs() <= 2 }
     tab.click("Undo")
   }

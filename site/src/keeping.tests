@@ -1,6 +1,7 @@
-import test_tabs { BrowserTab, becomes_true, css, open_blank_tab, wait }
-import ./app { drag, hold, open_undrawn, point_at, tap }
-import ./span { Point, Span }
+import test_tabs { becomes_true, css, open_blank_tab, wait }
+import ./helpers/kept_cliffs { cliff_text, kept_in, ledge_text, ledge_texts, lies_at }
+import ./helpers/pictures { row_has, watch }
+import ./helpers/tabs { drag, figures_on, hold, open_game, point_at, reload, tap }
 
 with test_tabs
 
@@ -9,46 +10,23 @@ const key = "cliff"
 const unreadable = "The cliff that was kept couldn't be read."
 const not_kept = "The cliff isn't being kept in this browser."
 
-pub fn open_ready(window: (Int, Int) = (960, 525), is_finger: Bool = false) -> BrowserTab {
-  tab = open_undrawn(window: window, is_finger: is_finger)
-  wait(200ms)
-  tab
-}
-
-pub fn reload(tab: BrowserTab) {
-  tab.reload()
-  tab.set_gpu_drawing(false)
-  wait(200ms)
-}
-
-pub fn kept_in(tab: BrowserTab, under: Str = key) -> Layout {
-  text = tab.stored(:local, under) else panic("nothing is kept")
-  from_text(text, :free_play) else panic("it can't be read")
-}
-
-// A pointer's place is rounded, so each end may be a millimeter off.
-pub fn lies_at(span: Span, left: (Int, Int), right: (Int, Int)) -> Bool {
-  span.left.distance_squared(Point { x: left.0 * 1000, y: left.1 * 1000 }) <= 2
-    and span.right.distance_squared(Point { x: right.0 * 1000, y: right.1 * 1000 }) <= 2
-}
-
 test "a notch and a chute outlast a reload that comes at once, and the river starts again" {
   set_time_limit(20m)
-  tab = open_ready()
+  tab = open_game()
   hold(tab, 0.0, 17.0)
   drag(tab, (-4.0, 30.0), (8.0, 33.0))
   drag(tab, (22.0, 36.0), (8.0, 33.0))
   tab.reload()
-  expect tab.is_visible("12 ledges left") and app.figures_on(tab) == [0, 0, 0, 0]
+  expect tab.is_visible("12 ledges left") and figures_on(tab) == [0, 0, 0, 0]
 
   kept = kept_in(tab)
   expect kept.depths[13..16] == [6, 12, 6] and kept.depths.sum() == 24 and kept.spans.size == 2
   expect lies_at(kept.spans[0], (-4, 30), (8, 33)) and lies_at(kept.spans[1], (8, 33), (22, 36))
 
-  app.watch(tab, 8s)
-  expect app.row_has(tab, 23.0, 40.0, color => color.b > 170)
-  expect not app.row_has(tab, 9.0, 40.0, color => color.b > 130)
-  [falling, vapor, delivered, river] = app.figures_on(tab) else panic("a figure is missing")
+  watch(tab, 8s)
+  expect row_has(tab, 23.0, 40.0, color => color.b > 170)
+  expect not row_has(tab, 9.0, 40.0, color => color.b > 130)
+  [falling, vapor, delivered, river] = figures_on(tab) else panic("a figure is missing")
   expect falling + vapor + delivered == river and 90 < river < 100
 
   // The next change builds on exactly that cliff.
@@ -59,7 +37,7 @@ test "a notch and a chute outlast a reload that comes at once, and the river sta
 
 test "the example comes back dry and blooms again, and a cleared cliff comes back bare" {
   set_time_limit(20m)
-  tab = open_ready()
+  tab = open_game()
   tab.click("Example")
   expect becomes_true(45s, () => tab.is_visible("7 of 7 in bloom"))
   reload(tab)
@@ -75,7 +53,7 @@ test "the example comes back dry and blooms again, and a cleared cliff comes bac
 
 test "a cliff that has come back counts as work, even before the first frame" {
   set_time_limit(20m)
-  tab = open_ready()
+  tab = open_game()
   tap(tab, 2.0, each(17.0, 30.0))
   for command in ["Clear", "Example"] {
     tab.reload()
@@ -88,7 +66,7 @@ type Ending = mouse_up | finger_up | canceled_touch | outage
 
 test "however a gesture ends, it's kept without waiting for a frame" {
   set_time_limit(20m)
-  tab = open_ready()
+  tab = open_game()
   for count, ending in Ending.all {
     (before, y) = (tab.stored(:local, key), 30 + count * 10)
     if ending is :finger_up | :canceled_touch {
@@ -109,13 +87,13 @@ test "however a gesture ends, it's kept without waiting for a frame" {
     }
 
     spans = kept_in(tab).spans
-    expect spans.size == count + 1 and lies_at(spans[count], (0, y), (10, y))
+    expect spans.size == count + 1 and lies_at(spans[count], (0, F64(y)), (10, F64(y)))
   }
 }
 
 test "moving and mending are kept too" {
   set_time_limit(20m)
-  tab = open_ready()
+  tab = open_game()
   hold(tab, 0.0, 17.0)
   for y in [30.0, 40.0, 50.0] { drag(tab, (0.0, y), (10.0, y)) }
   drag(tab, (10.0, 40.0), (12.0, 44.0))
@@ -133,9 +111,9 @@ test "moving and mending are kept too" {
 
 test "each tab goes on with its own cliff, and the one that was changed last is kept" {
   set_time_limit(20m)
-  first = open_ready()
+  first = open_game()
   tap(first, 0.0, 30.0)
-  second = open_ready()
+  second = open_game()
   expect second.is_visible("13 ledges left")
   tap(first, 0.0, 40.0)
   tap(first, 0.0, 50.0)
@@ -167,9 +145,9 @@ test "each tab goes on with its own cliff, and the one that was changed last is 
 test "a tab that changes nothing never replaces a newer cliff" {
   set_time_limit(20m)
   command = each("Clear", "Example")
-  tab = open_ready()
+  tab = open_game()
   tab.click(command)
-  newer = text_of(5, [ledge_text(0, 30, 10, 31)])
+  newer = cliff_text(5, [ledge_text(0, 30, 10, 31)])
   tab.store(:local, key, newer)
 
   // It presses the sky and the middle of a ledge, mends smooth rock, and repeats the command.
@@ -188,7 +166,7 @@ test "a tab that changes nothing never replaces a newer cliff" {
 }
 
 test "a visit without WebGPU leaves what's kept, whatever keys are pressed" {
-  text = text_of(5, [ledge_text(0, 30, 10, 31)])
+  text = cliff_text(5, [ledge_text(0, 30, 10, 31)])
   tab = open_blank_tab()
   tab.store(:local, key, text)
   tab.visit("/")
@@ -205,30 +183,12 @@ test "a visit without WebGPU leaves what's kept, whatever keys are pressed" {
 
 // ## What's found in the browser
 
-// In meters.
-pub fn ledge_text(left_x: Int, left_y: Int, right_x: Int, right_y: Int) -> Text {
-  json.fill(
-    `{"left":{"x":?,"y":?},"right":{"x":?,"y":?}}`,
-    left_x * 1000,
-    left_y * 1000,
-    right_x * 1000,
-    right_y * 1000,
-  )
-}
-
-// `depth` is that of the last slot.
-pub fn text_of(depth: Int, ledges: [Text]) -> Text {
-  "\{\"depths\":[{"0,".repeat(28)}{depth}],\"spans\":[{ledges.join(",")}]}"
-}
-
-pub fn shelves(count: Int) -> List<Text> { List.filled(count, ledge_text(-8, 40, 8, 40)) }
-
 test "a cliff that can't be read or isn't allowed opens bare, says so, and waits for a change" {
   set_time_limit(20m)
-  tab = open_ready()
-  cut_short = text_of(12, shelves(2)).first_bytes(100)
-  too_wide = text_of(0, [ledge_text(0, 30, 20, 30)])
-  for text in [Text(cut_short), text_of(0, shelves(15)), too_wide, text_of(13, [])] {
+  tab = open_game()
+  cut_short = cliff_text(12, ledge_texts(2)).first_bytes(100)
+  too_wide = cliff_text(0, [ledge_text(0, 30, 20, 30)])
+  for text in [Text(cut_short), cliff_text(0, ledge_texts(15)), too_wide, cliff_text(13, [])] {
     tab.store(:local, key, text)
     reload(tab)
     expect tab.is_visible(unreadable)
@@ -241,7 +201,7 @@ test "a cliff that can't be read or isn't allowed opens bare, says so, and waits
   reload(tab)
   expect tab.is_visible("13 ledges left") and not tab.is_visible(unreadable)
 
-  tab.store(:local, key, text_of(12, shelves(14)))
+  tab.store(:local, key, cliff_text(12, ledge_texts(14)))
   reload(tab)
   expect tab.is_visible("0 ledges left") and not tab.is_visible(unreadable)
 }
@@ -254,14 +214,14 @@ test "nor is any other text taken for a cliff" {
     "[]",
     "\{}",
     "[".repeat(100_000),
-    text_of(-1, []),
-    text_of(0, shelves(20_000)),
+    cliff_text(-1, []),
+    cliff_text(0, ledge_texts(20_000)),
     "\{\"depths\":[{slots}0]}",
     "\{\"spans\":[]}",
-    text_of(0, []).replace("[0,", "["),
-    text_of(0, []).replace("[0,", "[0,0,"),
-    text_of(0, []).replace("[0,", "[0.5,"),
-    text_of(0, shelves(1)).replace("8000", "9223372036854775807"),
+    cliff_text(0, []).replace("[0,", "["),
+    cliff_text(0, []).replace("[0,", "[0,0,"),
+    cliff_text(0, []).replace("[0,", "[0.5,"),
+    cliff_text(0, ledge_texts(1)).replace("8000", "9223372036854775807"),
   )
   tab = open_blank_tab()
   tab.store(:local, key, text)
@@ -286,16 +246,16 @@ test "a ledge is read if it's within its bounds, and only then" (
     and x + width <= 48
     and 22 <= min(y, y + descent)
     and max(y, y + descent) <= 72
-  found = from_text(text_of(0, [ledge_text(x, y, x + width, y + descent)]), :free_play)
+  found = from_text(cliff_text(0, [ledge_text(x, y, x + width, y + descent)]), :free_play)
   expect (found is not none) == is_allowed
   if found is some(layout) {
-    expect lies_at(layout.spans[0], (x, y), (x + width, y + descent))
+    expect lies_at(layout.spans[0], (F64(x), F64(y)), (F64(x + width), F64(y + descent)))
   }
 }
 
 test "if the browser won't keep the cliff, the game goes on, and the page says so once" {
   set_time_limit(20m)
-  tab = open_ready()
+  tab = open_game()
   tab.set_storage_full(true)
   tap(tab, 0.0, 3.0)
   expect not tab.is_visible(not_kept)

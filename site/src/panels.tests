@@ -1,17 +1,15 @@
 import random
 import test_tabs { BoundingBox, BrowserTab, becomes_true, css, wait }
-import ./app { open_undrawn, pixel_of }
-import ./bests { build }
 import ./challenges { Challenge }
-import ./controls { choose }
 import ./ground { Garden }
-import ./keeping { open_ready }
+import ./helpers/tabs {
+  WindowSize, build_solution, choose, counts_on, middle_of, open_game, pixel_of, reload, tap,
+  tap_pixel,
+}
 import ./span { Point }
 import ./world { World }
 
 with test_tabs
-
-type WindowSize = (Int, Int)
 
 // Where the rectangle between two corners is in the window.
 fn box_between(window: WindowSize, a: Point, b: Point) -> BoundingBox {
@@ -52,8 +50,7 @@ test "on a small phone on its side, all of the example can be seen" {
   set_time_limit(20m)
   var twin = World(1)
   twin.apply(:build_cascade)
-  tab = open_undrawn()
-  wait(200ms)
+  tab = open_game()
   tab.click("Example")
   wait(300ms)
   for window in [(568, 320), (640, 280), (667, 331)] {
@@ -94,8 +91,7 @@ fn playing_field(tab: BrowserTab, window: WindowSize) -> List<BoundingBox> {
 test "in any small window, the panels fit, show the counts and cover nothing that's played on" {
   set_time_limit(20m)
   (blooming, ledges_left) = each((0, 14), (7, 4))
-  tab = open_undrawn()
-  wait(200ms)
+  tab = open_game()
   var panels: List<Text> = [css(".journal"), css(".toolbar")]
   if blooming == 7 {
     tab.click("Example")
@@ -112,8 +108,7 @@ test "in any small window, the panels fit, show the counts and cover nothing tha
       expect not tab.overflows_horizontally(panel)
     }
 
-    expect tab.texts(css(".score span"))
-      == ["{blooming} of 7 in bloom", "{ledges_left} ledges left"]
+    expect counts_on(tab) == ["{blooming} of 7 in bloom", "{ledges_left} ledges left"]
     expect tab.bounding_boxes(css(".score span")).all(count => is_inside(count, boxes[0]))
 
     // A finger can still hit each command.
@@ -125,7 +120,7 @@ test "in any small window, the panels fit, show the counts and cover nothing tha
 
 test "on a phone, upright or on its side, every command can be seen and pressed, and covers nothing" {
   set_time_limit(20m)
-  tab = open_ready()
+  tab = open_game()
   for window in [(568, 280), (932, 430), (320, 568), (360, 640), (390, 800)] {
     tab.resize(window.0, window.1)
     expect_clear_of(tab, window, css(".toolbar"), playing_field(tab, window))
@@ -138,11 +133,9 @@ test "on a phone, upright or on its side, every command can be seen and pressed,
       expect not tab.overflows_horizontally(css(".toolbar button:nth-child({index + 1})"))
     }
 
-    rock = pixel_of(window, 0.0, 40.0)
-    press(tab, rock.0, rock.1, false)
+    tap_pixel(tab, pixel_of(window, 0.0, 40.0))
     expect tab.is_visible("13 ledges left")
-    undo = tab.bounding_box("Undo")
-    press(tab, undo.x + undo.width / 2.0, undo.y + undo.height / 2.0, false)
+    tap_pixel(tab, middle_of(tab, "Undo"))
     expect tab.is_visible("14 ledges left")
   }
 
@@ -155,13 +148,12 @@ test "on a phone, upright or on its side, every command can be seen and pressed,
 
 test "in any small window, the advice and the four figures are one press away, and cover nothing" {
   set_time_limit(20m)
-  tab = open_undrawn()
-  wait(200ms)
+  tab = open_game()
   expect not tab.is_visible("Journal")
 
   // With a notch and a ledge, the advice is at its longest.
-  app.tap(tab, 0.0, 17.0)
-  app.tap(tab, 2.0, 30.0)
+  tap(tab, 0.0, 17.0)
+  tap(tab, 2.0, 30.0)
   wait(2s)
   (advice, figures) = (tab.texts(css(".advice")), tab.texts(css(".balance div")))
   expect advice.size == 1 and figures.size == 4
@@ -176,12 +168,12 @@ test "in any small window, the advice and the four figures are one press away, a
     expect tab.bounding_boxes(css(".advice, .balance div")).all(line => is_inside(line, entries))
 
     book = tab.bounding_box("Journal")
-    press(tab, book.x + 20.0, book.y + 20.0, false)
+    tap_pixel(tab, (book.x + 20.0, book.y + 20.0))
     expect tab.texts(css(".advice, .balance")) == []
   }
 }
 
-// Those of the ticket, and then a phone that's upright.
+// The small windows, two real phones on their sides, and one that's upright.
 fn phones() -> List<WindowSize> { small_windows() + [(568, 320), (640, 280), (390, 800)] }
 
 // The journal, the toolbar and the one toast that shows fit, and cover nothing, nor each other.
@@ -204,12 +196,12 @@ fn expect_all_clear(tab: BrowserTab, standing: [Text], toast: Str) {
 
 test "on any phone, the countdown can be read, and no message covers what's played on" {
   set_time_limit(20m)
-  tab = open_ready()
+  tab = open_game()
   tab.store(:local, "best.far_corners", "damaged")
   choose(tab, "First Water")
-  build(tab, :first_water)
+  build_solution(tab, :first_water)
   expect becomes_true(60s, () => tab.is_visible("Win in 20 s"))
-  app.tap(tab, 52.0, 50.0)
+  tap(tab, 52.0, 50.0)
   wait(400ms)
   standing: List<Text> = ["First Water", "3 of 3 in bloom", "0 ledges left", "Win in 20 s"]
   expect_all_clear(tab, standing, "That rock can't bear a ledge. The outlined rock can.")
@@ -226,7 +218,7 @@ test "on any phone, the countdown can be read, and no message covers what's play
 
 test "on any phone, each entry in the list can be reached and read" {
   set_time_limit(20m)
-  tab = open_ready()
+  tab = open_game()
   for window in [(568, 320), (640, 280), (390, 800), (320, 568)] {
     tab.resize(window.0, window.1)
     expect is_inside(tab.bounding_box(css(".toolbar")), whole(window))
@@ -254,10 +246,10 @@ test "on a phone on its side, a message covers neither the list's title nor its 
 
   // The list opens scrolled to the present challenge, and the last one's message is the longest.
   (choice, key) = each(("free_play", "cliff"), ("whole_oasis", "cliff.whole_oasis"))
-  tab = open_ready()
+  tab = open_game()
   tab.store(:local, "challenge", choice)
   tab.store(:local, key, "damaged")
-  keeping.reload(tab)
+  reload(tab)
   for window in [
     (568, 320), (640, 280), (568, 280), (568, 430), (932, 430), (480, 320), (956, 440),
   ] {
@@ -271,7 +263,7 @@ test "on a phone on its side, a message covers neither the list's title nor its 
     present = tab.bounding_box(css(".challenges [aria-current=true]"))
     expect is_inside(present, list) and not present.overlaps(tab.bounding_box(css("header")))
 
-    press(tab, close.x + close.width / 2.0, close.y + close.height / 2.0, false)
+    tap_pixel(tab, middle_of(tab, "Close"))
     expect tab.count(css("dialog")) == 0
   }
 }
@@ -280,16 +272,16 @@ test "a press that closes the list or the journal does nothing else" {
   set_time_limit(20m)
   is_finger = each(false, true)
   window = (568, 430)
-  tab = open_ready(window: window, is_finger: is_finger)
+  tab = open_game(window: window, is_finger: is_finger)
 
   mend = tab.bounding_box("Mend")
   rock = pixel_of(window, -46.0, 50.0)
   button = (mend.x + 20.0, mend.y + 20.0)
   for opener in ["Journal", "Challenges"] {
-    for (x, y) in [rock, button] {
+    for pixel in [rock, button] {
       tab.click(opener)
       expect tab.count(css(".entries, .challenges")) == 1
-      press(tab, x, y, is_finger)
+      tap_pixel(tab, pixel, is_finger: is_finger)
       wait(400ms)
       expect tab.count(css(".entries, .challenges")) == 0
       expect tab.is_visible("14 ledges left") and tab.texts(css("[aria-pressed=true]")) == ["Shape"]
@@ -301,23 +293,9 @@ test "a press that closes the list or the journal does nothing else" {
   }
 
   // With both shut, the same presses work.
-  for (x, y) in [rock, button] { press(tab, x, y, is_finger) }
+  for pixel in [rock, button] { tap_pixel(tab, pixel, is_finger: is_finger) }
   wait(400ms)
   expect tab.is_visible("13 ledges left") and tab.texts(css("[aria-pressed=true]")) == ["Mend"]
-}
-
-pub fn press(tab: BrowserTab, x: F64, y: F64, is_finger: Bool) {
-  // While a dialog is open, places have to be measured from it.
-  origin = if tab.count(css("dialog")) > 0 { css("dialog") } else { css("html") }
-  corner = tab.bounding_box(origin)
-  if is_finger {
-    tab.finger_down(origin, x - corner.x, y - corner.y)
-    tab.finger_up()
-  } else {
-    tab.point_at(origin, x - corner.x, y - corner.y)
-    tab.pointer_down()
-    tab.pointer_up()
-  }
 }
 
 // ## On a phone that's upright
@@ -359,7 +337,7 @@ const short_phones: List<WindowSize> = [(375, 553), (320, 548), (320, 568), (360
 
 test "on a short upright phone, the journal leaves each bare cliff clear" {
   set_time_limit(20m)
-  tab = open_ready()
+  tab = open_game()
   for challenge in Challenge.all {
     choose(tab, challenge.title)
     standing: List<Text> = [
@@ -376,11 +354,9 @@ test "on a short upright phone, the journal leaves each bare cliff clear" {
 
 test "on a short upright phone, the journal leaves the cliff clear while Gale is being won" {
   set_time_limit(20m)
-  tab = open_ready()
+  tab = open_game()
   choose(tab, "Gale")
-  app.hold(tab, -21.0, 17.0)
-  app.drag(tab, (-31.0, 40.0), (-15.0, 32.0))
-  app.drag(tab, (-46.0, 52.0), (-30.0, 53.0))
+  build_solution(tab, :gale)
   for countdown in ["Win in 20 s", "Won"] {
     expect becomes_true(60s, () => tab.is_visible(countdown))
     wait(400ms)
@@ -399,10 +375,10 @@ fn upright_windows() -> List<WindowSize> {
 
 test "on any upright phone, the journal at its longest covers none of the lip or the rock" {
   set_time_limit(20m)
-  tab = open_ready()
-  app.tap(tab, 0.0, 17.0)
-  app.tap(tab, 2.0, 30.0)
-  app.tap(tab, 52.0, 50.0)
+  tab = open_game()
+  tap(tab, 0.0, 17.0)
+  tap(tab, 2.0, 30.0)
+  tap(tab, 52.0, 50.0)
   wait(400ms)
   expect tab.has_text(css(".advice"), "catch the stream again") and tab.is_visible(css(".toast"))
   standing: List<Text> = ["Free play", "0 of 7 in bloom", "13 ledges left"]

@@ -1,10 +1,9 @@
 import test_tabs { BrowserTab, css, wait }
-import ./app { color_at, drag, hold, row_has, tap, watch }
 import ./challenges { Challenge }
-import ./controls { choose }
+import ./helpers/pictures { color_at, row_has, watch }
 import ./helpers/places { at_meters }
 import ./helpers/random_play { Play, grid_point, perform }
-import ./keeping { open_ready }
+import ./helpers/tabs { choose, drag, hold, open_game, tap }
 import ./span { Span }
 import ./world
 
@@ -57,7 +56,7 @@ fn is_outlined(tab: BrowserTab) -> Bool { row_has(tab, 22.0, 72.0, color => colo
 test "the page says briefly why a press does nothing, and outlines the rock that can bear a ledge"
     with test_tabs {
   set_time_limit(20m)
-  tab = open_ready()
+  tab = open_game()
   choose(tab, "First Water")
   drag(tab, (-4.0, 30.0), (8.0, 33.0))
   watch(tab, 0s)
