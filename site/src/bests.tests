@@ -2,7 +2,8 @@ import test_tabs { BrowserTab, becomes_true, css, wait }
 import ./helpers/kept_cliffs { cliff_text, kept_in, ledge_texts, lies_at }
 import ./helpers/solutions { spare }
 import ./helpers/tabs {
-  build_solution, choose, counts_on, drag, figures_on, hold, open_game, point_at, reload, tap,
+  build_solution, choose, counts_on, desktop, drag, figures_on, hold, open_game, point_at, reload,
+  tap,
 }
 
 with test_tabs
@@ -25,6 +26,16 @@ fn bests_on(tab: BrowserTab) -> List<Text> {
 
 fn wait_until_left(tab: BrowserTab, seconds: Int) {
   expect becomes_true(60s, () => tab.is_visible("Win in {seconds} s"))
+}
+
+test "the first game in README.md plays out as it says" {
+  set_time_limit(20m)
+  tab = open_game(window: desktop)
+  choose(tab, "First Water")
+  for x in [-15.0, 0.0, 15.0] { hold(tab, x, 17.0) }
+  expect becomes_true(25s, () => tab.is_visible("3 of 3 in bloom"))
+  expect becomes_true(1s, () => tab.is_visible("Win in 30 s"))
+  expect becomes_true(30s, () => tab.is_visible("You won First Water with 0 ledges, a new best!"))
 }
 
 test "First Water is won with no ledges, 30 seconds after the dates bloom, and celebrated once" {

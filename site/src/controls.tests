@@ -1,5 +1,5 @@
 import test_tabs { css, wait }
-import ./helpers/tabs { hold, open_game, tap }
+import ./helpers/tabs { choose, desktop, drag, hold, lit_buttons, open_game, tap }
 
 with test_tabs
 
@@ -75,15 +75,35 @@ test "a key that's held down does no more than it did when it was pressed" {
     tab.key_down(command.keys)
     wait(500ms)
     if command == :challenges { tab.click("Close") }
-    lit = tab.texts(css("[aria-pressed=true]"))
+    lit = lit_buttons(tab)
     for _ in 0..3 {
       tab.key_repeat(command.keys)
-      expect tab.texts(css("[aria-pressed=true]")) == lit and tab.count(css("dialog")) == 0
+      expect lit_buttons(tab) == lit and tab.count(css("dialog")) == 0
     }
 
     tab.key_up(command.keys)
   }
 
-  expect tab.is_visible("4 ledges left")
-    and tab.texts(css("[aria-pressed=true]")) == ["Shape", "Air"]
+  expect tab.is_visible("4 ledges left") and lit_buttons(tab) == ["Shape", "Air"]
+}
+
+test "Clear and Example go back to Shape, choosing and Cancel don't, and Air stays on" {
+  set_time_limit(20m)
+  tab = open_game(window: desktop)
+  drag(tab, (0, 40), (10, 40))
+  for command in ["Mend", "Air"] { tab.click(command) }
+  for title in ["Gale", "Free play"] {
+    choose(tab, title)
+    expect lit_buttons(tab) == ["Mend", "Air"]
+  }
+
+  tab.click("Clear")
+  tab.click("Cancel")
+  expect lit_buttons(tab) == ["Mend", "Air"]
+  tab.click("Clear")
+  tab.click("Give them up")
+  expect lit_buttons(tab) == ["Shape", "Air"]
+
+  for command in ["Mend", "Example"] { tab.click(command) }
+  expect lit_buttons(tab) == ["Shape", "Air"]
 }

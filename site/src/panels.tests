@@ -3,8 +3,8 @@ import test_tabs { BoundingBox, BrowserTab, becomes_true, css, wait }
 import ./challenges { Challenge }
 import ./ground { Garden }
 import ./helpers/tabs {
-  WindowSize, build_solution, choose, counts_on, middle_of, open_game, pixel_of, reload, tap,
-  tap_pixel,
+  WindowSize, build_solution, choose, counts_on, lit_buttons, middle_of, open_game, pixel_of,
+  reload, tap, tap_pixel,
 }
 import ./span { Point }
 import ./world { World }
@@ -284,7 +284,7 @@ test "a press that closes the list or the journal does nothing else" {
       tap_pixel(tab, pixel, is_finger: is_finger)
       wait(400ms)
       expect tab.count(css(".entries, .challenges")) == 0
-      expect tab.is_visible("14 ledges left") and tab.texts(css("[aria-pressed=true]")) == ["Shape"]
+      expect tab.is_visible("14 ledges left") and lit_buttons(tab) == ["Shape"]
     }
 
     tab.click(opener)
@@ -295,7 +295,7 @@ test "a press that closes the list or the journal does nothing else" {
   // With both shut, the same presses work.
   for pixel in [rock, button] { tap_pixel(tab, pixel, is_finger: is_finger) }
   wait(400ms)
-  expect tab.is_visible("13 ledges left") and tab.texts(css("[aria-pressed=true]")) == ["Mend"]
+  expect tab.is_visible("13 ledges left") and lit_buttons(tab) == ["Mend"]
 }
 
 // ## On a phone that's upright

@@ -21,6 +21,22 @@ test "the advice follows what the player has done" {
   expect Report(world).advice().contains("last ledge")
 }
 
+test "Free play's advice moves on at the third, the sixth and the last ledge" {
+  var world = World(1)
+  for count in 1..=14 {
+    y = F64(21 + count * 3)
+    drag(edit world, ((30, y), (40, y)))
+    opening = match count {
+      1..=2 => "A ledge pours from its low end"
+      3..=5 => "A level ledge pours from both ends"
+      6..=13 => "Thin streams dry fastest"
+      else => "That's the last ledge"
+    }
+
+    expect Report(world).advice().starts_with(opening)
+  }
+}
+
 test "a challenge never advises what it doesn't allow" {
   challenge = each(Challenge.all[1..])
   var world = World(1, challenge: challenge)

@@ -1,7 +1,9 @@
 // Undo on the page. history.tests tries it on a world alone.
 import test_tabs { BrowserTab, css, wait }
 import ./helpers/kept_cliffs { cliff_text, kept_in, ledge_text, ledge_texts, lies_at }
-import ./helpers/tabs { choose, desktop, drag, figures_on, hold, open_game, point_at, reload, tap }
+import ./helpers/tabs {
+  choose, desktop, drag, figures_on, hold, lit_buttons, open_game, point_at, reload, tap,
+}
 import ./layouts { Layout }
 
 with test_tabs
@@ -35,7 +37,7 @@ test "Undo takes back a drag, a ledge and a notch, each exactly, and is then dis
 
   // The keys are still heard, though the button that had the focus is disabled.
   tab.press("m")
-  expect tab.texts(css("[aria-pressed=true]")) == ["Mend"]
+  expect lit_buttons(tab) == ["Mend"]
 }
 
 test "Z, Ctrl+Z and Cmd+Z each take back one change, a held Z no more, and nothing redoes it" {
@@ -93,7 +95,7 @@ test "Undo puts a mended ledge back in its place in the order, and goes back thr
   tap(tab, 5.0, 30.0)
   expect kept_in(tab).spans == laid.spans[1..]
   tab.press("z")
-  expect kept_in(tab) == laid and tab.texts(css("[aria-pressed=true]")) == ["Mend"]
+  expect kept_in(tab) == laid and lit_buttons(tab) == ["Mend"]
 
   tab.click("Shape")
   for count in 0..50 {
@@ -123,7 +125,7 @@ test "what leaves the cliff as it was isn't a change to take back" {
   tab.click("Cancel")
   tab.click("Undo")
   expect tab.is_visible("14 ledges left") and tab.is_disabled("Undo")
-  expect tab.texts(css("[aria-pressed=true]")) == ["Shape", "Air"]
+  expect lit_buttons(tab) == ["Shape", "Air"]
 }
 
 test "Undo ends the gesture that's under way and takes it back, and the pointer then shapes nothing" {

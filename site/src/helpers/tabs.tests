@@ -109,7 +109,10 @@ pub fn build_solution(tab: BrowserTab, challenge: Challenge) {
   for (from, to) in design.strokes { drag(tab, from, to) }
 }
 
-// ## Reading the journal
+// ## Reading the panels
+
+// The toolbar's buttons that are on.
+pub fn lit_buttons(tab: BrowserTab) -> List<Text> { tab.texts(css("[aria-pressed=true]")) }
 
 // As in ["0 of 7 in bloom", "14 ledges left"].
 pub fn counts_on(tab: BrowserTab) -> List<Text> { tab.texts(css(".score span")) }
