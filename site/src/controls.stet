@@ -6,8 +6,8 @@ import ./challenges { Challenge }
 import ./double_clicks
 import ./hand { Tool }
 import ./keeping
+import ./layouts { Design }
 import ./play
-import ./world { Move }
 
 table Command | label: Str   | keys: shortcuts.Keys | icon: icons.Drawing | tip: Str {
   shape       | "Shape"      | "s"                  | icons.pickaxe       | "Chip the lip, and lay or move ledges"
@@ -42,14 +42,14 @@ fn run(command: Command) {
     :mend => @tool = :mend
     :undo => play.send(:undo)
     :air => play.toggle_air()
-    :example => replace_layout(:build_cascade)
-    :best => if @best is some(cliff) { replace_layout(:rebuild(cliff)) }
-    :clear => replace_layout(:clear)
+    :example => build(:example)
+    :best => if @best is some(cliff) { build(:best(cliff)) }
+    :clear => build(:bare)
     :challenges => @shows_list = play.has_gpu != false
   }
 }
 
-action replace_layout(move: Move) {
+action build(design: Design) {
   skip if running
 
   // Without WebGPU the kept cliff isn't shown, and can't be given up.
@@ -61,7 +61,7 @@ action replace_layout(move: Move) {
     if not is_accepted { return }
   }
 
-  play.send(move)
+  play.send(:build(design))
   @tool = :shape
 }
 

@@ -87,7 +87,7 @@ test "each chip starts it over while the lip is held, and a change takes a win a
 test "Free play is never won" {
   set_time_limit(10m)
   var world = World(1)
-  world.apply(:build_cascade)
+  world.apply(:build(:example))
   run_for(edit world, 25)
   expect in_bloom(world).size == 7 and world.countdown.ticks_held == 0
 }

@@ -90,7 +90,7 @@ test "taking back a gesture leaves the water on every ledge that it didn't touch
 ) {
   set_time_limit(4m)
   var played = World(1)
-  played.apply(:build_cascade)
+  played.apply(:build(:example))
   run_for(edit played, 2)
   at = grid_point(from.0, from.1)
   touched = hand.target_at(at, played.waterfall).ledge_index()
@@ -112,7 +112,7 @@ test "taking back a gesture leaves the water on every ledge that it didn't touch
 
 fn example() -> World {
   var played = World(1)
-  played.apply(:build_cascade)
+  played.apply(:build(:example))
   played
 }
 
@@ -162,7 +162,7 @@ test "taking back a stray tap leaves the Example's water as it is, and its garde
 test "taking back Example leaves the water on the ledges that both cliffs have" {
   var played = example()
   for at in [at_meters(-27.5, 44), at_meters(25, 44.3)] { played.apply(:press(at, :mend)) }
-  played.apply(:build_cascade)
+  played.apply(:build(:example))
   run_for(edit played, 3)
   before = water_on(played.waterfall.ledges)
   played.apply(:undo)

@@ -17,8 +17,35 @@ pub fn Layout.new(waterfall: Waterfall) -> Layout {
   Layout { depths: waterfall.lip.depths, spans: spans_of(waterfall.ledges) }
 }
 
+// What Clear, Example and Best build.
+pub type Design = bare | example | best(Layout)
+
+// It starts from the bare cliff, so the water falls from every ledge, even one that's laid again
+// in the same place.
+pub fn build_spilling_water(edit waterfall: Waterfall, design: Design) {
+  claim if design is :best(layout) and waterfall.challenge.allows(layout) {
+    Layout(waterfall) == layout
+  }
+
+  clear(edit waterfall)
+  match design {
+    :bare => {}
+    :example => add_example(edit waterfall)
+    :best(layout) => add_layout(edit waterfall, layout)
+  }
+}
+
+// This is for Undo. A ledge that's already in place keeps its water.
+pub fn restore_keeping_water(edit waterfall: Waterfall, layout: Layout) {
+  proved require waterfall.challenge.allows(layout)
+  claim Layout(waterfall) == layout
+
+  waterfall.carve_lip(layout.depths)
+  waterfall.relay_ledges(layout.spans)
+}
+
 // Mends the lip and removes every ledge.
-pub fn clear(edit waterfall: Waterfall) {
+fn clear(edit waterfall: Waterfall) {
   claim waterfall.ledges.is_empty()
 
   for index in reverse 0..waterfall.ledges.size { waterfall.remove_ledge(index) }
@@ -27,10 +54,10 @@ pub fn clear(edit waterfall: Waterfall) {
   }
 }
 
-pub fn rebuild(edit waterfall: Waterfall, layout: Layout) {
+fn add_layout(edit waterfall: Waterfall, layout: Layout) {
+  proved require waterfall.ledges.is_empty()
   claim if waterfall.challenge.allows(layout) { Layout(waterfall) == layout }
 
-  clear(edit waterfall)
   waterfall.carve_lip(layout.depths)
   for laid, span in layout.spans {
     invariant if waterfall.challenge.allows(layout) {
@@ -41,19 +68,10 @@ pub fn rebuild(edit waterfall: Waterfall, layout: Layout) {
   }
 }
 
-// Unlike `rebuild`, this leaves the water on each ledge that's already in place.
-pub fn restore(edit waterfall: Waterfall, layout: Layout) {
-  proved require waterfall.challenge.allows(layout)
-  claim Layout(waterfall) == layout
-
-  waterfall.carve_lip(layout.depths)
-  waterfall.relay_ledges(layout.spans)
-}
-
-const cascade_notches: List<SlotIndex> = [4, 25]
+const example_notches: List<SlotIndex> = [4, 25]
 
 // The x and y of each ledge's two ends, in tenths of a meter.
-const cascade_ledges: List<(Int, Int, Int, Int)> = [
+const example_ledges: List<(Int, Int, Int, Int)> = [
   (-230, 322, -100, 320),
   (-340, 450, -210, 430),
   (-420, 581, -310, 580),
@@ -67,13 +85,12 @@ const cascade_ledges: List<(Int, Int, Int, Int)> = [
 ]
 
 // One way to bring all of the gardens into bloom.
-pub fn build_cascade(edit waterfall: Waterfall) {
-  clear(edit waterfall)
-  for slot in cascade_notches {
+fn add_example(edit waterfall: Waterfall) {
+  for slot in example_notches {
     for _ in 0..max_depth { waterfall.chip_lip(slot) }
   }
 
-  for (left_x, left_y, right_x, right_y) in cascade_ledges {
+  for (left_x, left_y, right_x, right_y) in example_ledges {
     left = Point { x: left_x * 100, y: left_y * 100 }
     _ = waterfall.add_ledge(Span(left, Point { x: right_x * 100, y: right_y * 100 }))
   }

@@ -49,7 +49,7 @@ fn expect_clear_of(tab: BrowserTab, window: WindowSize, panel: Str, things: [Bou
 test "on a small phone on its side, all of the example can be seen" {
   set_time_limit(20m)
   var twin = World(1)
-  twin.apply(:build_cascade)
+  twin.apply(:build(:example))
   tab = open_game()
   tab.click("Example")
   wait(300ms)

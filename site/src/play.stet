@@ -33,7 +33,7 @@ var due_frame: F64? = none
 pub live has_work_to_lose = not @report.is_untouched() or @moves.any(may_shape)
 
 fn may_shape(move: Move) -> Bool {
-  move is :press(_, _) | :clear | :build_cascade | :rebuild(_) | :undo
+  move is :press(_, _) | :build(_) | :undo
 }
 
 pub fn toggle_air() { @shows_air = not @shows_air }

@@ -52,14 +52,14 @@ test "each place keeps as many of its ledges as are wanted there, and the rest a
 
 test "the water on a ledge that goes falls, and that on one which stays doesn't" {
   var waterfall = Waterfall(1)
-  layouts.build_cascade(edit waterfall)
+  layouts.build_spilling_water(edit waterfall, :example)
   for _ in 0..180 { waterfall.step(0) }
   before = copy waterfall
   (gone, stays) = (before.ledges[0], before.ledges[6])
   expect gone.leftward.sum() > 0 and stays.rightward.sum() > 0
 
   cliff = Layout { ..Layout.bare(), spans: [span_of(:low), stays.span] }
-  layouts.restore(edit waterfall, cliff)
+  layouts.restore_keeping_water(edit waterfall, cliff)
   expect Layout(waterfall) == cliff and waterfall.ledges == [Ledge { span: span_of(:low) }, stays]
   expect waterfall.drops[before.drops.size..].sum(drop => drop.volume)
     == before.ledges.filter(it => it != stays).sum(it => it.leftward.sum() + it.rightward.sum())

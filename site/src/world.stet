@@ -8,7 +8,7 @@ import ./gardens { Gardens }
 import ./ground { Garden }
 import ./hand { Hand, Tool, moves_only }
 import ./history { History }
-import ./layouts { Layout }
+import ./layouts { Design, Layout }
 import ./relaying
 import ./span { Point }
 import ./traces { Traces }
@@ -19,19 +19,9 @@ const ticks_per_slow_step = 3
 const slow_step_seconds = F32(ticks_per_slow_step) / F32(ticks_a_second)
 
 // Something that the player does.
-pub type Move =
-  | point(Point)
-  | press(Point, Tool)
-  | release
-  | leave
-  | clear
-  | build_cascade
-  | rebuild(Layout)
-  | undo
+pub type Move = point(Point) | press(Point, Tool) | release | leave | build(Design) | undo
 
-pub fn ends_gesture(move: Move) -> Bool {
-  move is :release | :leave | :clear | :build_cascade | :rebuild(_) | :undo
-}
+pub fn ends_gesture(move: Move) -> Bool { move is :release | :leave | :build(_) | :undo }
 
 pub type World {
   pub readonly waterfall: Waterfall,
@@ -179,9 +169,7 @@ pub fn World.apply(edit self, move: Move) {
     @hand.held() == old @hand.held()
   }
 
-  claim if move is :clear | :build_cascade | :rebuild(_) | :undo | :release | :leave {
-    @hand.held() is none
-  }
+  claim if move is :build(_) | :undo | :release | :leave { @hand.held() is none }
 
   claim if move is :point(_) | :release | :leave {
     moves_only(@hand.held(), old @waterfall, @waterfall)
@@ -200,7 +188,9 @@ pub fn World.apply(edit self, move: Move) {
   }
 
   // Best brings back just that cliff.
-  claim if move is :rebuild(layout) and @challenge().allows(layout) { Layout(@waterfall) == layout }
+  claim if move is :build(:best(layout)) and @challenge().allows(layout) {
+    Layout(@waterfall) == layout
+  }
 
   // A gesture is one change, from the cliff that its press found, however far it's dragged. So is
   // each Clear, Example or Best.
@@ -212,9 +202,7 @@ pub fn World.apply(edit self, move: Move) {
   }
 
   claim if move is :release | :leave { @past() == past }
-  claim if move is :clear | :build_cascade | :rebuild(_) {
-    @past() == after_change(past, found, Layout(@waterfall))
-  }
+  claim if move is :build(_) { @past() == after_change(past, found, Layout(@waterfall)) }
 
   claim if ends_gesture(move) { @settled == Layout(@waterfall) }
 
@@ -238,17 +226,15 @@ pub fn World.apply(edit self, move: Move) {
     :press(at, tool) => @hand.press(at, tool, edit @waterfall)
     :release => @hand.release()
     :leave => @hand = Hand()
-    :clear => layouts.clear(edit @waterfall)
-    :build_cascade => layouts.build_cascade(edit @waterfall)
-    :rebuild(layout) => layouts.rebuild(edit @waterfall, layout)
+    :build(design) => layouts.build_spilling_water(edit @waterfall, design)
     :undo => if @history.pop(@challenge()) is some(cliff) {
-      layouts.restore(edit @waterfall, cliff)
+      layouts.restore_keeping_water(edit @waterfall, cliff)
       @settled = cliff
     }
   }
 
   // Any ledge that the hand was holding may have gone.
-  if move is :clear | :build_cascade | :rebuild(_) | :undo { @hand.release() }
+  if move is :build(_) | :undo { @hand.release() }
   @countdown.watch(Layout(@waterfall))
   if ends_gesture(move) { @settle() }
 }

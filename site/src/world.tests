@@ -32,17 +32,17 @@ test "holding Shape on the lip digs a full notch in a second, and holding Mend f
   }
 }
 
-test "the cascade keeps every garden in bloom, until the cliff is cleared" {
+test "the example keeps every garden in bloom, until the cliff is cleared" {
   set_time_limit(4m)
   var world = World(each(seeds))
-  world.apply(:build_cascade)
+  world.apply(:build(:example))
   run_for(edit world, 40)
   for _ in 0..60 {
     expect in_bloom(world).size == 7
     run_for(edit world, 1)
   }
 
-  world.apply(:clear)
+  world.apply(:build(:bare))
   run_for(edit world, 25)
   expect in_bloom(world).is_empty()
   expect world.waterfall.ledges.is_empty() and world.waterfall.lip.depths.all(depth => depth == 0)
@@ -62,7 +62,7 @@ test "no play can stop the world" (gestures: List<Gesture>) {
 test "nor can play on wet ledges, with any pause between gestures" (seed: u32, play: Play) {
   set_time_limit(2m)
   var world = World(seed)
-  world.apply(:build_cascade)
+  world.apply(:build(:example))
   run_for(edit world, 2)
   for (gesture, pause) in play {
     perform(edit world, gesture)
@@ -75,7 +75,7 @@ test "nor can play on wet ledges, with any pause between gestures" (seed: u32, p
 test "a world that's opened on another's layout has the same joints, and no water" (play: Play) {
   set_time_limit(2m)
   var world = World(1)
-  world.apply(:build_cascade)
+  world.apply(:build(:example))
   for (gesture, _) in play { perform(edit world, gesture) }
   expect World(1, layout: Layout(world.waterfall)).waterfall == world.waterfall
 
@@ -93,10 +93,10 @@ test "after any play, a cliff is rebuilt exactly, even with a lip that no chippi
     12, 0, 12, 0, 1, 2, 3, 4, 5, 6, 7, 8, 9, 0, 0, 0, 0, 0, 0, 0, 0, 0, 0, 0, 0, 0, 0, 0, 11,
   ]
   var world = World(1)
-  world.apply(:build_cascade)
+  world.apply(:build(:example))
   cliff = Layout { ..Layout(world.waterfall), depths }
   for (gesture, _) in play { perform(edit world, gesture) }
-  world.apply(:rebuild(cliff))
+  world.apply(:build(:best(cliff)))
   expect Layout(world.waterfall) == cliff
 }
 
@@ -114,7 +114,7 @@ test "clearing the cliff takes a wet ledge out of the hand that's dragging it" {
   var world = World(1)
   world.apply(:press(Point { x: 0, y: 25_000 }, :shape))
   run_for(edit world, 2)
-  world.apply(:clear)
+  world.apply(:build(:bare))
   world.apply(:point(Point { x: 9000, y: 30_000 }))
   expect world.waterfall.ledges.is_empty()
 }

@@ -34,7 +34,7 @@ pub fn perform(edit world: World, gesture: Gesture) {
     // A whole Layout can't be generated, so this one has a level lip and a pile of 14 ledges.
     :best(depth, column, row) => {
       spans = List.filled_by(14, k => Span(grid_point(column, row), grid_point(k - 7, k)))
-      world.apply(:rebuild(Layout { depths: List.filled(29, depth), spans }))
+      world.apply(:build(:best(Layout { depths: List.filled(29, depth), spans })))
     }
   }
 }
