@@ -12,7 +12,7 @@ const choice_key = "challenge"
 
 // The open cliff as this tab found it or last changed it. Another tab may have kept a newer one
 // since.
-var settled = Layout.bare()
+var last_seen = Layout.bare()
 
 // The changes that the browser refused, so that they outlast a visit to another challenge.
 var unkept = Map<Challenge, Text>()
@@ -51,7 +51,7 @@ pub fn keep_choice(challenge: Challenge) {
 // The cliff that a challenge opens with.
 pub fn recall(challenge: Challenge) -> Layout {
   claim Storage.set never called
-  claim @settled == result and challenge.allows(result)
+  claim @last_seen == result and challenge.allows(result)
 
   kept = Storage.get(:local, cliff_key(challenge))
   var layout = Layout.bare()
@@ -65,26 +65,26 @@ pub fn recall(challenge: Challenge) -> Layout {
     }
   }
 
-  @settled = layout
+  @last_seen = layout
   layout
 }
 
 pub fn keep_if_changed(waterfall: Waterfall) {
   spec cliff = Layout(waterfall)
-  claim if cliff == old @settled { Storage.set never called } else { Storage.set called }
+  claim if cliff == old @last_seen { Storage.set never called } else { Storage.set called }
   claim before Storage.set(_, key, saved) {
     key == cliff_key(waterfall.challenge)
       and saved is some(text)
       and from_text(text, waterfall.challenge) == cliff
   }
 
-  claim @settled == cliff
+  claim @last_seen == cliff
   claim every other: Challenge {
     other == waterfall.challenge or @unkept.get(other) == (old @unkept).get(other)
   }
 
   (challenge, layout) = (waterfall.challenge, Layout(waterfall))
-  if layout == @settled { return }
+  if layout == @last_seen { return }
   text = to_text(layout)
   var refused = copy @unkept
   if Storage.set(:local, cliff_key(challenge), text) {
@@ -94,7 +94,7 @@ pub fn keep_if_changed(waterfall: Waterfall) {
     warn_of_refusal("The cliff isn't being kept in this browser.")
   }
 
-  (@settled, @unkept) = (layout, refused)
+  (@last_seen, @unkept) = (layout, refused)
 }
 
 task follow_bests {

@@ -32,7 +32,7 @@ pub type World {
   pub readonly history: History,
 
   // The cliff as it was before the gesture that's under way, or as it is if there's none.
-  settled: Layout,
+  before_gesture: Layout,
   ticks: Size = 0,
 }
   // At 60 ticks a second, that's 0.6 liters a second in a drought, and otherwise 1.2.
@@ -41,9 +41,9 @@ pub type World {
   claim every method { @waterfall.challenge == old @waterfall.challenge }
   // The hand never holds a ledge that has gone.
   claim if @hand.held() is some(index) { index < @waterfall.ledges.size }
-  claim @waterfall.challenge.allows(@settled)
+  claim @waterfall.challenge.allows(@before_gesture)
   // Undo only takes back a change that was made to the cliff that's there.
-  claim @history.leads_to(@waterfall.challenge, @settled)
+  claim @history.leads_to(@waterfall.challenge, @before_gesture)
   // No challenge's changes are lost or added to in another.
   claim every method { @history.differs_only_in(@waterfall.challenge, old @history) }
   // A win is earned. The countdown is for the cliff that's there, and is at 0 after any change to
@@ -96,7 +96,7 @@ pub fn World.new(
     waterfall: Waterfall(seed, challenge: challenge, layout: layout),
     countdown: Countdown(layout),
     history,
-    settled: layout,
+    before_gesture: layout,
   }
 }
 
@@ -133,7 +133,7 @@ fn wind_at(seconds: F64) -> Wind {
 // The cliff before each change that can be taken back, from the oldest. A gesture that's under way
 // counts, once it has changed the cliff.
 pub spec fn World.past(self) -> [Layout] {
-  after_change(@history.of(@challenge()), @settled, Layout(@waterfall))
+  after_change(@history.of(@challenge()), @before_gesture, Layout(@waterfall))
 }
 
 // A change that leaves the cliff as it was doesn't count.
@@ -144,15 +144,13 @@ spec fn after_change(past: [Layout], before: Layout, after: Layout) -> [Layout] 
 pub fn World.can_undo(self) -> Bool {
   claim result == (@past().size > 0)
 
-  @history.has_any(@challenge()) or Layout(@waterfall) != @settled
+  @history.has_any(@challenge()) or Layout(@waterfall) != @before_gesture
 }
 
 // Ends one change and begins the next.
 fn World.settle(edit self) {
   cliff = Layout(@waterfall)
-  if cliff != @settled {
-    @history.push(@challenge(), replace(edit @settled, cliff), cliff)
-  }
+  @history.record(@challenge(), replace(edit @before_gesture, cliff), cliff)
 }
 
 pub fn World.apply(edit self, move: Move) {
@@ -196,15 +194,15 @@ pub fn World.apply(edit self, move: Move) {
   // each Clear, Example or Best.
   spec past = (old self).past()
   spec found = Layout(old @waterfall)
-  claim if move is :press(_, _) { @history.of(@challenge()) == past and @settled == found }
+  claim if move is :press(_, _) { @history.of(@challenge()) == past and @before_gesture == found }
   claim if move is :point(_) {
-    identical(@history, old @history) and @settled == old @settled
+    identical(@history, old @history) and @before_gesture == old @before_gesture
   }
 
   claim if move is :release | :leave { @past() == past }
   claim if move is :build(_) { @past() == after_change(past, found, Layout(@waterfall)) }
 
-  claim if ends_gesture(move) { @settled == Layout(@waterfall) }
+  claim if ends_gesture(move) { @before_gesture == Layout(@waterfall) }
 
   // Undo gives back exactly the cliff from before the last change, and the one before that is next.
   claim if move is :undo {
@@ -227,9 +225,9 @@ pub fn World.apply(edit self, move: Move) {
     :release => @hand.release()
     :leave => @hand = Hand()
     :build(design) => layouts.build_spilling_water(edit @waterfall, design)
-    :undo => if @history.pop(@challenge()) is some(cliff) {
+    :undo => if @history.go_back(@challenge()) is some(cliff) {
       layouts.restore_keeping_water(edit @waterfall, cliff)
-      @settled = cliff
+      @before_gesture = cliff
     }
   }
 
@@ -249,7 +247,7 @@ pub fn World.step(edit self) {
   claim @hand.held() == old @hand.held() and moves_only(none, old @waterfall, @waterfall)
 
   // A gesture is still one change, however long it's held.
-  claim identical(@history, old @history) and @settled == old @settled
+  claim identical(@history, old @history) and @before_gesture == old @before_gesture
 
   // Time alone never changes the cliff.
   claim if (old @hand).is_empty() {
