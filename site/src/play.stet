@@ -8,10 +8,11 @@ import ./challenges { Challenge }
 import ./drops { ticks_a_second }
 import ./history { History }
 import ./keeping
+import ./moves { Move }
 import ./refusals { Refusal, refusal_at }
 import ./report { Report }
 import ./scene/painter { Painter }
-import ./world { Move, Win, World, ends_gesture }
+import ./world { Win, World }
 
 const tick_ms = 1000.0 / F64(ticks_a_second)
 const report_interval_ms = 200.0
@@ -30,11 +31,7 @@ var chosen: Challenge? = none
 var due_frame: F64? = none
 
 // A move that's waiting for the next frame counts, since it may make a notch or a ledge.
-pub live has_work_to_lose = not @report.is_untouched() or @moves.any(may_shape)
-
-fn may_shape(move: Move) -> Bool {
-  move is :press(_, _) | :build(_) | :undo
-}
+pub live has_work_to_lose = not @report.is_untouched() or @moves.any(move => move.may_add_work)
 
 pub fn toggle_air() { @shows_air = not @shows_air }
 
@@ -123,8 +120,10 @@ fn celebrate(win: Win, is_new_best: Bool) {
 // wait for that frame, which never comes if the tab is reloaded or hidden first.
 fn play_until_frame(edit world: World) -> F64 {
   loop {
-    await until @due_frame is not none or @moves.any(ends_gesture) or @chosen is not none
-    is_report_due = @moves.any(may_shape) or @moves.any(ends_gesture)
+    await until @due_frame is not none
+      or @moves.any(move => move.ends_gesture)
+      or @chosen is not none
+    is_report_due = @moves.any(move => move is not :point(_))
     for move in replace(edit @moves, []) { make_move(edit world, move) }
     if is_report_due { @report = Report(world) }
     if @chosen.take() is some(challenge) and challenge != world.challenge() {
@@ -143,15 +142,10 @@ fn make_move(edit world: World, move: Move) {
     explain(refusal)
   }
 
-  // Undo first lets go, so the gesture is kept before it's taken back.
-  if move is :undo {
-    if not world.can_undo() { return }
-    world.apply(:release)
-    keeping.keep_if_changed(world.waterfall)
+  for part in move.steps(world) {
+    world.apply(part)
+    if part.ends_gesture { keeping.keep_if_changed(world.waterfall) }
   }
-
-  world.apply(move)
-  if ends_gesture(move) { keeping.keep_if_changed(world.waterfall) }
 }
 
 // A toast with a button goes when its action is restarted, so these never pile up.

@@ -6,22 +6,17 @@ import ./daylight { Light }
 import ./drops { are_kept, ticks_a_second }
 import ./gardens { Gardens }
 import ./ground { Garden }
-import ./hand { Hand, Tool, moves_only }
+import ./hand { Hand, moves_only }
 import ./history { History }
-import ./layouts { Design, Layout }
+import ./layouts { Layout }
+import ./moves { Move }
 import ./relaying
-import ./span { Point }
 import ./traces { Traces }
 import ./waterfall { Waterfall }
 
 // Things that change slowly aren't worked out at every tick.
 const ticks_per_slow_step = 3
 const slow_step_seconds = F32(ticks_per_slow_step) / F32(ticks_a_second)
-
-// Something that the player does.
-pub type Move = point(Point) | press(Point, Tool) | release | leave | build(Design) | undo
-
-pub fn ends_gesture(move: Move) -> Bool { move is :release | :leave | :build(_) | :undo }
 
 pub type World {
   pub readonly waterfall: Waterfall,
@@ -147,12 +142,6 @@ pub fn World.can_undo(self) -> Bool {
   @history.has_any(@challenge()) or Layout(@waterfall) != @before_gesture
 }
 
-// Ends one change and begins the next.
-fn World.settle(edit self) {
-  cliff = Layout(@waterfall)
-  @history.record(@challenge(), replace(edit @before_gesture, cliff), cliff)
-}
-
 pub fn World.apply(edit self, move: Move) {
   claim never panics
   claim terminates
@@ -162,12 +151,10 @@ pub fn World.apply(edit self, move: Move) {
   claim @waterfall.supplied == old @waterfall.supplied
 
   // The hand knows its ledge by its place in the list. So until the next press it either lets go,
-  // or keeps the same ledge and moves no other.
+  // or is dragged, keeps the same ledge and moves no other.
   claim if move is not :press(_, _) and @hand.held() is not none {
-    @hand.held() == old @hand.held()
+    move is :point(_) and @hand.held() == old @hand.held()
   }
-
-  claim if move is :build(_) | :undo | :release | :leave { @hand.held() is none }
 
   claim if move is :point(_) | :release | :leave {
     moves_only(@hand.held(), old @waterfall, @waterfall)
@@ -175,7 +162,7 @@ pub fn World.apply(edit self, move: Move) {
 
   // From the end of a gesture until the next press, only Clear, Example, Best and Undo change the
   // cliff.
-  claim if ends_gesture(move) { @hand.is_empty() }
+  claim if move.ends_gesture { @hand.is_empty() }
   claim if (old @hand).is_empty() and move is :point(_) | :release | :leave {
     @hand.is_empty() and Layout(@waterfall) == Layout(old @waterfall)
   }
@@ -194,7 +181,10 @@ pub fn World.apply(edit self, move: Move) {
   // each Clear, Example or Best.
   spec past = (old self).past()
   spec found = Layout(old @waterfall)
-  claim if move is :press(_, _) { @history.of(@challenge()) == past and @before_gesture == found }
+  claim if move is :press(_, _) {
+    @history.of(@challenge()) == past and @before_gesture == found
+  }
+
   claim if move is :point(_) {
     identical(@history, old @history) and @before_gesture == old @before_gesture
   }
@@ -202,7 +192,7 @@ pub fn World.apply(edit self, move: Move) {
   claim if move is :release | :leave { @past() == past }
   claim if move is :build(_) { @past() == after_change(past, found, Layout(@waterfall)) }
 
-  claim if ends_gesture(move) { @before_gesture == Layout(@waterfall) }
+  claim if move.ends_gesture { @before_gesture == Layout(@waterfall) }
 
   // Undo gives back exactly the cliff from before the last change, and the one before that is next.
   claim if move is :undo {
@@ -217,24 +207,31 @@ pub fn World.apply(edit self, move: Move) {
 
   claim @ticks == old @ticks and identical(@gardens, old @gardens)
 
-  // Only a drag goes on with the gesture that's under way.
-  if move is not :point(_) { @settle() }
+  if move is not :point(_) { @end_gesture() }
   match move {
     :point(at) => @hand.move_to(at, edit @waterfall)
     :press(at, tool) => @hand.press(at, tool, edit @waterfall)
-    :release => @hand.release()
+    :release => {}
     :leave => @hand = Hand()
-    :build(design) => layouts.build_spilling_water(edit @waterfall, design)
+    :build(design) => {
+      layouts.build_spilling_water(edit @waterfall, design)
+      built = Layout(@waterfall)
+      @history.record(@waterfall.challenge, replace(edit @before_gesture, built), built)
+    }
     :undo => if @history.go_back(@challenge()) is some(cliff) {
       layouts.restore_keeping_water(edit @waterfall, cliff)
       @before_gesture = cliff
     }
   }
 
-  // Any ledge that the hand was holding may have gone.
-  if move is :build(_) | :undo { @hand.release() }
   @countdown.watch(Layout(@waterfall))
-  if ends_gesture(move) { @settle() }
+}
+
+// The hand lets go, and all that it has done since its press becomes one change.
+fn World.end_gesture(edit self) {
+  @hand.release()
+  cliff = Layout(@waterfall)
+  @history.record(@challenge(), replace(edit @before_gesture, cliff), cliff)
 }
 
 pub fn World.step(edit self) {

@@ -1,7 +1,9 @@
+import ./hand { Tool }
 import ./helpers/places { Place, Stroke, at_meters }
 import ./helpers/random_play { Gesture, Play, perform }
 import ./helpers/worlds { drag, in_bloom, run_for }
 import ./lip
+import ./span { Point, Span }
 
 // The page's seed is 1, but what the player does changes the luck from there on.
 const seeds: List<u32> = [1, 2, 0xdead_beef]
@@ -194,7 +196,7 @@ test "a joint is broken or made as soon as a ledge is moved or removed" {
   run_for(edit world, 3)
   expect ticks_pouring(world, (8.0, 33.0)) == 0
   expect ticks_pouring(world, (22.0, 36.4)) == 100
-  expect world.waterfall.ledges[1].span == span.Span(at_meters(22, 36.4), at_meters(8, 32.9))
+  expect world.waterfall.ledges[1].span == Span(at_meters(22, 36.4), at_meters(8, 32.9))
 
   world.apply(:press(at_meters(15.0, 34.6), :mend))
   world.step()

@@ -2,8 +2,9 @@
 import ../hand { Tool }
 import ../layouts { Layout }
 import ../lip
+import ../moves { Move }
 import ../span { Point, Span }
-import ../world { Move, World }
+import ../world { World }
 
 // Few places, three meters apart, so that a press often finds a ledge that an earlier one laid.
 pub type Column = Int where -18 <= it <= 18

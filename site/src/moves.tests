@@ -1,0 +1,9 @@
+import ./helpers/places { at_meters }
+
+test "Undo lets go first, unless there's nothing to take back" {
+  var world = World(1)
+  world.apply(:press(at_meters(0, 3), :shape))
+  expect Move.undo.steps(world) == []
+  world.apply(:press(at_meters(0, 40), :shape))
+  expect Move.undo.steps(world) == [:release, :undo]
+}
