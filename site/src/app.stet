@@ -9,8 +9,9 @@ import widgets/tooltips
 import ./bests
 import ./camera
 import ./controls { ChallengeList, Toolbar }
+import ./device
 import ./double_clicks
-import ./ground { garden_count }
+import ./frames
 import ./hand { Tool }
 import ./keeping
 import ./panels { Journal, Signposts }
@@ -27,17 +28,11 @@ claim never uses Storage.set except [
 // A tab's bests come only from wins, and from what's kept.
 claim never uses bests.Bests.offer except [keeping.keep_if_best, keeping.take_up_bests]
 
-task celebrate {
-  run while play.report.challenge == :free_play and play.report.blooming() == garden_count
-
-  toasts.show("All seven gardens are in bloom.", kind: :success)
-}
-
 view Page() {
   <main class="dark" on.keydown={controls.press_key(event)}>
     <double_clicks.Guard>
       <Scene tool={controls.tool}/>
-      if play.has_gpu == false {
+      if device.has_gpu == false {
         <p class="notice glass">"This page needs WebGPU."</p>
       } else {
         <Journal report={play.report} shows_air={play.shows_air}/>
@@ -97,7 +92,7 @@ view Scene(tool: Tool) {
   <canvas
     role="img"
     aria-label="A thin river falls from a desert cliff. Press the lip to chip a notch, and drag on the cliff to lay a ledge."
-    on.mount={await play.run(element)}
+    on.mount={await frames.run(element)}
     on.pointerdown={press(event)}
     on.pointermove={follow(event)}
     on.pointerup={lift(event)}

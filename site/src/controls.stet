@@ -3,6 +3,7 @@ import icons { Icon }
 import widgets/dialog
 import widgets/shortcuts
 import ./challenges { Challenge }
+import ./device
 import ./double_clicks
 import ./hand { Tool }
 import ./keeping
@@ -45,7 +46,7 @@ fn run(command: Command) {
     :example => build(:example)
     :best => if @best is some(cliff) { build(:best(cliff)) }
     :clear => build(:bare)
-    :challenges => @shows_list = play.has_gpu != false
+    :challenges => @shows_list = device.has_gpu != false
   }
 }
 
@@ -53,7 +54,7 @@ action build(design: Design) {
   skip if running
 
   // Without WebGPU the kept cliff isn't shown, and can't be given up.
-  if play.has_gpu == false { return }
+  if device.has_gpu == false { return }
   if play.has_work_to_lose {
     question = "Give up your notches and ledges?"
     is_accepted = await dialog.confirm(question, accept: "Give them up", is_destructive: true)

@@ -21,7 +21,7 @@ pub table Move       | may_add_work: Bool | ends_gesture: Bool {
 // The moves to make when the player asks for this one. Undo lets go as a move of its own, so that a
 // gesture that it takes back has been kept like any other. With nothing to take back, it doesn't
 // even let go.
-pub fn Move.steps(self, world: World) -> List<Move> {
+pub fn Move.parts(self, world: World) -> List<Move> {
   match self {
     :undo if world.can_undo() => [:release, :undo]
     :undo => []
