@@ -6,6 +6,31 @@ import ./helpers/tabs {
 
 with test_tabs
 
+// ## The order of events
+
+const spot = Mark { x: 100.0, y: 100.0, time_ms: 0.0 }
+const closing_click: List<Input> = [:press(spot), :release(spot), :click, :dialog_closed]
+
+// Whether a press in the same spot is ignored, if these come between it and the closing click.
+fn is_ignored_after(between: List<Input>) -> Bool {
+  var reached = Stage.idle
+  for input in closing_click + between { reached = reached.after(input) }
+  reached.after(:press(spot)) == :ignoring_press
+}
+
+// A key or another finger's release changes nothing, unless the key closes another dialog. Only one
+// press is ignored, whether or not it ends in a click.
+test is_ignored_after {
+  []                                     => true
+  [:key]                                 => true
+  [:release(Mark { ..spot, x: 300.0 })]  => true
+  [:key, :dialog_closed]                 => false
+  [:press(spot), :release(spot)]         => false
+  [:press(spot), :release(spot), :click] => false
+}
+
+// ## On the page
+
 fn entry(title: Str) -> Text { css(".challenges li button", showing: title) }
 
 fn tap_twice(tab: BrowserTab, target: Str, is_finger: Bool) {
