@@ -1,12 +1,18 @@
 // How far a point is from a ledge's top, and the proof that the formula finds that. Sizes are in
 // millimeters.
+import ./hand { ledge_reach }
+import ./span { max_width }
 
-pub type Offset = Int where -98_000 <= it <= 98_000
-pub type Extent = Int where -16_000 <= it <= 16_000
+// The top starts on the rock that can bear a ledge, and the point is within reach of that rock.
+const most_across = 2 * span.half_width + ledge_reach
+const most_down = span.bottom - span.top + ledge_reach
+
+pub type Offset = Int where -most_across <= it <= most_across
+pub type Extent = Int where -max_width <= it <= max_width
 
 // The point is at (x, y), and the top runs from (0, 0) to (width, descent).
 pub data Figure { x: Offset, y: Offset, width: Extent, descent: Extent }
-  where width > 0 and -52_000 <= y <= 52_000
+  where width > 0 and -most_down <= y <= most_down
 
 // The square of the distance to the nearest point of the top, rounded up.
 pub fn Figure.distance_squared(self) -> Int {

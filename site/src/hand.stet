@@ -3,8 +3,14 @@ import ./lip { SlotIndex }
 import ./span { Point, Span, is_on_cliff }
 import ./waterfall { Waterfall, spans_of }
 
-// How near the pointer has to be to take hold of something.
-const reach = 2000
+// How near the pointer has to be to take hold of a ledge, or of its end.
+pub const ledge_reach = 2000
+
+// How far over or under the lip a press still works on it.
+const lip_reach = 6000
+
+// A press that lays a ledge is a tap, until the pointer has gone farther than this.
+const tap_slack = 2000
 
 const chips_per_blow = 4
 const ticks_per_chip = 5
@@ -86,14 +92,17 @@ pub fn target_at(at: Point, waterfall: Waterfall) -> Target {
 
   if nearest_in_reach(at, waterfall) is some(index) {
     taken = waterfall.ledges[index].span
-    handle = min(reach, taken.width() / 4)
+    handle = min(ledge_reach, taken.width() / 4)
     if at.x < taken.left.x + handle { return :ledge_end(index, taken.right) }
     if at.x > taken.right.x - handle { return :ledge_end(index, taken.left) }
     return :ledge(index)
   }
 
   if is_on_cliff(at) { return :bare_rock }
-  if (at.y - lip.level).abs() <= 6000 and lip.slot_at(at.x) is some(slot) { return :lip_slot(slot) }
+  if (at.y - lip.level).abs() <= lip_reach and lip.slot_at(at.x) is some(slot) {
+    return :lip_slot(slot)
+  }
+
   :nothing
 }
 
@@ -104,7 +113,7 @@ fn nearest_in_reach(at: Point, waterfall: Waterfall) -> Size? {
     invariant is_nearest(spans_of(waterfall.ledges), at, nearest, index)
 
     x = at.x.clamp(ledge.span.left.x, ledge.span.right.x)
-    if not is_near(at, Point { x, y: ledge.span.y_at(x) }) { continue }
+    if not is_within(ledge_reach, at, Point { x, y: ledge.span.y_at(x) }) { continue }
     if nearest is some(earlier)
         and waterfall.ledges[earlier].span.distance_squared(at) < ledge.span.distance_squared(at) {
       continue
@@ -116,7 +125,10 @@ fn nearest_in_reach(at: Point, waterfall: Waterfall) -> Size? {
   nearest
 }
 
-fn is_near(a: Point, b: Point) -> Bool { (a.x - b.x).abs() <= reach and (a.y - b.y).abs() <= reach }
+// It's measured across and down, and not in a straight line.
+fn is_within(most: Int, a: Point, b: Point) -> Bool {
+  (a.x - b.x).abs() <= most and (a.y - b.y).abs() <= most
+}
 
 pub fn Hand.press(edit self, at: Point, tool: Tool, edit waterfall: Waterfall) {
   // It takes hold of the nearest ledge in reach, or if there's none, of one that it has just laid.
@@ -173,7 +185,7 @@ pub fn Hand.move_to(edit self, at: Point, edit waterfall: Waterfall) {
   claim @held() == old @held() and moves_only(@held(), old waterfall, waterfall)
 
   @at = at
-  if @grip is :placing(index, pressed_at) and not is_near(at, pressed_at) {
+  if @grip is :placing(index, pressed_at) and not is_within(tap_slack, at, pressed_at) {
     @grip = :stretching(index, pressed_at)
   }
 

@@ -88,13 +88,26 @@ pub fn Report.is_untouched(self) -> Bool { not @has_notch and @ledges_left == @c
 
 pub fn Report.advice(self) -> Str {
   ledges = @challenge.ledges - @ledges_left
-  if @challenge == :free_play { return advice_for(@has_notch, ledges, @blooming()) }
   if @countdown.is_won() { return advice_once_won(ledges) }
   if @countdown.seconds_left() is not none {
     return "Every wanted garden is in bloom. Leave the cliff as it is until the countdown ends."
   }
 
-  challenge_advice(@challenge, @is_untouched(), @ledges_left)
+  match @challenge {
+    :free_play => free_play_advice(@has_notch, ledges, @blooming())
+    :first_water if @is_untouched() => "There are no ledges here. Press and hold on the lip to chip a notch over each starred garden."
+    :first_water =>
+      "Each notch takes its share of the river. If one is in the wrong place, fill it with Mend."
+    _ if @ledges_left == 0 => last_ledge_advice
+    :far_corners =>
+      "Chip a notch near each end of the lip, and pass its stream outward from ledge to ledge."
+    :gale =>
+      "The gale carries every drop to the right. Start far to the left, and keep each fall short."
+    :drought => "There's only half a river. Pour it from few notches, and split each stream low, on a level ledge."
+    :hard_rock =>
+      "This lip takes no notch. Lay ledges close under it, to gather the veil before it dries."
+    :whole_oasis => "Seven gardens, and only eight ledges. A level ledge pours from both ends, so it can feed two."
+  }
 }
 
 const last_ledge_advice =
@@ -105,18 +118,7 @@ table advice_once_won(ledges: Int) -> Str {
   _ => "The challenge is won. Take back a ledge with Mend, and see if you can win with fewer."
 }
 
-table challenge_advice(challenge: Challenge, is_untouched: Bool, ledges_left: Int) -> Str {
-  :first_water | true | _ => "There are no ledges here. Press and hold on the lip to chip a notch over each starred garden."
-  :first_water | _    | _ => "Each notch takes its share of the river. If one is in the wrong place, fill it with Mend."
-  _            | _    | 0 => last_ledge_advice
-  :far_corners | _    | _ => "Chip a notch near each end of the lip, and pass its stream outward from ledge to ledge."
-  :gale        | _    | _ => "The gale carries every drop to the right. Start far to the left, and keep each fall short."
-  :drought     | _    | _ => "There's only half a river. Pour it from few notches, and split each stream low, on a level ledge."
-  :hard_rock   | _    | _ => "This lip takes no notch. Lay ledges close under it, to gather the veil before it dries."
-  _            | _    | _ => "Seven gardens, and only eight ledges. A level ledge pours from both ends, so it can feed two."
-}
-
-table advice_for(has_notch: Bool, ledges: Int, blooming: Int) -> Str {
+table free_play_advice(has_notch: Bool, ledges: Int, blooming: Int) -> Str {
   false | 0                    | _ => "The river turns to vapor before it lands. Press and hold on the lip to chip a notch."
   _     | _                    | 7 => "The whole oasis is in bloom. Stay for the fireflies, or try it with fewer ledges in Challenges."
   _     | 0                    | _ => "Large drops fall fast, and shatter. Drag across the cliff to lay a ledge that gathers the spray."

@@ -2,6 +2,7 @@
 import json { Json }
 import ./distance { Figure }
 import ./drops { Coordinate }
+import ./hand { ledge_reach }
 
 // The part of the cliff that can bear a ledge.
 pub const half_width = 48_000
@@ -33,8 +34,10 @@ pub fn is_on_cliff(point: Point) -> Bool {
   -half_width <= point.x <= half_width and top <= point.y <= bottom
 }
 
-// A pointer can reach a ledge from up to 2 m outside that rock.
-fn is_by_cliff(point: Point) -> Bool { point.x.abs() <= 50_000 and 20_000 <= point.y <= 74_000 }
+// A pointer can reach a ledge from a little way outside that rock.
+fn is_by_cliff(point: Point) -> Bool {
+  point.x.abs() <= half_width + ledge_reach and top - ledge_reach <= point.y <= bottom + ledge_reach
+}
 
 fn nearest_on_cliff(point: Point) -> Point {
   Point { x: point.x.clamp(-half_width, half_width), y: point.y.clamp(top, bottom) }
