@@ -42,16 +42,10 @@ pub spec fn are_shattered(before: [Drop], after: [Drop]) -> Bool {
 // Shatters each drop that has passed the limit. One fragment takes its place in the list, and the
 // others go at the end.
 pub fn shatter_strained(edit falling: List<Drop>, edit dice: Dice) {
-  claim total(falling) == total(old falling)
   claim are_shattered(old falling, falling)
-  claim falling.size >= (old falling).size
-  claim every i in 0..(old falling).size {
-    if is_past_limit((old falling)[i]) {
-      falling[i].volume < (old falling)[i].volume
-    } else {
-      falling[i] == (old falling)[i]
-    }
-  }
+
+  // That implies this, but it's opaque to the proof of the waterfall's balance.
+  claim total(falling) == total(old falling)
 
   var splinters = List<Drop>()
   spec var torn: List<List<Drop>> = []
@@ -86,8 +80,6 @@ proof fn shattered_by(before: [Drop], after: [Drop], torn: [List<Drop>]) {
 // Tears splinters from a drop, and leaves it as the last fragment.
 fn shatter(edit drop: Drop, edit dice: Dice) -> List<Drop> {
   proved require is_past_limit(drop)
-  claim drop.volume + total(result) == old drop.volume
-  claim drop.volume < old drop.volume
   claim is_shattered(old drop, drop, result)
 
   var splinters = List<Drop>()
