@@ -1,5 +1,6 @@
 import ./helpers/mazes { Maze, endless_stair, maze_spans }
 import ./helpers/places { spans_in_centimeters }
+import ./helpers/worlds { held_on }
 import ./lip { river_flow }
 
 fn run_for(edit waterfall: Waterfall, seconds: Int) {
@@ -100,8 +101,6 @@ test "a stream throws up fine droplets where it strikes a ledge" {
   expect rising.size > 10
   expect rising.all(drop => drop.volume < 600 and 28_000 < drop.y < 32_000)
 }
-
-fn held_on(ledge: Ledge) -> Int { ledge.leftward.sum() + ledge.rightward.sum() }
 
 // The drop falls about 30 cm in the tick, and the river hasn't got this far.
 fn after_a_fast_drop(ledges: [(Int, Int, Int, Int)]) -> Waterfall {

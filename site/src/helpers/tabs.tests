@@ -2,6 +2,7 @@
 // they're a Pixel.
 import test_tabs { BrowserTab, css, open_blank_tab, wait }
 import ../challenges { Challenge }
+import ./places { Place }
 import ./solutions { solution }
 
 pub type WindowSize = (Int, Int)
@@ -71,7 +72,7 @@ pub fn tap(tab: BrowserTab, x: F64, y: F64) {
 }
 
 // Holds the pointer down for a second, and then drags it.
-pub fn drag(tab: BrowserTab, from: (F64, F64), to: (F64, F64)) {
+pub fn drag(tab: BrowserTab, from: Place, to: Place) {
   tab.set_gpu_drawing(false)
   point_at(tab, from.0, from.1)
   tab.pointer_down()

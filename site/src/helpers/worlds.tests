@@ -2,6 +2,7 @@
 import ../challenges { Challenge }
 import ../drops { ticks_a_second }
 import ../ground { Garden }
+import ../ledge { Ledge }
 import ../world { World }
 import ./places { Stroke, at_meters }
 import ./solutions { solution }
@@ -36,3 +37,6 @@ pub fn solved(challenge: Challenge) -> World {
 pub fn in_bloom(world: World) -> List<Garden> {
   Garden.all.filter(garden => world.gardens.bed(garden).is_in_bloom())
 }
+
+// In microliters.
+pub fn held_on(ledge: Ledge) -> Int { ledge.leftward.sum() + ledge.rightward.sum() }
